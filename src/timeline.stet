@@ -1,0 +1,137 @@
+// The one record of what has been published. Every quality's list is written from it, and an
+// entry's position is its sequence number.
+
+// Encoders round their time stamps, so two that are this close mean the same boundary.
+pub const tolerance = 50ms
+
+pub type Encoder = primary | backup
+
+// A stretch of the match, by the encoders' time stamps.
+pub data Stretch { start: Moment, end: Moment }
+
+// One segment from an encoder, in all qualities.
+pub data Footage {
+  encoder: Encoder,
+  stretch: Stretch,
+  numbers: List<Size>,  // the encoder's own sequence number in each quality
+  is_marked: Bool,      // whether the encoder marked a discontinuity before it
+}
+
+pub type Content = footage(Footage) | card(Duration)
+
+// `reason` says why this entry doesn't carry on from the one before it.
+pub data Entry { content: Content, reason: Text? }
+
+pub type Timeline {
+  pub readonly entries: List<Entry> = [],
+  pub readonly shown_until: Moment? = none,  // where the latest footage ends
+}
+  // Nothing that has been published is changed, removed or renumbered.
+  claim every method { @entries.starts_with(old @entries) }
+
+  // No stretch of the match is published twice, however far apart the two entries are.
+  claim every later in 0..@entries.size {
+    every earlier in 0..later {
+      is_in_order(@entries[earlier].content, @entries[later].content)
+    }
+  }
+
+  // Where no card comes between two pieces of footage, their boundaries match.
+  claim every i in 1..@entries.size { has_no_jump(@entries[i - 1].content, @entries[i].content) }
+
+  // Every switch has a reason.
+  claim every i in 1..@entries.size {
+    if source(@entries[i - 1].content) != source(@entries[i].content) {
+      @entries[i].reason is not none
+    }
+  }
+
+  claim every entry in @entries {
+    if entry.content is :footage(footage) {
+      @shown_until is some(edge) and footage.stretch.end <= edge
+    }
+  }
+  claim if @entries.last() is some(entry) and entry.content is :footage(footage) {
+    @shown_until == footage.stretch.end
+  }
+
+spec fn is_in_order(earlier: Content, later: Content) -> Bool {
+  if earlier is :footage(a) and later is :footage(b) {
+    a.stretch.end - b.stretch.start <= 50ms and b.stretch.end - a.stretch.end > 50ms
+  } else {
+    true
+  }
+}
+
+spec fn has_no_jump(before: Content, after: Content) -> Bool {
+  if before is :footage(a) and after is :footage(b) {
+    -50ms <= b.stretch.start - a.stretch.end <= 50ms
+  } else {
+    true
+  }
+}
+
+spec fn source(content: Content) -> Encoder? {
+  if content is :footage(footage) { footage.encoder } else { none }
+}
+
+pub fn is_same_moment(a: Moment, b: Moment) -> Bool { (a - b).abs() <= tolerance }
+
+pub fn Stretch.length(self) -> Duration { @end - @start }
+
+// Whether none of this stretch comes before `edge`. The second test keeps out a segment so short
+// that all of it is within the tolerance, which could otherwise be published again and again.
+pub fn Stretch.is_after(self, edge: Moment) -> Bool {
+  edge - @start <= tolerance and @end - edge > tolerance
+}
+
+pub fn Content.length(self) -> Duration {
+  match self {
+    :footage(footage) => footage.stretch.length()
+    :card(length) => length
+  }
+}
+
+// Whether a player can go from `previous` to this without resetting its decoder. A card repeats its
+// own time stamps, so there's a break even between two cards.
+pub fn Content.continues(self, previous: Content) -> Bool {
+  claim if result {
+    source(self) is not none and source(self) == source(previous)
+  }
+
+  (:footage(before), :footage(after)) = (previous, self) else return false
+  after.encoder == before.encoder
+    and not after.is_marked
+    and after.numbers == before.numbers.map(number => number + 1)
+}
+
+// The footage that's on air, or none if the card is, or nothing has been published.
+pub fn Timeline.on_air(self) -> Footage? {
+  entry = try @entries.last()
+  if entry.content is :footage(footage) { footage } else { none }
+}
+
+pub fn Timeline.accepts(self, content: Content) -> Bool {
+  :footage(footage) = content else return true
+  edge = @shown_until else return true
+  footage.stretch.is_after(edge)
+    and (@on_air() is none or is_same_moment(footage.stretch.start, edge))
+}
+
+// Adds an entry, unless it would repeat or jump over part of the match. The reason is kept unless
+// the entry is just more of the same.
+pub fn Timeline.add(edit self, take content: Content, reason: Str) -> Bool {
+  claim result == (old self).accepts(content)
+  claim @entries.size == (old @entries).size + if result { 1 } else { 0 }
+  claim if result { @entries[@entries.size - 1].content == content }
+
+  if not @accepts(content) { return false }
+
+  is_more_of_the_same = @entries.last() is some(last)
+    and (content.continues(last.content) or (content is :card(_) and last.content is :card(_)))
+  if content is :footage(footage) { @shown_until = footage.stretch.end }
+  @entries.push(Entry { content, reason: if is_more_of_the_same { none } else { reason } })
+  true
+}
+
+pub fn Timeline.new() -> Timeline { Timeline {} }
