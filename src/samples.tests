@@ -1,4 +1,5 @@
 // Values that several modules' tests use. Times are milliseconds after kick-off.
+import ./ladder { Ladder, Quality }
 import ./timeline { Content, Encoder, Footage, Stretch, Timeline }
 
 pub const kick_off = Moment.from_seconds(1_803_891_600)  // 2027-03-01T09:00:00Z
@@ -15,4 +16,14 @@ pub fn timeline_of(contents: [Content]) -> Timeline {
   var published = Timeline.new()
   for content in contents { expect published.add(content, "a reason") }
   published
+}
+
+pub fn two_qualities() -> Ladder {
+  Ladder {
+    qualities: [
+      Quality { name: "high", bandwidth: 3_000_000, resolution: (1280, 720) },
+      Quality { name: "low", bandwidth: 800_000, resolution: none },
+    ],
+    target_seconds: 2,
+  }
 }
