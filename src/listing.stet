@@ -1,0 +1,92 @@
+// Reads an encoder's HLS media playlist for one quality.
+import time
+import ./timeline { Stretch }
+
+pub data Segment {
+  number: Size,
+  stretch: Stretch,
+  uri: Text,
+  is_marked: Bool,  // whether it follows an EXT-X-DISCONTINUITY
+}
+
+// Segments with no known time, and those that are marked as gaps, are left out.
+pub data Listing { segments: List<Segment>, has_ended: Bool }
+
+pub table Unusable | message: Str {
+  not_a_playlist   | "isn't an HLS playlist"
+  master           | "lists qualities, not segments"
+  bad_number       | "has a bad sequence number"
+  bad_length       | "has a segment with a bad or missing length"
+  bad_time         | "has a bad time stamp"
+  no_times         | "has no EXT-X-PROGRAM-DATE-TIME"
+  unsupported      | "uses encryption, byte ranges or fragmented MP4"
+}
+
+// What the tags since the last segment say about the next one.
+data Pending {
+  length: Duration? = none,
+  start: Moment? = none,
+  is_marked: Bool = false,
+  is_gap: Bool = false,
+}
+
+pub fn parse(body: [u8]) -> Listing {
+  lines = (body.utf8() else fail Unusable.not_a_playlist).lines()
+  if lines.first()?.trim() != "#EXTM3U" { fail Unusable.not_a_playlist }
+
+  var listing = Listing { segments: [], has_ended: false }, pending = Pending {}
+  var number: Size = 0, previous_end: Moment? = none, has_times = false, has_files = false
+  for raw_line in lines {
+    line = raw_line.trim()
+    if line.is_empty() { continue }
+
+    if line.starts_with("#") {
+      (tag, rest) = line.cut(':')
+      value = rest else ""
+      match tag {
+        "#EXTINF" => pending.length = parse_length(value) else fail Unusable.bad_length
+        "#EXT-X-PROGRAM-DATE-TIME" => {
+          pending.start = time.parse(value) else fail Unusable.bad_time
+          has_times = true
+        }
+        "#EXT-X-DISCONTINUITY" => pending.is_marked = true
+        "#EXT-X-GAP" => pending.is_gap = true
+        "#EXT-X-MEDIA-SEQUENCE" => number = parse_number(value) else fail Unusable.bad_number
+        "#EXT-X-ENDLIST" => listing.has_ended = true
+        "#EXT-X-STREAM-INF" => fail Unusable.master
+        "#EXT-X-MAP" | "#EXT-X-BYTERANGE" => fail Unusable.unsupported
+        "#EXT-X-KEY" if value != "METHOD=NONE" => fail Unusable.unsupported
+        else => {}
+      }
+
+      continue
+    }
+
+    length = pending.length else fail Unusable.bad_length
+
+    // Time doesn't carry across a discontinuity, since nothing says how long the encoder was away.
+    if pending.is_marked { previous_end = none }
+    if (pending.start else previous_end) is some(start) {
+      stretch = Stretch { start, end: start + length }
+      previous_end = stretch.end
+      if not pending.is_gap {
+        listing.segments.push(Segment { number, stretch, uri: line, is_marked: pending.is_marked })
+      }
+    }
+
+    has_files = true
+    number = Size.of(number + 1) else fail Unusable.bad_number
+    pending = Pending {}
+  }
+
+  if has_files and not has_times { fail Unusable.no_times }
+  listing
+}
+
+fn parse_number(digits: Str) -> Size? { Size.of(try digits.parse_digits(10)) }
+
+// Reads the seconds in "2.002,a title".
+fn parse_length(value: Str) -> Duration? {
+  length = try Duration.from_float_seconds(try value.cut(',').0.trim().to_float())
+  if length >= 0s { length } else { none }
+}

@@ -1,0 +1,75 @@
+import ./samples { stretch }
+
+const sample = """
+  #EXTM3U
+  #EXT-X-VERSION:3
+  #EXT-X-TARGETDURATION:2
+  #EXT-X-MEDIA-SEQUENCE:41
+  #EXT-X-KEY:METHOD=NONE
+  #EXTINF:2.002,
+  #EXT-X-PROGRAM-DATE-TIME:2027-03-01T10:00:00.000+0100
+  a41.ts
+
+  # A comment
+  #EXTINF:2,with a title
+  a42.ts
+  #EXT-X-GAP
+  #EXTINF:2,
+  a43.ts
+  #EXTINF:2,
+  a44.ts
+  #EXT-X-DISCONTINUITY
+  #EXTINF:2,
+  a45.ts
+  #EXTINF:2,
+  a46.ts
+  #EXT-X-PROGRAM-DATE-TIME:2027-03-01T09:01:00Z
+  #EXT-X-DISCONTINUITY
+  #EXTINF:1.5,
+  /elsewhere/a47.ts?v=2
+  #EXT-X-ENDLIST
+  """
+
+test "time carries on from the last stamp, but not across a discontinuity" {
+  expect parse(sample.replace("\n", each("\n", "\r\n"))) == Listing {
+    segments: [
+      Segment { number: 41, stretch: stretch(0, 2002), uri: "a41.ts", is_marked: false },
+      Segment { number: 42, stretch: stretch(2002, 4002), uri: "a42.ts", is_marked: false },
+      Segment { number: 44, stretch: stretch(6002, 8002), uri: "a44.ts", is_marked: false },
+      Segment {
+        number: 47,
+        stretch: stretch(60_000, 61_500),
+        uri: "/elsewhere/a47.ts?v=2",
+        is_marked: true,
+      },
+    ],
+    has_ended: true,
+  }
+}
+
+expect parse("#EXTM3U\n") == Listing { segments: [], has_ended: false }
+expect parse(each("", "<html>")) fails :not_a_playlist
+expect parse("#EXTM3U\n#EXT-X-STREAM-INF:BANDWIDTH=1\nlow.m3u8") fails :master
+
+expect parse(
+  "#EXTM3U\n#EXT-X-MEDIA-SEQUENCE:{each("", "-1", "99999999999999999999")}"
+) fails :bad_number
+
+expect parse(
+  "#EXTM3U\n{each("a.ts", "#EXTINF:-1,", "#EXTINF:nan,", "#EXTINF:1e300,")}"
+) fails :bad_length
+
+expect parse("#EXTM3U\n#EXT-X-PROGRAM-DATE-TIME:noon") fails :bad_time
+expect parse("#EXTM3U\n#EXTINF:2,\na.ts") fails :no_times
+
+expect parse(
+  "#EXTM3U\n#EXT-X-{each("MAP:URI=\"a\"", "BYTERANGE:1@0", "KEY:METHOD=AES-128")}"
+) fails :unsupported
+
+test "a damaged list is read or refused, without a panic" (position: u16, new_byte: u8?) {
+  var damaged = copy sample.bytes
+  index = Int(position) % damaged.size
+  if new_byte is some(byte) { damaged[index] = byte } else { damaged.truncate(index) }
+  listing = parse(damaged) catch _ { return }
+  expect listing.segments.all(segment => segment.stretch.start <= segment.stretch.end)
+}
