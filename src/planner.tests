@@ -1,0 +1,77 @@
+import ./listing { Segment }
+import ./samples { at, footage, stretch, timeline_of, two_qualities }
+
+fn policy() -> Policy {
+  Policy { ladder: two_qualities(), card_length: 2s, patience: 2s }
+}
+
+// An encoder's list, with a segment of 2 s at each of these times.
+fn listed(encoder: Encoder, starts: [Int], has_ended: Bool = false, length: Int = 2000) -> Report {
+  offered = starts.map(start => {
+    segment = Segment {
+      number: 0,
+      stretch: stretch(start, start + length),
+      uri: "",
+      is_marked: false,
+    }
+
+    Offer { encoder, segments: [segment] }
+  })
+
+  :listed(Frozen.of(offered), has_ended)
+}
+
+// Describes the next move, a minute after kick-off.
+fn decide(published: Timeline, lag: Duration, primary: Report, backup: Report) -> Text {
+  match next_move(policy(), published, Situation { primary, backup, lag, now: at(60_000) }) {
+    :wait => "wait"
+    :card(reason) => "card: {reason}"
+    :footage(offer, reason) => "{offer.encoder} {(offer.stretch().start - at(0)).ms()}: {reason}"
+  }
+}
+
+fn playing(encoder: Encoder) -> Timeline { timeline_of([footage(encoder, 0, 0, 2000)]) }
+
+test "the active encoder is kept while it works" {
+  active = each(Encoder.all)
+  move = decide(
+    playing(active),
+    each(0s, 1m),
+    listed(:primary, [0, 2000, 4000]),
+    listed(:backup, [0, 2000]),
+  )
+  expect move.starts_with("{active} 2000")
+}
+
+test "a stall or a lost list is given until the deadline" {
+  backup = listed(:backup, [10, 2010, 4010])
+  stalled = listed(:primary, [0])
+  expect decide(
+    playing(:primary),
+    3999ms,
+    each(stalled, Report.no_list("404"), Report.unheard),
+    backup,
+  ) == "wait"
+  expect decide(playing(:primary), 4s, stalled, backup) == "backup 2010: primary stalled"
+  expect decide(playing(:primary), 4s, :no_list("404"), backup)
+    == "backup 2010: primary has no usable list (404)"
+}
+
+test "trouble that won't pass brings a switch at once" {
+  backup = listed(:backup, [0, 2000])
+  expect decide(playing(:primary), 0s, listed(:primary, [0, 4000]), backup)
+    == "backup 2000: primary skipped 2s past the boundary"
+  expect decide(playing(:primary), 0s, listed(:primary, [0], has_ended: true), backup)
+    == "backup 2000: primary ended its list"
+  expect decide(playing(:primary), 0s, :no_file("404"), backup)
+    == "backup 2000: primary has a file that can't be fetched (404)"
+  expect decide(playing(:primary), 0s, listed(:primary, [2000], length: 6000), backup)
+    == "backup 2000: primary has a segment of 6s, which is over the target"
+}
+
+test "with no matching boundary, the card goes out at the deadline" {
+  (primary, backup) = (listed(:primary, [700, 2700]), listed(:backup, [0]))
+  expect decide(playing(:backup), 3999ms, primary, backup) == "wait"
+  expect decide(playing(:backup), 4s, primary, backup)
+    == "card: backup stalled, and primary skipped 700ms past the boundary"
+}
