@@ -1,7 +1,7 @@
 // Decides what to publish next, and why.
 import ./ladder { Ladder }
 import ./offers { Offer }
-import ./timeline { Encoder, Timeline, is_same_moment }
+import ./timeline { Encoder, Footage, Timeline, is_same_moment, tolerance }
 
 pub data Policy {
   ladder: Ladder,
@@ -70,13 +70,14 @@ pub fn next_move(policy: Policy, published: Timeline, situation: Situation) -> M
   // The timeline takes whatever footage is chosen.
   claim if result is :footage(offer, _) { published.accepts(:footage(offer.footage())) }
 
-  on_air = published.on_air() else return :card("nothing is on air")
-  carry_on(policy, situation, on_air.encoder, on_air.stretch.end)
+  on_air = published.on_air() else return join(policy, published, situation)
+  carry_on(policy, published, situation, on_air)
 }
 
 // Stays with the active encoder for as long as it works, even if that's the backup.
-fn carry_on(policy: Policy, situation: Situation, active: Encoder, edge: Moment) -> Move {
-  trouble = match find_match(policy, situation.report(active), edge) {
+fn carry_on(policy: Policy, published: Timeline, situation: Situation, on_air: Footage) -> Move {
+  (active, edge) = (on_air.encoder, on_air.stretch.end)
+  trouble = match find(policy, published, situation.report(active), edge) {
     :ready(offer) => return :footage(offer, "{active} restarted or marked a discontinuity")
     :trouble(found) => found
   }
@@ -86,15 +87,52 @@ fn carry_on(policy: Policy, situation: Situation, active: Encoder, edge: Moment)
 
   standby: Encoder = if active is :primary { :backup } else { :primary }
   reason = "{active} {trouble.text()}"
-  match find_match(policy, situation.report(standby), edge) {
+  match find(policy, published, situation.report(standby), edge) {
     :ready(offer) => :footage(offer, reason)
     :trouble(other) if is_overdue => :card("{reason}, and {standby} {other.text()}")
     :trouble(_) => :wait
   }
 }
 
-// Looks for the segment that starts where the published footage ends.
-fn find_match(policy: Policy, report: Report, edge: Moment) -> Finding {
+// Finds a way into the match, at the start of the broadcast or from the card.
+fn join(policy: Policy, published: Timeline, situation: Situation) -> Move {
+  is_overdue = situation.lag >= policy.max_lag()
+  if not is_overdue and (situation.primary is :unheard or situation.backup is :unheard) {
+    return :wait
+  }
+
+  // The card stands in for the match, so viewers come back no further behind than they were.
+  edge = published.shown_until
+  wanted = if edge is some(end) { end + published.time_on_card() } else { situation.now }
+  primary = find(policy, published, situation.primary, wanted)
+  backup = find(policy, published, situation.backup, wanted)
+
+  // At the start either may have just listed a segment, so it takes more to pass over the primary.
+  margin = if edge is none { policy.max_lag() } else { tolerance }
+  offer = match (primary, backup) {
+    (:ready(a), :ready(b)) => if distance(b, wanted) + margin < distance(a, wanted) { b } else { a }
+    (:ready(only), _) | (_, :ready(only)) => only
+    (:trouble(a), :trouble(b)) => {
+      return if is_overdue { :card("primary {a.text()}, and backup {b.text()}") } else { :wait }
+    }
+  }
+
+  if edge is none { return :footage(offer, "{offer.encoder} is live") }
+
+  // Cards that are owed go out before a fetch is tried, or files that hang would hold up the list.
+  hole = offer.stretch().start - wanted
+  card_fits = hole + tolerance >= policy.card_length and situation.lag >= policy.card_length
+  if is_overdue or card_fits { return :card("no encoder has this stretch") }
+  :footage(offer, "{offer.encoder} has new footage")
+}
+
+fn distance(offer: Offer, moment: Moment) -> Duration { (offer.stretch().start - moment).abs() }
+
+// Looks for an encoder's first segment from `wanted` on. After a card, if the encoder hasn't got
+// that far, its newest will do, or one that came back with more delay would never catch up.
+fn find(policy: Policy, published: Timeline, report: Report, wanted: Moment) -> Finding {
+  claim if result is :ready(offer) { published.accepts(:footage(offer.footage())) }
+
   (offered, has_ended) = match report {
     :unheard => return :trouble(:unheard)
     :no_list(why) => return :trouble(:no_list(why))
@@ -102,10 +140,21 @@ fn find_match(policy: Policy, report: Report, edge: Moment) -> Finding {
     :listed(all, is_over) => (all, is_over)
   }
 
-  offer = offered.first_where(each => each.stretch().is_after(edge))
-    else return :trouble(if has_ended { :ended } else { :stalled })
+  nothing_new: Finding = :trouble(if has_ended { :ended } else { :stalled })
+  offer = offered.first_where(each => each.stretch().is_after(wanted))
+    else offered.last()
+    else return nothing_new
   stretch = offer.stretch()
-  if not is_same_moment(stretch.start, edge) { return :trouble(:skipped(stretch.start - edge)) }
+
+  if published.shown_until is some(edge) {
+    if not stretch.is_after(edge) { return nothing_new }
+    if published.on_air() is not none and not is_same_moment(stretch.start, edge) {
+      return :trouble(:skipped(stretch.start - edge))
+    }
+  } else if has_ended {
+    return nothing_new  // The list is left over from an earlier broadcast.
+  }
+
   if not policy.ladder.allows(stretch.length()) { return :trouble(:too_long(stretch.length())) }
   :ready(offer)
 }

@@ -75,3 +75,53 @@ test "with no matching boundary, the card goes out at the deadline" {
   expect decide(playing(:backup), 4s, primary, backup)
     == "card: backup stalled, and primary skipped 700ms past the boundary"
 }
+
+test "a broadcast starts at the primary's newest segment, once both encoders have answered" {
+  primary = listed(:primary, [52_000, 54_000])
+  expect decide(Timeline.new(), 0s, primary, :unheard) == "wait"
+  expect decide(Timeline.new(), 4s, primary, :unheard) == "primary 54000: primary is live"
+  expect decide(Timeline.new(), 0s, primary, listed(:backup, [54_000, 56_000]))
+    == "primary 54000: primary is live"
+}
+
+test "a broadcast starts on the backup if the primary is down, stale or over" {
+  primary =
+    each(Report.no_list("404"), listed(:primary, [0]), listed(:primary, [56_000], has_ended: true))
+  expect decide(Timeline.new(), 0s, primary, listed(:backup, [56_000]))
+    == "backup 56000: backup is live"
+}
+
+test "a broadcast starts with the card if neither encoder has anything" {
+  expect decide(Timeline.new(), 3999ms, :no_list("404"), listed(:backup, [])) == "wait"
+  expect decide(Timeline.new(), 4s, :no_list("404"), listed(:backup, []))
+    == "card: primary has no usable list (404), and backup stalled"
+}
+
+// The footage ends at 2 s, and the cards cover up to 6 s.
+fn holding() -> Timeline {
+  timeline_of([footage(:primary, 0, 0, 2000), :card(2s), :card(2s)])
+}
+
+test "footage comes back where the card ends, from the encoder that's nearest" {
+  backup = listed(:backup, [2000, 4000, 6000, 8000])
+  expect decide(holding(), 2s, listed(:primary, [6040, 8040]), backup)
+    == "primary 6040: primary has new footage"
+  expect decide(holding(), 2s, listed(:primary, [each(2000, 8000)]), backup)
+    == "backup 6000: backup has new footage"
+}
+
+test "an encoder that's behind the card comes back, but not with what was shown" {
+  expect decide(holding(), 2s, listed(:primary, [0, 2000, 4000]), :no_list(""))
+    == "primary 4000: primary has new footage"
+  expect decide(holding(), 2s, listed(:primary, [-2000, 0, 1000]), :no_list("")) == "wait"
+}
+
+test "a hole is filled with cards, but never ahead of real time" {
+  primary = listed(:primary, [8000])
+  expect decide(holding(), 2s, primary, :no_list("")) == "card: no encoder has this stretch"
+  expect decide(holding(), 1999ms, primary, :no_list("")) == "primary 8000: primary has new footage"
+}
+
+test "a card that's overdue goes out before any fetch" {
+  expect decide(holding(), 4s, listed(:primary, [6000]), :no_list("")).starts_with("card")
+}

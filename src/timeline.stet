@@ -111,6 +111,17 @@ pub fn Timeline.on_air(self) -> Footage? {
   if entry.content is :footage(footage) { footage } else { none }
 }
 
+// How long the card has run since the latest footage.
+pub fn Timeline.time_on_card(self) -> Duration {
+  var total = 0s
+  for entry in reverse @entries {
+    :card(length) = entry.content else break
+    total += length
+  }
+
+  total
+}
+
 pub fn Timeline.accepts(self, content: Content) -> Bool {
   :footage(footage) = content else return true
   edge = @shown_until else return true
