@@ -3,6 +3,9 @@ import ./ladder { Ladder }
 import ./offers { Offer }
 import ./timeline { Encoder, Footage, Timeline, is_same_moment, tolerance }
 
+// How far an encoder's clock may run ahead of this machine's.
+const max_clock_lead = 5s
+
 pub data Policy {
   ladder: Ladder,
   card_length: Duration,
@@ -36,21 +39,23 @@ type Trouble =
   | ended
   | skipped(Duration)
   | too_long(Duration)
+  | clock_ahead(Duration)
 
 table Trouble.text(self) -> Text {
-  :unheard          => "hasn't answered yet"
-  :no_list(why)     => "has no usable list ({why})"
-  :no_file(why)     => "has a file that can't be fetched ({why})"
-  :stalled          => "stalled"
-  :ended            => "ended its list"
-  :skipped(gap)     => "skipped {gap} past the boundary"
-  :too_long(length) => "has a segment of {length}, which is over the target"
+  :unheard           => "hasn't answered yet"
+  :no_list(why)      => "has no usable list ({why})"
+  :no_file(why)      => "has a file that can't be fetched ({why})"
+  :stalled           => "stalled"
+  :ended             => "ended its list"
+  :skipped(gap)      => "skipped {gap} past the boundary"
+  :too_long(length)  => "has a segment of {length}, which is over the target"
+  :clock_ahead(lead) => "lists footage from {lead} in the future"
 }
 
 // A switch costs viewers a break, so trouble that often passes is given until the deadline.
 table Trouble.may_pass(self) -> Bool {
-  :unheard or :no_list(_) or :stalled                  => true
-  :no_file(_) or :ended or :skipped(_) or :too_long(_) => false
+  :unheard or :no_list(_) or :stalled                                     => true
+  :no_file(_) or :ended or :skipped(_) or :too_long(_) or :clock_ahead(_) => false
 }
 
 // The lag at which the next segment is overdue: it takes its own length to make, and may be late.
@@ -77,7 +82,7 @@ pub fn next_move(policy: Policy, published: Timeline, situation: Situation) -> M
 // Stays with the active encoder for as long as it works, even if that's the backup.
 fn carry_on(policy: Policy, published: Timeline, situation: Situation, on_air: Footage) -> Move {
   (active, edge) = (on_air.encoder, on_air.stretch.end)
-  trouble = match find(policy, published, situation.report(active), edge) {
+  trouble = match find(policy, published, situation, active, edge) {
     :ready(offer) => return :footage(offer, "{active} restarted or marked a discontinuity")
     :trouble(found) => found
   }
@@ -87,7 +92,7 @@ fn carry_on(policy: Policy, published: Timeline, situation: Situation, on_air: F
 
   standby: Encoder = if active is :primary { :backup } else { :primary }
   reason = "{active} {trouble.text()}"
-  match find(policy, published, situation.report(standby), edge) {
+  match find(policy, published, situation, standby, edge) {
     :ready(offer) => :footage(offer, reason)
     :trouble(other) if is_overdue => :card("{reason}, and {standby} {other.text()}")
     :trouble(_) => :wait
@@ -104,8 +109,8 @@ fn join(policy: Policy, published: Timeline, situation: Situation) -> Move {
   // The card stands in for the match, so viewers come back no further behind than they were.
   edge = published.shown_until
   wanted = if edge is some(end) { end + published.time_on_card() } else { situation.now }
-  primary = find(policy, published, situation.primary, wanted)
-  backup = find(policy, published, situation.backup, wanted)
+  primary = find(policy, published, situation, :primary, wanted)
+  backup = find(policy, published, situation, :backup, wanted)
 
   // At the start either may have just listed a segment, so it takes more to pass over the primary.
   margin = if edge is none { policy.max_lag() } else { tolerance }
@@ -130,10 +135,16 @@ fn distance(offer: Offer, moment: Moment) -> Duration { (offer.stretch().start -
 
 // Looks for an encoder's first segment from `wanted` on. After a card, if the encoder hasn't got
 // that far, its newest will do, or one that came back with more delay would never catch up.
-fn find(policy: Policy, published: Timeline, report: Report, wanted: Moment) -> Finding {
+fn find(
+  policy: Policy,
+  published: Timeline,
+  situation: Situation,
+  encoder: Encoder,
+  wanted: Moment,
+) -> Finding {
   claim if result is :ready(offer) { published.accepts(:footage(offer.footage())) }
 
-  (offered, has_ended) = match report {
+  (offered, has_ended) = match situation.report(encoder) {
     :unheard => return :trouble(:unheard)
     :no_list(why) => return :trouble(:no_list(why))
     :no_file(why) => return :trouble(:no_file(why))
@@ -153,6 +164,13 @@ fn find(policy: Policy, published: Timeline, report: Report, wanted: Moment) -> 
     }
   } else if has_ended {
     return nothing_new  // The list is left over from an earlier broadcast.
+  }
+
+  // An encoder whose clock is ahead stamps old footage as new. Joining it would repeat that, and
+  // then shut out the other encoder until real time caught up.
+  lead = offered[offered.size - 1].stretch().end - situation.now
+  if lead > max_clock_lead and published.on_air()?.encoder != encoder {
+    return :trouble(:clock_ahead(lead))
   }
 
   if not policy.ladder.allows(stretch.length()) { return :trouble(:too_long(stretch.length())) }

@@ -125,3 +125,14 @@ test "a hole is filled with cards, but never ahead of real time" {
 test "a card that's overdue goes out before any fetch" {
   expect decide(holding(), 4s, listed(:primary, [6000]), :no_list("")).starts_with("card")
 }
+
+test "an encoder whose clock is ahead isn't joined, even at a boundary that seems to match" {
+  ahead = listed(:backup, [2000, 6000, 64_000])
+  expect decide(each(Timeline.new(), playing(:primary), holding()), 4s, listed(:primary, []), ahead)
+    == "card: primary stalled, and backup lists footage from 6s in the future"
+}
+
+test "the active encoder carries on if this machine's clock is set back" {
+  expect decide(playing(:primary), 0s, listed(:primary, [2000, 64_000]), :unheard)
+    .starts_with("primary 2000")
+}
