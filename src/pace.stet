@@ -1,0 +1,28 @@
+// Measures how far the published list has fallen behind real time.
+import ./timeline { Entry }
+
+pub type Pace {
+  level_at: MonotonicTime,  // when the end of the list was, or would have been, live
+  max_lag: Duration,
+}
+
+pub fn Pace.new(now: MonotonicTime, max_lag: Duration) -> Pace { Pace { level_at: now, max_lag } }
+
+pub fn Pace.lag(self, now: MonotonicTime) -> Duration { now - @level_at }
+
+// When the next entry is overdue.
+pub fn Pace.deadline(self) -> MonotonicTime { @level_at + @max_lag }
+
+// Notes an entry that has just been published. An entry only makes up for its own length, so an
+// encoder that's a little late every time misses the deadline in the end.
+pub fn Pace.record(edit self, entry: Entry, now: MonotonicTime) {
+  // Each encoder has its own delay, so the measure starts over at a switch.
+  if entry.content is :footage(_) and entry.reason is not none {
+    @level_at = now
+    return
+  }
+
+  // Time that this process spent paused is written off, and not paid back as a flood of cards.
+  owed_from = max(@level_at, now - @max_lag * 2)
+  @level_at = min(owed_from + entry.content.length(), now)
+}
