@@ -1,9 +1,13 @@
-import ./samples { footage }
+import ./samples { footage, kick_off }
 
 fn after(time: Duration) -> MonotonicTime { MonotonicTime.distant_past() + 1h + time }
 
 fn segment(reason: Text? = none) -> Entry {
-  Entry { content: footage(:primary, 0, 0, 2000), reason }
+  Entry { content: footage(:primary, 0, 0, 2000), reason, published_at: kick_off }
+}
+
+fn card(reason: Text? = none) -> Entry {
+  Entry { content: :card(2s), reason, published_at: kick_off }
 }
 
 test "lateness adds up, and a switch clears it" {
@@ -24,14 +28,14 @@ test "a burst of segments doesn't put off the next deadline" {
 
 test "cards keep real time, even if one goes out late" {
   var pace = Pace.new(after(0s), 4s)
-  pace.record(Entry { content: :card(2s), reason: "both failed" }, after(4300ms))
+  pace.record(card("both failed"), after(4300ms))
   expect pace.deadline() == after(6s)
 }
 
 test "a long pause is followed by only a few cards" {
   var pace = Pace.new(after(0s), 4s), cards = 0
   while pace.deadline() <= after(10m) {
-    pace.record(Entry { content: :card(2s), reason: none }, after(10m))
+    pace.record(card(), after(10m))
     cards += 1
   }
 

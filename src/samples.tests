@@ -14,7 +14,7 @@ pub fn footage(encoder: Encoder, number: Size, start: Int, end: Int) -> Content 
 
 pub fn timeline_of(contents: [Content]) -> Timeline {
   var published = Timeline.new()
-  for content in contents { expect published.add(content, "a reason") }
+  for content in contents { expect published.add(content, "a reason", kick_off) }
   published
 }
 

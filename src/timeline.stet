@@ -20,7 +20,7 @@ pub data Footage {
 pub type Content = footage(Footage) | card(Duration)
 
 // `reason` says why this entry doesn't carry on from the one before it.
-pub data Entry { content: Content, reason: Text? }
+pub data Entry { content: Content, reason: Text?, published_at: Moment }
 
 pub type Timeline {
   pub readonly entries: List<Entry> = [],
@@ -131,7 +131,7 @@ pub fn Timeline.accepts(self, content: Content) -> Bool {
 
 // Adds an entry, unless it would repeat or jump over part of the match. The reason is kept unless
 // the entry is just more of the same.
-pub fn Timeline.add(edit self, take content: Content, reason: Str) -> Bool {
+pub fn Timeline.add(edit self, take content: Content, reason: Str, now: Moment) -> Bool {
   claim result == (old self).accepts(content)
   claim @entries.size == (old @entries).size + if result { 1 } else { 0 }
   claim if result { @entries[@entries.size - 1].content == content }
@@ -141,7 +141,12 @@ pub fn Timeline.add(edit self, take content: Content, reason: Str) -> Bool {
   is_more_of_the_same = @entries.last() is some(last)
     and (content.continues(last.content) or (content is :card(_) and last.content is :card(_)))
   if content is :footage(footage) { @shown_until = footage.stretch.end }
-  @entries.push(Entry { content, reason: if is_more_of_the_same { none } else { reason } })
+  @entries.push(Entry {
+    content,
+    reason: if is_more_of_the_same { none } else { reason },
+    published_at: now,
+  })
+
   true
 }
 

@@ -1,4 +1,4 @@
-import ./samples { footage, stretch, timeline_of }
+import ./samples { footage, kick_off, stretch, timeline_of }
 
 test "footage follows footage only at a matching boundary" {
   published = timeline_of([footage(:primary, 7, 0, 2000)])
@@ -19,7 +19,7 @@ test "a segment that's shorter than the tolerance isn't published twice" {
 
 test "a refused entry changes nothing" {
   var published = timeline_of([footage(:primary, 7, 0, 2000)])
-  expect not published.add(footage(:primary, 0, 0, 2000), "a restart")
+  expect not published.add(footage(:primary, 0, 0, 2000), "a restart", kick_off)
   expect published == timeline_of([footage(:primary, 7, 0, 2000)])
 }
 
