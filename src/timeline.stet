@@ -151,3 +151,15 @@ pub fn Timeline.add(edit self, take content: Content, reason: Str, now: Moment) 
 }
 
 pub fn Timeline.new() -> Timeline { Timeline {} }
+
+// Rebuilds a timeline from its saved entries, or returns none if they break one of its rules.
+pub fn Timeline.restore(entries: [Entry]) -> Timeline? {
+  claim if result is some(restored) { restored.entries == entries }
+
+  var restored = Timeline.new()
+  for entry in entries {
+    if not restored.add(entry.content, entry.reason else "", entry.published_at) { return none }
+  }
+
+  if restored.entries == entries { restored } else { none }
+}

@@ -53,3 +53,10 @@ test "the reason is kept at the start, at a switch and at a restart" {
   expect published.entries.map(entry => entry.reason is not none)
     == [true, false, true, true, true, false, true]
 }
+
+test "saved entries are restored, unless they repeat footage or lack a reason" {
+  published = timeline_of([footage(:primary, 7, 0, 2000), :card(2s), :card(2s)])
+  expect Timeline.restore(published.entries) == published
+  expect Timeline.restore(published.entries + published.entries) is none
+  expect Timeline.restore(published.entries.map(entry => Entry { ..entry, reason: none })) is none
+}

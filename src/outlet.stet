@@ -1,0 +1,102 @@
+// The output folder. Only public/ is meant to be served.
+//
+//   state                     the timeline, from which the lists and the log are written
+//   switches.log
+//   public/index.m3u8
+//   public/QUALITY/index.m3u8
+//   public/QUALITY/N.ts       our own copy of segment N, since an encoder may reuse its file names
+import bytes { Bytes }
+import io
+import tasks
+import ./ladder { Ladder, Quality }
+import ./playlists
+import ./switch_log
+import ./timeline { Content, Entry, Timeline }
+
+data State { ladder: Ladder, entries: List<Entry> }
+
+State is Bytes { is_saved = true }
+
+pub type Outlet { folder: Path, ladder: Ladder, pub readonly published: Timeline, _lock: io.Lock }
+
+pub table Refusal | message: LogLine {
+  busy            | "another worker is using this folder"
+  damaged         | "the state file is damaged"
+  no_state        | "this folder has public/ but no state file, so it can't be carried on"
+  other_ladder    | "this folder's broadcast has other qualities or another segment length"
+}
+
+// Begins a broadcast, or takes up the one that's in the folder.
+pub fn Outlet.open(folder: Path, ladder: Ladder) -> Outlet {
+  io.make_folders(folder)
+  lock = io.lock("{folder}/", 0s) catch io.Error { reason: :busy, .. } { fail Refusal.busy }
+  state = load(folder) else State { ladder, entries: [] }
+  if state.ladder != ladder { fail Refusal.other_ladder }
+
+  published = Timeline.restore(state.entries) else fail Refusal.damaged
+  outlet = Outlet { folder, ladder, published, _lock: lock }
+
+  // The last run may have been cut off before its state was synced, or its lists were written.
+  outlet.save_state()
+  for quality in ladder.qualities { io.make_folders(outlet.folder_for(quality)) }
+  outlet.write_lists()
+  outlet.write_log()
+  io.save("{folder}/public/index.m3u8", playlists.master(ladder))
+  outlet
+}
+
+// Publishes the next entry, given its file in each quality. After a failure it's unknown how much
+// was saved, so the outlet has to be opened again.
+pub fn Outlet.publish(edit self, content: Content, reason: Str, files: [List<u8>]) {
+  require @published.accepts(content), files.size == @ladder.qualities.size
+
+  // Only the next number's files are written, so a published file is never replaced.
+  claim before Outlet.write_files(_, sequence, _) { sequence == (old self).published.entries.size }
+
+  // Viewers hear of a segment only once its files and its entry would outlast a crash.
+  claim before Outlet.save_state(_) { Outlet.write_files returned _ }
+  claim before Outlet.write_lists(_) { Outlet.save_state returned _ }
+
+  claim @published.entries.starts_with((old self).published.entries)
+  claim if succeeds {
+    @published.entries.size == (old self).published.entries.size + 1
+  }
+
+  sequence = @published.entries.size
+  @write_files(sequence, files)
+  if not @published.add(content, reason, Clock.now()) { panic("the timeline accepts this") }
+  @save_state()
+  @write_lists()
+  if @published.entries[sequence].reason is not none { @write_log() }
+}
+
+fn load(folder: Path) -> State? {
+  saved = io.read("{folder}/state") catch io.Error { reason: :missing, .. } {
+    // Starting again from 0 would replace what viewers have been given.
+    if io.exists("{folder}/public") { fail Refusal.no_state }
+    return none
+  }
+
+  bytes.try_decode<State>(saved) else fail Refusal.damaged
+}
+
+fn Outlet.folder_for(self, quality: Quality) -> Path { "{@folder}/public/{quality.name}" }
+
+fn Outlet.write_files(self, sequence: Size, files: [List<u8>]) {
+  tasks.each_index(files.size, index => {
+    io.save("{@folder_for(@ladder.qualities[index])}/{sequence}.ts", files[index])
+  })
+}
+
+fn Outlet.save_state(self) {
+  io.save("{@folder}/state", bytes.encode(State { ladder: @ladder, entries: @published.entries }))
+}
+
+fn Outlet.write_lists(self) {
+  text = playlists.media(@ladder, @published.entries)
+  _ = tasks.map(@ladder.qualities, quality => io.save("{@folder_for(quality)}/index.m3u8", text))
+}
+
+fn Outlet.write_log(self) {
+  io.save("{@folder}/switches.log", switch_log.whole(@published.entries))
+}
