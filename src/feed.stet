@@ -1,0 +1,90 @@
+// Talks to one encoder over HTTP.
+import tasks
+import url
+import web
+import ./ladder { Ladder }
+import ./listing { Listing, Segment }
+import ./offers { Offer }
+import ./planner { Report }
+import ./timeline { Encoder, is_same_moment }
+import ./transport_stream
+
+// In an encoder's address, this stands for each quality's name.
+pub const placeholder = "QUALITY"
+
+// No real list or segment comes near this. It keeps a broken encoder from using up our memory.
+const max_body = 256 << 20
+
+pub type Feed {
+  pub readonly encoder: Encoder,
+  client: web.Client,
+  lists: List<ListAddress>,  // one for each quality
+  time_limit: Duration,
+}
+
+data ListAddress { quality: Text, address: Text }
+
+// This goes in the log, so it holds no address, which may have a token in it.
+pub data Problem { text: Text }
+
+// Returns none unless the address is an HTTP one that names a different list for each quality.
+pub fn Feed.new(encoder: Encoder, template: Url, ladder: Ladder, time_limit: Duration) -> Feed? {
+  if ladder.qualities.size > 1 and not template.contains(placeholder) { return none }
+
+  site = web.origin_site(template) catch _ { return none }
+  lists = ladder.qualities.map(quality => {
+    ListAddress { quality: quality.name, address: template.replace(placeholder, quality.name) }
+  })
+
+  if lists.any(list => site.path_to(list.address) is none) { return none }
+  Feed { encoder, client: web.Client { site, timeout: time_limit }, lists, time_limit }
+}
+
+// Reads the lists of all qualities at once.
+pub fn Feed.poll(self) -> Report {
+  listings = tasks.map(@lists, list => @read_list(list)) catch problem {
+    return :no_list(problem.text)
+  }
+
+  :listed(Frozen.of(offers.common(@encoder, listings)), listings.any(each => each.has_ended))
+}
+
+// Returns the offer's file in every quality, or fails if any one of them can't be had in time.
+pub fn Feed.fetch(self, offer: Offer) -> List<List<u8>> {
+  tasks.limit_waits(@time_limit, () => {
+    tasks.map_index(@lists.size, index => @fetch_file(@lists[index], offer.segments[index]))
+  })
+}
+
+fn Feed.fetch_file(self, list: ListAddress, segment: Segment) -> List<u8> {
+  address = url.resolve(list.address, segment.uri) else fail list.problem("its address is invalid")
+  file = @get(list, address)
+  if not transport_stream.is_whole(file) { fail list.problem("it isn't a whole MPEG-TS file") }
+
+  // If the encoder has restarted since it was polled, the same name may now hold other footage.
+  listed = @read_list(list)
+  latest = listed.segments.last_where(each => each.uri == segment.uri)
+  if not (latest is some(found) and is_same_moment(found.stretch.start, segment.stretch.start)) {
+    fail list.problem("its name is no longer listed for that moment")
+  }
+
+  file
+}
+
+fn Feed.read_list(self, list: ListAddress) -> Listing {
+  body = @get(list, list.address)
+  listing.parse(body) catch unusable { fail list.problem("it {unusable.message}") }
+}
+
+fn Feed.get(self, list: ListAddress, address: Str) -> List<u8> {
+  path = @client.site.path_to(address) else fail list.problem("it's on another host")
+  request = web.Request { headers: [("cache-control", "no-cache")], max_body }
+  match take @client.send(path, request) {
+    :response(response) if response.status == 200 => take response.body
+    :response(response) => fail list.problem("HTTP status {response.status}")
+    :timed_out | :canceled(_) => fail list.problem("it took too long")
+    other => fail list.problem(other.describe())
+  }
+}
+
+fn ListAddress.problem(self, what: Str) -> Problem { Problem { text: "{@quality}: {what}" } }

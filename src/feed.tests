@@ -1,0 +1,62 @@
+import ./samples { stretch, two_qualities }
+
+fn one_quality() -> Feed {
+  ladder = Ladder { ..two_qualities(), qualities: two_qualities().qualities[..1] }
+  Feed.new(:primary, "https://a.example/live/QUALITY.m3u8?token=t", ladder, 2s)
+    else panic("it's valid")
+}
+
+fn entry(second: Int, uri: Str) -> Text {
+  "#EXT-X-PROGRAM-DATE-TIME:2027-03-01T09:00:{second.zero_pad(2)}Z\n#EXTINF:2,\n{uri}\n"
+}
+
+fn offer_of(uri: Str) -> Offer {
+  segment = Segment { number: 0, stretch: stretch(0, 2000), uri, is_marked: false }
+  Offer { encoder: :primary, segments: [segment] }
+}
+
+const video = "G".repeat(188)
+
+// Fetches the segment that starts at kick-off, and says what went wrong.
+fn fetch_problem(uri: Str, replies: [web.SendResult]) -> Text? {
+  with Http = web.FakeHttp { replies } {
+    _ = one_quality().fetch(offer_of(uri)) catch problem { return problem.text }
+  }
+
+  none
+}
+
+test "a poll and a fetch go to the list, and to the file beside it" {
+  list = web.reply(200, "#EXTM3U\n{entry(0, "high/0.ts")}")
+  var http = web.FakeHttp { replies: [list, web.reply(200, video), list] }
+  with Http = edit http {
+    :listed(offered, false) = one_quality().poll() else panic("the list is fine")
+    expect one_quality().fetch(offered[0]) == [concat([video])]
+  }
+
+  expect http.sent.map(request => request.url)[..2]
+    == ["https://a.example/live/high.m3u8?token=t", "https://a.example/live/high/0.ts"]
+}
+
+test "a poll says what's wrong with a list" {
+  with Http = web.FakeHttp { replies: [web.reply(503), web.reply(200, "<html>"), :timed_out] } {
+    expect one_quality().poll() == :no_list("high: HTTP status 503")
+    expect one_quality().poll() == :no_list("high: it isn't an HLS playlist")
+    expect one_quality().poll() == :no_list("high: it took too long")
+  }
+}
+
+test "a file that's missing, broken or elsewhere is refused" {
+  expect fetch_problem("0.ts", [web.reply(404)]) == "high: HTTP status 404"
+  expect fetch_problem("0.ts", [web.reply(200, "Gone")]) == "high: it isn't a whole MPEG-TS file"
+  expect fetch_problem("https://b.example/0.ts", []) == "high: it's on another host"
+}
+
+test "a file whose name has been given to other footage is refused" {
+  entries = each(entry(30, "0.ts"), entry(0, "0.ts") + entry(30, "0.ts"), entry(0, "1.ts"))
+  expect fetch_problem("0.ts", [web.reply(200, video), web.reply(200, "#EXTM3U\n{entries}")])
+    == "high: its name is no longer listed for that moment"
+}
+
+expect Feed.new(:primary, "https://a.example/live.m3u8", two_qualities(), 2s) is none
+expect Feed.new(:primary, "https://QUALITY.example/live.m3u8", two_qualities(), 2s) is none
