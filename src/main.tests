@@ -1,6 +1,9 @@
 // These tests run the real main against the fake encoders in studio.tests.
-import server/scenarios { CommandResult, Peers, read_file, run_command, start_command, wait }
-import ./studio { Fault, Incident, Studio, picture, run_arguments, story }
+import unix
+import server/scenarios {
+  CommandResult, Peers, read_file, run_command, set_disk_fault, start_command, wait,
+}
+import ./studio { Fault, Incident, Seen, Studio, picture, run_arguments, story, watch }
 
 fn with_cards(scene: fn()) {
   (high, low) = (picture("card", "high"), picture("card", "low"))
@@ -78,6 +81,113 @@ test "an encoder that restarts its numbering and repeats itself is joined after 
     expect story() == "primary -1 0 1 2 | primary 3 4 5 6 7 8 9"
     expect switches()[1..]
       == ["segment 4: primary -> primary: primary restarted or marked a discontinuity"]
+  })
+}
+
+type Slot = Int where 0 <= it <= 6
+
+data Trouble { fault: Fault, from: Slot, slots: Slot }
+
+fn Trouble.incident(self) -> Incident {
+  Incident { fault: @fault, from: @from, until: @from + @slots }
+}
+
+test "whatever the encoders do, the list keeps growing and gets back to the match" (
+  primary: Trouble,
+  backup: Trouble,
+) {
+  set_time_limit(120s)
+  with_cards(() => {
+    Peers.primary = primary.incident()
+    Peers.backup = backup.incident()
+    _ = start_command(run_arguments())
+
+    // A player holds three segments, so it mustn't wait longer than that for the next.
+    var seen = watch()
+    for _ in 0..6 {
+      wait(6s)
+      later = watch()
+      expect later.starts_with(seen) and later.size > seen.size
+      seen = later
+    }
+
+    // By now both have recovered, and slot 16 is out. The list is as long as the time that's
+    // passed.
+    expect seen[seen.size - 1].slot == 16
+    expect 16 <= seen.size <= 20
+    for i in 1..seen.size {
+      (from, to) = (seen[i - 1].source, seen[i].source)
+      if from != to {
+        expect switches().any(line => line.starts_with("segment {i}: {from} -> {to}: "))
+      }
+    }
+  })
+}
+
+test "a worker that's killed carries on where it was, with no break" {
+  with_cards(() => {
+    first = start_command(run_arguments())
+    wait(7s)
+    expect run_command(run_arguments())
+      == CommandResult { exit_code: 1, stderr: "failover: another worker is using this folder\n" }
+
+    first.signal(each(unix.SignalKind.kill, unix.SignalKind.term))
+    wait(6s)
+    _ = start_command(run_arguments())
+    wait(8s)
+    expect story() == "primary -1 0 1 2 3 4 5 6 7 8 9"
+  })
+}
+
+test "a worker that was away for longer than the encoders' lists go back shows the card" {
+  with_cards(() => {
+    first = start_command(run_arguments())
+    wait(3s)
+    first.signal(:kill)
+    wait(24s)
+    _ = start_command(run_arguments())
+    wait(6s)
+    expect story() == "primary -1 0 | card | card | primary 7 8 9 10 11 12 13 14 15"
+  })
+}
+
+test "a disk that fills up stops the worker, and the next run carries on" {
+  with_cards(() => {
+    first = start_command(run_arguments())
+    wait(3s)
+    set_disk_fault(:full)
+    expect first.wait_for_exit(3s) == 1 and story() == "primary -1 0"
+
+    set_disk_fault(:ok)
+    _ = start_command(run_arguments())
+    wait(3s)
+    expect story() == "primary -1 0 1 2"
+  })
+}
+
+test "no crash, power cut or lost call changes what a viewer has seen" {
+  set_time_limit(120s)
+  with_cards(() => {
+    var seen = List<Seen>()
+    simulate(() => {
+      first = start_command(run_arguments())
+      for _ in 0..5 {
+        wait(500ms)
+        later = watch()
+        expect later.starts_with(seen)
+        seen = later
+      }
+
+      first.signal(:kill)
+    })
+
+    // The next run has other footage for any number that it wrongly takes to be free.
+    Peers.primary = Incident { fault: :is_down }
+    _ = start_command(run_arguments())
+    wait(7s)
+    later = watch()
+    expect later.starts_with(seen) and later.size > seen.size
+    expect read_file("out/public/high/index.m3u8") == read_file("out/public/low/index.m3u8")
   })
 }
 
