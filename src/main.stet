@@ -1,4 +1,5 @@
-// failover FOLDER --primary URL --backup URL --cards FOLDER --quality NAME:BANDWIDTH...
+// failover run --out FOLDER --primary URL --backup URL --cards FOLDER --quality NAME:BANDWIDTH...
+// failover end --out FOLDER
 //
 // Keeps a live HLS playlist in FOLDER/public growing from two redundant encoders.
 import cli
@@ -15,6 +16,12 @@ import ./transport_stream
 import ./worker { Sources }
 
 // Keeps a live playlist growing from two redundant encoders.
+data Failover { command: Command }
+
+type Command =
+  | run(Options)  // publish until stopped, carrying on from any earlier run
+  | end(Ending)   // tell players that the broadcast is over
+
 data Options {
   out: cli.File,           // the broadcast's folder, whose public/ is for viewers
   primary: cli.Setting,    // the main encoder's list, with QUALITY in place of a quality's name
@@ -25,6 +32,13 @@ data Options {
   card_length: Duration?,  // how long the card plays, if that isn't one segment
   patience: Duration?,     // how late a segment may be, if that isn't one segment
 }
+
+data Ending {
+  out: cli.File,  // the broadcast's folder
+}
+
+Failover is cli.Cli { command as "COMMAND" }
+Ending is cli.Cli { out as "--out FOLDER" }
 
 Options is cli.Cli {
   out as "--out FOLDER"
@@ -99,9 +113,16 @@ fn run(options: Options) {
   with Http = client.new_pool(quiet: true) { worker.run(policy, sources, edit broadcast) }
 }
 
+fn carry_out(command: Command) {
+  match command {
+    :run(options) => run(options)
+    :end(ending) => outlet.end(ending.out.path())
+  }
+}
+
 fn main() -> u8 {
-  options = cli.read<Options>("failover") catch e { return cli.report(e) }
-  run(options) catch e {
+  Failover { command } = cli.read<Failover>("failover") catch e { return cli.report(e) }
+  carry_out(command) catch e {
     return match e {
       BadSetting(bad) => io.report(2, "failover: {system.unquoted_line(bad.message)}")
       Refusal(refusal) => io.report(1, "failover: {refusal.message}")

@@ -191,6 +191,28 @@ test "no crash, power cut or lost call changes what a viewer has seen" {
   })
 }
 
+test "a broadcast is ended once its worker has stopped, and can't be taken up again" {
+  with_cards(() => {
+    expect run_command("end --out cards")
+      == CommandResult { exit_code: 1, stderr: "failover: this folder has no broadcast\n" }
+
+    process = start_command(run_arguments())
+    wait(3s)
+    expect run_command("end --out out").exit_code == 1
+    process.signal(:term)
+    wait(1s)
+
+    list = read_file("out/public/low/index.m3u8") else panic("the worker has run")
+    _ = simulate(() => run_command("end --out out"))
+    expect run_command("end --out out") == CommandResult {}
+    expect run_command(run_arguments())
+      == CommandResult { exit_code: 1, stderr: "failover: this folder's broadcast has ended\n" }
+    for quality in ["high", "low"] {
+      expect read_file("out/public/{quality}/index.m3u8") == list + "#EXT-X-ENDLIST\n"
+    }
+  })
+}
+
 test "a bad setting is refused before anything is written" {
   (from, to, message) = each(
     ("low:800000", "low", "--quality low isn't like"),

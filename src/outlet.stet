@@ -13,35 +13,63 @@ import ./playlists
 import ./switch_log
 import ./timeline { Content, Entry, Timeline }
 
-data State { ladder: Ladder, entries: List<Entry> }
+data State { ladder: Ladder, entries: List<Entry>, has_ended: Bool }
 
 State is Bytes { is_saved = true }
 
-pub type Outlet { folder: Path, ladder: Ladder, pub readonly published: Timeline, _lock: io.Lock }
+pub type Outlet {
+  folder: Path,
+  ladder: Ladder,
+  pub readonly published: Timeline,
+  has_ended: Bool,
+  _lock: io.Lock,
+}
 
 pub table Refusal | message: LogLine {
   busy            | "another worker is using this folder"
   damaged         | "the state file is damaged"
   no_state        | "this folder has public/ but no state file, so it can't be carried on"
+  no_broadcast    | "this folder has no broadcast"
+  ended           | "this folder's broadcast has ended"
   other_ladder    | "this folder's broadcast has other qualities or another segment length"
 }
 
 // Begins a broadcast, or takes up the one that's in the folder.
 pub fn Outlet.open(folder: Path, ladder: Ladder) -> Outlet {
   io.make_folders(folder)
-  lock = io.lock("{folder}/", 0s) catch io.Error { reason: :busy, .. } { fail Refusal.busy }
-  state = load(folder) else State { ladder, entries: [] }
+  lock = take_lock(folder)
+  state = load(folder) else State { ladder, entries: [], has_ended: false }
+  if state.has_ended { fail Refusal.ended }
   if state.ladder != ladder { fail Refusal.other_ladder }
+  restore(folder, state, lock)
+}
+
+// Tells players that nothing more is coming. It's safe to do again.
+pub fn end(folder: Path) {
+  lock = take_lock(folder)
+  state = load(folder) else fail Refusal.no_broadcast
+  _ended = restore(folder, State { ..state, has_ended: true }, lock)
+}
+
+// Writes everything out, since the last run may have been cut off before its state was synced or
+// its lists were written.
+fn restore(folder: Path, state: State, take lock: io.Lock) -> Outlet {
+  claim before Outlet.write_lists(_) { Outlet.save_state returned _ }
 
   published = Timeline.restore(state.entries) else fail Refusal.damaged
-  outlet = Outlet { folder, ladder, published, _lock: lock }
+  outlet = Outlet {
+    folder,
+    ladder: state.ladder,
+    published,
+    has_ended: state.has_ended,
+    _lock: lock,
+  }
 
-  // The last run may have been cut off before its state was synced, or its lists were written.
   outlet.save_state()
-  for quality in ladder.qualities { io.make_folders(outlet.folder_for(quality)) }
+  for quality in state.ladder.qualities { io.make_folders(outlet.folder_for(quality)) }
   outlet.write_lists()
   outlet.write_log()
-  io.save("{folder}/public/index.m3u8", playlists.master(ladder))
+  io.save("{folder}/public/index.m3u8", playlists.master(state.ladder))
   outlet
 }
 
@@ -70,6 +98,10 @@ pub fn Outlet.publish(edit self, content: Content, reason: Str, files: [List<u8>
   if @published.entries[sequence].reason is not none { @write_log() }
 }
 
+fn take_lock(folder: Path) -> io.Lock {
+  io.lock("{folder}/", 0s) catch io.Error { reason: :busy, .. } { fail Refusal.busy }
+}
+
 fn load(folder: Path) -> State? {
   saved = io.read("{folder}/state") catch io.Error { reason: :missing, .. } {
     // Starting again from 0 would replace what viewers have been given.
@@ -89,11 +121,15 @@ fn Outlet.write_files(self, sequence: Size, files: [List<u8>]) {
 }
 
 fn Outlet.save_state(self) {
-  io.save("{@folder}/state", bytes.encode(State { ladder: @ladder, entries: @published.entries }))
+  io.save("{@folder}/state", bytes.encode(State {
+    ladder: @ladder,
+    entries: @published.entries,
+    has_ended: @has_ended,
+  }))
 }
 
 fn Outlet.write_lists(self) {
-  text = playlists.media(@ladder, @published.entries)
+  text = playlists.media(@ladder, @published.entries, @has_ended)
   _ = tasks.map(@ladder.qualities, quality => io.save("{@folder_for(quality)}/index.m3u8", text))
 }
 

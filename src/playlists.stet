@@ -16,7 +16,7 @@ pub fn master(ladder: Ladder) -> Text {
 }
 
 // The list of segments. Each quality has a folder of its own, so they all get this same text.
-pub fn media(ladder: Ladder, entries: [Entry]) -> Text {
+pub fn media(ladder: Ladder, entries: [Entry], has_ended: Bool = false) -> Text {
   var text = """
     #EXTM3U
     #EXT-X-VERSION:3
@@ -37,5 +37,6 @@ pub fn media(ladder: Ladder, entries: [Entry]) -> Text {
     text.add("#EXTINF:{entry.content.length().float_seconds().to_fixed(6)},\n{sequence}.ts\n")
   }
 
+  if has_ended { text.add("#EXT-X-ENDLIST\n") }
   text
 }

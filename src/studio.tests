@@ -66,7 +66,7 @@ fn list_of(slots: [Int]) -> Text {
 pub fn picture(subject: Str, quality: Str) -> Text { "G{quality} {subject}".pad_end(188) }
 
 pub fn run_arguments() -> Text {
-  "--out out --cards cards --quality high:3000000:1280x720 --quality low:800000"
+  "run --out out --cards cards --quality high:3000000:1280x720 --quality low:800000"
     + " --primary {peer_address("primary")}/QUALITY/list.m3u8"
     + " --backup {peer_address("backup")}/QUALITY/list.m3u8"
 }
