@@ -139,15 +139,17 @@ test "a worker that's killed carries on where it was, with no break" {
   })
 }
 
-test "a worker that was away for longer than the encoders' lists go back shows the card" {
+test "a worker that was away for too long shows the card, and then joins close to live" {
   with_cards(() => {
+    Peers.primary = Incident { fault: each(Fault.purges, Fault.healthy) }
+    Peers.backup = Incident { fault: :is_down }
     first = start_command(run_arguments())
     wait(3s)
     first.signal(:kill)
     wait(24s)
     _ = start_command(run_arguments())
     wait(6s)
-    expect story() == "primary -1 0 | card | card | primary 7 8 9 10 11 12 13 14 15"
+    expect story() == "primary -1 0 | card | card | primary 11 12 13 14 15"
   })
 }
 

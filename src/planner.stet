@@ -152,9 +152,12 @@ fn find(
   }
 
   nothing_new: Finding = :trouble(if has_ended { :ended } else { :stalled })
-  offer = offered.first_where(each => each.stretch().is_after(wanted))
-    else offered.last()
-    else return nothing_new
+  newest = offered.last() else return nothing_new
+
+  // After a card there's no reason to be far behind, and the oldest files may already be gone.
+  recent = newest.stretch().end - policy.max_lag() * 2
+  from = if published.on_air() is none { max(wanted, recent) } else { wanted }
+  offer = offered.first_where(each => each.stretch().is_after(from)) else newest
   stretch = offer.stretch()
 
   if published.shown_until is some(edge) {
@@ -168,7 +171,7 @@ fn find(
 
   // An encoder whose clock is ahead stamps old footage as new. Joining it would repeat that, and
   // then shut out the other encoder until real time caught up.
-  lead = offered[offered.size - 1].stretch().end - situation.now
+  lead = newest.stretch().end - situation.now
   if lead > max_clock_lead and published.on_air()?.encoder != encoder {
     return :trouble(:clock_ahead(lead))
   }

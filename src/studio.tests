@@ -15,6 +15,7 @@ pub type Fault =
   | lists_hang
   | low_files_missing
   | files_hang
+  | purges    // deletes each file 10 s after it's made, but goes on listing it
   | restarts  // is down, and then starts its numbers and names over, three slots back
 
 // The fault lasts from the start of slot `from` to the start of slot `until`.
@@ -47,6 +48,8 @@ pub Studio is Peers {
     if from <= slot < until and fault is :low_files_missing and quality == "low" {
       return FakeResponse { status: 404 }
     }
+
+    if fault is :purges and slot < now - 5 { return FakeResponse { status: 404 } }
 
     delay_ms = if from <= slot < until and fault is :files_hang { 20_000 } else { 0 }
     FakeResponse { body: picture("{request.peer} {slot}", quality), delay_ms }
