@@ -123,6 +123,12 @@ pub fn Timeline.time_on_card(self) -> Duration {
 }
 
 pub fn Timeline.accepts(self, content: Content) -> Bool {
+  // The card is always allowed, and so is a real segment that starts where the footage ended.
+  claim if content is :card(_) { result }
+  claim if content is :footage(next) and @shown_until == next.stretch.start {
+    if next.stretch.end - next.stretch.start > 50ms { result }
+  }
+
   :footage(footage) = content else return true
   edge = @shown_until else return true
   footage.stretch.is_after(edge)
