@@ -5,7 +5,8 @@
   are taken as the same moment. Neighboring segments can therefore overlap, or leave out, up to 50 ms.
 - **What tells one stretch of the match from another?** Only its `EXT-X-PROGRAM-DATE-TIME`, since
   numbers and file names start over. The pictures aren't compared, so an encoder that stamps old
-  footage with a new time can get it shown again.
+  footage with a new time can get it shown again. So can one that overwrites a file while its list
+  still gives that name the old time.
 - **When is the broadcast over?** The spec doesn't say. An encoder also ends its list when it's
   restarted, and a published end can't be taken back, so only the operator ends a broadcast.
 
@@ -17,3 +18,27 @@
 5. The list keeps growing: from the other encoder at a matching boundary, or else with the card.
 6. Viewers are never sent to a file that isn't there.
 7. Every break is marked for the player, and every switch has its reason in the log.
+
+## Other rules
+- A broadcast starts at the newest segment, on the primary unless that's down or well behind. A list
+  that has already ended isn't started from. If neither encoder has anything, it starts with the card.
+- The worker stays with the encoder on air while it works, and doesn't go back to the primary.
+- A skip, a bad file, an overlong segment or an ended list brings a switch as soon as the other
+  encoder has the matching segment. A stall or a lost list waits until the segment is overdue.
+- A segment is overdue when the list is a segment plus the patience behind real time. Small delays
+  add up. The card goes out only then, and is repeated at the pace of real time.
+- If the other encoder has no matching boundary, a card goes between the two.
+- Footage comes back where the cards end, but at most twice (a segment plus the patience) behind the
+  encoder's newest. If the encoder hasn't got that far, it comes back with its newest.
+- If one quality lacks a segment or its file, that encoder lacks it in all.
+- A list, or a segment's files, have to arrive within a segment or the patience, whichever is longer.
+  Each may be up to 256 MiB. Files have to be on their list's host, and redirects aren't followed.
+- A file has to be whole MPEG-TS packets, and still be listed for the same moment after it's fetched.
+  Lists that use encryption, byte ranges or fragmented MP4 are treated as lost.
+- An encoder that lists footage from over 5 s in this machine's future isn't switched to.
+- Every card is marked as a break, but a run of cards is one line in the log. Cards have no time stamp.
+- Standard error also says when an encoder's list is lost or back, even if it isn't on air.
+- Nothing is ever removed from the lists or the folder, so the disk has to hold the whole broadcast.
+- The qualities' lists are replaced one by one, so one may be a segment ahead for an instant, or after
+  a crash until the next start.
+- A broadcast's qualities and segment length can't change, and one that has ended can't be resumed.
