@@ -3,7 +3,7 @@ import unix
 import server/scenarios {
   CommandResult, Peers, read_file, run_command, set_disk_fault, start_command, wait,
 }
-import ./studio { Fault, Incident, Seen, Studio, picture, run_arguments, story, watch }
+import ./studio { Fault, Incident, Rig, Seen, Studio, picture, run_arguments, story, watch }
 
 fn with_cards(scene: fn()) {
   (high, low) = (picture("card", "high"), picture("card", "low"))
@@ -24,8 +24,8 @@ with scenarios, Peers = Studio {}
 
 // Runs the worker until slot 9 is out, and returns what it logged.
 fn broadcast(primary: Incident, backup: Incident = Incident {}) -> Text {
-  Peers.primary = primary
-  Peers.backup = backup
+  Peers.primary.incidents = [primary]
+  Peers.backup.incidents = [backup]
   process = start_command(run_arguments())
   wait(21s)
   expect process.exit_code() is none
@@ -84,6 +84,45 @@ test "an encoder that restarts its numbering and repeats itself is joined after 
   })
 }
 
+test "a backup with its own clock and delay takes over at the same moment" {
+  with_cards(() => {
+    Peers.backup = Rig { clock_error: each(-50, 50), delay: 900 }
+    _ = broadcast(Incident { fault: each(Fault.stalls, Fault.low_files_missing), from: 3 })
+    wait(200ms)
+    expect story() == "primary -1 0 1 2 | backup 3 4 5 6 7 8 9"
+  })
+}
+
+test "a backup that's ahead of the primary takes over with nothing left out" {
+  with_cards(() => {
+    Peers.primary = Rig { delay: 3800 }
+    _ = broadcast(Incident { fault: :stalls, from: 3 })
+    expect story() == "primary -3 -2 -1 0 1 2 | backup 3 4 5 6 7 8 9"
+  })
+}
+
+test "a backup with shorter segments takes over at a boundary that both have" {
+  with_cards(() => {
+    Peers.backup = Rig { length: 1000, delay: 200 }
+    _ = broadcast(Incident { fault: :stalls, from: 7 })
+    expect story() == "primary -1 0 1 2 3 4 5 6 | backup 14 15 16 17 18 19"
+  })
+}
+
+test "a card goes between encoders whose boundaries, clocks or delays are too far apart" {
+  (backup, expected) = each(
+    (Rig { offset: 300 }, "card | backup 3 4 5 6 7 8 9"),
+    (Rig { offset: -300 }, "card | backup 4 5 6 7 8 9"),
+    (Rig { clock_error: 51 }, "card | backup 4 5 6 7 8 9"),
+    (Rig { delay: 4200 }, "card | card | backup 3 4 5 6 7"),
+  )
+  with_cards(() => {
+    Peers.backup = backup
+    _ = broadcast(Incident { fault: :stalls, from: 3 })
+    expect story() == "primary -1 0 1 2 | {expected}"
+  })
+}
+
 type Slot = Int where 0 <= it <= 6
 
 data Trouble { fault: Fault, from: Slot, slots: Slot }
@@ -98,8 +137,8 @@ test "whatever the encoders do, the list keeps growing and gets back to the matc
 ) {
   set_time_limit(120s)
   with_cards(() => {
-    Peers.primary = primary.incident()
-    Peers.backup = backup.incident()
+    Peers.primary.incidents = [primary.incident()]
+    Peers.backup.incidents = [backup.incident()]
     _ = start_command(run_arguments())
 
     // A player holds three segments, so it mustn't wait longer than that for the next.
@@ -141,8 +180,8 @@ test "a worker that's killed carries on where it was, with no break" {
 
 test "a worker that was away for too long shows the card, and then joins close to live" {
   with_cards(() => {
-    Peers.primary = Incident { fault: each(Fault.purges, Fault.healthy) }
-    Peers.backup = Incident { fault: :is_down }
+    Peers.primary.incidents = [Incident { fault: each(Fault.purges, Fault.healthy) }]
+    Peers.backup.incidents = [Incident { fault: :is_down }]
     first = start_command(run_arguments())
     wait(3s)
     first.signal(:kill)
@@ -184,7 +223,7 @@ test "no crash, power cut or lost call changes what a viewer has seen" {
     })
 
     // The next run has other footage for any number that it wrongly takes to be free.
-    Peers.primary = Incident { fault: :is_down }
+    Peers.primary.incidents = [Incident { fault: :is_down }]
     _ = start_command(run_arguments())
     wait(7s)
     later = watch()

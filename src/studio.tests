@@ -1,5 +1,6 @@
-// Two fake encoders, and a viewer who checks what's published. The match is cut into slots of 2 s,
-// with slot 0 at kick-off, which is when a scene starts. Each file says what it's a picture of.
+// Two fake encoders, and a viewer who checks what's published. Each encoder cuts the match into
+// slots, by default of 2 s with slot 0 at kick-off, which is when a scene starts. Each file says
+// what it's a picture of, so the viewer needn't trust the stamps. Times are in milliseconds.
 import time
 import server/scenarios { FakeResponse, PeerRequest, Peers, peer_address, read_file }
 import ./samples { at, kick_off }
@@ -15,52 +16,70 @@ pub type Fault =
   | lists_hang
   | low_files_missing
   | files_hang
-  | purges    // deletes each file 10 s after it's made, but goes on listing it
+  | purges    // deletes each file five slots after it's made, but goes on listing it
   | restarts  // is down, and then starts its numbers and names over, three slots back
 
 // The fault lasts from the start of slot `from` to the start of slot `until`.
 pub data Incident { fault: Fault = :healthy, from: Int = 0, until: Int = 1000 }
 
-pub shared type Studio { pub primary: Incident = Incident {}, pub backup: Incident = Incident {} }
+// One encoder. Its incidents may overlap.
+pub data Rig {
+  incidents: List<Incident> = [],
+  length: Int = 2000,    // of a slot
+  offset: Int = 0,       // when its slot 0 starts
+  clock_error: Int = 0,  // what it adds to each time stamp
+  delay: Int = 0,        // from the end of a slot until it's listed
+}
+
+fn Rig.start(self, slot: Int) -> Int { @offset + slot * @length }
+
+fn Rig.has(self, fault: Fault, slot: Int) -> Bool {
+  @incidents.any(incident => incident.fault == fault and incident.from <= slot < incident.until)
+}
+
+pub shared type Studio { pub primary: Rig = Rig {}, pub backup: Rig = Rig {} }
 
 pub Studio is Peers {
   fn respond(edit self, request: PeerRequest) -> FakeResponse {
     ["GET", quality, name] = request.route else return FakeResponse { status: 404 }
-    Incident { fault, from, until } = if request.peer == "primary" { @primary } else { @backup }
-    now = (request.at - kick_off) / 2s
-    is_during = from <= now < until
-    if is_during and fault is :is_down | :restarts { return FakeResponse { status: 503 } }
+    rig = if request.peer == "primary" { @primary } else { @backup }
+    now = ((request.at - kick_off).ms() - rig.offset - rig.delay).floor_div(rig.length)
+    if rig.has(:is_down, now) or rig.has(:restarts, now) { return FakeResponse { status: 503 } }
 
-    has_restarted = fault is :restarts and now >= until
-    has_hole = fault is :stalls or (fault is :low_stalls and quality == "low")
+    restarts = rig.incidents.filter(each => each.fault is :restarts and now >= each.until)
     var slots = List<Int>()
-    for slot in (if has_restarted { until - 3 } else { -window })..now {
-      if not (has_hole and from <= slot < until) { slots.push(slot) }
+    for slot in (restarts.map(restart => restart.until - 3).max() else -window)..now {
+      has_hole = rig.has(:stalls, slot) or (rig.has(:low_stalls, slot) and quality == "low")
+      if not has_hole { slots.push(slot) }
     }
 
     if name == "list.m3u8" {
-      delay_ms = if is_during and fault is :lists_hang { 20_000 } else { 0 }
-      return FakeResponse { body: list_of(slots), delay_ms }
+      delay_ms = if rig.has(:lists_hang, now) { 20_000 } else { 0 }
+      return FakeResponse { body: rig.list_of(slots), delay_ms }
     }
 
     slot = slots.get(name.trim_suffix(".ts").to_int() else -1)
       else return FakeResponse { status: 404 }
-    if from <= slot < until and fault is :low_files_missing and quality == "low" {
+    if rig.has(:low_files_missing, slot) and quality == "low" {
       return FakeResponse { status: 404 }
     }
 
-    if fault is :purges and slot < now - 5 { return FakeResponse { status: 404 } }
+    if rig.incidents.any(each => each.fault is :purges) and slot < now - 5 {
+      return FakeResponse { status: 404 }
+    }
 
-    delay_ms = if from <= slot < until and fault is :files_hang { 20_000 } else { 0 }
-    FakeResponse { body: picture("{request.peer} {slot}", quality), delay_ms }
+    delay_ms = if rig.has(:files_hang, slot) { 20_000 } else { 0 }
+    subject = "{request.peer} {slot} {rig.start(slot)} {rig.length} {rig.clock_error}"
+    FakeResponse { body: picture(subject, quality), delay_ms }
   }
 }
 
-fn list_of(slots: [Int]) -> Text {
+fn Rig.list_of(self, slots: [Int]) -> Text {
   first = max(slots.size - window, 0)
   var text = "#EXTM3U\n#EXT-X-TARGETDURATION:2\n#EXT-X-MEDIA-SEQUENCE:{first}\n"
   for number in first..slots.size {
-    text.add("#EXT-X-PROGRAM-DATE-TIME:{at(2000 * slots[number])}\n#EXTINF:2.0,\n{number}.ts\n")
+    text.add("#EXT-X-PROGRAM-DATE-TIME:{at(@start(slots[number]) + @clock_error)}\n")
+    text.add("#EXTINF:{F64(@length) / 1000.0},\n{number}.ts\n")
   }
 
   text
@@ -75,14 +94,21 @@ pub fn run_arguments() -> Text {
 }
 
 // One segment as a viewer gets it. `source` is an encoder's name or "card".
-pub data Seen { source: Text, slot: Int?, follows_break: Bool }
+pub data Seen { source: Text, slot: Int?, length: Int, follows_break: Bool }
+
+fn number_in(word: Str) -> Int { word.to_int() else panic("{word} isn't a number") }
 
 // Plays one quality's list, and checks the rules that concern it.
 fn play(quality: Str) -> List<Seen> {
-  var seen = List<Seen>(), follows_break = false, stamp: Moment? = none, latest: Int? = none
+  var seen = List<Seen>(), shown_until: Int? = none
+  var follows_break = false, stamp: Moment? = none, length = 0
   for line in (read_file("out/public/{quality}/index.m3u8") else "").lines() {
     if line == "#EXT-X-DISCONTINUITY" { follows_break = true }
     if line.strip_prefix("#EXT-X-PROGRAM-DATE-TIME:") is some(text) { stamp = time.parse(text) }
+    if line.strip_prefix("#EXTINF:") is some(text) {
+      length = number_in(text.trim_suffix("000,").replace(".", ""))
+    }
+
     if line.starts_with("#") { continue }
 
     expect line == "{seen.size}.ts"
@@ -90,12 +116,15 @@ fn play(quality: Str) -> List<Seen> {
       (read_file("out/public/{quality}/{line}") else panic("{line} is missing")).words().list()
     expect words[0] == "G{quality}"
 
-    segment = Seen { source: words[1], slot: words.get(2)?.to_int(), follows_break }
-    if segment.slot is some(slot) {
-      expect stamp == at(2000 * slot)
-      if latest is some(shown) { expect slot > shown }
-      if seen.last()?.slot is some(previous) { expect slot == previous + 1 }
-      latest = slot
+    segment = Seen { source: words[1], slot: words.get(2)?.to_int(), length, follows_break }
+    if segment.slot is not none {
+      start = number_in(words[3])
+      expect length == number_in(words[4]) and stamp == at(start + number_in(words[5]))
+      if shown_until is some(edge) { expect start >= edge }
+      if seen.last()?.slot is not none { expect start == shown_until }
+      shown_until = start + length
+    } else {
+      expect stamp is none
     }
 
     if seen.last() is some(previous)
@@ -104,7 +133,7 @@ fn play(quality: Str) -> List<Seen> {
     }
 
     seen.push(segment)
-    follows_break = false
+    (follows_break, stamp, length) = (false, none, 0)
   }
 
   seen
@@ -114,6 +143,7 @@ fn play(quality: Str) -> List<Seen> {
 pub fn watch() -> List<Seen> {
   (high, low) = (play(qualities[0]), play(qualities[1]))
   expect high.starts_with(low) or low.starts_with(high)
+  expect (high.size - low.size).abs() <= 1
   if high.size > low.size { high } else { low }
 }
 
