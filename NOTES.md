@@ -16,6 +16,8 @@
 3. All qualities switch at the same moment.
 4. Viewers never see a stretch of the match twice, even when an encoder restarts its numbering.
 5. The list keeps growing: from the other encoder at a matching boundary, or else with the card.
+   Whatever the encoders do, it stands still for at most a segment, plus the patience, plus the longer
+   of the two. That's three segments by default.
 6. Viewers are never sent to a file that isn't there.
 7. Every break is marked for the player, and every switch has its reason in the log.
 
@@ -33,7 +35,10 @@
 - If one quality lacks a segment or its file, that encoder lacks it in all.
 - A list, or a segment's files, have to arrive within a segment or the patience, whichever is longer.
   Each may be up to 256 MiB. Files have to be on their list's host, and redirects aren't followed.
-- A file has to be whole MPEG-TS packets, and still be listed for the same moment after it's fetched.
+- If a fetch is still running when its segment is overdue, the other encoder's is started beside it,
+  and is used only if the first fails. Any fetch is given up 200 ms before rule 5's limit, to leave
+  time to write the card.
+ MPEG-TS packets, and still be listed for the same moment after it's fetched.
   Lists that use encryption, byte ranges or fragmented MP4 are treated as lost.
 - An encoder that lists footage from over 5 s in this machine's future isn't switched to.
 - Every card is marked as a break, but a run of cards is one line in the log. Cards have no time stamp.

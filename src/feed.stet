@@ -50,8 +50,8 @@ pub fn Feed.poll(self) -> Report {
 }
 
 // Returns the offer's file in every quality, or fails if any one of them can't be had in time.
-pub fn Feed.fetch(self, offer: Offer) -> List<List<u8>> {
-  tasks.limit_waits(@time_limit, () => {
+pub fn Feed.fetch(self, offer: Offer, time_left: Duration) -> List<List<u8>> {
+  tasks.limit_waits(min(@time_limit, time_left), () => {
     tasks.map_index(@lists.size, index => @fetch_file(@lists[index], offer.segments[index]))
   })
 }

@@ -20,7 +20,7 @@ const video = "G".repeat(188)
 // Fetches the segment that starts at kick-off, and says what went wrong.
 fn fetch_problem(uri: Str, replies: [web.SendResult]) -> Text? {
   with Http = web.FakeHttp { replies } {
-    _ = one_quality().fetch(offer_of(uri)) catch problem { return problem.text }
+    _ = one_quality().fetch(offer_of(uri), 2s) catch problem { return problem.text }
   }
 
   none
@@ -31,7 +31,7 @@ test "a poll and a fetch go to the list, and to the file beside it" {
   var http = web.FakeHttp { replies: [list, web.reply(200, video), list] }
   with Http = edit http {
     :listed(offered, false) = one_quality().poll() else panic("the list is fine")
-    expect one_quality().fetch(offered[0]) == [concat([video])]
+    expect one_quality().fetch(offered[0], 2s) == [concat([video])]
   }
 
   expect http.sent.map(request => request.url)[..2]

@@ -86,10 +86,7 @@ fn open_feed(encoder: Encoder, address: cli.Setting, policy: Policy) -> Feed {
   }
 
   template = settings.parse_url(address.setting()) else fail bad_address
-
-  // An encoder that takes longer to send a segment than to play it can't keep up.
-  time_limit = max(policy.ladder.target(), policy.patience)
-  Feed.new(encoder, template, policy.ladder, time_limit) else fail bad_address
+  Feed.new(encoder, template, policy.ladder, policy.fetch_limit()) else fail bad_address
 }
 
 // The cards are read at the start, so that a missing one isn't discovered during an outage.

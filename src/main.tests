@@ -3,7 +3,7 @@ import unix
 import server/scenarios {
   CommandResult, Peers, read_file, run_command, set_disk_fault, start_command, wait,
 }
-import ./studio { Fault, Incident, Rig, Seen, Studio, picture, run_arguments, story, watch }
+import ./studio { Fault, Incident, Rig, Seen, Studio, follow, picture, run_arguments, story, watch }
 
 fn with_cards(scene: fn()) {
   (high, low) = (picture("card", "high"), picture("card", "low"))
@@ -123,6 +123,42 @@ test "a card goes between encoders whose boundaries, clocks or delays are too fa
   })
 }
 
+// An encoder that has these faults in slot 3 alone.
+fn in_slot_3(faults: [Fault]) -> Rig {
+  Rig { incidents: faults.map(fault => Incident { fault, from: 3, until: 4 }) }
+}
+
+// A player holds three segments, so it mustn't wait longer than that for the next.
+const player_buffer = 6s
+
+test "a segment that's listed just before it's overdue can't hold up the list" {
+  (primary, backup, expected) = each(
+    (Fault.files_hang, Fault.files_hang, "| card | primary 4 5 6"),
+    (Fault.files_hang, Fault.healthy, "| backup 3 4 5 6"),
+    (Fault.files_hang, Fault.files_slow, "| backup 3 4 5 6"),
+    (Fault.files_slow, Fault.files_hang, "3 4 5 6"),
+    (Fault.files_slow, Fault.files_slow, "3 4 5 6"),
+    (Fault.files_slow, Fault.healthy, "3 4 5 6"),
+  )
+  with_cards(() => {
+    Peers.primary = in_slot_3([:runs_late, primary])
+    Peers.backup = in_slot_3([backup])
+    _ = start_command(run_arguments())
+    expect follow(15s) <= player_buffer
+    expect story() == "primary -1 0 1 2 {expected}"
+  })
+}
+
+test "a segment that the backup lists after it's overdue can't hold up the list" {
+  with_cards(() => {
+    Peers.primary = in_slot_3([:runs_late, :files_hang])
+    Peers.backup = Rig { ..in_slot_3([:files_hang]), delay: 2800 }
+    _ = start_command(run_arguments())
+    expect follow(15s) <= player_buffer
+    expect story() == "primary -1 0 1 2 | card | primary 4 5 6"
+  })
+}
+
 type Slot = Int where 0 <= it <= 6
 
 data Trouble { fault: Fault, from: Slot, slots: Slot }
@@ -141,14 +177,8 @@ test "whatever the encoders do, the list keeps growing and gets back to the matc
     Peers.backup.incidents = [backup.incident()]
     _ = start_command(run_arguments())
 
-    // A player holds three segments, so it mustn't wait longer than that for the next.
-    var seen = watch()
-    for _ in 0..6 {
-      wait(6s)
-      later = watch()
-      expect later.starts_with(seen) and later.size > seen.size
-      seen = later
-    }
+    expect follow(36s) <= player_buffer
+    seen = watch()
 
     // By now both have recovered, and slot 16 is out. The list is as long as the time that's
     // passed.

@@ -2,20 +2,37 @@
 import ./timeline { Entry }
 
 pub type Pace {
-  level_at: MonotonicTime,  // when the end of the list was, or would have been, live
+  pub readonly grew_at: MonotonicTime,  // when the latest entry was published, or this run began
+  level_at: MonotonicTime,              // when the end of the list was, or would have been, live
   max_lag: Duration,
 }
+  claim @level_at <= @grew_at
 
-pub fn Pace.new(now: MonotonicTime, max_lag: Duration) -> Pace { Pace { level_at: now, max_lag } }
+pub fn Pace.new(now: MonotonicTime, max_lag: Duration) -> Pace {
+  Pace { grew_at: now, level_at: now, max_lag }
+}
 
-pub fn Pace.lag(self, now: MonotonicTime) -> Duration { now - @level_at }
+pub fn Pace.lag(self, now: MonotonicTime) -> Duration {
+  // No run of early segments buys time for the list to stand still.
+  claim result >= now - @grew_at
+
+  now - @level_at
+}
 
 // When the next entry is overdue.
-pub fn Pace.deadline(self) -> MonotonicTime { @level_at + @max_lag }
+pub fn Pace.deadline(self) -> MonotonicTime {
+  claim result <= @grew_at + @max_lag
+
+  @level_at + @max_lag
+}
 
 // Notes an entry that has just been published. An entry only makes up for its own length, so an
 // encoder that's a little late every time misses the deadline in the end.
 pub fn Pace.record(edit self, entry: Entry, now: MonotonicTime) {
+  claim @grew_at == now
+
+  @grew_at = now
+
   // Each encoder has its own delay, so the measure starts over at a switch.
   if entry.content is :footage(_) and entry.reason is not none {
     @level_at = now

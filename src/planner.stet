@@ -61,6 +61,17 @@ table Trouble.may_pass(self) -> Bool {
 // The lag at which the next segment is overdue: it takes its own length to make, and may be late.
 pub fn Policy.max_lag(self) -> Duration { @ladder.target() + @patience }
 
+// An encoder that takes longer to send a segment than to play it can't keep up.
+pub fn Policy.fetch_limit(self) -> Duration { max(@ladder.target(), @patience) }
+
+// The longest that viewers wait for an entry: until it's overdue, and then for one fetch.
+pub fn Policy.max_standstill(self) -> Duration {
+  // A player holds three segments, and runs dry only if the operator asks for more patience.
+  claim if @patience <= @ladder.target() { result <= @ladder.target() * 3 }
+
+  @max_lag() + @fetch_limit()
+}
+
 fn Situation.report(self, encoder: Encoder) -> read Report {
   match encoder {
     :primary => @primary
@@ -69,7 +80,7 @@ fn Situation.report(self, encoder: Encoder) -> read Report {
 }
 
 pub fn next_move(policy: Policy, published: Timeline, situation: Situation) -> Move {
-  // The list never stands still past its deadline.
+  // There's no more waiting once the segment is overdue.
   claim if situation.lag >= policy.max_lag() { result is not :wait }
 
   // The timeline takes whatever footage is chosen.

@@ -2,7 +2,7 @@
 // slots, by default of 2 s with slot 0 at kick-off, which is when a scene starts. Each file says
 // what it's a picture of, so the viewer needn't trust the stamps. Times are in milliseconds.
 import time
-import server/scenarios { FakeResponse, PeerRequest, Peers, peer_address, read_file }
+import server/scenarios { FakeResponse, PeerRequest, Peers, peer_address, read_file, wait }
 import ./samples { at, kick_off }
 
 const qualities: List<Text> = ["high", "low"]
@@ -12,12 +12,14 @@ pub type Fault =
   | healthy
   | stalls      // makes nothing, and later carries on with a hole in its list
   | low_stalls  // the same, in one quality
+  | runs_late   // lists each segment 1.4 s late
   | is_down
   | lists_hang
   | low_files_missing
   | files_hang
-  | purges    // deletes each file five slots after it's made, but goes on listing it
-  | restarts  // is down, and then starts its numbers and names over, three slots back
+  | files_slow  // takes 1.5 s to send each file
+  | purges      // deletes each file five slots after it's made, but goes on listing it
+  | restarts    // is down, and then starts its numbers and names over, three slots back
 
 // The fault lasts from the start of slot `from` to the start of slot `until`.
 pub data Incident { fault: Fault = :healthy, from: Int = 0, until: Int = 1000 }
@@ -43,12 +45,14 @@ pub Studio is Peers {
   fn respond(edit self, request: PeerRequest) -> FakeResponse {
     ["GET", quality, name] = request.route else return FakeResponse { status: 404 }
     rig = if request.peer == "primary" { @primary } else { @backup }
-    now = ((request.at - kick_off).ms() - rig.offset - rig.delay).floor_div(rig.length)
+    made_until = (request.at - kick_off).ms() - rig.delay
+    now = (made_until - rig.offset).floor_div(rig.length)
     if rig.has(:is_down, now) or rig.has(:restarts, now) { return FakeResponse { status: 503 } }
 
     restarts = rig.incidents.filter(each => each.fault is :restarts and now >= each.until)
     var slots = List<Int>()
     for slot in (restarts.map(restart => restart.until - 3).max() else -window)..now {
+      if rig.has(:runs_late, slot) and made_until < rig.start(slot + 1) + 1400 { break }
       has_hole = rig.has(:stalls, slot) or (rig.has(:low_stalls, slot) and quality == "low")
       if not has_hole { slots.push(slot) }
     }
@@ -68,7 +72,14 @@ pub Studio is Peers {
       return FakeResponse { status: 404 }
     }
 
-    delay_ms = if rig.has(:files_hang, slot) { 20_000 } else { 0 }
+    delay_ms = if rig.has(:files_hang, slot) {
+      20_000
+    } else if rig.has(:files_slow, slot) {
+      1500
+    } else {
+      0
+    }
+
     subject = "{request.peer} {slot} {rig.start(slot)} {rig.length} {rig.clock_error}"
     FakeResponse { body: picture(subject, quality), delay_ms }
   }
@@ -96,13 +107,15 @@ pub fn run_arguments() -> Text {
 // One segment as a viewer gets it. `source` is an encoder's name or "card".
 pub data Seen { source: Text, slot: Int?, length: Int, follows_break: Bool }
 
+fn list_text(quality: Str) -> Text { read_file("out/public/{quality}/index.m3u8") else "" }
+
 fn number_in(word: Str) -> Int { word.to_int() else panic("{word} isn't a number") }
 
 // Plays one quality's list, and checks the rules that concern it.
 fn play(quality: Str) -> List<Seen> {
   var seen = List<Seen>(), shown_until: Int? = none
   var follows_break = false, stamp: Moment? = none, length = 0
-  for line in (read_file("out/public/{quality}/index.m3u8") else "").lines() {
+  for line in list_text(quality).lines() {
     if line == "#EXT-X-DISCONTINUITY" { follows_break = true }
     if line.strip_prefix("#EXT-X-PROGRAM-DATE-TIME:") is some(text) { stamp = time.parse(text) }
     if line.strip_prefix("#EXTINF:") is some(text) {
@@ -145,6 +158,30 @@ pub fn watch() -> List<Seen> {
   expect high.starts_with(low) or low.starts_with(high)
   expect (high.size - low.size).abs() <= 1
   if high.size > low.size { high } else { low }
+}
+
+// Follows the broadcast for a while, and returns the longest time for which any quality's list
+// stood still, to within 20 ms. What a viewer has been given mustn't change meanwhile.
+pub fn follow(duration: Duration) -> Duration {
+  started = scenarios.now()
+  var seen = watch(), longest = 0
+  var lists = qualities.map(quality => (list_text(quality), started))
+  while scenarios.now() - started < duration.ms() {
+    wait(20ms)
+    for index, quality in qualities {
+      (earlier, grew_at) = lists[index]
+      longest = max(longest, scenarios.now() - grew_at)
+      text = list_text(quality)
+      if text == earlier { continue }
+
+      later = watch()
+      expect text.starts_with(earlier) and later.starts_with(seen)
+      seen = later
+      lists[index] = (text, scenarios.now())
+    }
+  }
+
+  1ms * longest
 }
 
 // Sums up a broadcast as in "primary 0 1 | backup 2 | card", with a bar at each break.

@@ -3,13 +3,17 @@
 import system
 import tasks
 import ./feed { Feed }
+import ./offers { Offer }
 import ./outlet { Outlet }
 import ./pace { Pace }
 import ./planner { Policy, Report, Situation }
 import ./switch_log
-import ./timeline { Content, Encoder }
+import ./timeline { Content, Encoder, Timeline }
 
 const polls_per_segment = 4
+
+// A fetch is given up this long before an entry has to be out, so that the card can be written.
+const time_to_write = 200ms
 
 pub data Sources {
   primary: Feed,
@@ -42,6 +46,8 @@ fn Reports.post_count(self) -> Int { @posts }
 
 // Publishes until it's canceled, or fails because the output can't be written.
 pub fn run(policy: Policy, sources: Sources, edit outlet: Outlet) {
+  claim never uses Feed.fetch except [fetch]
+
   interval = policy.ladder.target() / polls_per_segment
   with Board = Reports {} {
     tasks.cancel_when(
@@ -77,17 +83,11 @@ fn keep_publishing(policy: Policy, sources: Sources, edit outlet: Outlet) {
   var pace = Pace.new(Clock.monotonic(), policy.max_lag())
 
   // A failed fetch stands in for its encoder's report until the other encoder has had its turn.
-  var failed_fetches = Map<Encoder, Report>()
+  var failed_fetches = Map<Encoder, Report>(), spare: Fetch? = none
   while not tasks.is_canceled() {
     seen = Board.post_count()
-    situation = Situation {
-      primary: failed_fetches.get(:primary) else Board.latest(:primary),
-      backup: failed_fetches.get(:backup) else Board.latest(:backup),
-      lag: pace.lag(Clock.monotonic()),
-      now: Clock.now(),
-    }
-
-    match planner.next_move(policy, outlet.published, situation) {
+    fetched_early = spare.take()
+    match planner.next_move(policy, outlet.published, situation(pace, failed_fetches)) {
       :wait => {
         _ = posted.wait_until(pace.deadline() - Clock.monotonic(), () => Board.post_count() != seen)
         failed_fetches.clear()
@@ -95,16 +95,92 @@ fn keep_publishing(policy: Policy, sources: Sources, edit outlet: Outlet) {
       :card(reason) =>
         publish(edit outlet, edit pace, :card(policy.card_length), reason, sources.cards)
       :footage(offer, reason) => {
-        files = sources.feed(offer.encoder).fetch(offer) catch problem {
-          failed_fetches[offer.encoder] = :no_file(problem.text)
-          continue
+        (chosen, other) = match take fetched_early {
+          some(early) if early.offer == offer => (early, none)
+          else => fetch_with_spare(policy, sources, outlet.published, pace, failed_fetches, offer)
         }
 
-        publish(edit outlet, edit pace, :footage(offer.footage()), reason, files)
-        failed_fetches.clear()
+        match chosen.outcome {
+          :files(files) => {
+            publish(edit outlet, edit pace, :footage(offer.footage()), reason, files)
+            failed_fetches.clear()
+          }
+          :problem(why) => {
+            failed_fetches[offer.encoder] = :no_file(why)
+            spare = other
+          }
+        }
       }
     }
   }
+}
+
+fn situation(pace: Pace, failed_fetches: Map<Encoder, Report>) -> Situation {
+  Situation {
+    primary: failed_fetches.get(:primary) else Board.latest(:primary),
+    backup: failed_fetches.get(:backup) else Board.latest(:backup),
+    lag: pace.lag(Clock.monotonic()),
+    now: Clock.now(),
+  }
+}
+
+data Fetch { offer: Offer, outcome: Outcome }
+
+type Outcome = files(List<List<u8>>) | problem(Text)
+
+// Once a segment is overdue there's no time for one fetch after another. So if this one is still
+// running then, whatever would be chosen in its place is fetched beside it, as a spare.
+fn fetch_with_spare(
+  policy: Policy,
+  sources: Sources,
+  published: Timeline,
+  pace: Pace,
+  failed_fetches: Map<Encoder, Report>,
+  offer: Offer,
+) -> (Fetch, Fetch?) {
+  tasks.all(
+    () => {
+      chosen = fetch(policy, sources, pace, offer)
+      if chosen.outcome is :files(_) or Clock.monotonic() < pace.deadline() {
+        tasks.cancel_siblings()
+      }
+
+      chosen
+    },
+    () => fetch_spare(policy, sources, published, pace, copy failed_fetches, offer.encoder),
+  )
+}
+
+fn fetch_spare(
+  policy: Policy,
+  sources: Sources,
+  published: Timeline,
+  pace: Pace,
+  take failed_fetches: Map<Encoder, Report>,
+  slow: Encoder,
+) -> Fetch? {
+  if tasks.sleep(pace.deadline() - Clock.monotonic()) is not :woke { return none }
+
+  failed_fetches[slow] = :no_file("it's taking too long")
+  move = planner.next_move(policy, published, situation(pace, failed_fetches))
+  if move is :footage(offer, _) { fetch(policy, sources, pace, offer) } else { none }
+}
+
+fn fetch(policy: Policy, sources: Sources, pace: Pace, offer: Offer) -> Fetch {
+  claim before Feed.fetch(_, _, allowed) { last time_left(policy, pace) returned allowed }
+
+  files = sources.feed(offer.encoder).fetch(offer, time_left(policy, pace)) catch problem {
+    return Fetch { offer, outcome: :problem(problem.text) }
+  }
+
+  Fetch { offer, outcome: :files(files) }
+}
+
+fn time_left(policy: Policy, pace: Pace) -> Duration {
+  // However many fetches came before it, a fetch is given no time past the longest standstill.
+  claim last Clock.monotonic returned now and result <= pace.grew_at + policy.max_standstill() - now
+
+  pace.grew_at + policy.max_standstill() - time_to_write - Clock.monotonic()
 }
 
 fn publish(edit outlet: Outlet, edit pace: Pace, content: Content, reason: Str, files: [List<u8>]) {
