@@ -44,6 +44,7 @@ test "when the primary fails, the backup takes over at the same moment and stays
   (fault, reason) = each(
     (Fault.stalls, "stalled"),
     (Fault.low_stalls, "stalled"),
+    (Fault.ends, "ended its list"),
     (Fault.low_files_missing, "has a file that can't be fetched (low: HTTP status 404)"),
     (Fault.files_hang, "has a file that can't be fetched (high: it took too long)"),
   )
@@ -184,12 +185,99 @@ test "whatever the encoders do, the list keeps growing and gets back to the matc
     // passed.
     expect seen[seen.size - 1].slot == 16
     expect 16 <= seen.size <= 20
-    for i in 1..seen.size {
-      (from, to) = (seen[i - 1].source, seen[i].source)
-      if from != to {
-        expect switches().any(line => line.starts_with("segment {i}: {from} -> {to}: "))
-      }
+    check_log(seen)
+  })
+}
+
+// The log has a line for the start and for each break that isn't between cards, and no other.
+fn check_log(seen: [Seen]) {
+  var expected: List<Text> = ["segment 0: start -> {seen[0].source}: "]
+  for i in 1..seen.size {
+    (from, to) = (seen[i - 1].source, seen[i].source)
+    if seen[i].follows_break and not (from == "card" and to == "card") {
+      expected.push("segment {i}: {from} -> {to}: ")
     }
+  }
+
+  lines = switches()
+  expect lines.size == expected.size
+  for i, line in lines {
+    expect line.starts_with(expected[i]) and line.size > expected[i].size
+  }
+}
+
+type Troubles = List<Trouble> where it.size <= 3
+
+table Cut | length: Int | offset: Int {
+  even    | 2000        | 0
+  odd     | 2000        | 1000
+  short   | 1000        | 0
+  shifted | 2000        | 700
+}
+
+// The clocks differ by less than the cuts do. Otherwise one could hide the other, and the stamps
+// would call old footage new, which the worker can't see (NOTES.md).
+table Stamps | error: Int {
+  exact      | 0
+  fast       | 30
+  slow       | -20
+  wrong      | 200
+}
+
+type Delay = Int where 0 <= it <= 60  // in tenths of a second
+
+data Setup { cut: Cut, stamps: Stamps, delay: Delay, troubles: Troubles }
+
+fn Setup.rig(self) -> Rig {
+  Rig {
+    incidents: @troubles.map(trouble => trouble.incident()),
+    length: @cut.length,
+    offset: @cut.offset,
+    clock_error: @stamps.error,
+    delay: 100 * @delay,
+  }
+}
+
+test "encoders that differ in every way, each with several faults, keep the list growing" (
+  first: Setup,
+  second: Setup,
+) {
+  set_time_limit(120s)
+  (primary, backup) = (first.rig(), second.rig())
+  with_cards(() => {
+    (Peers.primary, Peers.backup) = (primary, backup)
+    _ = start_command(run_arguments())
+    expect follow(46s) <= player_buffer
+
+    // Both have recovered, and viewers are within a segment and a poll of the one that's on air.
+    seen = watch()
+    last = seen[seen.size - 1]
+    on_air = if last.source == "primary" { primary } else { backup }
+    expect last.slot is some(slot) and on_air.start(slot + 2) + on_air.delay + 600 >= 46_000
+    expect 38_000 <= seen.sum(segment => segment.length) <= 54_000
+    check_log(seen)
+  })
+}
+
+type ShortDelay = Int where 0 <= it <= 13  // with a poll, this is still within the patience
+type SmallError = Int where -50 <= it <= 50
+
+test "the card is never shown while the backup has each matching segment in time" (
+  troubles: Troubles,
+  delays: (ShortDelay, ShortDelay),
+  clock_error: SmallError,
+) {
+  set_time_limit(120s)
+  faulty = Setup { cut: :even, stamps: :exact, delay: delays.0, troubles }.rig()
+  healthy = Rig { clock_error, delay: 100 * delays.1 }
+  with_cards(() => {
+    (Peers.primary, Peers.backup) = (faulty, healthy)
+    _ = start_command(run_arguments())
+    expect follow(30s) <= player_buffer
+
+    seen = watch()
+    expect seen.all(segment => segment.source != "card") and seen[seen.size - 1].slot == 13
+    check_log(seen)
   })
 }
 

@@ -13,6 +13,7 @@ pub type Fault =
   | stalls      // makes nothing, and later carries on with a hole in its list
   | low_stalls  // the same, in one quality
   | runs_late   // lists each segment 1.4 s late
+  | ends        // ends its list and makes nothing, and later carries on with a hole
   | is_down
   | lists_hang
   | low_files_missing
@@ -33,7 +34,7 @@ pub data Rig {
   delay: Int = 0,        // from the end of a slot until it's listed
 }
 
-fn Rig.start(self, slot: Int) -> Int { @offset + slot * @length }
+pub fn Rig.start(self, slot: Int) -> Int { @offset + slot * @length }
 
 fn Rig.has(self, fault: Fault, slot: Int) -> Bool {
   @incidents.any(incident => incident.fault == fault and incident.from <= slot < incident.until)
@@ -53,13 +54,16 @@ pub Studio is Peers {
     var slots = List<Int>()
     for slot in (restarts.map(restart => restart.until - 3).max() else -window)..now {
       if rig.has(:runs_late, slot) and made_until < rig.start(slot + 1) + 1400 { break }
-      has_hole = rig.has(:stalls, slot) or (rig.has(:low_stalls, slot) and quality == "low")
+      has_hole = rig.has(:stalls, slot)
+        or rig.has(:ends, slot)
+        or (rig.has(:low_stalls, slot) and quality == "low")
       if not has_hole { slots.push(slot) }
     }
 
     if name == "list.m3u8" {
       delay_ms = if rig.has(:lists_hang, now) { 20_000 } else { 0 }
-      return FakeResponse { body: rig.list_of(slots), delay_ms }
+      end = if rig.has(:ends, now) { "#EXT-X-ENDLIST\n" } else { "" }
+      return FakeResponse { body: rig.list_of(slots) + end, delay_ms }
     }
 
     slot = slots.get(name.trim_suffix(".ts").to_int() else -1)
