@@ -46,6 +46,19 @@ test "a poll says what's wrong with a list" {
   }
 }
 
+test "a poll says that the list has ended if any quality's has" {
+  ended = [each(false, true), each(false, true)]
+  replies = ended.map(is_over => {
+    web.reply(200, "#EXTM3U\n{entry(0, "0.ts")}{if is_over { "#EXT-X-ENDLIST" } else { "" }}")
+  })
+
+  source = Feed.new(:primary, "https://a.example/QUALITY.m3u8", two_qualities(), 2s)
+    else panic("it's valid")
+  with Http = web.FakeHttp { replies } {
+    expect source.poll() is :listed(_, has_ended) and has_ended == (ended[0] or ended[1])
+  }
+}
+
 test "a file that's missing, broken or elsewhere is refused" {
   expect fetch_problem("0.ts", [web.reply(404)]) == "high: HTTP status 404"
   expect fetch_problem("0.ts", [web.reply(200, "Gone")]) == "high: it isn't a whole MPEG-TS file"

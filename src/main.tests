@@ -1,7 +1,7 @@
 // These tests run the real main against the fake encoders in studio.tests.
 import unix
 import server/scenarios {
-  CommandResult, Peers, read_file, run_command, set_disk_fault, start_command, wait,
+  CommandResult, Peers, read_file, run_command, set_disk_fault, start_command, wait, write_file,
 }
 import ./studio { Fault, Incident, Rig, Seen, Studio, follow, picture, run_arguments, story, watch }
 
@@ -369,6 +369,55 @@ test "a broadcast is ended once its worker has stopped, and can't be taken up ag
     for quality in ["high", "low"] {
       expect read_file("out/public/{quality}/index.m3u8") == list + "#EXT-X-ENDLIST\n"
     }
+  })
+}
+
+test "a stall is given a segment and the patience, and no more" {
+  (option, patience) = each(("", 2s), ("--patience 700ms", 700ms), ("--patience 5s", 5s))
+  with_cards(() => {
+    Peers.primary.incidents = [Incident { fault: :stalls, from: 3 }]
+    _ = start_command("{run_arguments()} {option}")
+    expect (follow(15s) - (2s + patience)).abs() <= 100ms
+    expect story() == "primary -1 0 1 2 | backup 3 4 5 6"
+  })
+}
+
+test "a fetch is given a segment or the patience, whichever is longer" {
+  (options, length, rest) = each(
+    ("--segment 2 --patience 1s", 2000, "3 4"),
+    ("--segment 1 --patience 2s", 1000, "3 4 5 6 7 8 9"),
+  )
+  (fault, switch) = each((Fault.files_slow, ""), (Fault.files_hang, "| backup "))
+  with_cards(() => {
+    (Peers.primary, Peers.backup) = (Rig { ..in_slot_3([fault]), length }, Rig { length })
+    _ = start_command("{run_arguments()} {options}")
+    expect follow(10_900ms) <= 1ms * length + 2100ms
+    expect story() == "primary -1 0 1 2 {switch}{rest}"
+  })
+}
+
+test "cards are listed with their own length, and go out at that pace" {
+  (option, length) = each(("", 2000), ("--card-length 500ms", 500), ("--card-length 1.5s", 1500))
+  with_cards(() => {
+    stalled = Rig { incidents: [Incident { fault: :stalls, from: 1 }] }
+    (Peers.primary, Peers.backup) = (stalled, stalled)
+    _ = start_command("{run_arguments()} {option}")
+    wait(6400ms)
+    expect story() == "primary -1 0 | card"
+
+    expect follow(6s) <= 1ms * length + 100ms
+    expect watch()[2..].map(card => card.length) == List.filled(1 + 6000 / length, length)
+  })
+}
+
+test "a card that isn't whole MPEG-TS is refused before anything is written" {
+  quality = each("high", "low")
+  with_cards(() => {
+    write_file("cards/{quality}.ts", each("", "x".repeat(188), "G".repeat(187)))
+    process = start_command(run_arguments())
+    expect process.wait_for_exit(1s) == 2
+    expect process.stderr() == "failover: the card {quality}.ts isn't a whole MPEG-TS file\n"
+    expect read_file("out/state") is none
   })
 }
 
