@@ -12,7 +12,7 @@ fn entry(second: Int, uri: Str) -> Text {
 
 fn offer_of(uri: Str) -> Offer {
   segment = Segment { number: 0, stretch: stretch(0, 2000), uri, is_marked: false }
-  Offer { encoder: :primary, segments: [segment] }
+  offers.common(:primary, [Listing { segments: [segment], has_ended: false }])[0]
 }
 
 const video = "G".repeat(188)

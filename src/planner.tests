@@ -1,4 +1,4 @@
-import ./listing { Segment }
+import ./listing { Listing, Segment }
 import ./samples { at, footage, stretch, timeline_of, two_qualities }
 
 fn policy() -> Policy {
@@ -7,18 +7,11 @@ fn policy() -> Policy {
 
 // An encoder's list, with a segment of 2 s at each of these times.
 fn listed(encoder: Encoder, starts: [Int], has_ended: Bool = false, length: Int = 2000) -> Report {
-  offered = starts.map(start => {
-    segment = Segment {
-      number: 0,
-      stretch: stretch(start, start + length),
-      uri: "",
-      is_marked: false,
-    }
-
-    Offer { encoder, segments: [segment] }
+  segments = starts.map(start => {
+    Segment { number: 0, stretch: stretch(start, start + length), uri: "", is_marked: false }
   })
 
-  :listed(Frozen.of(offered), has_ended)
+  :listed(Frozen.of(offers.common(encoder, [Listing { segments, has_ended }])), has_ended)
 }
 
 // Describes the next move, a minute after kick-off.
