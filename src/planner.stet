@@ -1,7 +1,7 @@
 // Decides what to publish next, and why.
 import ./ladder { Ladder }
 import ./offers { Offer }
-import ./timeline { Encoder, Footage, Timeline, is_same_moment, tolerance }
+import ./timeline { Encoder, Footage, Stretch, Timeline, is_same_moment, tolerance }
 
 // How far an encoder's clock may run ahead of this machine's.
 const max_clock_lead = 5s
@@ -79,12 +79,90 @@ fn Situation.report(self, encoder: Encoder) -> read Report {
   }
 }
 
+spec fn offers_in(report: Report) -> [Offer] {
+  if report is :listed(offered, _) { offered } else { [] }
+}
+
+spec fn fits_target(policy: Policy, offer: Offer) -> Bool {
+  offer.stretch().end - offer.stretch().start < policy.ladder.target() + 500ms
+}
+
+spec fn is_new(offer: Offer, edge: Moment) -> Bool {
+  edge - offer.stretch().start <= 50ms and offer.stretch().end - edge > 50ms
+}
+
+// Whether an encoder lists a playable segment that starts at this boundary.
+spec fn has_match(policy: Policy, report: Report, edge: Moment) -> Bool {
+  any offer in offers_in(report) {
+    is_new(offer, edge) and offer.stretch().start - edge <= 50ms and fits_target(policy, offer)
+  }
+}
+
+spec fn has_sound_clock(report: Report, now: Moment) -> Bool {
+  every offer in offers_in(report) { offer.stretch().end - now <= 5s }
+}
+
+// Whether an encoder is working, and has got past what viewers have seen.
+spec fn can_join(policy: Policy, published: Timeline, report: Report, now: Moment) -> Bool {
+  offers_in(report).last() is some(newest)
+    and has_sound_clock(report, now)
+    and (every offer in offers_in(report) { fits_target(policy, offer) })
+    and if published.shown_until is some(edge) {
+      is_new(newest, edge) and published.time_on_card() >= 0s
+    } else {
+      report is :listed(_, false)
+    }
+}
+
 pub fn next_move(policy: Policy, published: Timeline, situation: Situation) -> Move {
   // There's no more waiting once the segment is overdue.
   claim if situation.lag >= policy.max_lag() { result is not :wait }
 
   // The timeline takes whatever footage is chosen.
   claim if result is :footage(offer, _) { published.accepts(:footage(offer.footage())) }
+
+  // Footage is only ever what an encoder lists, and isn't too long for the viewers' lists.
+  claim if result is :footage(offer, _) {
+    fits_target(policy, offer)
+      and (offers_in(situation.primary).has(offer) or offers_in(situation.backup).has(offer))
+  }
+
+  // The encoder on air is kept, with no wait, whenever it has the matching segment.
+  claim if published.on_air() is some(shown)
+      and has_match(policy, situation.report(shown.encoder), shown.stretch.end) {
+    result is :footage(offer, _) and offers_in(situation.report(shown.encoder)).has(offer)
+  }
+
+  // The card never cuts into the match while either encoder has that segment. After a bad file or
+  // an ended list, there's no wait for it either.
+  claim every encoder: Encoder {
+    if published.on_air() is some(shown)
+        and has_match(policy, situation.report(encoder), shown.stretch.end)
+        and has_sound_clock(situation.report(encoder), situation.now) {
+      if situation.report(shown.encoder) is :no_file(_) | :listed(_, true) {
+        result is :footage(_, _)
+      } else {
+        result is not :card(_)
+      }
+    }
+  }
+
+  // A working encoder is joined at the start, and from the card as soon as no card is owed.
+  claim every encoder: Encoder {
+    if published.on_air() is none
+        and can_join(policy, published, situation.report(encoder), situation.now)
+        and situation.primary is not :unheard
+        and situation.backup is not :unheard
+        and (published.shown_until is none
+          or situation.lag < min(policy.card_length, policy.max_lag())) {
+      result is :footage(_, _)
+    }
+  }
+
+  // The card never cuts into the match before a segment is overdue.
+  claim if published.on_air() is not none and result is :card(_) {
+    situation.lag >= policy.max_lag()
+  }
 
   on_air = published.on_air() else return join(policy, published, situation)
   carry_on(policy, published, situation, on_air)
@@ -144,6 +222,12 @@ fn join(policy: Policy, published: Timeline, situation: Situation) -> Move {
 
 fn distance(offer: Offer, moment: Moment) -> Duration { (offer.stretch().start - moment).abs() }
 
+fn can_follow(policy: Policy, stretch: Stretch, edge: Moment) -> Bool {
+  is_same_moment(stretch.start, edge)
+    and stretch.is_after(edge)
+    and policy.ladder.allows(stretch.length())
+}
+
 // Looks for an encoder's first segment from `wanted` on. After a card, if the encoder hasn't got
 // that far, its newest will do, or one that came back with more delay would never catch up.
 fn find(
@@ -154,6 +238,22 @@ fn find(
   wanted: Moment,
 ) -> Finding {
   claim if result is :ready(offer) { published.accepts(:footage(offer.footage())) }
+  claim if result is :ready(offer) {
+    fits_target(policy, offer) and offers_in(situation.report(encoder)).has(offer)
+  }
+
+  claim if published.on_air() is some(shown)
+      and has_match(policy, situation.report(encoder), wanted)
+      and wanted == shown.stretch.end
+      and (encoder == shown.encoder or has_sound_clock(situation.report(encoder), situation.now)) {
+    result is :ready(_)
+  }
+
+  claim if published.on_air() is none
+      and can_join(policy, published, situation.report(encoder), situation.now)
+      and wanted >= (published.shown_until else wanted) {
+    result is :ready(_)
+  }
 
   (offered, has_ended) = match situation.report(encoder) {
     :unheard => return :trouble(:unheard)
@@ -168,7 +268,12 @@ fn find(
   // After a card there's no reason to be far behind, and the oldest files may already be gone.
   recent = newest.stretch().end - policy.max_lag() * 2
   from = if published.on_air() is none { max(wanted, recent) } else { wanted }
-  offer = offered.first_where(each => each.stretch().is_after(from)) else newest
+
+  // An encoder that restarted may list one boundary twice, and an overlong segment mustn't hide a
+  // good one.
+  offer = offered.first_where(each => can_follow(policy, each.stretch(), from))
+    else offered.first_where(each => each.stretch().is_after(from))
+    else newest
   stretch = offer.stretch()
 
   if published.shown_until is some(edge) {

@@ -62,6 +62,16 @@ test "trouble that won't pass brings a switch at once" {
     == "backup 2000: primary has a segment of 6s, which is over the target"
 }
 
+test "an overlong segment doesn't hide a good one at the same boundary" {
+  segments = [8000, 4000].map(end => {
+    Segment { number: 0, stretch: stretch(2000, end), uri: "", is_marked: false }
+  })
+
+  offered = offers.common(:primary, [Listing { segments, has_ended: false }])
+  expect decide(playing(each(Encoder.all)), 4s, :listed(Frozen.of(offered), false), :no_list("404"))
+    .starts_with("primary 2000")
+}
+
 test "with no matching boundary, the card goes out at the deadline" {
   (primary, backup) = (listed(:primary, [700, 2700]), listed(:backup, [0]))
   expect decide(playing(:backup), 3999ms, primary, backup) == "wait"
