@@ -1,7 +1,8 @@
 // Writes the HLS playlists that viewers get.
 import time
 import ./ladder { Ladder }
-import ./timeline { Entry }
+import ./player { Listed, Reading, has_whole_lines, no_tags, reading }
+import ./timeline { Entry, is_break }
 
 // The list of qualities, which is the address that a player is given.
 pub fn master(ladder: Ladder) -> Text {
@@ -17,26 +18,88 @@ pub fn master(ladder: Ladder) -> Text {
 
 // The list of segments. Each quality has a folder of its own, so they all get this same text.
 pub fn media(ladder: Ladder, entries: [Entry], has_ended: Bool = false) -> Text {
-  var text = """
-    #EXTM3U
-    #EXT-X-VERSION:3
-    #EXT-X-PLAYLIST-TYPE:EVENT
-    #EXT-X-TARGETDURATION:{ladder.target_seconds}
-    #EXT-X-MEDIA-SEQUENCE:0
+  claim lists(result, entries)
 
-    """
-  for sequence, entry in entries {
-    if sequence > 0 and not entry.content.continues(entries[sequence - 1].content) {
-      text.add("#EXT-X-DISCONTINUITY\n")
-    }
+  var text = header(ladder)
+  for sequence in 0..entries.size {
+    invariant has_whole_lines(text) and reading(text).pending == no_tags()
+    invariant reading(text).first_number == "0" and reading(text).segments.size == sequence
+    invariant every i in 0..sequence { describes(reading(text).segments[i], entries, i) }
 
-    if entry.content is :footage(footage) {
-      text.add("#EXT-X-PROGRAM-DATE-TIME:{time.format(footage.stretch.start)}\n")
-    }
-
-    text.add("#EXTINF:{entry.content.length().float_seconds().to_fixed(6)},\n{sequence}.ts\n")
+    add_entry(edit text, entries, sequence)
   }
 
-  if has_ended { text.add("#EXT-X-ENDLIST\n") }
+  if has_ended { add_line(edit text, "#EXT-X-ENDLIST") }
   text
+}
+
+// Whether a player finds just these entries in this text, numbered 0, 1, 2 and so on.
+pub spec fn lists(text: [u8], entries: [Entry]) -> Bool {
+  reading(text).first_number == "0"
+    and reading(text).segments.size == entries.size
+    and every i in 0..entries.size { describes(reading(text).segments[i], entries, i) }
+}
+
+// Segment N is the file N.ts, has its entry's stamp and length, and is marked just if it follows a
+// break. None of that depends on a later entry, so it's the same in every later list.
+spec fn describes(listed: Listed, entries: [Entry], sequence: Int) -> Bool {
+  entries.get(sequence) is some(entry)
+    and listed.file == signed_decimal(sequence) + ".ts"
+    and listed.tags.is_marked
+      == (sequence > 0 and is_break(entries[sequence - 1].content, entry.content))
+    and listed.tags.length == seconds(entry.content.length()) + ","
+    and match entry.content {
+      :footage(footage) => listed.tags.stamp == time.format(footage.stretch.start)
+      :card(_) => listed.tags.stamp == ""
+    }
+}
+
+fn header(ladder: Ladder) -> Text {
+  claim has_whole_lines(result)
+  claim reading(result) == Reading { first_number: "0".bytes, segments: [], pending: no_tags() }
+
+  var text = ""
+  add_line(edit text, "#EXTM3U")
+  add_line(edit text, "#EXT-X-VERSION:3")
+  add_line(edit text, "#EXT-X-PLAYLIST-TYPE:EVENT")
+  add_line(edit text, "#EXT-X-TARGETDURATION:{ladder.target_seconds}")
+  add_line(edit text, "#EXT-X-MEDIA-SEQUENCE:0")
+  text
+}
+
+fn add_entry(edit text: Text, entries: [Entry], sequence: Size) {
+  require sequence < entries.size
+  proved require has_whole_lines(text) and reading(text).pending == no_tags()
+  claim has_whole_lines(text)
+  claim reading(text).segments.last() is some(listed)
+    and describes(listed, entries, sequence)
+    and reading(text)
+      == Reading { ..reading(old text), segments: reading(old text).segments + [listed] }
+
+  content = entries[sequence].content
+  if sequence > 0 and not content.continues(entries[sequence - 1].content) {
+    add_line(edit text, "#EXT-X-DISCONTINUITY")
+  }
+
+  if content is :footage(footage) {
+    add_line(edit text, "#EXT-X-PROGRAM-DATE-TIME:{time.format(footage.stretch.start)}")
+  }
+
+  add_line(edit text, "#EXTINF:{seconds(content.length())},")
+  add_line(edit text, "{sequence}.ts")
+}
+
+fn add_line(edit text: Text, line: Str) {
+  proved require has_whole_lines(text) and not line.has('\n')
+  claim has_whole_lines(text) and reading(text) == player.after_line(reading(old text), line)
+
+  proof player.reads_next_line(text, line)
+  text.add(line)
+  text.push('\n')
+}
+
+fn seconds(length: Duration) -> Text {
+  claim not result.has('\n')
+
+  "{length.micros() / 1_000_000}.{(length.micros() % 1_000_000).zero_pad(6)}"
 }

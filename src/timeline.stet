@@ -75,6 +75,19 @@ spec fn source(content: Content) -> Encoder? {
   if content is :footage(footage) { footage.encoder } else { none }
 }
 
+// Whether a player has to be told of a break between these two. It needn't be only where one
+// encoder carries straight on, with the next number in every quality and no mark of its own.
+pub spec fn is_break(before: Content, after: Content) -> Bool {
+  if before is :footage(a) and after is :footage(b) {
+    a.encoder != b.encoder
+      or b.is_marked
+      or a.numbers.size != b.numbers.size
+      or any quality in 0..a.numbers.size { b.numbers[quality] - a.numbers[quality] != 1 }
+  } else {
+    true
+  }
+}
+
 pub fn is_same_moment(a: Moment, b: Moment) -> Bool { (a - b).abs() <= tolerance }
 
 pub fn Stretch.length(self) -> Duration { @end - @start }
@@ -98,6 +111,8 @@ pub fn Content.continues(self, previous: Content) -> Bool {
   claim if result {
     source(self) is not none and source(self) == source(previous)
   }
+
+  claim result == not is_break(previous, self)
 
   (:footage(before), :footage(after)) = (previous, self) else return false
   after.encoder == before.encoder
