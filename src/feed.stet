@@ -51,6 +51,15 @@ pub fn Feed.poll(self) -> Report {
 
 // Returns the offer's file in every quality, or fails if any one of them can't be had in time.
 pub fn Feed.fetch(self, offer: Offer, time_left: Duration) -> List<List<u8>> {
+  // Each quality's file is the one that was fetched for its own segment of the offer.
+  claim if succeeds {
+    result.size == @lists.size and every index, file in result {
+      any Feed.fetch_file(_, list, segment) returned fetched {
+        list == @lists[index] and offer.segments.get(index) == segment and fetched == file
+      }
+    }
+  }
+
   tasks.limit_waits(min(@time_limit, time_left), () => {
     tasks.map_index(@lists.size, index => @fetch_file(@lists[index], offer.segments[index]))
   })

@@ -90,6 +90,22 @@ pub fn Outlet.publish(edit self, content: Content, reason: Str, files: [List<u8>
     @published.entries.size == (old self).published.entries.size + 1
   }
 
+  claim never uses files except [
+    Outlet.write_files,
+    Outlet.save_state,
+    Outlet.write_lists,
+    Outlet.write_log,
+  ]
+
+  // What's written is what was given, and the lists have it.
+  claim before Outlet.write_files(_, _, written) { written == files }
+  claim if succeeds {
+    @published.entries.last()?.content == content
+      and any Outlet.write_lists(listed) returned _ {
+        listed.published.entries == @published.entries
+      }
+  }
+
   sequence = @published.entries.size
   @write_files(sequence, files)
   if not @published.add(content, reason, Clock.now()) { panic("the timeline accepts this") }
@@ -114,9 +130,32 @@ fn load(folder: Path) -> State? {
 
 fn Outlet.folder_for(self, quality: Quality) -> Path { "{@folder}/public/{quality.name}" }
 
+fn Outlet.list_path(self, quality: Quality) -> Path { "{@folder_for(quality)}/index.m3u8" }
+
+fn Outlet.file_path(self, quality: Quality, sequence: Size) -> Path {
+  "{@folder_for(quality)}/{sequence}.ts"
+}
+
 fn Outlet.write_files(self, sequence: Size, files: [List<u8>]) {
+  require files.size == @ladder.qualities.size
+
+  // Each quality gets its own file under this number, and nothing else is saved.
+  claim before io.save(path, contents, _) {
+    any index, quality in @ladder.qualities {
+      path == @file_path(quality, sequence) and contents == files[index]
+    }
+  }
+
+  claim if succeeds {
+    every index, quality in @ladder.qualities {
+      any io.save(path, contents, _) returned _ {
+        path == @file_path(quality, sequence) and contents == files[index]
+      }
+    }
+  }
+
   tasks.each_index(files.size, index => {
-    io.save("{@folder_for(@ladder.qualities[index])}/{sequence}.ts", files[index])
+    io.save(@file_path(@ladder.qualities[index], sequence), files[index])
   })
 }
 
@@ -129,8 +168,16 @@ fn Outlet.save_state(self) {
 }
 
 fn Outlet.write_lists(self) {
+  // Every quality's list has the whole timeline, so they all switch at the same segment.
+  claim before io.save(_, contents, _) { playlists.lists(contents, @published.entries) }
+  claim if succeeds {
+    every quality in @ladder.qualities {
+      any io.save(path, _, _) returned _ { path == @list_path(quality) }
+    }
+  }
+
   text = playlists.media(@ladder, @published.entries, @has_ended)
-  _ = tasks.map(@ladder.qualities, quality => io.save("{@folder_for(quality)}/index.m3u8", text))
+  _ = tasks.map(@ladder.qualities, quality => io.save(@list_path(quality), text))
 }
 
 fn Outlet.write_log(self) {

@@ -75,8 +75,8 @@ spec fn source(content: Content) -> Encoder? {
   if content is :footage(footage) { footage.encoder } else { none }
 }
 
-// Whether a player has to be told of a break between these two. It needn't be only where one
-// encoder carries straight on, with the next number in every quality and no mark of its own.
+// There's a break between two entries unless one encoder carries straight on, with the next number
+// in every quality and no mark of its own.
 pub spec fn is_break(before: Content, after: Content) -> Bool {
   if before is :footage(a) and after is :footage(b) {
     a.encoder != b.encoder

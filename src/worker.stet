@@ -80,11 +80,23 @@ fn keep_polling(source: Feed, interval: Duration) {
 }
 
 fn keep_publishing(policy: Policy, sources: Sources, edit outlet: Outlet) {
+  // An entry goes out with its own files: the card's, or those that were fetched for its footage.
+  claim before Outlet.publish(_, content, _, files) {
+    match content {
+      :card(length) => length == policy.card_length and files == sources.cards
+      :footage(footage) => any Feed.fetch(_, offer, _) returned fetched {
+        offer.footage() == footage and fetched == files
+      }
+    }
+  }
+
   var pace = Pace.new(Clock.monotonic(), policy.max_lag())
 
   // A failed fetch stands in for its encoder's report until the other encoder has had its turn.
   var failed_fetches = Map<Encoder, Report>(), spare: Fetch? = none
   while not tasks.is_canceled() {
+    invariant if spare is some(kept) { is_genuine(kept) }
+
     seen = Board.post_count()
     fetched_early = spare.take()
     match planner.next_move(policy, outlet.published, situation(pace, failed_fetches)) {
@@ -128,6 +140,14 @@ data Fetch { offer: Offer, outcome: Outcome }
 
 type Outcome = files(List<List<u8>>) | problem(Text)
 
+spec fn is_genuine(done: Fetch) -> Bool {
+  if done.outcome is :files(files) {
+    any Feed.fetch(_, offer, _) returned fetched { offer == done.offer and fetched == files }
+  } else {
+    true
+  }
+}
+
 // Once a segment is overdue there's no time for one fetch after another. So if this one is still
 // running then, whatever would be chosen in its place is fetched beside it, as a spare.
 fn fetch_with_spare(
@@ -138,6 +158,9 @@ fn fetch_with_spare(
   failed_fetches: Map<Encoder, Report>,
   offer: Offer,
 ) -> (Fetch, Fetch?) {
+  claim result.0.offer == offer and is_genuine(result.0)
+  claim if result.1 is some(spare) { is_genuine(spare) }
+
   tasks.all(
     () => {
       chosen = fetch(policy, sources, pace, offer)
