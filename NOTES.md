@@ -38,7 +38,7 @@
 - If a fetch is still running when its segment is overdue, the other encoder's is started beside it,
   and is used only if the first fails. Any fetch is given up 200 ms before rule 5's limit, to leave
   time to write the card.
- MPEG-TS packets, and still be listed for the same moment after it's fetched.
+ MPEG-TS packets, and still be listed for the same stretch after it's fetched.
   Lists that use encryption, byte ranges or fragmented MP4 are treated as lost.
 - An encoder that lists footage from over 5 s in this machine's future isn't switched to.
 - Every card is marked as a break, but a run of cards is one line in the log. Cards have no time stamp.

@@ -66,6 +66,14 @@ pub fn Feed.fetch(self, offer: Offer, time_left: Duration) -> List<List<u8>> {
 }
 
 fn Feed.fetch_file(self, list: ListAddress, segment: Segment) -> List<u8> {
+  // A file is only used if a list that's read after it still gives it the same stretch.
+  claim before Feed.read_list(_, _) { Feed.get returned _ }
+  claim if succeeds {
+    last Feed.read_list(_, list) returned reread and any found in reread.segments {
+      found.uri == segment.uri and offers.is_same_stretch(found.stretch, segment.stretch)
+    }
+  }
+
   address = url.resolve(list.address, segment.uri) else fail list.problem("its address is invalid")
   file = @get(list, address)
   if not transport_stream.is_whole(file) { fail list.problem("it isn't a whole MPEG-TS file") }
@@ -73,7 +81,9 @@ fn Feed.fetch_file(self, list: ListAddress, segment: Segment) -> List<u8> {
   // If the encoder has restarted since it was polled, the same name may now hold other footage.
   listed = @read_list(list)
   latest = listed.segments.last_where(each => each.uri == segment.uri)
-  if not (latest is some(found) and is_same_moment(found.stretch.start, segment.stretch.start)) {
+  if not (latest is some(found)
+      and is_same_moment(found.stretch.start, segment.stretch.start)
+      and is_same_moment(found.stretch.end, segment.stretch.end)) {
     fail list.problem("its name is no longer listed for that moment")
   }
 

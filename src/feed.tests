@@ -66,7 +66,12 @@ test "a file that's missing, broken or elsewhere is refused" {
 }
 
 test "a file whose name has been given to other footage is refused" {
-  entries = each(entry(30, "0.ts"), entry(0, "0.ts") + entry(30, "0.ts"), entry(0, "1.ts"))
+  entries = each(
+    entry(30, "0.ts"),
+    entry(0, "0.ts") + entry(30, "0.ts"),
+    entry(0, "1.ts"),
+    entry(0, "0.ts").replace("EXTINF:2", "EXTINF:1"),
+  )
   expect fetch_problem("0.ts", [web.reply(200, video), web.reply(200, "#EXTM3U\n{entries}")])
     == "high: its name is no longer listed for that moment"
 }
