@@ -124,6 +124,18 @@ test "a card goes between encoders whose boundaries, clocks or delays are too fa
   })
 }
 
+test "a primary that never recovers doesn't keep an unlike backup off the air" {
+  set_time_limit(120s)
+  fault = each(Fault.is_down, Fault.ends, Fault.low_files_missing, Fault.files_hang)
+  backup = each(Rig { offset: 700 }, Rig { delay: 5000 }, Rig { offset: 700, delay: 9000 })
+  with_cards(() => {
+    (Peers.primary, Peers.backup) = (Rig { incidents: [Incident { fault, from: 3 }] }, backup)
+    _ = start_command("{run_arguments()} --card-length {each("2s", "500ms")}")
+    expect follow(30s) <= player_buffer
+    expect watch().last_items(4).all(segment => segment.source == "backup")
+  })
+}
+
 // An encoder that has these faults in slot 3 alone.
 fn in_slot_3(faults: [Fault]) -> Rig {
   Rig { incidents: faults.map(fault => Incident { fault, from: 3, until: 4 }) }

@@ -42,6 +42,10 @@ test "a folder that can't be carried on is refused" {
     target_seconds: 6,
   }) fails Refusal.other_ladder
 
+  state = load("out") else panic("two entries were published")
+  io.save("out/state", bytes.encode(State { ..state, entries: state.entries + state.entries }))
+  expect Outlet.open("out", two_qualities()) fails Refusal.damaged
+
   io.save("out/state", "nonsense")
   expect Outlet.open("out", two_qualities()) fails Refusal.damaged
 

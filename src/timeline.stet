@@ -46,6 +46,14 @@ pub type Timeline {
     }
   }
 
+  // So has every other break, such as a restart, unless it's between two cards.
+  claim every i in 1..@entries.size {
+    if is_break(@entries[i - 1].content, @entries[i].content)
+        and @entries[i].content is :footage(_) {
+      @entries[i].reason is not none
+    }
+  }
+
   claim every entry in @entries {
     if entry.content is :footage(footage) {
       @shown_until is some(edge) and footage.stretch.end <= edge
