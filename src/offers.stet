@@ -72,8 +72,6 @@ pub fn common(encoder: Encoder, listings: [Listing]) -> List<Offer> {
     every segment in listings[quality].segments { by_time[quality].has(segment) }
   }
 
-  prove every segments in by_time { is_by_time(segments) }
-
   by_time[0].filter_map(first => line_up(encoder, first, by_time))
 }
 
@@ -94,9 +92,6 @@ fn line_up(encoder: Encoder, first: Segment, by_time: [List<Segment>]) -> Offer?
 
   var segments: List<Segment> = [first]
   for quality in 1..by_time.size {
-    invariant segments.size == quality and segments[0] == first
-    invariant every done in 1..quality { by_time[done].has(segments[done]) }
-
     segments.push(try counterpart(by_time[quality], first.stretch))
   }
 

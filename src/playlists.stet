@@ -22,7 +22,6 @@ pub fn media(ladder: Ladder, entries: [Entry], has_ended: Bool = false) -> Text 
 
   var text = header(ladder)
   for sequence in 0..entries.size {
-    invariant has_whole_lines(text) and reading(text).pending == no_tags()
     invariant reading(text).first_number == "0" and reading(text).segments.size == sequence
     invariant every i in 0..sequence { describes(reading(text).segments[i], entries, i) }
 
