@@ -172,6 +172,21 @@ test "a segment that the backup lists after it's overdue can't hold up the list"
   })
 }
 
+test "a segment goes out as soon as it's known which encoder's files to use" {
+  (primary, backup, standstill) = each(
+    (Rig {}, Rig {}, 2s),
+    (in_slot_3([:low_files_missing]), Rig {}, 2s),
+    (in_slot_3([:ends]), Rig {}, 2s),
+    (in_slot_3([:files_hang]), Rig {}, 4s),
+    (in_slot_3([:runs_late, :files_slow]), in_slot_3([:files_hang]), 5s),
+  )
+  with_cards(() => {
+    (Peers.primary, Peers.backup) = (primary, backup)
+    _ = start_command(run_arguments())
+    expect (follow(13s) - standstill).abs() <= 100ms
+  })
+}
+
 type Slot = Int where 0 <= it <= 6
 
 data Trouble { fault: Fault, from: Slot, slots: Slot }
