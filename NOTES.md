@@ -9,6 +9,8 @@
   still gives that name the old time.
 - **When is the broadcast over?** The spec doesn't say. An encoder also ends its list when it's
   restarted, and a published end can't be taken back, so only the operator ends a broadcast.
+- **How long may the list stand still?** The spec doesn't say. Players hold three segments, so that's
+  the limit by default (rule 5). A `--patience` of over a segment raises it, and can let them run dry.
 
 ## Rules that must always hold
 1. A segment that viewers have been given never changes or goes away, even after a crash.
@@ -29,9 +31,13 @@
   encoder has the matching segment. A stall or a lost list waits until the segment is overdue.
 - A segment is overdue when the list is a segment plus the patience behind real time. Small delays
   add up. The card goes out only then, and is repeated at the pace of real time.
+- While the other encoder lacks the segment, a failed fetch is tried again after each poll, so one
+  that hangs can put off the switch by one more fetch.
 - If the other encoder has no matching boundary, a card goes between the two.
 - Footage comes back where the cards end, but at most twice (a segment plus the patience) behind the
   encoder's newest. If the encoder hasn't got that far, it comes back with its newest.
+- An overdue card goes out before footage comes back, so `--card-length` has to be longer than the
+  disk takes to publish one.
 - If one quality lacks a segment or its file, that encoder lacks it in all.
 - A list, or a segment's files, have to arrive within a segment or the patience, whichever is longer.
   Each may be up to 256 MiB. Files have to be on their list's host, and redirects aren't followed.

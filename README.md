@@ -37,27 +37,64 @@ To watch it fail over between two stand-in encoders, which takes about 15 second
 
 ## What's proved
 
-All lists are written from one timeline, in which an entry's position is its sequence number.
+All lists are written from one timeline. A stretch of the match is known only by the encoders' time
+stamps, and "the same" means within 50 ms. Nothing compares the pictures.
 
-- The timeline only grows, by one entry at a time, and no entry changes.
-- By the encoders' time stamps, no two of its segments overlap by more than 50 ms, and each ends
-  later than all before it. Unless a card comes between two segments, their boundaries are within
-  50 ms. The card, and a segment of over 50 ms that starts exactly at the boundary, are never refused.
-- Every change of encoder, and every change to or from the card, has a reason in the timeline.
-- Publishing a segment writes the files for the next number only. It then saves the timeline, and
-  only after that replaces the lists.
-- Once a segment is overdue, the decision is never to wait. Footage that's chosen always fits the
-  timeline.
+**The timeline**
+- It only grows, by one entry at a time, and no entry changes.
+- No two of its segments overlap by more than 50 ms, and each ends later than all before it. Unless
+  a card comes between two segments, their boundaries are the same. The card, and a segment of over
+  50 ms that starts exactly at the boundary, are never refused.
+- Every break has a reason in it, apart from one between two cards.
 
-A saved timeline is checked against these rules at each start.
+**What viewers get**, with the list's text read as src/player.stet says that a player reads it
+- Sequence numbers start at 0 and rise by exactly one. Segment N is the file N.ts, and has the time
+  stamp of the timeline's entry N.
+- A segment is marked as a break if, and only if, it follows another and the encoder changes, either
+  of the two is a card, or the encoder marked it or broke its numbering in any quality.
+- When an entry has been published, every quality's list has the whole timeline, so they all switch
+  at the same segment.
+- An encoder's footage is on offer just when all its qualities list the same stretch. Each quality
+  gets the file that was fetched for its own segment, and only if it's still listed for the same
+  stretch afterward. A card goes out with the card's files.
+- Publishing an entry writes the files for the next number only, in every quality. It then saves the
+  timeline, and only after that replaces the lists.
+
+These start from an encoder's list as it was parsed, and stop at the calls that save a file.
+
+**Each decision**, given the latest news of the encoders. Here an encoder that isn't on air only
+counts if it lists nothing from over 5 s in the future.
+- The encoder on air is kept whenever it offers the matching segment, at a length that's allowed.
+- The card doesn't cut into the match while either encoder offers that segment, or before it's
+  overdue. After a bad file or an ended list, that segment is chosen with no wait.
+- Once both encoders have been polled, footage is chosen if either has something new and nothing
+  overlong: at the start unless its list has ended, and from the card whenever no card is owed.
+- Once a segment is overdue, the decision is never to wait. Footage that's chosen is always on offer,
+  isn't overlong and fits the timeline.
+
+**How long the list stands still** is proved only in part. Every fetch is given a time limit that
+ends by one cutoff, which is at most three segments after the list was last noted to grow, unless
+`--patience` is over one segment. Noting that time, keeping to the limit, and that the list really
+grows by then are only tested. That also needs a running worker, and a disk that takes a card within
+200 ms.
+
+## What's checked as it runs
+
+- A saved timeline is checked against the timeline's rules at each start.
+- Each entry is checked to fit the timeline, and to have a file for each quality, before it's written.
+- Each card and each fetched file is checked to be whole MPEG-TS packets.
 
 ## What's only tested
 
-- Reading the encoders' lists, lining up their qualities, and fetching and checking their files.
-- Which encoder is chosen, when a segment counts as overdue, and whether the reason is the right one.
-- The text of the lists and the log: the numbers, the marks at breaks, and that all qualities agree.
+- Polling and parsing the encoders' lists, the HTTP requests, and the test for MPEG-TS.
+- That each setting has its effect, when a segment counts as overdue, and how soon it goes out.
+- Which address and which card belong to each quality.
+- Which encoder is joined and where, at the start and after the card, and how many cards go out.
+- The text of the log, and whether its reasons are the right ones.
+- The paths of the files, the list of qualities, the digits of a length and the lists' other tags.
 - That kills, power cuts and a failing disk leave what viewers have seen unchanged.
 
-src/main.tests runs the whole program against simulated encoders, and the scripts in test/ run the
-built one. slow/long_final.py publishes four hours in five qualities. No test uses real video or a
-real player.
+src/main.tests runs the whole program against simulated encoders. It draws pairs that differ in
+their stamps, boundaries, segment lengths and delays, each with up to three faults, and looks at the
+lists every 20 ms. The scripts in test/ run the built program, and slow/long_final.py publishes four
+hours in five qualities. No test uses real video or a real player.
