@@ -187,6 +187,16 @@ test "a segment goes out as soon as it's known which encoder's files to use" {
   })
 }
 
+test "an encoder that sends each file more slowly than it plays is left for the other" {
+  with_cards(() => {
+    Peers.primary = Rig { incidents: [Incident { fault: :files_slow }], length: 1000 }
+    Peers.backup = Rig { length: 1000 }
+    _ = start_command(run_arguments())
+    wait(15_800ms)
+    expect story() == "primary -1 0 1 2 | backup 3 4 5 6 7 8 9 10 11 12 13 14"
+  })
+}
+
 type Slot = Int where 0 <= it <= 6
 
 data Trouble { fault: Fault, from: Slot, slots: Slot }
