@@ -318,6 +318,32 @@ test "the card is never shown while the backup has each matching segment in time
   })
 }
 
+type Patience = Int where 1 <= it <= 4  // in seconds
+
+test "however slowly the primary answers, a healthy backup keeps viewers close to live" (
+  list_time: ShortDelay,
+  file_time: Delay,
+  patience: Patience,
+  is_short: Bool,
+) {
+  set_time_limit(120s)
+  length = if is_short { 1000 } else { 2000 }
+  with_cards(() => {
+    Peers.primary = Rig { length }
+    Peers.backup = Rig { length }
+    _ = start_command("{run_arguments()} --patience {patience}s")
+    wait(1s)
+    Peers.primary = Rig { length, list_time: 30 * list_time, file_time: 70 * file_time }
+    wait(39s)
+
+    // Viewers are no further behind than one overdue segment and its fetch.
+    seen = watch()
+    expect seen.all(segment => segment.source != "card")
+    expect seen[seen.size - 1].slot is some(slot)
+      and 40_000 - (slot + 1) * length <= 2000 + 1000 * patience + length
+  })
+}
+
 test "a worker that's killed carries on where it was, with no break" {
   with_cards(() => {
     first = start_command(run_arguments())

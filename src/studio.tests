@@ -32,6 +32,8 @@ pub data Rig {
   offset: Int = 0,       // when its slot 0 starts
   clock_error: Int = 0,  // what it adds to each time stamp
   delay: Int = 0,        // from the end of a slot until it's listed
+  list_time: Int = 0,    // how long it takes to send a list
+  file_time: Int = 0,    // and a file
 }
 
 pub fn Rig.start(self, slot: Int) -> Int { @offset + slot * @length }
@@ -61,7 +63,7 @@ pub Studio is Peers {
     }
 
     if name == "list.m3u8" {
-      delay_ms = if rig.has(:lists_hang, now) { 20_000 } else { 0 }
+      delay_ms = if rig.has(:lists_hang, now) { 20_000 } else { rig.list_time }
       end = if rig.has(:ends, now) { "#EXT-X-ENDLIST\n" } else { "" }
       return FakeResponse { body: rig.list_of(slots) + end, delay_ms }
     }
@@ -81,7 +83,7 @@ pub Studio is Peers {
     } else if rig.has(:files_slow, slot) {
       1500
     } else {
-      0
+      rig.file_time
     }
 
     subject = "{request.peer} {slot} {rig.start(slot)} {rig.length} {rig.clock_error}"
