@@ -41,10 +41,10 @@
 - If one quality lacks a segment or its file, that encoder lacks it in all.
 - A list, or a segment's files, have to arrive within a segment or the patience, whichever is longer.
   Each may be up to 256 MiB. Files have to be on their list's host, and redirects aren't followed.
-- If a fetch is still running when its segment is overdue, the other encoder's is started beside it,
-  and is used only if the first fails. Any fetch is given up 200 ms before rule 5's limit, to leave
-  time to write the card.
- MPEG-TS packets, and still be listed for the same stretch after it's fetched.
+- If a fetch is still running when its segment is overdue, the other encoder's is started beside it.
+  That's used if the first fails, or takes longer than its segment plays, less 200 ms to write it.
+  Any fetch is given up 200 ms before rule 5's limit, to leave time to write the card.
+- A file has to be whole MPEG-TS packets, and still be listed for the same stretch after it's fetched.
   Lists that use encryption, byte ranges or fragmented MP4 are treated as lost.
 - An encoder that lists footage from over 5 s in this machine's future isn't switched to.
 - Every card is marked as a break, but a run of cards is one line in the log. Cards have no time stamp.

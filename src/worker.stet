@@ -170,7 +170,7 @@ fn fetch_with_spare(
 
       chosen
     },
-    () => fetch_spare(policy, sources, published, pace, copy failed_fetches, offer.encoder),
+    () => fetch_spare(policy, sources, published, pace, copy failed_fetches, offer),
   )
 }
 
@@ -180,13 +180,23 @@ fn fetch_spare(
   published: Timeline,
   pace: Pace,
   take failed_fetches: Map<Encoder, Report>,
-  slow: Encoder,
+  slow: Offer,
 ) -> Fetch? {
+  keeps_up_until = Clock.monotonic() + slow.stretch().length() - time_to_write
   if tasks.sleep(pace.deadline() - Clock.monotonic()) is not :woke { return none }
 
-  failed_fetches[slow] = :no_file("it's taking too long")
+  failed_fetches[slow.encoder] = :no_file("it's taking too long")
   move = planner.next_move(policy, published, situation(pace, failed_fetches))
-  if move is :footage(offer, _) { fetch(policy, sources, pace, offer) } else { none }
+  :footage(offer, _) = move else return none
+  spare = fetch(policy, sources, pace, offer)
+
+  // An encoder whose segments take longer to publish than to play would never catch up.
+  if spare.outcome is :files(_) {
+    _ = tasks.sleep(keeps_up_until - Clock.monotonic())
+    tasks.cancel_siblings()
+  }
+
+  spare
 }
 
 fn fetch(policy: Policy, sources: Sources, pace: Pace, offer: Offer) -> Fetch {
