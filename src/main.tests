@@ -373,6 +373,19 @@ test "a worker that was away for too long shows the card, and then joins close t
   })
 }
 
+test "old files that have been deleted don't keep the card on air" {
+  with_cards(() => {
+    Peers.primary.incidents = [
+      Incident { fault: :purges },
+      Incident { fault: :is_down, from: 3, until: 12 },
+    ]
+    Peers.backup.incidents = [Incident { fault: :is_down }]
+    _ = start_command("{run_arguments()} --patience 12s")
+    wait(31s)
+    expect story().ends_with("card | primary 11 12 13 14")
+  })
+}
+
 test "a disk that fills up stops the worker, and the next run carries on" {
   with_cards(() => {
     first = start_command(run_arguments())
