@@ -386,6 +386,33 @@ test "old files that have been deleted don't keep the card on air" {
   })
 }
 
+test "the card gives way to any encoder whose newest files can be fetched" (
+  older_files: Slot,
+  do_purged_files_hang: Bool,
+  patience: Patience,
+) {
+  set_time_limit(120s)
+  fault = each(Fault.is_down, Fault.low_files_missing, Fault.files_hang)
+  with_cards(() => {
+    // While the worker is away, the place where the cards will end falls far behind live.
+    first = start_command(run_arguments())
+    wait(1s)
+    first.signal(:kill)
+    wait(24s)
+
+    Peers.primary.incidents = [Incident { fault }]
+    Peers.backup = Rig {
+      incidents: [Incident { fault: :purges }],
+      kept_slots: 1 + older_files,
+      purged_time: if do_purged_files_hang { 20_000 } else { 0 },
+    }
+
+    _ = start_command("{run_arguments()} --patience {patience}s")
+    wait(36s)
+    expect watch().last_items(2).all(segment => segment.source == "backup")
+  })
+}
+
 test "a disk that fills up stops the worker, and the next run carries on" {
   with_cards(() => {
     first = start_command(run_arguments())

@@ -19,7 +19,7 @@ pub type Fault =
   | low_files_missing
   | files_hang
   | files_slow  // takes 1.5 s to send each file
-  | purges      // deletes each file five slots after it's made, but goes on listing it
+  | purges      // deletes its old files, but goes on listing them
   | restarts    // is down, and then starts its numbers and names over, three slots back
 
 // The fault lasts from the start of slot `from` to the start of slot `until`.
@@ -34,6 +34,8 @@ pub data Rig {
   delay: Int = 0,        // from the end of a slot until it's listed
   list_time: Int = 0,    // how long it takes to send a list
   file_time: Int = 0,    // and a file
+  kept_slots: Int = 5,   // how long it keeps a file, if it purges them
+  purged_time: Int = 0,  // how long it takes to say that one has gone
 }
 
 pub fn Rig.start(self, slot: Int) -> Int { @offset + slot * @length }
@@ -74,8 +76,8 @@ pub Studio is Peers {
       return FakeResponse { status: 404 }
     }
 
-    if rig.incidents.any(each => each.fault is :purges) and slot < now - 5 {
-      return FakeResponse { status: 404 }
+    if rig.incidents.any(each => each.fault is :purges) and slot < now - rig.kept_slots {
+      return FakeResponse { status: 404, delay_ms: rig.purged_time }
     }
 
     delay_ms = if rig.has(:files_hang, slot) {
