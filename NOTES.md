@@ -35,7 +35,8 @@
   that hangs can put off the switch by one more fetch.
 - If the other encoder has no matching boundary, a card goes between the two.
 - Footage comes back where the cards end, but at most twice (a segment plus the patience) behind the
-  encoder's newest. If the encoder hasn't got that far, it comes back with its newest.
+  encoder's newest. If the encoder hasn't got that far, or that file can't be fetched, it comes back
+  with its newest.
 - An overdue card goes out before footage comes back, so `--card-length` has to be longer than the
   disk takes to publish one.
 - If one quality lacks a segment or its file, that encoder lacks it in all.

@@ -19,6 +19,15 @@ pub type Report =
   | no_file(Text)
   | listed(offers: Frozen<List<Offer>>, has_ended: Bool)
 
+pub fn Report.newest(self) -> Offer? {
+  if self is :listed(offered, _) { offered.last() } else { none }
+}
+
+pub fn Report.only_newest(self) -> Report {
+  :listed(offered, has_ended) = self else return self
+  :listed(Frozen.of(copy offered.last_items(1)), has_ended)
+}
+
 pub data Situation {
   primary: Report,
   backup: Report,

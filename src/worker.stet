@@ -92,8 +92,8 @@ fn keep_publishing(policy: Policy, sources: Sources, edit outlet: Outlet) {
 
   var pace = Pace.new(Clock.monotonic(), policy.max_lag())
 
-  // A failed fetch stands in for its encoder's report until the other encoder has had its turn.
-  var failed_fetches = Map<Encoder, Report>(), spare: Fetch? = none
+  // A failed fetch is held against its encoder until the other encoder has had its turn.
+  var failed_fetches = Map<Encoder, Setback>(), spare: Fetch? = none
   while not tasks.is_canceled() {
     invariant if spare is some(kept) { is_genuine(kept) }
 
@@ -118,7 +118,10 @@ fn keep_publishing(policy: Policy, sources: Sources, edit outlet: Outlet) {
             failed_fetches.clear()
           }
           :problem(why) => {
-            failed_fetches[offer.encoder] = :no_file(why)
+            may_skip_ahead = outlet.published.on_air() is none
+              and not failed_fetches.has(offer.encoder)
+              and Board.latest(offer.encoder).newest() != offer
+            failed_fetches[offer.encoder] = if may_skip_ahead { :old_file } else { :no_file(why) }
             spare = other
           }
         }
@@ -127,10 +130,22 @@ fn keep_publishing(policy: Policy, sources: Sources, edit outlet: Outlet) {
   }
 }
 
-fn situation(pace: Pace, failed_fetches: Map<Encoder, Report>) -> Situation {
+type Setback =
+  | old_file  // Nothing has to match a card, so the encoder's newest is still worth a try.
+  | no_file(Text)
+
+fn usable_report(encoder: Encoder, failed_fetches: Map<Encoder, Setback>) -> Report {
+  match failed_fetches.get(encoder) {
+    none => Board.latest(encoder)
+    some(:old_file) => Board.latest(encoder).only_newest()
+    some(:no_file(why)) => :no_file(why)
+  }
+}
+
+fn situation(pace: Pace, failed_fetches: Map<Encoder, Setback>) -> Situation {
   Situation {
-    primary: failed_fetches.get(:primary) else Board.latest(:primary),
-    backup: failed_fetches.get(:backup) else Board.latest(:backup),
+    primary: usable_report(:primary, failed_fetches),
+    backup: usable_report(:backup, failed_fetches),
     lag: pace.lag(Clock.monotonic()),
     now: Clock.now(),
   }
@@ -155,7 +170,7 @@ fn fetch_with_spare(
   sources: Sources,
   published: Timeline,
   pace: Pace,
-  failed_fetches: Map<Encoder, Report>,
+  failed_fetches: Map<Encoder, Setback>,
   offer: Offer,
 ) -> (Fetch, Fetch?) {
   claim result.0.offer == offer and is_genuine(result.0)
@@ -179,7 +194,7 @@ fn fetch_spare(
   sources: Sources,
   published: Timeline,
   pace: Pace,
-  take failed_fetches: Map<Encoder, Report>,
+  take failed_fetches: Map<Encoder, Setback>,
   slow: Offer,
 ) -> Fetch? {
   keeps_up_until = Clock.monotonic() + slow.stretch().length() - time_to_write
