@@ -413,6 +413,21 @@ test "the card gives way to any encoder whose newest files can be fetched" (
   })
 }
 
+// Whether footage is back on air, a while after an outage. An entry takes about ten syncs.
+fn comes_back(card_length: Duration, sync_time: Duration, faults: (Fault, Fault)) -> Bool {
+  Peers.primary.incidents = [Incident { fault: faults.0, from: 1 }]
+  Peers.backup.incidents = [Incident { fault: faults.1, from: 1, until: 5 }]
+  _ = start_command("{run_arguments()} --card-length {card_length}")
+  wait(1s)
+  set_disk_fault(:slow(sync_time))
+  wait(28s)
+  watch().last_items(2).all(segment => segment.source == "backup")
+}
+
+test "a card that takes longer to write than to play doesn't stay on air" {
+  with_cards(() => { expect comes_back(200ms, 30ms, (:stalls, :stalls)) })
+}
+
 test "a disk that fills up stops the worker, and the next run carries on" {
   with_cards(() => {
     first = start_command(run_arguments())
