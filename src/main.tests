@@ -413,7 +413,7 @@ test "the card gives way to any encoder whose newest files can be fetched" (
   })
 }
 
-// Whether footage is back on air, a while after an outage. An entry takes about ten syncs.
+// Whether footage is back on air, a while after an outage. An entry takes at least six syncs.
 fn comes_back(card_length: Duration, sync_time: Duration, faults: (Fault, Fault)) -> Bool {
   Peers.primary.incidents = [Incident { fault: faults.0, from: 1 }]
   Peers.backup.incidents = [Incident { fault: faults.1, from: 1, until: 5 }]
@@ -426,6 +426,19 @@ fn comes_back(card_length: Duration, sync_time: Duration, faults: (Fault, Fault)
 
 test "a card that takes longer to write than to play doesn't stay on air" {
   with_cards(() => { expect comes_back(200ms, 30ms, (:stalls, :stalls)) })
+}
+
+type Tenths = Int where 1 <= it <= 6
+
+test "footage comes back, whatever the card's length and the disk's speed" (
+  card_length: Tenths,
+  sync_time: Tenths,
+) {
+  set_time_limit(120s)
+  faults = each((Fault.is_down, Fault.low_files_missing), (Fault.files_hang, Fault.files_hang))
+  with_cards(() => {
+    expect comes_back(100ms * card_length, 10ms * sync_time, faults)
+  })
 }
 
 test "a disk that fills up stops the worker, and the next run carries on" {
