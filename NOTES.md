@@ -37,8 +37,7 @@
 - Footage comes back where the cards end, but at most twice (a segment plus the patience) behind the
   encoder's newest. If the encoder hasn't got that far, or that file can't be fetched, it comes back
   with its newest.
-- An overdue card goes out before footage comes back, so `--card-length` has to be longer than the
-  disk takes to publish one.
+- Cards that are owed go out before footage comes back, until they've taken a segment to write.
 - If one quality lacks a segment or its file, that encoder lacks it in all.
 - A list, or a segment's files, have to arrive within a segment or the patience, whichever is longer.
   Each may be up to 256 MiB. Files have to be on their list's host, and redirects aren't followed.

@@ -33,6 +33,7 @@ pub data Situation {
   backup: Report,
   lag: Duration,  // how far the published list has fallen behind real time
   now: Moment,
+  spent_on_cards: Duration = 0s,  // in writing them, since the last wait or fetch
 }
 
 pub type Move = wait | card(reason: Text) | footage(Offer, reason: Text)
@@ -80,6 +81,9 @@ pub fn Policy.max_standstill(self) -> Duration {
 
   @max_lag() + @fetch_limit()
 }
+
+// Cards that are owed go first, but only for so long, since a slow disk may never catch up.
+pub fn Policy.max_spent_on_cards(self) -> Duration { @ladder.target() }
 
 fn Situation.report(self, encoder: Encoder) -> read Report {
   match encoder {
@@ -156,14 +160,16 @@ pub fn next_move(policy: Policy, published: Timeline, situation: Situation) -> M
     }
   }
 
-  // A working encoder is joined at the start, and from the card as soon as no card is owed.
+  // A working encoder is joined at the start, and from the card as soon as no card is owed, or the
+  // owed ones have taken a segment to write.
   claim every encoder: Encoder {
     if published.on_air() is none
         and can_join(policy, published, situation.report(encoder), situation.now)
         and situation.primary is not :unheard
         and situation.backup is not :unheard
         and (published.shown_until is none
-          or situation.lag < min(policy.card_length, policy.max_lag())) {
+          or situation.lag < min(policy.card_length, policy.max_lag())
+          or situation.spent_on_cards >= policy.ladder.target()) {
       result is :footage(_, _)
     }
   }
@@ -225,7 +231,10 @@ fn join(policy: Policy, published: Timeline, situation: Situation) -> Move {
   // Cards that are owed go out before a fetch is tried, or files that hang would hold up the list.
   hole = offer.stretch().start - wanted
   card_fits = hole + tolerance >= policy.card_length and situation.lag >= policy.card_length
-  if is_overdue or card_fits { return :card("no encoder has this stretch") }
+  if (is_overdue or card_fits) and situation.spent_on_cards < policy.max_spent_on_cards() {
+    return :card("no encoder has this stretch")
+  }
+
   :footage(offer, "{offer.encoder} has new footage")
 }
 

@@ -90,7 +90,7 @@ fn keep_publishing(policy: Policy, sources: Sources, edit outlet: Outlet) {
     }
   }
 
-  var pace = Pace.new(Clock.monotonic(), policy.max_lag())
+  var pace = Pace.new(Clock.monotonic(), policy.max_lag()), spent_on_cards = 0s
 
   // A failed fetch is held against its encoder until the other encoder has had its turn.
   var failed_fetches = Map<Encoder, Setback>(), spare: Fetch? = none
@@ -99,13 +99,22 @@ fn keep_publishing(policy: Policy, sources: Sources, edit outlet: Outlet) {
 
     seen = Board.post_count()
     fetched_early = spare.take()
-    match planner.next_move(policy, outlet.published, situation(pace, failed_fetches)) {
+    now = Situation { ..situation(pace, failed_fetches), spent_on_cards }
+    move = planner.next_move(policy, outlet.published, now)
+    if move is not :card(_) { spent_on_cards = 0s }
+    match move {
       :wait => {
         _ = posted.wait_until(pace.deadline() - Clock.monotonic(), () => Board.post_count() != seen)
         failed_fetches.clear()
       }
-      :card(reason) =>
+      :card(reason) => {
+        // Both encoders have had their turn, and a disk that's this slow leaves no time to wait.
+        if spent_on_cards >= policy.max_spent_on_cards() { failed_fetches.clear() }
+
+        started = Clock.monotonic()
         publish(edit outlet, edit pace, :card(policy.card_length), reason, sources.cards)
+        spent_on_cards += Clock.monotonic() - started
+      }
       :footage(offer, reason) => {
         (chosen, other) = match take fetched_early {
           some(early) if early.offer == offer => (early, none)
