@@ -344,6 +344,25 @@ test "however slowly the primary answers, a healthy backup keeps viewers close t
   })
 }
 
+test "a patience that's shorter than the time between polls doesn't bring a card" {
+  with_cards(() => {
+    (Peers.primary, Peers.backup) = (Rig { length: 2020 }, Rig { length: 2020 })
+    _ = start_command("{run_arguments()} --patience 200ms")
+    wait(21s)
+    expect story() == "primary -1 0 1 2 3 4 5 6 7 8 9"
+  })
+}
+
+test "a machine that's paused between segments doesn't blame the encoders" {
+  with_cards(() => {
+    _ = start_command(run_arguments())
+    wait(5300ms)
+    scenarios.main_host().pause(each(3s, 4500ms, 10s))
+    wait(15_700ms)
+    expect story() == "primary -1 0 1 2 3 4 5 6 7 8 9"
+  })
+}
+
 test "a worker that's killed carries on where it was, with no break" {
   with_cards(() => {
     first = start_command(run_arguments())
