@@ -363,6 +363,27 @@ test "a machine that's paused between segments doesn't blame the encoders" {
   })
 }
 
+type Tenths = Int where 1 <= it <= 6
+
+test "an encoder that lists every segment in time is never left" (
+  patience: Tenths,
+  overrun: SmallError,
+  delay: ShortDelay,
+  backup: Setup,
+) {
+  set_time_limit(120s)
+  with_cards(() => {
+    Peers.primary = Rig { length: 2000 + overrun, delay: 10 * delay }
+    Peers.backup.incidents = [Incident { fault: :is_down }]
+    _ = start_command("{run_arguments()} --patience {100 * patience}ms")
+    wait(1s)
+    Peers.backup = backup.rig()
+    wait(40s)
+    expect switches() == ["segment 0: start -> primary: primary is live"]
+    expect watch().size >= 20
+  })
+}
+
 test "a worker that's killed carries on where it was, with no break" {
   with_cards(() => {
     first = start_command(run_arguments())
@@ -446,8 +467,6 @@ fn comes_back(card_length: Duration, sync_time: Duration, faults: (Fault, Fault)
 test "a card that takes longer to write than to play doesn't stay on air" {
   with_cards(() => { expect comes_back(200ms, 30ms, (:stalls, :stalls)) })
 }
-
-type Tenths = Int where 1 <= it <= 6
 
 test "footage comes back, whatever the card's length and the disk's speed" (
   card_length: Tenths,
