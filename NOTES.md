@@ -31,6 +31,8 @@
   encoder has the matching segment. A stall or a lost list waits until the segment is overdue.
 - A segment is overdue when the list is a segment plus the patience behind real time. Small delays
   add up. The card goes out only then, and is repeated at the pace of real time.
+- Before an overdue segment brings a switch or the card, both encoders are polled once more, and have
+  200 ms to answer. So a pause of this machine costs no footage, unless it cuts into a fetch.
 - While the other encoder lacks the segment, a failed fetch is tried again after each poll, so one
   that hangs can put off the switch by one more fetch.
 - If the other encoder has no matching boundary, a card goes between the two.

@@ -26,6 +26,15 @@ pub fn Pace.deadline(self) -> MonotonicTime {
   @level_at + @max_lag
 }
 
+// Notes the end of a wait for the deadline. If this process was paused past it, the fetch that
+// follows isn't charged for that time.
+pub fn Pace.note_wake(edit self, now: MonotonicTime) {
+  claim if now <= (old self).deadline() { self == old self }
+  claim @deadline() == (old self).deadline()
+
+  @grew_at += max(now - @deadline(), 0s)
+}
+
 // Notes an entry that has just been published. An entry only makes up for its own length, so an
 // encoder that's a little late every time misses the deadline in the end.
 pub fn Pace.record(edit self, entry: Entry, now: MonotonicTime) {

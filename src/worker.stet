@@ -6,7 +6,7 @@ import ./feed { Feed }
 import ./offers { Offer }
 import ./outlet { Outlet }
 import ./pace { Pace }
-import ./planner { Policy, Report, Situation }
+import ./planner { Move, Policy, Report, Situation }
 import ./switch_log
 import ./timeline { Content, Encoder, Timeline }
 
@@ -14,6 +14,9 @@ const polls_per_segment = 4
 
 // A fetch is given up this long before an entry has to be out, so that the card can be written.
 const time_to_write = 200ms
+
+// How long the encoders have to answer a last poll, before an overdue segment is given up on.
+const last_poll_limit = 200ms
 
 pub data Sources {
   primary: Feed,
@@ -29,20 +32,37 @@ fn Sources.feed(self, encoder: Encoder) -> read Feed {
 }
 
 const posted = tasks.Notify.new()
+const asked = tasks.Notify.new()
 
-shared port Board = Reports { post, latest, post_count }
+shared port Board = Reports { post, latest, post_count, ask_again, ask_count, is_answered }
 
-type Reports { by_encoder: Map<Encoder, Report> = Map(), posts: Int = 0 }
+type Reports { by_encoder: Map<Encoder, Post> = Map(), posts: Int = 0, asks: Int = 0 }
 
-fn Reports.post(edit self, encoder: Encoder, take report: Report) {
-  @by_encoder[encoder] = report
+// `asks` is the number of times that news had been asked for when the poll began.
+data Post { report: Report, asks: Int }
+
+fn Reports.post(edit self, encoder: Encoder, take news: Post) {
+  @by_encoder[encoder] = news
   @posts += 1
   posted.wake_all()
 }
 
-fn Reports.latest(self, encoder: Encoder) -> Report { @by_encoder.get(encoder) else :unheard }
+fn Reports.latest(self, encoder: Encoder) -> Report {
+  @by_encoder.get(encoder)?.report else :unheard
+}
 
 fn Reports.post_count(self) -> Int { @posts }
+
+fn Reports.ask_again(edit self) {
+  @asks += 1
+  asked.wake_all()
+}
+
+fn Reports.ask_count(self) -> Int { @asks }
+
+fn Reports.is_answered(self) -> Bool {
+  Encoder.all.all(encoder => @by_encoder.get(encoder)?.asks == @asks)
+}
 
 // Publishes until it's canceled, or fails because the output can't be written.
 pub fn run(policy: Policy, sources: Sources, edit outlet: Outlet) {
@@ -64,6 +84,7 @@ pub fn run(policy: Policy, sources: Sources, edit outlet: Outlet) {
 fn keep_polling(source: Feed, interval: Duration) {
   var was_lost = false
   loop {
+    asks = Board.ask_count()
     report = source.poll()
     if tasks.is_canceled() { return }
 
@@ -74,8 +95,8 @@ fn keep_polling(source: Feed, interval: Duration) {
     }
 
     was_lost = report is :no_list(_)
-    Board.post(source.encoder, report)
-    if tasks.sleep(interval) is not :woke { return }
+    Board.post(source.encoder, Post { report, asks })
+    _ = asked.wait_until(interval, () => Board.ask_count() != asks)
   }
 }
 
@@ -99,17 +120,20 @@ fn keep_publishing(policy: Policy, sources: Sources, edit outlet: Outlet) {
 
     seen = Board.post_count()
     fetched_early = spare.take()
-    now = Situation { ..situation(pace, failed_fetches), spent_on_cards }
-    move = planner.next_move(policy, outlet.published, now)
+    move = decide(policy, outlet.published, pace, failed_fetches, spent_on_cards)
     if move is not :card(_) { spent_on_cards = 0s }
     match move {
       :wait => {
         _ = posted.wait_until(pace.deadline() - Clock.monotonic(), () => Board.post_count() != seen)
+        pace.note_wake(Clock.monotonic())
         failed_fetches.clear()
       }
       :card(reason) => {
-        // Both encoders have had their turn, and a disk that's this slow leaves no time to wait.
-        if spent_on_cards >= policy.max_spent_on_cards() { failed_fetches.clear() }
+        // The first card takes the place of the segment that failed. After that, a slow disk may
+        // leave no time for a wait.
+        if outlet.published.on_air() is not none or spent_on_cards >= policy.max_spent_on_cards() {
+          failed_fetches.clear()
+        }
 
         started = Clock.monotonic()
         publish(edit outlet, edit pace, :card(policy.card_length), reason, sources.cards)
@@ -137,6 +161,26 @@ fn keep_publishing(policy: Policy, sources: Sources, edit outlet: Outlet) {
       }
     }
   }
+}
+
+// The latest polls may be from before the segment was due, so the encoder on air is only left for
+// being late after both have been asked again.
+fn decide(
+  policy: Policy,
+  published: Timeline,
+  pace: Pace,
+  failed_fetches: Map<Encoder, Setback>,
+  spent_on_cards: Duration,
+) -> Move {
+  known = Situation { ..situation(pace, failed_fetches), spent_on_cards }
+  move = planner.next_move(policy, published, known)
+  on_air = published.on_air() else return move
+  is_kept = move is :footage(offer, _) and offer.encoder == on_air.encoder
+  if is_kept or known.lag < policy.max_lag() { return move }
+
+  Board.ask_again()
+  _ = posted.wait_until(min(last_poll_limit, time_left(policy, pace)), () => Board.is_answered())
+  planner.next_move(policy, published, situation(pace, failed_fetches))
 }
 
 type Setback =
