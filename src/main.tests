@@ -384,6 +384,17 @@ test "an encoder that lists every segment in time is never left" (
   })
 }
 
+test "a backup whose clock is ahead isn't joined once it has stalled" {
+  stall = Incident { fault: :stalls, from: 3 }
+  with_cards(() => {
+    Peers.primary = Rig { incidents: [stall] }
+    Peers.backup = Rig { incidents: [stall], clock_error: 10_000 }
+    _ = start_command(run_arguments())
+    wait(17s)
+    expect story() == "primary -1 0 1 2 | card | card | card | card"
+  })
+}
+
 test "a worker that's killed carries on where it was, with no break" {
   with_cards(() => {
     first = start_command(run_arguments())
