@@ -395,6 +395,24 @@ test "a backup whose clock is ahead isn't joined once it has stalled" {
   })
 }
 
+test "a backup whose clock is well ahead repeats nothing, whatever else goes wrong with it" (
+  troubles: Troubles,
+  error: Delay,
+  stalls_from: Slot,
+) {
+  set_time_limit(120s)
+  incidents = troubles.map(trouble => trouble.incident())
+  with_cards(() => {
+    Peers.primary.incidents = [Incident { fault: :stalls, from: 3 }]
+    Peers.backup = Rig { clock_error: 8000 + 100 * error }
+    _ = start_command(run_arguments())
+    wait(1s)
+    Peers.backup.incidents = incidents + [Incident { fault: :stalls, from: stalls_from }]
+    wait(29s)
+    expect watch().all(segment => segment.source != "backup") and watch().size >= 14
+  })
+}
+
 test "a worker that's killed carries on where it was, with no break" {
   with_cards(() => {
     first = start_command(run_arguments())
