@@ -48,7 +48,8 @@
   Any fetch is given up 200 ms before rule 5's limit, to leave time to write the card.
 - A file has to be whole MPEG-TS packets, and still be listed for the same stretch after it's fetched.
   Lists that use encryption, byte ranges or fragmented MP4 are treated as lost.
-- An encoder that lists footage from over 5 s in this machine's future isn't switched to.
+- An encoder that lists footage from over 5 s in this machine's future isn't switched to, until
+  it's seen to list a new segment that isn't. A restart of the worker forgets that.
 - Every card is marked as a break, but a run of cards is one line in the log. Cards have no time stamp.
 - Standard error also says when an encoder's list is lost or back, even if it isn't on air.
 - Nothing is ever removed from the lists or the folder, so the disk has to hold the whole broadcast.

@@ -413,6 +413,18 @@ test "a backup whose clock is well ahead repeats nothing, whatever else goes wro
   })
 }
 
+test "an encoder is joined once its clock has been put right" {
+  with_cards(() => {
+    Peers.primary = Rig { clock_error: 3_600_000 }
+    Peers.backup.incidents = [Incident { fault: :is_down }]
+    _ = start_command(run_arguments())
+    wait(5s)
+    Peers.primary = Rig {}
+    wait(4s)
+    expect story() == "card | primary 1 2 3"
+  })
+}
+
 test "a worker that's killed carries on where it was, with no break" {
   with_cards(() => {
     first = start_command(run_arguments())

@@ -33,6 +33,8 @@ pub data Situation {
   backup: Report,
   lag: Duration,  // how far the published list has fallen behind real time
   now: Moment,
+  primary_lead: Duration = 0s,  // how far ahead its clock is, going by earlier polls
+  backup_lead: Duration = 0s,
   spent_on_cards: Duration = 0s,  // in writing them, since the last wait or fetch
 }
 
@@ -92,6 +94,10 @@ fn Situation.report(self, encoder: Encoder) -> read Report {
   }
 }
 
+fn Situation.lead(self, encoder: Encoder) -> Duration {
+  if encoder is :primary { @primary_lead } else { @backup_lead }
+}
+
 spec fn offers_in(report: Report) -> [Offer] {
   if report is :listed(offered, _) { offered } else { [] }
 }
@@ -111,14 +117,22 @@ spec fn has_match(policy: Policy, report: Report, edge: Moment) -> Bool {
   }
 }
 
-spec fn has_sound_clock(report: Report, now: Moment) -> Bool {
-  every offer in offers_in(report) { offer.stretch().end - now <= 5s }
+spec fn has_sound_clock(situation: Situation, encoder: Encoder) -> Bool {
+  situation.lead(encoder) <= 5s and every offer in offers_in(situation.report(encoder)) {
+    offer.stretch().end - situation.now <= 5s
+  }
 }
 
 // Whether an encoder is working, and has got past what viewers have seen.
-spec fn can_join(policy: Policy, published: Timeline, report: Report, now: Moment) -> Bool {
+spec fn can_join(
+  policy: Policy,
+  published: Timeline,
+  situation: Situation,
+  encoder: Encoder,
+) -> Bool {
+  report = situation.report(encoder)
   offers_in(report).last() is some(newest)
-    and has_sound_clock(report, now)
+    and has_sound_clock(situation, encoder)
     and (every offer in offers_in(report) { fits_target(policy, offer) })
     and if published.shown_until is some(edge) {
       is_new(newest, edge) and published.time_on_card() >= 0s
@@ -140,6 +154,14 @@ pub fn next_move(policy: Policy, published: Timeline, situation: Situation) -> M
       and (offers_in(situation.primary).has(offer) or offers_in(situation.backup).has(offer))
   }
 
+  // No switch is made to an encoder whose clock is known to be ahead.
+  claim if result is :footage(offer, _) {
+    any encoder: Encoder {
+      offers_in(situation.report(encoder)).has(offer)
+        and (published.on_air()?.encoder == encoder or situation.lead(encoder) <= 5s)
+    }
+  }
+
   // The encoder on air is kept, with no wait, whenever it has the matching segment.
   claim if published.on_air() is some(shown)
       and has_match(policy, situation.report(shown.encoder), shown.stretch.end) {
@@ -151,7 +173,7 @@ pub fn next_move(policy: Policy, published: Timeline, situation: Situation) -> M
   claim every encoder: Encoder {
     if published.on_air() is some(shown)
         and has_match(policy, situation.report(encoder), shown.stretch.end)
-        and has_sound_clock(situation.report(encoder), situation.now) {
+        and has_sound_clock(situation, encoder) {
       if situation.report(shown.encoder) is :no_file(_) | :listed(_, true) {
         result is :footage(_, _)
       } else {
@@ -164,7 +186,7 @@ pub fn next_move(policy: Policy, published: Timeline, situation: Situation) -> M
   // owed ones have taken a segment to write.
   claim every encoder: Encoder {
     if published.on_air() is none
-        and can_join(policy, published, situation.report(encoder), situation.now)
+        and can_join(policy, published, situation, encoder)
         and situation.primary is not :unheard
         and situation.backup is not :unheard
         and (published.shown_until is none
@@ -260,15 +282,19 @@ fn find(
     fits_target(policy, offer) and offers_in(situation.report(encoder)).has(offer)
   }
 
+  claim if result is :ready(_) {
+    published.on_air()?.encoder == encoder or situation.lead(encoder) <= 5s
+  }
+
   claim if published.on_air() is some(shown)
       and has_match(policy, situation.report(encoder), wanted)
       and wanted == shown.stretch.end
-      and (encoder == shown.encoder or has_sound_clock(situation.report(encoder), situation.now)) {
+      and (encoder == shown.encoder or has_sound_clock(situation, encoder)) {
     result is :ready(_)
   }
 
   claim if published.on_air() is none
-      and can_join(policy, published, situation.report(encoder), situation.now)
+      and can_join(policy, published, situation, encoder)
       and wanted >= (published.shown_until else wanted) {
     result is :ready(_)
   }
@@ -305,7 +331,7 @@ fn find(
 
   // An encoder whose clock is ahead stamps old footage as new. Joining it would repeat that, and
   // then shut out the other encoder until real time caught up.
-  lead = newest.stretch().end - situation.now
+  lead = max(newest.stretch().end - situation.now, situation.lead(encoder))
   if lead > max_clock_lead and published.on_air()?.encoder != encoder {
     return :trouble(:clock_ahead(lead))
   }

@@ -2,6 +2,7 @@
 // neither the other nor the task that publishes.
 import system
 import tasks
+import ./clock_lead { Gauge }
 import ./feed { Feed }
 import ./offers { Offer }
 import ./outlet { Outlet }
@@ -34,12 +35,12 @@ fn Sources.feed(self, encoder: Encoder) -> read Feed {
 const posted = tasks.Notify.new()
 const asked = tasks.Notify.new()
 
-shared port Board = Reports { post, latest, post_count, ask_again, ask_count, is_answered }
+shared port Board = Reports { post, latest, lead, post_count, ask_again, ask_count, is_answered }
 
 type Reports { by_encoder: Map<Encoder, Post> = Map(), posts: Int = 0, asks: Int = 0 }
 
 // `asks` is the number of times that news had been asked for when the poll began.
-data Post { report: Report, asks: Int }
+data Post { report: Report, lead: Duration, asks: Int }
 
 fn Reports.post(edit self, encoder: Encoder, take news: Post) {
   @by_encoder[encoder] = news
@@ -50,6 +51,8 @@ fn Reports.post(edit self, encoder: Encoder, take news: Post) {
 fn Reports.latest(self, encoder: Encoder) -> Report {
   @by_encoder.get(encoder)?.report else :unheard
 }
+
+fn Reports.lead(self, encoder: Encoder) -> Duration { @by_encoder.get(encoder)?.lead else 0s }
 
 fn Reports.post_count(self) -> Int { @posts }
 
@@ -82,7 +85,7 @@ pub fn run(policy: Policy, sources: Sources, edit outlet: Outlet) {
 // Also logs when a list is lost or comes back, so that a dead standby is noticed before it's
 // needed.
 fn keep_polling(source: Feed, interval: Duration) {
-  var was_lost = false
+  var was_lost = false, clock = Gauge.new()
   loop {
     asks = Board.ask_count()
     report = source.poll()
@@ -95,7 +98,8 @@ fn keep_polling(source: Feed, interval: Duration) {
     }
 
     was_lost = report is :no_list(_)
-    Board.post(source.encoder, Post { report, asks })
+    clock.note(report.newest().map(offer => offer.stretch().end), Clock.now())
+    Board.post(source.encoder, Post { report, lead: clock.lead, asks })
     _ = asked.wait_until(interval, () => Board.ask_count() != asks)
   }
 }
@@ -199,6 +203,8 @@ fn situation(pace: Pace, failed_fetches: Map<Encoder, Setback>) -> Situation {
   Situation {
     primary: usable_report(:primary, failed_fetches),
     backup: usable_report(:backup, failed_fetches),
+    primary_lead: Board.lead(:primary),
+    backup_lead: Board.lead(:backup),
     lag: pace.lag(Clock.monotonic()),
     now: Clock.now(),
   }
