@@ -53,6 +53,17 @@ test "a folder that can't be carried on is refused" {
   expect Outlet.open("out", two_qualities()) fails Refusal.no_state
 }
 
+test "a state that's older than the lists is refused" {
+  publish_two()
+  list = io.read_text("out/public/low/index.m3u8")
+  state = load("out") else panic("two entries were published")
+  io.save("out/state", bytes.encode(State { ..state, entries: state.entries[..1] }))
+
+  expect Outlet.open("out", two_qualities()) fails Refusal.damaged
+  expect end("out") fails Refusal.damaged
+  expect io.read_text("out/public/low/index.m3u8") == list
+}
+
 test "a folder has one worker at a time" {
   _first = Outlet.open("out", two_qualities())
   expect Outlet.open("out", two_qualities()) fails Refusal.busy
