@@ -64,6 +64,17 @@ test "a state that's older than the lists is refused" {
   expect io.read_text("out/public/low/index.m3u8") == list
 }
 
+test "no damage to the state changes a list" (position: u16, new_byte: u8) {
+  publish_two()
+  list = io.read_text("out/public/low/index.m3u8")
+  var state = io.read("out/state")
+  state[Int(position) % state.size] = new_byte
+  io.save("out/state", state)
+
+  _ = Outlet.open("out", two_qualities()) catch _ {}
+  expect io.read_text("out/public/low/index.m3u8") == list
+}
+
 test "a folder has one worker at a time" {
   _first = Outlet.open("out", two_qualities())
   expect Outlet.open("out", two_qualities()) fails Refusal.busy
