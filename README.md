@@ -80,7 +80,8 @@ grows by then are only tested. That also needs a running worker, and a disk that
 
 ## What's checked as it runs
 
-- A saved timeline is checked against the timeline's rules at each start.
+- A saved timeline is checked at each start against the timeline's rules, and against the lists that
+  viewers have been given.
 - Each entry is checked to fit the timeline, and to have a file for each quality, before it's written.
 - Each card and each fetched file is checked to be whole MPEG-TS packets.
 

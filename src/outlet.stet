@@ -27,7 +27,7 @@ pub type Outlet {
 
 pub table Refusal | message: LogLine {
   busy            | "another worker is using this folder"
-  damaged         | "the state file is damaged"
+  damaged         | "the state file is damaged, or doesn't match the lists in public/"
   no_state        | "this folder has public/ but no state file, so it can't be carried on"
   no_broadcast    | "this folder has no broadcast"
   ended           | "this folder's broadcast has ended"
@@ -54,6 +54,7 @@ pub fn end(folder: Path) {
 // Writes everything out, since the last run may have been cut off before its state was synced or
 // its lists were written.
 fn restore(folder: Path, state: State, take lock: io.Lock) -> Outlet {
+  claim before Outlet.save_state(_) { Outlet.check_lists returned _ }
   claim before Outlet.write_lists(_) { Outlet.save_state returned _ }
 
   published = Timeline.restore(state.entries) else fail Refusal.damaged
@@ -65,6 +66,7 @@ fn restore(folder: Path, state: State, take lock: io.Lock) -> Outlet {
     _lock: lock,
   }
 
+  outlet.check_lists()
   outlet.save_state()
   for quality in state.ladder.qualities { io.make_folders(outlet.folder_for(quality)) }
   outlet.write_lists()
@@ -165,6 +167,15 @@ fn Outlet.save_state(self) {
     entries: @published.entries,
     has_ended: @has_ended,
   }))
+}
+
+// A state that's damaged, or put back from an older copy, may differ from what viewers were given.
+fn Outlet.check_lists(self) {
+  text = playlists.media(@ladder, @published.entries, @has_ended)
+  for quality in @ladder.qualities {
+    given = io.read(@list_path(quality)) catch io.Error { reason: :missing, .. } { continue }
+    if not text.bytes.starts_with(given) { fail Refusal.damaged }
+  }
 }
 
 fn Outlet.write_lists(self) {
