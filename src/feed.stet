@@ -1,4 +1,5 @@
 // Talks to one encoder over HTTP.
+import cores
 import tasks
 import url
 import web
@@ -107,3 +108,12 @@ fn Feed.get(self, list: ListAddress, address: Str) -> List<u8> {
 }
 
 fn ListAddress.problem(self, what: Str) -> Problem { Problem { text: "{@quality}: {what}" } }
+
+// Tasks share one core, so work whose size is up to an encoder is kept off it. Returns none if the
+// time runs out.
+pub fn on_other_core<R: Copy + Owned, E: Copy>(
+  time_limit: Duration,
+  work: pure fn() -> R fails E,
+) -> R? fails E {
+  tasks.limit_waits(time_limit, () => cores.compute(work))
+}

@@ -9,11 +9,17 @@ import settings
 import system
 import ./feed { Feed }
 import ./ladder { Ladder, Positive, Quality }
+import ./listing
+import ./offers
 import ./outlet { Outlet, Refusal }
 import ./planner { Policy }
 import ./timeline { Encoder }
 import ./transport_stream
 import ./worker { Sources }
+
+// However costly an encoder's lists are, they aren't read on the core that publishes.
+claim before listing.parse(_) inside feed.on_other_core { true }
+claim before offers.common(_, _) inside feed.on_other_core { true }
 
 // Keeps a live playlist growing from two redundant encoders.
 data Failover { command: Command }
