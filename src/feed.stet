@@ -47,7 +47,10 @@ pub fn Feed.poll(self) -> Report {
     return :no_list(problem.text)
   }
 
-  :listed(Frozen.of(offers.common(@encoder, listings)), listings.any(each => each.has_ended))
+  offered = on_other_core(@time_limit, () => Frozen.of(offers.common(@encoder, listings)))
+    else return :no_list("its qualities took too long to line up")
+
+  :listed(offered, listings.any(each => each.has_ended))
 }
 
 // Returns the offer's file in every quality, or fails if any one of them can't be had in time.
@@ -93,7 +96,11 @@ fn Feed.fetch_file(self, list: ListAddress, segment: Segment) -> List<u8> {
 
 fn Feed.read_list(self, list: ListAddress) -> Listing {
   body = @get(list, list.address)
-  listing.parse(body) catch unusable { fail list.problem("it {unusable.message}") }
+  parsed = on_other_core(@time_limit, () => listing.parse(body)) catch unusable {
+    fail list.problem("it {unusable.message}")
+  }
+
+  parsed else fail list.problem("it took too long")
 }
 
 fn Feed.get(self, list: ListAddress, address: Str) -> List<u8> {
