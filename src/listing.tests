@@ -47,6 +47,12 @@ test "time carries on from the last stamp, but not across a discontinuity" {
   }
 }
 
+test "a break whose tag has been taken off the top of the list is still marked" {
+  list = "#EXTM3U\n#EXT-X-MEDIA-SEQUENCE:42\n#EXT-X-DISCONTINUITY-SEQUENCE:1\n"
+    + "#EXT-X-PROGRAM-DATE-TIME:2027-03-01T09:00:00Z\n#EXTINF:2,\n42.ts\n#EXTINF:2,\n43.ts\n"
+  expect parse(list).segments.map(segment => segment.is_marked) == [true, false]
+}
+
 expect parse("#EXTM3U\n") == Listing { segments: [], has_ended: false }
 expect parse(each("", "<html>")) fails :not_a_playlist
 expect parse("#EXTM3U\n#EXT-X-STREAM-INF:BANDWIDTH=1\nlow.m3u8") fails :master
