@@ -1,4 +1,4 @@
-import ./samples { stretch }
+import ./samples { at, stretch }
 
 const sample = """
   #EXTM3U
@@ -51,6 +51,31 @@ test "a break whose tag has been taken off the top of the list is still marked" 
   list = "#EXTM3U\n#EXT-X-MEDIA-SEQUENCE:42\n#EXT-X-DISCONTINUITY-SEQUENCE:1\n"
     + "#EXT-X-PROGRAM-DATE-TIME:2027-03-01T09:00:00Z\n#EXTINF:2,\n42.ts\n#EXTINF:2,\n43.ts\n"
   expect parse(list).segments.map(segment => segment.is_marked) == [true, false]
+}
+
+test "no break is lost, wherever the list starts" (
+  breaks: List<Bool>,
+  dropped: u8,
+  keeps_top_tag: Bool,
+) {
+  first = Int(dropped) % (breaks.size + 1)
+  tags_from = if keeps_top_tag { first } else { first + 1 }
+  var list = "#EXTM3U\n#EXT-X-MEDIA-SEQUENCE:{first}\n"
+  list.add("#EXT-X-DISCONTINUITY-SEQUENCE:{breaks.first_items(tags_from).count(each => each)}\n")
+  for number in first..breaks.size {
+    if breaks[number] and number >= tags_from { list.add("#EXT-X-DISCONTINUITY\n") }
+    list.add("#EXT-X-PROGRAM-DATE-TIME:{at(2000 * number)}\n#EXTINF:2,\n{number}.ts\n")
+  }
+
+  segments = parse(list).segments
+  expect segments.size == breaks.size - first
+  for segment in segments {
+    if breaks[segment.number] {
+      expect segment.is_marked
+    } else if segment.number > first or not breaks[..first].has(true) {
+      expect not segment.is_marked
+    }
+  }
 }
 
 expect parse("#EXTM3U\n") == Listing { segments: [], has_ended: false }
