@@ -50,6 +50,8 @@
   Lists that use encryption, byte ranges or fragmented MP4 are treated as lost.
 - An encoder that lists footage from over 5 s in this machine's future isn't switched to, until
   it's seen to list a new segment that isn't. A restart of the worker forgets that.
+- A list's first segment counts as marked if its `EXT-X-DISCONTINUITY-SEQUENCE` isn't 0, since the
+  break may have come just before it.
 - Every card is marked as a break, but a run of cards is one line in the log. Cards have no time stamp.
 - Standard error also says when an encoder's list is lost or back, even if it isn't on air.
 - Nothing is ever removed from the lists or the folder, so the disk has to hold the whole broadcast.

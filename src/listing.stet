@@ -6,7 +6,7 @@ pub data Segment {
   number: Size,
   stretch: Stretch,
   uri: Text,
-  is_marked: Bool,  // whether it follows an EXT-X-DISCONTINUITY
+  is_marked: Bool,  // whether it follows a discontinuity, or may do
 }
 
 // Segments with no known time, and those that are marked as gaps, are left out.
@@ -50,6 +50,11 @@ pub fn parse(body: [u8]) -> Listing {
           has_times = true
         }
         "#EXT-X-DISCONTINUITY" => pending.is_marked = true
+        "#EXT-X-DISCONTINUITY-SEQUENCE" if not has_files => {
+          // This counts the breaks above the list, and the last may be just before its first
+          // segment.
+          if parse_number(value) != 0 { pending.is_marked = true }
+        }
         "#EXT-X-GAP" => pending.is_gap = true
         "#EXT-X-MEDIA-SEQUENCE" => number = parse_number(value) else fail Unusable.bad_number
         "#EXT-X-ENDLIST" => listing.has_ended = true
