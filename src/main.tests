@@ -620,6 +620,14 @@ test "cards are listed with their own length, and go out at that pace" {
   })
 }
 
+test "a card that would be overdue before it had played is refused" {
+  with_cards(() => {
+    process = start_command("{run_arguments()} --card-length 2.4s --patience 100ms")
+    expect process.wait_for_exit(1s) == 2
+    expect process.stderr() == "failover: --card-length can't be over a segment plus the patience\n"
+  })
+}
+
 test "a card that isn't whole MPEG-TS is refused before anything is written" {
   quality = each("high", "low")
   with_cards(() => {
