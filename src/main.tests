@@ -628,6 +628,24 @@ test "a card that would be overdue before it had played is refused" {
   })
 }
 
+test "no settings make the cards run ahead of real time" {
+  set_time_limit(120s)
+  (overrun, patience) = (each(0, 3, 6), each(1, 4, 10))
+  length = 2000 + 80 * overrun
+  with_cards(() => {
+    down = Rig { incidents: [Incident { fault: :is_down }] }
+    (Peers.primary, Peers.backup) = (down, down)
+    process =
+      start_command("{run_arguments()} --card-length {length}ms --patience {50 * patience}ms")
+    wait(40s)
+    if process.exit_code() is none {
+      expect (watch().sum(card => card.length) - 40_000).abs() <= length + 50 * patience
+    } else {
+      expect process.exit_code() == 2 and 80 * overrun > 50 * patience
+    }
+  })
+}
+
 test "a card that isn't whole MPEG-TS is refused before anything is written" {
   quality = each("high", "low")
   with_cards(() => {
