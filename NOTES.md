@@ -39,6 +39,8 @@
 - Footage comes back where the cards end, but at most twice (a segment plus the patience) behind the
   encoder's newest. If the encoder hasn't got that far, or that file can't be fetched, it comes back
   with its newest.
+- `--card-length` can't be over a segment plus the patience. The patience also has to cover any time
+  by which the encoders' segments run over `--segment`, or they count as late.
 - Cards that are owed go out before footage comes back, until they've taken a segment to write.
 - If one quality lacks a segment or its file, that encoder lacks it in all.
 - A list, or a segment's files, have to arrive within a segment or the patience, whichever is longer.

@@ -83,7 +83,10 @@ fn read_policy(options: Options) -> Policy {
     "--card-length has to be over {timeline.tolerance}, and no longer than a segment",
   )
   check(patience > 0s, "--patience has to be over 0s")
-  Policy { ladder, card_length, patience }
+
+  policy = Policy { ladder, card_length, patience }
+  check(card_length <= policy.max_lag(), "--card-length can't be over a segment plus the patience")
+  policy
 }
 
 fn open_feed(encoder: Encoder, address: cli.Setting, policy: Policy) -> Feed {
