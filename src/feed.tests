@@ -65,6 +65,11 @@ test "a file that's missing, broken or elsewhere is refused" {
   expect fetch_problem("https://b.example/0.ts", []) == "high: it's on another host"
 }
 
+test "a file that stops partway is said to take too long" {
+  cause = each(web.Truncation.timed_out, web.Truncation.stalled, web.Truncation.out_of_time)
+  expect fetch_problem("0.ts", [:truncated(200, cause)]) == "high: it took too long"
+}
+
 test "a file whose name has been given to other footage is refused" {
   entries = each(
     entry(30, "0.ts"),
