@@ -109,7 +109,8 @@ fn Feed.get(self, list: ListAddress, address: Str) -> List<u8> {
   match take @client.send(path, request) {
     :response(response) if response.status == 200 => take response.body
     :response(response) => fail list.problem("HTTP status {response.status}")
-    :timed_out | :canceled(_) => fail list.problem("it took too long")
+    :timed_out | :canceled(_) | :truncated(_, :timed_out | :stalled | :out_of_time) =>
+      fail list.problem("it took too long")
     other => fail list.problem(other.describe())
   }
 }
