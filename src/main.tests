@@ -606,6 +606,29 @@ test "a fetch is given a segment or the patience, whichever is longer" {
   })
 }
 
+test "a file and the list that's read after it share one time limit" {
+  with_cards(() => {
+    _ = start_command(run_arguments())
+    wait(1s)
+
+    // Each request is within the limit.
+    Peers.primary = Rig { list_time: 600, file_time: 1600 }
+    Peers.backup.incidents = [Incident { fault: :is_down }]
+    wait(4500ms)
+    expect story() == "primary -1 | card"
+  })
+}
+
+test "a failed fetch isn't held against an encoder's next segment" {
+  with_cards(() => {
+    Peers.primary = in_slot_3([:files_hang])
+    Peers.backup.incidents = [Incident { fault: :files_hang, from: 4 }]
+    _ = start_command(run_arguments())
+    wait(12_500ms)
+    expect story() == "primary -1 0 1 2 | backup 3 | primary 4 5"
+  })
+}
+
 test "cards are listed with their own length, and go out at that pace" {
   (option, length) = each(("", 2000), ("--card-length 500ms", 500), ("--card-length 1.5s", 1500))
   with_cards(() => {
