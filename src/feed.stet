@@ -70,6 +70,13 @@ pub fn Feed.fetch(self, offer: Offer, time_left: Duration) -> List<List<u8>> {
 }
 
 fn Feed.fetch_file(self, list: ListAddress, segment: Segment) -> List<u8> {
+  // The file is what was sent for the segment's own address.
+  claim if succeeds {
+    any Feed.get(_, _, asked_for) returned body {
+      url.resolve(list.address, segment.uri) == asked_for and body == result
+    }
+  }
+
   // A file is only used if a list that's read after it still gives it the same stretch.
   claim before Feed.read_list(_, _) { Feed.get returned _ }
   claim if succeeds {

@@ -150,8 +150,8 @@ fn Outlet.write_files(self, sequence: Size, files: [List<u8>]) {
 
   claim if succeeds {
     every index, quality in @ladder.qualities {
-      any io.save(path, contents, _) returned _ {
-        path == @file_path(quality, sequence) and contents == files[index]
+      any io.save(path, contents, durable) returned _ {
+        durable and path == @file_path(quality, sequence) and contents == files[index]
       }
     }
   }
@@ -162,6 +162,13 @@ fn Outlet.write_files(self, sequence: Size, files: [List<u8>]) {
 }
 
 fn Outlet.save_state(self) {
+  // The whole timeline is saved, so that it outlasts a power cut.
+  claim if succeeds {
+    any io.save(_, contents, durable) returned _ {
+      durable and bytes.try_decode<State>(contents)?.entries == @published.entries
+    }
+  }
+
   io.save("{@folder}/state", bytes.encode(State {
     ladder: @ladder,
     entries: @published.entries,
