@@ -2,7 +2,7 @@
 import ./timeline { Entry }
 
 pub type Pace {
-  pub readonly grew_at: MonotonicTime,  // when the latest entry was published, or this run began
+  pub readonly grew_at: MonotonicTime,  // when the list last grew or this run began, plus any pause
   level_at: MonotonicTime,              // when the end of the list was, or would have been, live
   max_lag: Duration,
 }
@@ -29,7 +29,12 @@ pub fn Pace.deadline(self) -> MonotonicTime {
 // Notes the end of a wait for the deadline. If this process was paused past it, the fetch that
 // follows isn't charged for that time.
 pub fn Pace.note_wake(edit self, now: MonotonicTime) {
-  claim if now <= (old self).deadline() { self == old self }
+  claim if now <= (old self).deadline() {
+    self == old self
+  } else {
+    @grew_at - old @grew_at <= now - (old self).deadline()
+  }
+
   claim @deadline() == (old self).deadline()
 
   @grew_at += max(now - @deadline(), 0s)
