@@ -7,10 +7,26 @@
   numbers and file names start over. The pictures aren't compared, so an encoder that stamps old
   footage with a new time can get it shown again. So can one that overwrites a file while its list
   still gives that name the old time.
+- **How far may the clocks differ?** An encoder may seem up to 5 s ahead of this machine, and its delay
+  hides more. So a switch to a backup that's 4 s fast repeats 4 s of the match. A tighter limit would
+  show only the card if this machine's clock were that slow.
 - **When is the broadcast over?** The spec doesn't say. An encoder also ends its list when it's
   restarted, and a published end can't be taken back, so only the operator ends a broadcast.
 - **How long may the list stand still?** The spec doesn't say. Players hold three segments, so that's
   the limit by default (rule 5). A `--patience` of over a segment raises it, and can let them run dry.
+  It can also outlast a short list on the other encoder, so that a stall costs a card. The alternative
+  is to switch before the patience is up.
+- **Should a file with no stated length be trusted?** It is, so one that's cut off between two packets
+  is published short. Refusing would shut out any server that ends a file by closing the connection.
+- **Should more kinds of list be accepted?** An encoder is unusable if its stamps have no time zone, or
+  its files' addresses have a token that changes at each read. Guessing UTC could misplace footage,
+  and ignoring the query could take one file for another.
+- **How old may the first segment be?** Any age, so a rehearsal's list that was never ended gets its
+  last segment shown if nothing is live. A limit would also refuse an encoder with a slow clock.
+- **How large may a list be?** 256 MiB, like a file. Reading one takes about ten times its size in
+  memory, so a broken standby could exhaust a small machine. A week's list is about 20 MB.
+- **May lines on standard error be dropped?** They aren't, so a full pipe that nobody reads stops the
+  broadcast, as a hung disk does. Send it to a file.
 
 ## Rules that must always hold
 1. A segment that viewers have been given never changes or goes away, even after a crash.

@@ -58,25 +58,31 @@ stamps, and "the same" means within 50 ms. Nothing compares the pictures.
   gets the file that was fetched for its own segment, and only if it's still listed for the same
   stretch afterward. A card goes out with the card's files.
 - Publishing an entry writes the files for the next number only, in every quality. It then saves the
-  timeline, and only after that replaces the lists.
+  whole timeline, and only after those saves are durable replaces the lists.
 
 These start from an encoder's list as it was parsed, and stop at the calls that save a file.
 
 **Each decision**, given the latest news of the encoders. Here an encoder that isn't on air only
-counts if it lists nothing from over 5 s in the future.
+counts if it lists nothing from over 5 s in the future, and its clock hasn't been found that far
+ahead. After a fetch that fails or is too slow, the news is that its encoder offers nothing, or on the
+card just its newest segment. That, and how fresh the news is, are only tested.
 - The encoder on air is kept whenever it offers the matching segment, at a length that's allowed.
+- No switch is made to an encoder whose clock has been found over 5 s ahead. A stall or a lost list
+  doesn't undo that finding. Passing it from the polls to the decision is only tested.
 - The card doesn't cut into the match while either encoder offers that segment, or before it's
   overdue. After a bad file or an ended list, that segment is chosen with no wait.
 - Once both encoders have been polled, footage is chosen if either has something new and nothing
-  overlong: at the start unless its list has ended, and from the card whenever no card is owed.
+  overlong: at the start unless its list has ended, and from the card whenever no card is owed or
+  the owed ones have taken a segment to write.
 - Once a segment is overdue, the decision is never to wait. Footage that's chosen is always on offer,
   isn't overlong and fits the timeline.
 
 **How long the list stands still** is proved only in part. Every fetch is given a time limit that
 ends by one cutoff, which is at most three segments after the list was last noted to grow, unless
-`--patience` is over one segment. Noting that time, keeping to the limit, and that the list really
-grows by then are only tested. That also needs a running worker, and a disk that takes a card within
-200 ms.
+`--patience` is over one segment. Time that the worker sleeps past a deadline isn't counted. Noting
+those times, keeping to the limit, and that the list really grows by then are only tested. That also
+needs a running worker, and a disk that takes a card within 200 ms. Lists are proved to be parsed and
+lined up only inside one helper. That it keeps a costly list from holding up the rest is tested.
 
 ## What's checked as it runs
 
@@ -89,7 +95,8 @@ grows by then are only tested. That also needs a running worker, and a disk that
 
 - Polling and parsing the encoders' lists, the HTTP requests, and the test for MPEG-TS.
 - That each setting has its effect, when a segment counts as overdue, and how soon it goes out.
-- Which address and which card belong to each quality.
+- That an encoder that's in time is never left, and that one whose files can't keep up is.
+- Which list's address and which card belong to each quality.
 - Which encoder is joined and where, at the start and after the card, and how many cards go out.
 - The text of the log, and whether its reasons are the right ones.
 - The paths of the files, the list of qualities, the digits of a length and the lists' other tags.
