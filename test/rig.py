@@ -5,9 +5,11 @@ Slot N is the Nth stretch of `seconds` since 1970, so all encoders agree on the 
 import contextlib
 import datetime
 import http.server
+import multiprocessing
 import os
 import pathlib
 import subprocess
+import tempfile
 import threading
 import time
 
@@ -70,7 +72,7 @@ class Encoder:
 
 
 @contextlib.contextmanager
-def worker(primary, backup, qualities, *options):
+def worker(primary, backup, qualities, *options, stderr=None):
     """Runs $PROGRAM on the folder out, and kills it at the end of the block."""
     command = [os.environ["PROGRAM"], "run", "--out", "out", "--cards", "cards", *options]
     command += ["--primary", primary.url, "--backup", backup.url, "--segment", str(primary.seconds)]
@@ -79,7 +81,7 @@ def worker(primary, backup, qualities, *options):
         pathlib.Path(f"cards/{quality}.ts").write_bytes(picture(f"{quality} card -"))
         command += ["--quality", f"{quality}:1000000"]
 
-    process = subprocess.Popen(command)
+    process = subprocess.Popen(command, stderr=stderr)
     try:
         yield process
     finally:
@@ -110,6 +112,28 @@ def play(quality):
     slots = [slot for _, slot in seen if slot is not None]
     assert slots == sorted(set(slots)), "a stretch was published twice"
     return seen
+
+
+def switches():
+    """Returns the lines of switches.log, each from after its segment's number."""
+    return [line.split(": ", 1)[1] for line in pathlib.Path("out/switches.log").read_text().splitlines()]
+
+
+def side_by_side(*cases):
+    """Runs functions at the same time, each in a process and a folder of its own."""
+
+    def run(case):
+        os.chdir(tempfile.mkdtemp(dir="."))
+        case()
+
+    fork = multiprocessing.get_context("fork")
+    processes = [fork.Process(target=run, args=[case], name=case.__name__) for case in cases]
+    for process in processes:
+        process.start()
+    for process in processes:
+        process.join()
+    failed = [process.name for process in processes if process.exitcode != 0]
+    assert not failed, f"these failed: {failed}"
 
 
 def wait_until(what, test, seconds=60, every=0.1):
