@@ -71,6 +71,9 @@ fn Reports.is_answered(self) -> Bool {
 pub fn run(policy: Policy, sources: Sources, edit outlet: Outlet) {
   claim never uses Feed.fetch except [fetch]
 
+  // `Log` blocks every task until standard error is read. The HTTP client is told not to use it.
+  claim never uses Log except [Http]
+
   interval = policy.ladder.target() / polls_per_segment
   with Board = Reports {} {
     tasks.cancel_when(
