@@ -25,8 +25,10 @@
   last segment shown if nothing is live. A limit would also refuse an encoder with a slow clock.
 - **How large may a list be?** 256 MiB, like a file. Reading one takes about ten times its size in
   memory, so a broken standby could exhaust a small machine. A week's list is about 20 MB.
-- **May lines on standard error be dropped?** They aren't, so a full pipe that nobody reads stops the
-  broadcast, as a hung disk does. Send it to a file.
+- **May a crash be silent when an encoder uses https?** Stet's runtime warns of a failed TLS handshake
+  straight to standard error, which would stop the lists if that were blocked. The only way to stop
+  those warnings also loses its report of a panic or of running out of memory. Rule 8 came first, so
+  with https only the exit code, 101 or 102, tells of those.
 
 ## Rules that must always hold
 1. A segment that viewers have been given never changes or goes away, even after a crash.
@@ -38,6 +40,7 @@
    of the two. That's three segments by default.
 6. Viewers are never sent to a file that isn't there.
 7. Every break is marked for the player, and every switch has its reason in the log.
+8. The lists keep growing, whatever happens to standard error.
 
 ## Other rules
 - A broadcast starts at the newest segment, on the primary unless that's down or well behind. A list
@@ -72,6 +75,8 @@
   break may have come just before it.
 - Every card is marked as a break, but a run of cards is one line in the log. Cards have no time stamp.
 - Standard error also says when an encoder's list is lost or back, even if it isn't on air.
+- Up to 1,000 lines wait for standard error. Past that the oldest are dropped, as is a line whose write
+  fails, and the next write says how many. The worker doesn't exit until the rest are written.
 - Nothing is ever removed from the lists or the folder, so the disk has to hold the whole broadcast.
 - The qualities' lists are replaced one by one, so one may be a segment ahead for an instant, or after
   a crash until the next start.

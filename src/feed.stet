@@ -41,6 +41,10 @@ pub fn Feed.new(encoder: Encoder, template: Url, ladder: Ladder, time_limit: Dur
   Feed { encoder, client: web.Client { site, timeout: time_limit }, lists, time_limit }
 }
 
+pub fn Feed.uses_tls(self) -> Bool {
+  @lists.any(list => list.address.lower_ascii().starts_with("https:"))
+}
+
 // Reads the lists of all qualities at once.
 pub fn Feed.poll(self) -> Report {
   listings = tasks.map(@lists, list => @read_list(list)) catch problem {

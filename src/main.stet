@@ -10,6 +10,7 @@ import system
 import ./feed { Feed }
 import ./ladder { Ladder, Positive, Quality }
 import ./listing
+import ./messages { Backlog, Messages }
 import ./offers
 import ./outlet { Outlet, Refusal }
 import ./planner { Policy }
@@ -115,26 +116,37 @@ fn run(options: Options) {
 
   var broadcast = Outlet.open(options.out.path(), policy.ladder)
 
+  // The runtime warns of each TLS handshake that fails, which the worker logs as a lost list
+  // anyway.
+  if sources.primary.uses_tls() or sources.backup.uses_tls() { messages.silence_runtime() }
+
   // The worker logs an encoder's trouble once, where the client would log it at every poll.
   with Http = client.new_pool(quiet: true) { worker.run(policy, sources, edit broadcast) }
 }
 
-fn carry_out(command: Command) {
-  match command {
-    :run(options) => run(options)
-    :end(ending) => outlet.end(ending.out.path())
-  }
-}
-
-fn main() -> u8 {
-  Failover { command } = cli.read<Failover>("failover") catch e { return cli.report(e) }
-  carry_out(command) catch e {
+fn carry_out(command: Command) -> u8 {
+  {
+    match command {
+      :run(options) => run(options)
+      :end(ending) => outlet.end(ending.out.path())
+    }
+  } catch e {
     return match e {
-      BadSetting(bad) => io.report(2, "failover: {system.unquoted_line(bad.message)}")
-      Refusal(refusal) => io.report(1, "failover: {refusal.message}")
-      io.Error(reason) => io.report(1, "failover: {reason}")
+      BadSetting(bad) => refuse(2, system.unquoted_line(bad.message))
+      Refusal(refusal) => refuse(1, refusal.message)
+      io.Error(reason) => refuse(1, "{reason}")
     }
   }
 
   0
+}
+
+fn refuse(exit_code: u8, reason: LogLine) -> u8 {
+  Messages.add("failover: {reason}")
+  exit_code
+}
+
+fn main() -> u8 {
+  Failover { command } = cli.read<Failover>("failover") catch e { return cli.report(e) }
+  with Messages = Backlog.new() { messages.write_during(() => carry_out(command)) }
 }

@@ -4,6 +4,7 @@ import system
 import tasks
 import ./clock_lead { Gauge }
 import ./feed { Feed }
+import ./messages { Messages }
 import ./offers { Offer }
 import ./outlet { Outlet }
 import ./pace { Pace }
@@ -298,8 +299,10 @@ fn publish(edit outlet: Outlet, edit pace: Pace, content: Content, reason: Str, 
   outlet.publish(content, reason, files)
   pace.record(outlet.published.entries[sequence], Clock.monotonic())
   if switch_log.line(outlet.published.entries, sequence) is some(line) {
-    Log.line(system.unquoted_line(line))
+    Messages.add(system.unquoted_line(line))
   }
 }
 
-fn log(message: Str) { Log.line("{Clock.now()} {system.unquoted_line(message)}") }
+fn log(message: Str) {
+  Messages.add("{Clock.now()} {system.unquoted_line(message)}")
+}

@@ -2,6 +2,7 @@
 """Checks that the broadcast goes on, whatever happens to standard error."""
 import contextlib
 import os
+import pathlib
 import pty
 import socket
 import termios
@@ -63,4 +64,29 @@ def failed_handshakes():
     assert switches() == ["start -> primary: primary is live"]
 
 
-side_by_side(full_pipe, full_socket, closed_pipe, stopped_terminal, failed_handshakes)
+def refusal_behind_a_full_pipe():
+    """The lines that waited come out once it's read, and then the reason for the exit."""
+    primary, backup = Encoder("primary", seconds=2), Encoder("backup", seconds=2)
+    backup.url = backup.url.replace("http:", "https:")
+    reader, writer = os.pipe()
+    with worker(primary, backup, qualities, stderr=fill(writer)) as process:
+        os.close(writer)
+        wait_until("a segment", lambda: os.path.exists("out/public/low/1.ts"), 20)
+        os.rename("out/public", "gone")
+        time.sleep(4)
+        lines = os.fdopen(reader).read().strip().splitlines()
+        assert process.wait() == 1
+
+    assert len(lines) == 3, lines
+    assert "backup's list is lost" in lines[0] and lines[2].startswith("failover: ")
+    assert lines[1] + "\n" == pathlib.Path("out/switches.log").read_text()
+
+
+side_by_side(
+    full_pipe,
+    full_socket,
+    closed_pipe,
+    stopped_terminal,
+    failed_handshakes,
+    refusal_behind_a_full_pipe,
+)

@@ -7,3 +7,30 @@ set -eu
 code=0
 "$PROGRAM" --nonsense 2> err || code=$?
 test "$code" = 2
+
+# Each refusal reaches the real standard error.
+refuses() {
+  expected=$1 words=$2
+  shift 2
+  code=0
+  "$PROGRAM" "$@" > out 2> err || code=$?
+  test "$code" = "$expected"
+  test ! -s out
+  grep -q -e "$words" err
+}
+
+mkdir -p cards final/public
+printf '%-188s' G > cards/high.ts
+set -- run --out final --cards cards --quality high:3000000 \
+  --primary http://127.0.0.1:9/a/QUALITY.m3u8 --backup http://127.0.0.1:9/b/QUALITY.m3u8
+
+refuses 2 --card-length "$@" --card-length 2400ms --patience 100ms
+refuses 2 low.ts "$@" --quality low:800000
+
+echo '#EXTM3U' > final/public/index.m3u8
+refuses 1 state "$@"
+
+rm -r final/public
+echo 'not a state' > final/state
+refuses 1 damaged "$@"
+refuses 1 damaged end --out final
