@@ -425,6 +425,61 @@ test "an encoder is joined once its clock has been put right" {
   })
 }
 
+// An encoder whose list was never ended. Its newest segment, slot -1, ended this long before the
+// scene starts.
+fn left_over(age: Duration) -> Rig {
+  Rig { incidents: [Incident { fault: :stalls }], clock_error: -age.ms() }
+}
+
+test "lists that are left over from a rehearsal don't open the broadcast" {
+  is_restarted = each(false, true)
+  with_cards(() => {
+    (Peers.primary, Peers.backup) = (left_over(1h), left_over(1h))
+    first = start_command(run_arguments())
+    wait(7s)
+    if is_restarted {
+      first.signal(:kill)
+      _ = start_command(run_arguments())
+    }
+
+    wait(5500ms)
+    (Peers.primary, Peers.backup) = (Rig {}, Rig { delay: 1000 })
+    wait(4500ms)
+    expect story()
+      == "card | card | card | {if is_restarted { "" } else { "card | card | " }}primary 5 6 7"
+    expect switches()[0]
+      == "segment 0: start -> card: "
+        + "primary lists only old footage, and backup lists only old footage"
+  })
+}
+
+test "an encoder whose clock is slow opens the broadcast with its first new segment" {
+  slow = Rig { clock_error: -3_600_000 }
+  (primary, backup, expected) = each(
+    (slow, Rig { ..slow, delay: 1000 }, "backup -1 0 1 2"),
+    (slow, slow, "primary 0 1 2 3"),
+    (slow, left_over(1h), "primary 0 1 2 3"),
+    (left_over(1h), slow, "backup 0 1 2 3"),
+  )
+  with_cards(() => {
+    (Peers.primary, Peers.backup) = (primary, backup)
+    _ = start_command(run_arguments())
+    wait(8800ms)
+    expect story() == expected and switches().size == 1
+  })
+}
+
+test "a stalled list opens the broadcast only if it's under a minute old" {
+  (age, source) = each((50s, "primary"), (70s, "card"))
+  with_cards(() => {
+    Peers.primary = left_over(age)
+    Peers.backup.incidents = [Incident { fault: :is_down }]
+    _ = start_command(run_arguments())
+    wait(5s)
+    expect watch()[0].source == source
+  })
+}
+
 test "a worker that's killed carries on where it was, with no break" {
   with_cards(() => {
     first = start_command(run_arguments())
