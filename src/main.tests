@@ -480,6 +480,45 @@ test "a stalled list opens the broadcast only if it's under a minute old" {
   })
 }
 
+// What goes wrong with a leftover list for a second. It may lose any number of its last segments.
+data Glitch { fault: Fault, slots: Slot }
+
+type Glitches = List<Glitch> where it.size <= 5
+
+test "whatever happens to leftover lists, the first footage is from an encoder that has gone live" (
+  age: Delay,
+  glitches: (Glitches, Glitches),
+  is_primary_live: Bool,
+  slowness: Slot,
+) {
+  set_time_limit(120s)
+  stale = left_over(60_100ms + 3s * age)
+  with_cards(() => {
+    (Peers.primary, Peers.backup) = (stale, stale)
+    _ = start_command(run_arguments())
+    for second in 0..8 {
+      wait(1s)
+      Peers.primary = with_glitch(stale, glitches.0.get(second))
+      Peers.backup = with_glitch(stale, glitches.1.get(second))
+    }
+
+    expect watch().all(segment => segment.source == "card")
+
+    // Its stamps may now be earlier than the leftover ones.
+    live = Rig { clock_error: -600_000 * slowness }
+    if is_primary_live { Peers.primary = live } else { Peers.backup = live }
+    wait(4800ms)
+    footage = watch().filter(segment => segment.source != "card")
+    expect footage.map(segment => segment.slot).ends_with([4, 5])
+    expect footage.all(segment => (segment.source == "primary") == is_primary_live)
+  })
+}
+
+fn with_glitch(rig: Rig, glitch: Glitch?) -> Rig {
+  Glitch { fault, slots } = glitch else return rig
+  Rig { ..rig, incidents: rig.incidents + [Incident { fault, from: -2 * slots }] }
+}
+
 test "a worker that's killed carries on where it was, with no break" {
   with_cards(() => {
     first = start_command(run_arguments())
