@@ -21,8 +21,6 @@
 - **Should more kinds of list be accepted?** An encoder is unusable if its stamps have no time zone, or
   its files' addresses have a token that changes at each read. Guessing UTC could misplace footage,
   and ignoring the query could take one file for another.
-- **How old may the first segment be?** Any age, so a rehearsal's list that was never ended gets its
-  last segment shown if nothing is live. A limit would also refuse an encoder with a slow clock.
 - **How large may a list be?** 256 MiB, like a file. Reading one takes about ten times its size in
   memory, so a broken standby could exhaust a small machine. A week's list is about 20 MB.
 - **May a crash be silent when an encoder uses https?** Stet's runtime warns of a failed TLS handshake
@@ -41,10 +39,14 @@
 6. Viewers are never sent to a file that isn't there.
 7. Every break is marked for the player, and every switch has its reason in the log.
 8. The lists keep growing, whatever happens to standard error.
+9. A list left over from more than a minute ago never opens the broadcast.
 
 ## Other rules
 - A broadcast starts at the newest segment, on the primary unless that's down or well behind. A list
   that has already ended isn't started from. If neither encoder has anything, it starts with the card.
+- Until footage has been shown, an encoder whose newest segment ended over 60 s ago by this machine's
+  clock "lists only old footage", unless this run has seen it list a later segment than it did before.
+  The first footage that a run finds never counts as later, even after an empty or lost list.
 - The worker stays with the encoder on air while it works, and doesn't go back to the primary.
 - A skip, a bad file, an overlong segment or an ended list brings a switch as soon as the other
   encoder has the matching segment. A stall or a lost list waits until the segment is overdue.

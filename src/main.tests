@@ -443,7 +443,7 @@ test "lists that are left over from a rehearsal don't open the broadcast" {
     }
 
     wait(5500ms)
-    (Peers.primary, Peers.backup) = (Rig {}, Rig { delay: 1000 })
+    (Peers.primary, Peers.backup) = (Rig {}, Rig { list_time: 100 })
     wait(4500ms)
     expect story()
       == "card | card | card | {if is_restarted { "" } else { "card | card | " }}primary 5 6 7"
@@ -457,7 +457,7 @@ test "an encoder whose clock is slow opens the broadcast with its first new segm
   slow = Rig { clock_error: -3_600_000 }
   (primary, backup, expected) = each(
     (slow, Rig { ..slow, delay: 1000 }, "backup -1 0 1 2"),
-    (slow, slow, "primary 0 1 2 3"),
+    (slow, Rig { ..slow, list_time: 100 }, "primary 0 1 2 3"),
     (slow, left_over(1h), "primary 0 1 2 3"),
     (left_over(1h), slow, "backup 0 1 2 3"),
   )

@@ -6,6 +6,9 @@ import ./timeline { Encoder, Footage, Stretch, Timeline, is_same_moment, toleran
 // How far an encoder's clock may run ahead of this machine's.
 const max_clock_lead = 5s
 
+// How old footage may be and still open a broadcast, if its encoder hasn't been seen to be live.
+const max_opening_age = 60s
+
 pub data Policy {
   ladder: Ladder,
   card_length: Duration,
@@ -23,6 +26,12 @@ pub fn Report.newest(self) -> Offer? {
   if self is :listed(offered, _) { offered.last() } else { none }
 }
 
+// From the start of the oldest footage to the end of the newest.
+pub fn Report.span(self) -> Stretch? {
+  :listed(offered, _) = self else return none
+  Stretch { start: (try offered.first()).stretch().start, end: (try offered.last()).stretch().end }
+}
+
 pub fn Report.only_newest(self) -> Report {
   :listed(offered, has_ended) = self else return self
   :listed(Frozen.of(copy offered.last_items(1)), has_ended)
@@ -35,6 +44,7 @@ pub data Situation {
   now: Moment,
   primary_lead: Duration = 0s,  // how far ahead its clock is, going by earlier polls
   backup_lead: Duration = 0s,
+  live: List<Encoder> = [],       // those that this run has seen list a later segment
   spent_on_cards: Duration = 0s,  // in writing them, since the last wait or fetch
 }
 
@@ -49,6 +59,7 @@ type Trouble =
   | no_file(Text)
   | stalled
   | ended
+  | old_footage
   | skipped(Duration)
   | too_long(Duration)
   | clock_ahead(Duration)
@@ -59,6 +70,7 @@ table Trouble.text(self) -> Text {
   :no_file(why)      => "has a file that can't be fetched ({why})"
   :stalled           => "stalled"
   :ended             => "ended its list"
+  :old_footage       => "lists only old footage"
   :skipped(gap)      => "skipped {gap} past the boundary"
   :too_long(length)  => "has a segment of {length}, which is over the target"
   :clock_ahead(lead) => "lists footage from {lead} in the future"
@@ -66,7 +78,7 @@ table Trouble.text(self) -> Text {
 
 // A switch costs viewers a break, so trouble that often passes is given until the deadline.
 table Trouble.may_pass(self) -> Bool {
-  :unheard or :no_list(_) or :stalled                                     => true
+  :unheard or :no_list(_) or :stalled or :old_footage                     => true
   :no_file(_) or :ended or :skipped(_) or :too_long(_) or :clock_ahead(_) => false
 }
 
@@ -123,6 +135,10 @@ spec fn has_sound_clock(situation: Situation, encoder: Encoder) -> Bool {
   }
 }
 
+spec fn may_open(situation: Situation, encoder: Encoder, offer: Offer) -> Bool {
+  situation.now - offer.stretch().end <= 60s or situation.live.has(encoder)
+}
+
 // Whether an encoder is working, and has got past what viewers have seen.
 spec fn can_join(
   policy: Policy,
@@ -137,7 +153,7 @@ spec fn can_join(
     and if published.shown_until is some(edge) {
       is_new(newest, edge) and published.time_on_card() >= 0s
     } else {
-      report is :listed(_, false)
+      report is :listed(_, false) and may_open(situation, encoder, newest)
     }
 }
 
@@ -159,6 +175,13 @@ pub fn next_move(policy: Policy, published: Timeline, situation: Situation) -> M
     any encoder: Encoder {
       offers_in(situation.report(encoder)).has(offer)
         and (published.on_air()?.encoder == encoder or situation.lead(encoder) <= 5s)
+    }
+  }
+
+  // Footage from over a minute ago only opens the broadcast if its encoder is live.
+  claim if published.shown_until is none and result is :footage(offer, _) {
+    any encoder: Encoder {
+      offers_in(situation.report(encoder)).has(offer) and may_open(situation, encoder, offer)
     }
   }
 
@@ -286,6 +309,10 @@ fn find(
     published.on_air()?.encoder == encoder or situation.lead(encoder) <= 5s
   }
 
+  claim if result is :ready(offer) and published.shown_until is none and wanted >= situation.now {
+    may_open(situation, encoder, offer)
+  }
+
   claim if published.on_air() is some(shown)
       and has_match(policy, situation.report(encoder), wanted)
       and wanted == shown.stretch.end
@@ -327,6 +354,9 @@ fn find(
     }
   } else if has_ended {
     return nothing_new  // The list is left over from an earlier broadcast.
+  } else if situation.now - newest.stretch().end > max_opening_age
+      and not situation.live.has(encoder) {
+    return :trouble(:old_footage)
   }
 
   // An encoder whose clock is ahead stamps old footage as new. Joining it would repeat that, and

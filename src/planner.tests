@@ -100,6 +100,20 @@ test "a broadcast starts with the card if neither encoder has anything" {
     == "card: primary has no usable list (404), and backup stalled"
 }
 
+test "footage opens the broadcast until it's a minute old, even after cards" {
+  published = each(Timeline.new(), timeline_of([:card(2s)]))
+  expect decide(published, 4s, listed(:primary, [-2000]), :no_list("404"))
+    == "primary -2000: primary is live"
+  expect decide(published, 4s, listed(:primary, [-2001]), listed(:backup, [-9000], has_ended: true))
+    == "card: primary lists only old footage, and backup ended its list"
+}
+
+test "once footage has been shown, its age doesn't matter" {
+  published = timeline_of([footage(:primary, 0, -94_000, -92_000), :card(2s)])
+  expect decide(published, 0s, listed(:primary, [-94_000]), listed(:backup, [-90_000]))
+    == "backup -90000: backup has new footage"
+}
+
 // The footage ends at 2 s, and the cards cover up to 6 s.
 fn holding() -> Timeline {
   timeline_of([footage(:primary, 0, 0, 2000), :card(2s), :card(2s)])

@@ -9,6 +9,7 @@ import ./offers { Offer }
 import ./outlet { Outlet }
 import ./pace { Pace }
 import ./planner { Move, Policy, Report, Situation }
+import ./progress { Progress }
 import ./switch_log
 import ./timeline { Content, Encoder, Timeline }
 
@@ -36,12 +37,21 @@ fn Sources.feed(self, encoder: Encoder) -> read Feed {
 const posted = tasks.Notify.new()
 const asked = tasks.Notify.new()
 
-shared port Board = Reports { post, latest, lead, post_count, ask_again, ask_count, is_answered }
+shared port Board = Reports {
+  post,
+  latest,
+  lead,
+  is_live,
+  post_count,
+  ask_again,
+  ask_count,
+  is_answered,
+}
 
 type Reports { by_encoder: Map<Encoder, Post> = Map(), posts: Int = 0, asks: Int = 0 }
 
 // `asks` is the number of times that news had been asked for when the poll began.
-data Post { report: Report, lead: Duration, asks: Int }
+data Post { report: Report, lead: Duration, is_live: Bool, asks: Int }
 
 fn Reports.post(edit self, encoder: Encoder, take news: Post) {
   @by_encoder[encoder] = news
@@ -54,6 +64,8 @@ fn Reports.latest(self, encoder: Encoder) -> Report {
 }
 
 fn Reports.lead(self, encoder: Encoder) -> Duration { @by_encoder.get(encoder)?.lead else 0s }
+
+fn Reports.is_live(self, encoder: Encoder) -> Bool { @by_encoder.get(encoder)?.is_live else false }
 
 fn Reports.post_count(self) -> Int { @posts }
 
@@ -89,7 +101,7 @@ pub fn run(policy: Policy, sources: Sources, edit outlet: Outlet) {
 // Also logs when a list is lost or comes back, so that a dead standby is noticed before it's
 // needed.
 fn keep_polling(source: Feed, interval: Duration) {
-  var was_lost = false, clock = Gauge.new()
+  var was_lost = false, clock = Gauge.new(), progress = Progress.new()
   loop {
     asks = Board.ask_count()
     report = source.poll()
@@ -103,7 +115,8 @@ fn keep_polling(source: Feed, interval: Duration) {
 
     was_lost = report is :no_list(_)
     clock.note(report.newest().map(offer => offer.stretch().end), Clock.now())
-    Board.post(source.encoder, Post { report, lead: clock.lead, asks })
+    progress.note(report.span())
+    Board.post(source.encoder, Post { report, lead: clock.lead, is_live: progress.is_live, asks })
     _ = asked.wait_until(interval, () => Board.ask_count() != asks)
   }
 }
@@ -209,6 +222,7 @@ fn situation(pace: Pace, failed_fetches: Map<Encoder, Setback>) -> Situation {
     backup: usable_report(:backup, failed_fetches),
     primary_lead: Board.lead(:primary),
     backup_lead: Board.lead(:backup),
+    live: Encoder.all.filter(encoder => Board.is_live(encoder)),
     lag: pace.lag(Clock.monotonic()),
     now: Clock.now(),
   }
