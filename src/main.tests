@@ -363,6 +363,18 @@ test "a machine that's paused between segments doesn't blame the encoders" {
   })
 }
 
+test "a pause in the middle of a fetch doesn't blame the encoders" {
+  with_cards(() => {
+    (Peers.primary, Peers.backup) = (Rig { window: 10, file_time: 400 }, Rig { window: 10 })
+    _ = start_command(run_arguments())
+    wait(6400ms)
+    scenarios.main_host().pause(each(3s, 6s))
+    wait(15s)
+    expect story() == "primary -1 0 1 2 3 4 5 6 7 8 9"
+    expect switches().size == 1
+  })
+}
+
 type Tenths = Int where 1 <= it <= 6
 
 test "an encoder that lists every segment in time is never left" (

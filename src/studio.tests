@@ -6,7 +6,6 @@ import server/scenarios { FakeResponse, PeerRequest, Peers, peer_address, read_f
 import ./samples { at, kick_off }
 
 const qualities: List<Text> = ["high", "low"]
-const window = 8  // how many segments an encoder lists
 
 pub type Fault =
   | healthy
@@ -32,6 +31,7 @@ pub data Rig {
   offset: Int = 0,       // when its slot 0 starts
   clock_error: Int = 0,  // what it adds to each time stamp
   delay: Int = 0,        // from the end of a slot until it's listed
+  window: Int = 8,       // how many segments it lists
   list_time: Int = 0,    // how long it takes to send a list
   file_time: Int = 0,    // and a file
   kept_slots: Int = 5,   // how long it keeps a file, if it purges them
@@ -56,7 +56,7 @@ pub Studio is Peers {
 
     restarts = rig.incidents.filter(each => each.fault is :restarts and now >= each.until)
     var slots = List<Int>()
-    for slot in (restarts.map(restart => restart.until - 3).max() else -window)..now {
+    for slot in (restarts.map(restart => restart.until - 3).max() else -rig.window)..now {
       if rig.has(:runs_late, slot) and made_until < rig.start(slot + 1) + 1400 { break }
       has_hole = rig.has(:stalls, slot)
         or rig.has(:ends, slot)
@@ -94,7 +94,7 @@ pub Studio is Peers {
 }
 
 fn Rig.list_of(self, slots: [Int]) -> Text {
-  first = max(slots.size - window, 0)
+  first = max(slots.size - @window, 0)
   var text = "#EXTM3U\n#EXT-X-TARGETDURATION:2\n#EXT-X-MEDIA-SEQUENCE:{first}\n"
   for number in first..slots.size {
     text.add("#EXT-X-PROGRAM-DATE-TIME:{at(@start(slots[number]) + @clock_error)}\n")
