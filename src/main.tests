@@ -375,6 +375,100 @@ test "a pause in the middle of a fetch doesn't blame the encoders" {
   })
 }
 
+data Pause { after: Delay, length: Delay }
+
+type Pauses = List<Pause> where 1 <= it.size <= 3
+
+// Takes up to 3 s and then a pause of up to 12 s, for each. Returns the time spent paused.
+fn pause(pauses: [Pause]) -> Duration {
+  var total = 0s
+  for each in pauses {
+    length = 200ms * each.length
+    wait(50ms * each.after)
+    scenarios.main_host().pause(length)
+    wait(length)
+    total += length
+  }
+
+  total
+}
+
+test "no pause counts against a healthy encoder, wherever it falls" (
+  pauses: Pauses,
+  list_time: ShortDelay,
+  file_time: ShortDelay,
+  backup: Setup,
+) {
+  set_time_limit(120s)
+  with_cards(() => {
+    Peers.primary = Rig { window: 30, list_time: 30 * list_time, file_time: 50 * file_time }
+    Peers.backup.incidents = [Incident { fault: :is_down }]
+    process = start_command(run_arguments())
+    wait(500ms)
+    Peers.backup = backup.rig()
+    paused = pause(pauses)
+    wait(20s)
+    expect switches() == ["segment 0: start -> primary: primary is live"]
+    expect not process.stderr().contains("primary's list is lost")
+    expect 2s * watch().size >= min(paused, 16s) + 18s
+  })
+}
+
+test "a pause during an outage loses none of the footage that follows it" (pauses: Pauses) {
+  set_time_limit(120s)
+  with_cards(() => {
+    Peers.primary = Rig { window: 30, incidents: [Incident { fault: :stalls, from: 1, until: 4 }] }
+    Peers.backup.incidents = [Incident { fault: :is_down }]
+    _ = start_command(run_arguments())
+    wait(7s)
+    _ = pause(pauses)
+    wait(10s)
+    expect watch().filter_map(segment => segment.slot).starts_with([-1, 0, 4, 5, 6])
+  })
+}
+
+test "files that hang are given no more time for a pause than it lasts" (pauses: Pauses) {
+  set_time_limit(120s)
+  hanging = Rig { window: 30, incidents: [Incident { fault: :files_hang, from: 0 }] }
+  (backup, next) = each((Rig { window: 30 }, "backup"), (hanging, "card"))
+  with_cards(() => {
+    (Peers.primary, Peers.backup) = (hanging, backup)
+    _ = start_command(run_arguments())
+    wait(1s)
+    _ = pause(pauses)
+
+    // Without a pause, the switch is made 4 s after the start, and the card goes out 2 s later.
+    running = 1s + 50ms * pauses.sum(each => each.after)
+    wait(max((if next == "card" { 6100ms } else { 4400ms }) - running, 100ms))
+    expect watch().get(1)?.source == next
+  })
+}
+
+test "a pause doesn't hide that a backup's clock is ahead" {
+  stalled = Rig { incidents: [Incident { fault: :stalls, from: 3 }] }
+  with_cards(() => {
+    (Peers.primary, Peers.backup) =
+      (stalled, Rig { ..stalled, clock_error: 10_000, list_time: 300 })
+    _ = start_command(run_arguments())
+    wait(5400ms + 200ms * each(0..6))
+    scenarios.main_host().pause(8s)
+    wait(18s)
+    expect watch().all(segment => segment.source != "backup")
+  })
+}
+
+test "a disk that blocks isn't taken for a pause, so cards keep real time" {
+  with_cards(() => {
+    down = Rig { incidents: [Incident { fault: :is_down }] }
+    (Peers.primary, Peers.backup) = (down, down)
+    _ = start_command(run_arguments())
+    wait(1s)
+    set_disk_fault(:slow(150ms))
+    wait(41s)
+    expect watch().size == 19
+  })
+}
+
 type Tenths = Int where 1 <= it <= 6
 
 test "an encoder that lists every segment in time is never left" (
