@@ -35,11 +35,12 @@
 4. Viewers never see a stretch of the match twice, even when an encoder restarts its numbering.
 5. The list keeps growing: from the other encoder at a matching boundary, or else with the card.
    Whatever the encoders do, it stands still for at most a segment, plus the patience, plus the longer
-   of the two. That's three segments by default.
+   of the two. That's three segments by default. Time for which the worker is paused isn't counted.
 6. Viewers are never sent to a file that isn't there.
 7. Every break is marked for the player, and every switch has its reason in the log.
 8. The lists keep growing, whatever happens to standard error.
 9. A list left over from more than a minute ago never opens the broadcast.
+10. Viewers lose none of the match because the worker was paused, while its encoder still has it.
 
 ## Other rules
 - A broadcast starts at the newest segment, on the primary unless that's down or well behind. A list
@@ -53,13 +54,17 @@
 - A segment is overdue when the list is a segment plus the patience behind real time. Small delays
   add up. The card goes out only then, and is repeated at the pace of real time.
 - Before an overdue segment brings a switch or the card, both encoders are polled once more, and have
-  200 ms to answer. So a pause of this machine costs no footage, unless it cuts into a fetch.
+  200 ms to answer.
+- Time for which the worker is paused counts toward no limit on an encoder, so it also puts off a
+  switch by that long. A pause is any 100 ms or more in which the worker didn't run, and its first
+  50 ms are counted. A request that fails across one is made again, in the time that it has left.
+  No cards are owed for a pause, unless it falls while one is being written.
 - While the other encoder lacks the segment, a failed fetch is tried again after each poll, so one
   that hangs can put off the switch by one more fetch.
 - If the other encoder has no matching boundary, a card goes between the two.
 - Footage comes back where the cards end, but at most twice (a segment plus the patience) behind the
-  encoder's newest. If the encoder hasn't got that far, or that file can't be fetched, it comes back
-  with its newest.
+  encoder's newest, plus the time that this run has spent paused. If the encoder hasn't got that far,
+  or that file can't be fetched, it comes back with its newest.
 - `--card-length` can't be over a segment plus the patience. The patience also has to cover any time
   by which the encoders' segments run over `--segment`, or they count as late.
 - Cards that are owed go out before footage comes back, until they've taken a segment to write.
@@ -72,7 +77,8 @@
 - A file has to be whole MPEG-TS packets, and still be listed for the same stretch after it's fetched.
   Lists that use encryption, byte ranges or fragmented MP4 are treated as lost.
 - An encoder that lists footage from over 5 s in this machine's future isn't switched to, until
-  it's seen to list a new segment that isn't. A restart of the worker forgets that.
+  it's seen to list a new segment that isn't, with no pause since the poll before. A restart of the
+  worker forgets that.
 - A list's first segment counts as marked if its `EXT-X-DISCONTINUITY-SEQUENCE` isn't 0, since the
   break may have come just before it.
 - Every card is marked as a break, but a run of cards is one line in the log. Cards have no time stamp.

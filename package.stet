@@ -6,3 +6,4 @@ limits src/main.stet
   may read $--cards
   may edit $--out
   only src/outlet may use files except files.read
+  only src/uptime may use tasks.sleep, tasks.limit_waits, tasks.within

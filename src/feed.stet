@@ -9,6 +9,7 @@ import ./offers { Offer }
 import ./planner { Report }
 import ./timeline { Encoder, is_same_moment }
 import ./transport_stream
+import ./uptime
 
 // In an encoder's address, this stands for each quality's name.
 pub const placeholder = "QUALITY"
@@ -38,7 +39,9 @@ pub fn Feed.new(encoder: Encoder, template: Url, ladder: Ladder, time_limit: Dur
   })
 
   if lists.any(list => site.path_to(list.address) is none) { return none }
-  Feed { encoder, client: web.Client { site, timeout: time_limit }, lists, time_limit }
+
+  // The client's own timeout would count a pause.
+  Feed { encoder, client: web.Client { site, timeout: forever }, lists, time_limit }
 }
 
 pub fn Feed.uses_tls(self) -> Bool {
@@ -68,7 +71,7 @@ pub fn Feed.fetch(self, offer: Offer, time_left: Duration) -> List<List<u8>> {
     }
   }
 
-  tasks.limit_waits(min(@time_limit, time_left), () => {
+  uptime.limit(min(@time_limit, time_left), () => {
     tasks.map_index(@lists.size, index => @fetch_file(@lists[index], offer.segments[index]))
   })
 }
@@ -117,12 +120,22 @@ fn Feed.read_list(self, list: ListAddress) -> Listing {
 fn Feed.get(self, list: ListAddress, address: Str) -> List<u8> {
   path = @client.site.path_to(address) else fail list.problem("it's on another host")
   request = web.Request { headers: [("cache-control", "no-cache")], max_body }
-  match take @client.send(path, request) {
+  match uptime.limit(@time_limit, () => @send(path, request)) {
     :response(response) if response.status == 200 => take response.body
     :response(response) => fail list.problem("HTTP status {response.status}")
     :timed_out | :canceled(_) | :truncated(_, :timed_out | :stalled | :out_of_time) =>
       fail list.problem("it took too long")
     other => fail list.problem(other.describe())
+  }
+}
+
+// An encoder may give up on a request while this process is paused, so that one is made again.
+fn Feed.send(self, path: Url, request: web.Request) -> web.SendResult {
+  loop {
+    paused = uptime.paused()
+    reply = @client.send(path, request)
+    is_good = reply is :response(response) and response.status == 200
+    if is_good or uptime.paused() == paused or tasks.is_canceled() { return reply }
   }
 }
 
@@ -134,5 +147,5 @@ pub fn on_other_core<R: Copy + Owned, E: Copy>(
   time_limit: Duration,
   work: pure fn() -> R fails E,
 ) -> R? fails E {
-  tasks.limit_waits(time_limit, () => cores.compute(work))
+  uptime.limit(time_limit, () => cores.compute(work))
 }

@@ -1,4 +1,7 @@
 import ./samples { stretch, two_qualities }
+import ./uptime { Uptime, Watch }
+
+with Uptime = Watch.new()
 
 fn one_quality() -> Feed {
   ladder = Ladder { ..two_qualities(), qualities: two_qualities().qualities[..1] }

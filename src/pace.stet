@@ -1,8 +1,9 @@
-// Measures how far the published list has fallen behind real time.
+// Measures how far the published list has fallen behind real time. Its times are those of
+// src/uptime.stet, which leave out any pause.
 import ./timeline { Entry }
 
 pub type Pace {
-  pub readonly grew_at: MonotonicTime,  // when the list last grew or this run began, plus any pause
+  pub readonly grew_at: MonotonicTime,  // when the list last grew or this run began
   level_at: MonotonicTime,              // when the end of the list was, or would have been, live
   max_lag: Duration,
 }
@@ -26,18 +27,11 @@ pub fn Pace.deadline(self) -> MonotonicTime {
   @level_at + @max_lag
 }
 
-// Notes the end of a wait for the deadline. If this process was paused past it, the fetch that
-// follows isn't charged for that time.
-pub fn Pace.note_wake(edit self, now: MonotonicTime) {
-  claim if now <= (old self).deadline() {
-    self == old self
-  } else {
-    @grew_at - old @grew_at <= now - (old self).deadline()
-  }
+// Adds time that has passed for viewers, though the clock left it out.
+pub fn Pace.fall_behind(edit self, time: Duration) {
+  claim @grew_at == old @grew_at and @deadline() <= (old self).deadline()
 
-  claim @deadline() == (old self).deadline()
-
-  @grew_at += max(now - @deadline(), 0s)
+  @level_at -= max(time, 0s)
 }
 
 // Notes an entry that has just been published. An entry only makes up for its own length, so an
@@ -53,7 +47,7 @@ pub fn Pace.record(edit self, entry: Entry, now: MonotonicTime) {
     return
   }
 
-  // Time that this process spent paused is written off, and not paid back as a flood of cards.
+  // A long holdup, as by the disk, is written off, and not paid back as a flood of cards.
   owed_from = max(@level_at, now - @max_lag * 2)
   @level_at = min(owed_from + entry.content.length(), now)
 }

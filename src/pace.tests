@@ -32,7 +32,7 @@ test "cards keep real time, even if one goes out late" {
   expect pace.deadline() == after(6s)
 }
 
-test "a long pause is followed by only a few cards" {
+test "a long holdup is followed by only a few cards" {
   var pace = Pace.new(after(0s), 4s), cards = 0
   while pace.deadline() <= after(10m) {
     pace.record(card(), after(10m))

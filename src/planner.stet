@@ -45,6 +45,7 @@ pub data Situation {
   primary_lead: Duration = 0s,  // how far ahead its clock is, going by earlier polls
   backup_lead: Duration = 0s,
   live: List<Encoder> = [],       // those that this run has seen list a later segment
+  paused: Duration = 0s,          // how long this run has spent paused
   spent_on_cards: Duration = 0s,  // in writing them, since the last wait or fetch
 }
 
@@ -337,7 +338,8 @@ fn find(
   newest = offered.last() else return nothing_new
 
   // After a card there's no reason to be far behind, and the oldest files may already be gone.
-  recent = newest.stretch().end - policy.max_lag() * 2
+  // But a pause puts the cards that much further behind, and mustn't cost viewers any of the match.
+  recent = newest.stretch().end - policy.max_lag() * 2 - situation.paused
   from = if published.on_air() is none { max(wanted, recent) } else { wanted }
 
   // An encoder that restarted may list one boundary twice, and an overlong segment mustn't hide a

@@ -81,7 +81,7 @@ pub Studio is Peers {
     }
 
     delay_ms = if rig.has(:files_hang, slot) {
-      20_000
+      100_000
     } else if rig.has(:files_slow, slot) {
       1500
     } else {

@@ -12,6 +12,7 @@ import ./planner { Move, Policy, Report, Situation }
 import ./progress { Progress }
 import ./switch_log
 import ./timeline { Content, Encoder, Timeline }
+import ./uptime { Uptime, Watch }
 
 const polls_per_segment = 4
 
@@ -88,11 +89,14 @@ pub fn run(policy: Policy, sources: Sources, edit outlet: Outlet) {
   claim never uses Log except [Http]
 
   interval = policy.ladder.target() / polls_per_segment
-  with Board = Reports {} {
+  with Board = Reports {}, Uptime = Watch.new() {
     tasks.cancel_when(
       () => keep_publishing(policy, sources, edit outlet),
       () => {
-        _ = tasks.map(Encoder.all, encoder => keep_polling(sources.feed(encoder), interval))
+        _ = tasks.all(
+          () => uptime.keep_watching(),
+          () => tasks.map(Encoder.all, encoder => keep_polling(sources.feed(encoder), interval)),
+        )
       },
     )
   }
@@ -102,7 +106,9 @@ pub fn run(policy: Policy, sources: Sources, edit outlet: Outlet) {
 // needed.
 fn keep_polling(source: Feed, interval: Duration) {
   var was_lost = false, clock = Gauge.new(), progress = Progress.new()
+  var paused = uptime.paused()
   loop {
+    paused_before_last_poll = replace(edit paused, uptime.paused())
     asks = Board.ask_count()
     report = source.poll()
     if tasks.is_canceled() { return }
@@ -114,6 +120,9 @@ fn keep_polling(source: Feed, interval: Duration) {
     }
 
     was_lost = report is :no_list(_)
+
+    // A segment that's first seen after a pause may be old by now, so it can't clear a fast clock.
+    if uptime.paused() != paused_before_last_poll { clock.note(none, Clock.now()) }
     clock.note(report.newest().map(offer => offer.stretch().end), Clock.now())
     progress.note(report.span())
     Board.post(source.encoder, Post { report, lead: clock.lead, is_live: progress.is_live, asks })
@@ -132,7 +141,7 @@ fn keep_publishing(policy: Policy, sources: Sources, edit outlet: Outlet) {
     }
   }
 
-  var pace = Pace.new(Clock.monotonic(), policy.max_lag()), spent_on_cards = 0s
+  var pace = Pace.new(uptime.now(), policy.max_lag()), spent_on_cards = 0s
 
   // A failed fetch is held against its encoder until the other encoder has had its turn.
   var failed_fetches = Map<Encoder, Setback>(), spare: Fetch? = none
@@ -145,8 +154,7 @@ fn keep_publishing(policy: Policy, sources: Sources, edit outlet: Outlet) {
     if move is not :card(_) { spent_on_cards = 0s }
     match move {
       :wait => {
-        _ = posted.wait_until(pace.deadline() - Clock.monotonic(), () => Board.post_count() != seen)
-        pace.note_wake(Clock.monotonic())
+        _ = posted.wait_until(pace.deadline() - uptime.now(), () => Board.post_count() != seen)
         failed_fetches.clear()
       }
       :card(reason) => {
@@ -156,9 +164,12 @@ fn keep_publishing(policy: Policy, sources: Sources, edit outlet: Outlet) {
           failed_fetches.clear()
         }
 
-        started = Clock.monotonic()
+        (started, paused) = (Clock.monotonic(), uptime.paused())
         publish(edit outlet, edit pace, :card(policy.card_length), reason, sources.cards)
         spent_on_cards += Clock.monotonic() - started
+
+        // A disk that blocks looks like a pause, but the cards have to keep real time.
+        pace.fall_behind(uptime.paused() - paused)
       }
       :footage(offer, reason) => {
         (chosen, other) = match take fetched_early {
@@ -200,7 +211,10 @@ fn decide(
   if is_kept or known.lag < policy.max_lag() { return move }
 
   Board.ask_again()
-  _ = posted.wait_until(min(last_poll_limit, time_left(policy, pace)), () => Board.is_answered())
+  _ = uptime.limit(min(last_poll_limit, time_left(policy, pace)), () => {
+    posted.wait_until(forever, () => Board.is_answered())
+  })
+
   planner.next_move(policy, published, situation(pace, failed_fetches))
 }
 
@@ -223,7 +237,8 @@ fn situation(pace: Pace, failed_fetches: Map<Encoder, Setback>) -> Situation {
     primary_lead: Board.lead(:primary),
     backup_lead: Board.lead(:backup),
     live: Encoder.all.filter(encoder => Board.is_live(encoder)),
-    lag: pace.lag(Clock.monotonic()),
+    lag: pace.lag(uptime.now()),
+    paused: uptime.paused(),
     now: Clock.now(),
   }
 }
@@ -256,9 +271,7 @@ fn fetch_with_spare(
   tasks.all(
     () => {
       chosen = fetch(policy, sources, pace, offer)
-      if chosen.outcome is :files(_) or Clock.monotonic() < pace.deadline() {
-        tasks.cancel_siblings()
-      }
+      if chosen.outcome is :files(_) or uptime.now() < pace.deadline() { tasks.cancel_siblings() }
 
       chosen
     },
@@ -274,8 +287,8 @@ fn fetch_spare(
   take failed_fetches: Map<Encoder, Setback>,
   slow: Offer,
 ) -> Fetch? {
-  keeps_up_until = Clock.monotonic() + slow.stretch().length() - time_to_write
-  if tasks.sleep(pace.deadline() - Clock.monotonic()) is not :woke { return none }
+  keeps_up_until = uptime.now() + slow.stretch().length() - time_to_write
+  if not uptime.sleep_until(pace.deadline()) { return none }
 
   failed_fetches[slow.encoder] = :no_file("it's taking too long")
   move = planner.next_move(policy, published, situation(pace, failed_fetches))
@@ -284,7 +297,7 @@ fn fetch_spare(
 
   // An encoder whose segments take longer to publish than to play would never catch up.
   if spare.outcome is :files(_) {
-    _ = tasks.sleep(keeps_up_until - Clock.monotonic())
+    _ = uptime.sleep_until(keeps_up_until)
     tasks.cancel_siblings()
   }
 
@@ -303,15 +316,15 @@ fn fetch(policy: Policy, sources: Sources, pace: Pace, offer: Offer) -> Fetch {
 
 fn time_left(policy: Policy, pace: Pace) -> Duration {
   // However many fetches came before it, a fetch is given no time past the longest standstill.
-  claim last Clock.monotonic returned now and result <= pace.grew_at + policy.max_standstill() - now
+  claim last uptime.now returned now and result <= pace.grew_at + policy.max_standstill() - now
 
-  pace.grew_at + policy.max_standstill() - time_to_write - Clock.monotonic()
+  pace.grew_at + policy.max_standstill() - time_to_write - uptime.now()
 }
 
 fn publish(edit outlet: Outlet, edit pace: Pace, content: Content, reason: Str, files: [List<u8>]) {
   sequence = outlet.published.entries.size
   outlet.publish(content, reason, files)
-  pace.record(outlet.published.entries[sequence], Clock.monotonic())
+  pace.record(outlet.published.entries[sequence], uptime.now())
   if switch_log.line(outlet.published.entries, sequence) is some(line) {
     Messages.add(system.unquoted_line(line))
   }
