@@ -73,6 +73,10 @@ test "a file that stops partway is said to take too long" {
   expect fetch_problem("0.ts", [:truncated(200, cause)]) == "high: it took too long"
 }
 
+test "a connection that isn't made in time is said to take too long" {
+  expect fetch_problem("0.ts", [:not_sent(:timed_out)]) == "high: it took too long"
+}
+
 test "a file whose name has been given to other footage is refused" {
   entries = each(
     entry(30, "0.ts"),
