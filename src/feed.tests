@@ -77,6 +77,23 @@ test "a connection that isn't made in time is said to take too long" {
   expect fetch_problem("0.ts", [:not_sent(:timed_out)]) == "high: it took too long"
 }
 
+type Mishap = not_sent(web.NotSent) | lost(web.Lost) | truncated(web.Truncation)
+
+test "whatever the client puts down to time is said to take too long, and nothing else is" (
+  mishap: Mishap,
+) {
+  reply: web.SendResult = match mishap {
+    :not_sent(cause) => :not_sent(cause)
+    :lost(cause) => :lost(cause)
+    :truncated(cause) => :truncated(200, cause)
+  }
+
+  words = reply.describe()
+  is_late = ["time", "stall"].any(word => words.contains(word))
+  expect fetch_problem("0.ts", [reply])
+    == "high: {if is_late { "it took too long" } else { words }}"
+}
+
 test "a file whose name has been given to other footage is refused" {
   entries = each(
     entry(30, "0.ts"),
