@@ -71,6 +71,7 @@
 - If one quality lacks a segment or its file, that encoder lacks it in all.
 - A list, or a segment's files, have to arrive within a segment or the patience, whichever is longer.
   Each may be up to 256 MiB. Files have to be on their list's host, and redirects aren't followed.
+- A request that runs out of time, at any stage, is logged as "it took too long".
 - If a fetch is still running when its segment is overdue, the other encoder's is started beside it.
   That's used if the first fails, or takes longer than its segment plays, less 200 ms to write it.
   Any fetch is given up 200 ms before rule 5's limit, to leave time to write the card.

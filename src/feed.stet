@@ -123,9 +123,19 @@ fn Feed.get(self, list: ListAddress, address: Str) -> List<u8> {
   match uptime.limit(@time_limit, () => @send(path, request)) {
     :response(response) if response.status == 200 => take response.body
     :response(response) => fail list.problem("HTTP status {response.status}")
-    :timed_out | :canceled(_) | :truncated(_, :timed_out | :stalled | :out_of_time) =>
-      fail list.problem("it took too long")
+    other if is_out_of_time(other) => fail list.problem("it took too long")
     other => fail list.problem(other.describe())
+  }
+}
+
+// The client's own words for these name settings that this program doesn't have.
+fn is_out_of_time(reply: web.SendResult) -> Bool {
+  match reply {
+    :timed_out | :canceled(_) => true
+    :not_sent(cause) | :lost(:redirect_not_sent(cause)) =>
+      cause is :timed_out | :no_turn(:timed_out)
+    :truncated(_, cause) => cause is :timed_out | :stalled | :out_of_time
+    :response(_) | :too_large(_, _) | :invalid(_) | :lost(_) => false
   }
 }
 
