@@ -109,6 +109,9 @@ fn Feed.fetch_file(self, list: ListAddress, segment: Segment) -> List<u8> {
 }
 
 fn Feed.read_list(self, list: ListAddress) -> Listing {
+  // No more than 32 MiB of a list is read.
+  claim before web.Client.send(_, _, request) { request.max_body == 33_554_432 }
+
   body = @get(list, list.address)
   parsed = on_other_core(@time_limit, () => listing.parse(body)) catch unusable {
     fail list.problem("it {unusable.message}")
