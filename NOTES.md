@@ -21,8 +21,6 @@
 - **Should more kinds of list be accepted?** An encoder is unusable if its stamps have no time zone, or
   its files' addresses have a token that changes at each read. Guessing UTC could misplace footage,
   and ignoring the query could take one file for another.
-- **How large may a list be?** 256 MiB, like a file. Reading one takes about ten times its size in
-  memory, so a broken standby could exhaust a small machine. A week's list is about 20 MB.
 - **May a crash be silent when an encoder uses https?** Stet's runtime warns of a failed TLS handshake
   straight to standard error, which would stop the lists if that were blocked. The only way to stop
   those warnings also loses its report of a panic or of running out of memory. Rule 8 came first, so
@@ -70,7 +68,9 @@
 - Cards that are owed go out before footage comes back, until they've taken a segment to write.
 - If one quality lacks a segment or its file, that encoder lacks it in all.
 - A list, or a segment's files, have to arrive within a segment or the patience, whichever is longer.
-  Each may be up to 256 MiB. Files have to be on their list's host, and redirects aren't followed.
+  Files have to be on their list's host, and redirects aren't followed.
+- A list of over 32 MiB is lost, and a file of over 256 MiB can't be fetched. The reason is "it's too
+  large", and the rest isn't read.
 - A request that runs out of time, at any stage, is logged as "it took too long".
 - If a fetch is still running when its segment is overdue, the other encoder's is started beside it.
   That's used if the first fails, or takes longer than its segment plays, less 200 ms to write it.

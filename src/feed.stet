@@ -14,8 +14,10 @@ import ./uptime
 // In an encoder's address, this stands for each quality's name.
 pub const placeholder = "QUALITY"
 
-// No real list or segment comes near this. It keeps a broken encoder from using up our memory.
-const max_body = 256 << 20
+// These keep a broken encoder from using up our memory. A list takes many times its size to read,
+// and a week's is about 20 MB.
+const max_list_size = 32 << 20
+const max_file_size = 256 << 20
 
 pub type Feed {
   pub readonly encoder: Encoder,
@@ -79,7 +81,7 @@ pub fn Feed.fetch(self, offer: Offer, time_left: Duration) -> List<List<u8>> {
 fn Feed.fetch_file(self, list: ListAddress, segment: Segment) -> List<u8> {
   // The file is what was sent for the segment's own address.
   claim if succeeds {
-    any Feed.get(_, _, asked_for) returned body {
+    any Feed.get(_, _, asked_for, _) returned body {
       url.resolve(list.address, segment.uri) == asked_for and body == result
     }
   }
@@ -93,7 +95,7 @@ fn Feed.fetch_file(self, list: ListAddress, segment: Segment) -> List<u8> {
   }
 
   address = url.resolve(list.address, segment.uri) else fail list.problem("its address is invalid")
-  file = @get(list, address)
+  file = @get(list, address, max_file_size)
   if not transport_stream.is_whole(file) { fail list.problem("it isn't a whole MPEG-TS file") }
 
   // If the encoder has restarted since it was polled, the same name may now hold other footage.
@@ -112,7 +114,7 @@ fn Feed.read_list(self, list: ListAddress) -> Listing {
   // No more than 32 MiB of a list is read.
   claim before web.Client.send(_, _, request) { request.max_body == 33_554_432 }
 
-  body = @get(list, list.address)
+  body = @get(list, list.address, max_list_size)
   parsed = on_other_core(@time_limit, () => listing.parse(body)) catch unusable {
     fail list.problem("it {unusable.message}")
   }
@@ -120,12 +122,14 @@ fn Feed.read_list(self, list: ListAddress) -> Listing {
   parsed else fail list.problem("it took too long")
 }
 
-fn Feed.get(self, list: ListAddress, address: Str) -> List<u8> {
+fn Feed.get(self, list: ListAddress, address: Str, max_body: Size) -> List<u8> {
   path = @client.site.path_to(address) else fail list.problem("it's on another host")
   request = web.Request { headers: [("cache-control", "no-cache")], max_body }
   match uptime.limit(@time_limit, () => @send(path, request)) {
     :response(response) if response.status == 200 => take response.body
     :response(response) => fail list.problem("HTTP status {response.status}")
+    :too_large(200, _) => fail list.problem("it's too large")
+    :too_large(status, _) => fail list.problem("HTTP status {status}")
     other if is_out_of_time(other) => fail list.problem("it took too long")
     other => fail list.problem(other.describe())
   }

@@ -49,6 +49,13 @@ test "a poll says what's wrong with a list" {
   }
 }
 
+test "a list that's over the limit is lost, and an error page that is keeps its status" {
+  with Http = web.FakeHttp { replies: [:too_large(200, :body), :too_large(503, :body)] } {
+    expect one_quality().poll() == :no_list("high: it's too large")
+    expect one_quality().poll() == :no_list("high: HTTP status 503")
+  }
+}
+
 test "a poll says that the list has ended if any quality's has" {
   ended = [each(false, true), each(false, true)]
   replies = ended.map(is_over => {
