@@ -1,30 +1,12 @@
 # Notes
 
 ## Open questions
-- **How close is a matching boundary?** Encoders round their time stamps, so two stamps within 50 ms
-  are taken as the same moment. Neighboring segments can therefore overlap, or leave out, up to 50 ms.
-- **What tells one stretch of the match from another?** Only its `EXT-X-PROGRAM-DATE-TIME`, since
-  numbers and file names start over. The pictures aren't compared, so an encoder that stamps old
-  footage with a new time can get it shown again. So can one that overwrites a file while its list
-  still gives that name the old time.
-- **How far may the clocks differ?** An encoder may seem up to 5 s ahead of this machine, and its delay
-  hides more. So a switch to a backup that's 4 s fast repeats 4 s of the match. A tighter limit would
-  show only the card if this machine's clock were that slow.
-- **When is the broadcast over?** The spec doesn't say. An encoder also ends its list when it's
-  restarted, and a published end can't be taken back, so only the operator ends a broadcast.
-- **How long may the list stand still?** The spec doesn't say. Players hold three segments, so that's
-  the limit by default (rule 5). A `--patience` of over a segment raises it, and can let them run dry.
-  It can also outlast a short list on the other encoder, so that a stall costs a card. The alternative
-  is to switch before the patience is up.
-- **Should a file with no stated length be trusted?** It is, so one that's cut off between two packets
-  is published short. Refusing would shut out any server that ends a file by closing the connection.
-- **Should more kinds of list be accepted?** An encoder is unusable if its stamps have no time zone, or
-  its files' addresses have a token that changes at each read. Guessing UTC could misplace footage,
-  and ignoring the query could take one file for another.
 - **May a crash be silent when an encoder uses https?** Stet's runtime warns of a failed TLS handshake
   straight to standard error, which would stop the lists if that were blocked. The only way to stop
   those warnings also loses its report of a panic or of running out of memory. Rule 8 came first, so
   with https only the exit code, 101 or 102, tells of those.
+- **Is 32 MiB low enough for a list?** Two ordinary lists of that size take the worker to 600 MB, and
+  two that are all one-letter file names take it to 1.9 GB. Each further quality adds to that.
 
 ## Rules that must always hold
 1. A segment that viewers have been given never changes or goes away, even after a crash.
@@ -41,6 +23,18 @@
 10. Viewers lose none of the match because the worker was paused, while its encoder still has it.
 
 ## Other rules
+- Two stamps within 50 ms are the same moment, so neighboring segments can overlap, or leave out, up
+  to 50 ms.
+- A stretch of the match is known only by its `EXT-X-PROGRAM-DATE-TIME`, and that's how rule 4 is
+  meant. Old footage that's stamped with a new time can be shown again, and so can a file that's
+  overwritten while its list still gives that name the old time.
+- An encoder may seem up to 5 s ahead of this machine, and its delay hides more. A switch to one
+  whose clock is fast repeats that much of the match.
+- Only the operator ends a broadcast, since an encoder also ends its list when it's restarted.
+- A `--patience` of over a segment raises rule 5's limit, and can let players run dry. It's waited out
+  even if it outlasts a short list on the other encoder, so that a stall costs a card.
+- A file with no stated length is trusted, so one that's cut off between two packets is published short.
+- An encoder is unusable if its stamps have no time zone, or its files' addresses change between reads.
 - A broadcast starts at the newest segment, on the primary unless that's down or well behind. A list
   that has already ended isn't started from. If neither encoder has anything, it starts with the card.
 - Until footage has been shown, an encoder whose newest segment ended over 60 s ago by this machine's

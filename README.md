@@ -16,6 +16,11 @@ match. When both fail, it shows a holding card until one is back.
 
 - `QUALITY` in an address stands for each quality's name. The encoders need MPEG-TS segments, the
   same boundaries, and `EXT-X-PROGRAM-DATE-TIME` stamps from synchronized clocks.
+- Keep those clocks right. One that's up to 5 s fast isn't noticed, and a switch to its encoder can
+  repeat that much of the match.
+- Stamps need a time zone, such as `Z` or `+01:00`, and a file's address mustn't change between two
+  reads of its list, as it does with a token that's made for each. Otherwise the encoder isn't used.
+- A list may be up to 32 MiB, and a segment's file up to 256 MiB.
 - `cards` has the holding card for each quality, here as 720p.ts and 360p.ts.
 - `--segment` is the encoders' segment length in seconds, 2 by default. `--card-length` is how long
   the card plays, and `--patience` is how late a segment may be. Both default to one segment.
@@ -24,6 +29,13 @@ Serve final/public with any web server, and give players its index.m3u8. Each sw
 standard error and to final/switches.log:
 
     2027-03-01T09:00:10.112Z segment 4: primary -> backup: primary stalled
+
+The broadcast doesn't wait for standard error. If that isn't read, lines wait and then are dropped,
+and a later line says how many. switches.log always has every switch.
+
+You can start the worker before the encoders. It shows the card in place of a list that's over a
+minute old, until that encoder lists a new segment. If the worker is suspended, that time isn't held
+against the encoders, and it carries on with the next segment if that's still listed.
 
 It's safe to stop or kill the worker at any time, and the same command carries on from there. It
 exits with 2 for a bad setting, and with 1 if it can't use or write the folder. After the match, stop
@@ -71,18 +83,27 @@ card just its newest segment. That, and how fresh the news is, are only tested.
   doesn't undo that finding. Passing it from the polls to the decision is only tested.
 - The card doesn't cut into the match while either encoder offers that segment, or before it's
   overdue. After a bad file or an ended list, that segment is chosen with no wait.
+- Footage that ended over a minute ago doesn't open the broadcast unless its encoder counts as live.
+  That takes a list that ends later than the one before it, and not within the first that this run
+  found. Passing that from the polls to the decision is only tested.
 - Once both encoders have been polled, footage is chosen if either has something new and nothing
-  overlong: at the start unless its list has ended, and from the card whenever no card is owed or
-  the owed ones have taken a segment to write.
+  overlong: at the start unless its list has ended or is too old, and from the card whenever no card
+  is owed or the owed ones have taken a segment to write.
 - Once a segment is overdue, the decision is never to wait. Footage that's chosen is always on offer,
   isn't overlong and fits the timeline.
 
 **How long the list stands still** is proved only in part. Every fetch is given a time limit that
 ends by one cutoff, which is at most three segments after the list was last noted to grow, unless
-`--patience` is over one segment. Time that the worker sleeps past a deadline isn't counted. Noting
-those times, keeping to the limit, and that the list really grows by then are only tested. That also
-needs a running worker, and a disk that takes a card within 200 ms. Lists are proved to be parsed and
-lined up only inside one helper. That it keeps a costly list from holding up the rest is tested.
+`--patience` is over one segment. That goes by a clock that counts at most 100 ms of each pause.
+Noting those times, keeping to the limit, and that the list really grows by then are only tested. That
+also needs a running worker, and a disk that takes a card within 200 ms. Lists are proved to be parsed
+and lined up only inside one helper. That it keeps a costly list from holding up the rest is tested.
+
+**Memory and standard error**
+- Every request for a list tells the HTTP client to stop at 32 MiB. That it does is only tested.
+- At most 1,000 lines wait for standard error, and the code that polls and publishes never uses the
+  blocking log. That the HTTP client, the runtime and the task that writes the lines don't hold it up
+  either is only tested, with pipes, a socket and a terminal.
 
 ## What's checked as it runs
 
@@ -96,6 +117,9 @@ lined up only inside one helper. That it keeps a costly list from holding up the
 - Polling and parsing the encoders' lists, the HTTP requests, and the test for MPEG-TS.
 - That each setting has its effect, when a segment counts as overdue, and how soon it goes out.
 - That an encoder that's in time is never left, and that one whose files can't keep up is.
+- That a pause brings no switch or card, and loses no footage.
+- That an encoder with a slow clock comes to count as live.
+- The order of the lines on standard error, and the count of those that were dropped.
 - Which list's address and which card belong to each quality.
 - Which encoder is joined and where, at the start and after the card, and how many cards go out.
 - The text of the log, and whether its reasons are the right ones.
