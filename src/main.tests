@@ -427,6 +427,21 @@ test "a pause during an outage loses none of the footage that follows it" (pause
   })
 }
 
+test "a pause while a card is being written loses no footage either" {
+  with_cards(() => {
+    Peers.primary = Rig { window: 30, incidents: [Incident { fault: :stalls, from: 1, until: 4 }] }
+    Peers.backup.incidents = [Incident { fault: :is_down }]
+    _ = start_command(run_arguments())
+    wait(5s)
+    set_disk_fault(:slow(20ms))
+    Peers.primary.list_time = 400
+    wait(3s + 60ms * each(0..5))
+    scenarios.main_host().pause(each(1900ms, 8s))
+    wait(12s)
+    expect watch().filter_map(segment => segment.slot).starts_with([-1, 0, 4, 5, 6])
+  })
+}
+
 test "files that hang are given no more time for a pause than it lasts" (pauses: Pauses) {
   set_time_limit(120s)
   hanging = Rig { window: 30, incidents: [Incident { fault: :files_hang, from: 0 }] }
