@@ -35,8 +35,9 @@
   even if it outlasts a short list on the other encoder, so that a stall costs a card.
 - A file with no stated length is trusted, so one that's cut off between two packets is published short.
 - An encoder is unusable if its stamps have no time zone, or its files' addresses change between reads.
-- A broadcast starts at the newest segment, on the primary unless that's down or well behind. A list
-  that has already ended isn't started from. If neither encoder has anything, it starts with the card.
+- A broadcast starts at the newest segment, even after a pause, and on the primary unless that's down
+  or well behind. A list that has already ended isn't started from. If neither encoder has anything,
+  it starts with the card.
 - Until footage has been shown, an encoder whose newest segment ended over 60 s ago by this machine's
   clock "lists only old footage", unless this run has seen it list a later segment than it did before.
   The first footage that a run finds never counts as later, even after an empty or lost list.
@@ -50,7 +51,8 @@
 - Time for which the worker is paused counts toward no limit on an encoder, so it also puts off a
   switch by that long. A pause is any 100 ms or more in which the worker didn't run, and its first
   50 ms are counted. A request that fails across one is made again, in the time that it has left.
-  No cards are owed for a pause, unless it falls while one is being written.
+  No cards are owed for a pause. A disk that blocks the worker counts as one too, unless it's in
+  writing a card, and for less time than the card plays.
 - While the other encoder lacks the segment, a failed fetch is tried again after each poll, so one
   that hangs can put off the switch by one more fetch.
 - If the other encoder has no matching boundary, a card goes between the two.

@@ -168,8 +168,10 @@ fn keep_publishing(policy: Policy, sources: Sources, edit outlet: Outlet) {
         publish(edit outlet, edit pace, :card(policy.card_length), reason, sources.cards)
         spent_on_cards += Clock.monotonic() - started
 
-        // A disk that blocks looks like a pause, but the cards have to keep real time.
-        pace.fall_behind(uptime.paused() - paused)
+        // A disk that blocks looks like a pause, but the cards have to keep real time. No disk can
+        // if it blocks for as long as the card plays, so that's left as a pause.
+        blocked = uptime.paused() - paused
+        if blocked < policy.card_length { pace.fall_behind(blocked) }
       }
       :footage(offer, reason) => {
         (chosen, other) = match take fetched_early {
