@@ -3,6 +3,7 @@
 
 Run it in an empty folder, with the built program's path in PROGRAM.
 """
+import itertools
 import os
 import pathlib
 import sys
@@ -14,10 +15,13 @@ from rig import Encoder, play, wait_until, worker
 qualities = ["a", "b", "c", "d", "e"]
 primary, backup = (Encoder(name, seconds=2, history=7200) for name in ["primary", "backup"])
 
-# The worker joins at the first segment, and then has all the rest to catch up on.
+# The list is too old to start from until it grows. The worker joins at the second segment, and then
+# has all the rest to catch up on.
 primary.stop_at, backup.is_down = primary.first + 1, True
 with worker(primary, backup, qualities):
-    wait_until("the first segment", lambda: play("a"))
+    wait_until("the card", lambda: play("a"))
+    primary.stop_at += 1
+    wait_until("the first footage", lambda: play("a")[-1][0] == "primary")
     primary.stop_at, started = None, time.monotonic()
     wait_until("four hours", lambda: os.path.exists("out/public/a/7200.ts"), seconds=1800)
     print(f"{(time.monotonic() - started) / 7.2:.0f} ms for each segment")
@@ -26,5 +30,5 @@ with worker(primary, backup, qualities):
     primary.is_down, backup.is_down = True, False
     wait_until("the backup", lambda: all(play(each)[-1][0] == "backup" for each in qualities))
 
-seen = play("a")
-assert [slot for _, slot in seen] == list(range(primary.first, primary.first + len(seen)))
+slots = [slot for _, slot in itertools.dropwhile(lambda each: each[0] == "card", play("a"))]
+assert slots == list(range(primary.first + 1, primary.first + 1 + len(slots)))
