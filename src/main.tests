@@ -478,8 +478,16 @@ test "a disk that blocks isn't taken for a pause, so cards keep real time" {
     (Peers.primary, Peers.backup) = (down, down)
     _ = start_command(run_arguments())
     wait(1s)
+    set_disk_fault(:stalled("out"))
+
+    // The first card is due at 4 s, and the second at 6 s.
+    wait(3700ms)
+    set_disk_fault(:ok)
+    wait(1600ms)
+    expect watch().size == 2
+
     set_disk_fault(:slow(150ms))
-    wait(41s)
+    wait(35_700ms)
     expect watch().size == 19
   })
 }
