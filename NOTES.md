@@ -1,12 +1,8 @@
 # Notes
 
 ## Open questions
-- **May a crash be silent when an encoder uses https?** Stet's runtime warns of a failed TLS handshake
-  straight to standard error, which would stop the lists if that were blocked. The only way to stop
-  those warnings also loses its report of a panic or of running out of memory. Rule 8 came first, so
-  with https only the exit code, 101 or 102, tells of those.
-- **Is 32 MiB low enough for a list?** Two ordinary lists of that size take the worker to 600 MB, and
-  two that are all one-letter file names take it to 1.9 GB. Each further quality adds to that.
+- **Should replacing a damaged order put out a card?** The damaged one may have been a `card` that no
+  worker had read yet, and that card is then lost. None goes out, since `auto` causes no switch.
 
 ## Rules that must always hold
 1. A segment that viewers have been given never changes or goes away, even after a crash.
@@ -20,7 +16,12 @@
 7. Every break is marked for the player, and every switch has its reason in the log.
 8. The lists keep growing, whatever happens to standard error.
 9. A list left over from more than a minute ago never opens the broadcast.
-10. Viewers lose none of the match because the worker was paused, while its encoder still has it.
+10. Viewers lose none of the match because the worker was paused, while its encoder still has it,
+    unless an ordered card covered it (rule 12).
+11. Once an order is saved, and while it stands, viewers get at most one more segment that it rules out.
+12. After an ordered card, viewers never get footage that its encoder had listed before that order was
+    replaced.
+13. Neither `order` nor `status` holds up the worker, or keeps one from starting.
 
 ## Other rules
 - Two stamps within 50 ms are the same moment, so neighboring segments can overlap, or leave out, up
@@ -41,11 +42,12 @@
 - Until footage has been shown, an encoder whose newest segment ended over 60 s ago by this machine's
   clock "lists only old footage", unless this run has seen it list a later segment than it did before.
   The first footage that a run finds never counts as later, even after an empty or lost list.
-- The worker stays with the encoder on air while it works, and doesn't go back to the primary.
+- Under `auto`, the worker stays with the encoder on air while it works, and doesn't go back to the
+  primary.
 - A skip, a bad file, an overlong segment or an ended list brings a switch as soon as the other
   encoder has the matching segment. A stall or a lost list waits until the segment is overdue.
 - A segment is overdue when the list is a segment plus the patience behind real time. Small delays
-  add up. The card goes out only then, and is repeated at the pace of real time.
+  add up. Unless it's ordered, the card goes out only then. It's repeated at the pace of real time.
 - Before an overdue segment brings a switch or the card, both encoders are polled once more, and have
   200 ms to answer.
 - Time for which the worker is paused counts toward no limit on an encoder, so it also puts off a
@@ -66,7 +68,8 @@
 - A list, or a segment's files, have to arrive within a segment or the patience, whichever is longer.
   Files have to be on their list's host, and redirects aren't followed.
 - A list of over 32 MiB is lost, and a file of over 256 MiB can't be fetched. The reason is "it's too
-  large", and the rest isn't read.
+  large", and the rest isn't read. Lists within the limit still cost memory: two ordinary ones of
+  32 MiB take 600 MB, and two hostile ones 1.9 GB. Each further quality adds to that.
 - A request that runs out of time, at any stage, is logged as "it took too long".
 - If a fetch is still running when its segment is overdue, the other encoder's is started beside it.
   That's used if the first fails, or takes longer than its segment plays, less 200 ms to write it.
@@ -82,7 +85,27 @@
 - Standard error also says when an encoder's list is lost or back, even if it isn't on air.
 - Up to 1,000 lines wait for standard error. Past that the oldest are dropped, as is a line whose write
   fails, and the next write says how many. The worker doesn't exit until the rest are written.
+- If an encoder uses https, only the exit code tells of a panic or of running out of memory. Stet's
+  runtime would write its report, and its TLS warnings, in a way that breaks rule 8.
 - Nothing is ever removed from the lists or the folder, so the disk has to hold the whole broadcast.
 - The qualities' lists are replaced one by one, so one may be a segment ahead for an instant, or after
   a crash until the next start.
 - A broadcast's qualities and segment length can't change, and one that has ended can't be resumed.
+
+### Orders and status
+- The worker looks for a new order every 100 ms, and before each fetch. A fetch that's under way is
+  given up for `card`, but is finished for any other order.
+- An ordered card goes out at once, unless a card is on air already. Then it waits its turn, and the
+  log gains no line. Orders that are given before it goes out share that one card.
+- What an ordered card covered ends, for each encoder, with the first list that's asked for after the
+  worker has read the replacement. So a segment that's listed in that instant is covered too. It takes
+  in all that the encoder was seen to list before, in any quality, and goes by the stamps.
+- A list that has no footage, or has some from over 5 s in the future, doesn't count as that list.
+- Footage stays covered after the card has gone, and through restarts. A switch that would need it
+  brings a card, and the reason is "backup has footage that the card covered", or primary.
+- A running worker says once on standard error that it can't read the order. Deleting the order is the
+  same as `auto`.
+- `status` gives each encoder as of its latest poll. Time to be "stalled" runs from the run's first
+  poll at the earliest, and leaves out pauses. Footage that a list loses and gets back isn't new.
+- The worker renews its news of the encoders four times a segment, so they can be `unknown` up to a
+  quarter of a segment early in a pause. They also are if it can't write that news.
