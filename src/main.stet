@@ -1,4 +1,5 @@
 // failover run --out FOLDER --primary URL --backup URL --cards FOLDER --quality NAME:BANDWIDTH...
+// failover status --out FOLDER
 // failover end --out FOLDER
 //
 // Keeps a live HLS playlist in FOLDER/public growing from two redundant encoders.
@@ -14,6 +15,7 @@ import ./messages { Backlog, Messages }
 import ./offers
 import ./outlet { Outlet, Refusal }
 import ./planner { Policy }
+import ./status
 import ./timeline { Encoder }
 import ./transport_stream
 import ./worker { Sources }
@@ -26,8 +28,9 @@ claim before offers.common(_, _) inside feed.on_other_core { true }
 data Failover { command: Command }
 
 type Command =
-  | run(Options)  // publish until stopped, carrying on from any earlier run
-  | end(Ending)   // tell players that the broadcast is over
+  | run(Options)       // publish until stopped, carrying on from any earlier run
+  | status(Broadcast)  // say what's on air, and how the worker and the encoders are doing
+  | end(Broadcast)     // tell players that the broadcast is over
 
 data Options {
   out: cli.File,           // the broadcast's folder, whose public/ is for viewers
@@ -40,12 +43,12 @@ data Options {
   patience: Duration?,     // how late a segment may be, if that isn't one segment
 }
 
-data Ending {
+data Broadcast {
   out: cli.File,  // the broadcast's folder
 }
 
 Failover is cli.Cli { command as "COMMAND" }
-Ending is cli.Cli { out as "--out FOLDER" }
+Broadcast is cli.Cli { out as "--out FOLDER" }
 
 Options is cli.Cli {
   out as "--out FOLDER"
@@ -128,7 +131,8 @@ fn carry_out(command: Command) -> u8 {
   {
     match command {
       :run(options) => run(options)
-      :end(ending) => outlet.end(ending.out.path())
+      :status(broadcast) => Console.print(status.describe(outlet.inspect(broadcast.out.path())))
+      :end(broadcast) => outlet.end(broadcast.out.path())
     }
   } catch e {
     return match e {

@@ -5,7 +5,7 @@ import server/scenarios {
 }
 import ./studio { Fault, Incident, Rig, Seen, Studio, follow, picture, run_arguments, story, watch }
 
-fn with_cards(scene: fn()) {
+pub fn with_cards(scene: fn()) {
   (high, low) = (picture("card", "high"), picture("card", "low"))
   scenarios.run(
     main,
@@ -16,7 +16,7 @@ fn with_cards(scene: fn()) {
 }
 
 // The log without its times.
-fn switches() -> List<Text> {
+pub fn switches() -> List<Text> {
   (read_file("out/switches.log") else "").lines().map(line => copy (line.cut(' ').1 else ""))
 }
 

@@ -1,6 +1,7 @@
 // The output folder. Only public/ is meant to be served.
 //
 //   state                     the timeline, from which the lists and the log are written
+//   running                   empty, and locked for as long as a worker runs
 //   switches.log
 //   public/index.m3u8
 //   public/QUALITY/index.m3u8
@@ -23,7 +24,11 @@ pub type Outlet {
   pub readonly published: Timeline,
   has_ended: Bool,
   _lock: io.Lock,
+  _running: io.File? = none,
 }
+
+// A broadcast as another process finds it.
+pub data Sighting { published: Timeline, has_ended: Bool, is_running: Bool }
 
 pub table Refusal | message: LogLine {
   busy            | "another worker is using this folder"
@@ -41,7 +46,43 @@ pub fn Outlet.open(folder: Path, ladder: Ladder) -> Outlet {
   state = load(folder) else State { ladder, entries: [], has_ended: false }
   if state.has_ended { fail Refusal.ended }
   if state.ladder != ladder { fail Refusal.other_ladder }
-  restore(folder, state, lock)
+  var outlet = restore(folder, state, lock)
+  outlet._running = announce(folder)
+  outlet
+}
+
+// The folder's own lock can only be tested by taking it, which would keep a worker from starting.
+// This kind can be asked about. It's shared, so that taking it never depends on anyone else.
+fn announce(folder: Path) -> io.File {
+  file = io.open_to_write("{folder}/running", durable: false)
+  if Disk.lock(file.handle, 0, 1, :shared) is :failed(reason) { fail file.error(reason) }
+  file
+}
+
+fn is_running(folder: Path) -> Bool {
+  file = io.open("{folder}/running") catch io.Error { reason: :missing, .. } { return false }
+  match Disk.is_locked(file.handle, 0, 1) {
+    :locked => true
+    :unlocked => false
+    :failed(reason) => fail file.error(reason)
+  }
+}
+
+// Takes no lock, so a worker may publish meanwhile. That saves the state before the lists, so the
+// state that they're checked against is read after them.
+pub fn inspect(folder: Path) -> Sighting {
+  _ = io.open("{folder}/")
+  var seen = Sighting {
+    published: Timeline.new(),
+    has_ended: false,
+    is_running: is_running(folder),
+  }
+
+  earlier = load(folder) else return seen
+  lists = read_lists(folder, earlier.ladder)
+  state = load(folder) else fail Refusal.no_state
+  (seen.published, seen.has_ended) = (verify(state, lists), state.has_ended)
+  seen
 }
 
 // Tells players that nothing more is coming. It's safe to do again.
@@ -54,10 +95,10 @@ pub fn end(folder: Path) {
 // Writes everything out, since the last run may have been cut off before its state was synced or
 // its lists were written.
 fn restore(folder: Path, state: State, take lock: io.Lock) -> Outlet {
-  claim before Outlet.save_state(_) { Outlet.check_lists returned _ }
+  claim before Outlet.save_state(_) { verify returned _ }
   claim before Outlet.write_lists(_) { Outlet.save_state returned _ }
 
-  published = Timeline.restore(state.entries) else fail Refusal.damaged
+  published = verify(state, read_lists(folder, state.ladder))
   outlet = Outlet {
     folder,
     ladder: state.ladder,
@@ -66,9 +107,8 @@ fn restore(folder: Path, state: State, take lock: io.Lock) -> Outlet {
     _lock: lock,
   }
 
-  outlet.check_lists()
   outlet.save_state()
-  for quality in state.ladder.qualities { io.make_folders(outlet.folder_for(quality)) }
+  for quality in state.ladder.qualities { io.make_folders(folder_for(folder, quality)) }
   outlet.write_lists()
   outlet.write_log()
   io.save("{folder}/public/index.m3u8", playlists.master(state.ladder))
@@ -121,21 +161,38 @@ fn take_lock(folder: Path) -> io.Lock {
 }
 
 fn load(folder: Path) -> State? {
+  // This is asked first, since a worker that's starting makes it just after the state.
+  has_lists = io.exists("{folder}/public")
   saved = io.read("{folder}/state") catch io.Error { reason: :missing, .. } {
     // Starting again from 0 would replace what viewers have been given.
-    if io.exists("{folder}/public") { fail Refusal.no_state }
+    if has_lists { fail Refusal.no_state }
     return none
   }
 
   bytes.try_decode<State>(saved) else fail Refusal.damaged
 }
 
-fn Outlet.folder_for(self, quality: Quality) -> Path { "{@folder}/public/{quality.name}" }
+// The lists that viewers have been given.
+fn read_lists(folder: Path, ladder: Ladder) -> List<List<u8>> {
+  ladder.qualities.filter_map(quality => {
+    io.read(list_path(folder, quality)) catch io.Error { reason: :missing, .. } { return none }
+  })
+}
 
-fn Outlet.list_path(self, quality: Quality) -> Path { "{@folder_for(quality)}/index.m3u8" }
+// A state that's damaged, or put back from an older copy, may differ from what viewers were given.
+fn verify(state: State, lists: [List<u8>]) -> Timeline {
+  published = Timeline.restore(state.entries) else fail Refusal.damaged
+  text = playlists.media(state.ladder, published.entries, state.has_ended)
+  if not lists.all(given => text.bytes.starts_with(given)) { fail Refusal.damaged }
+  published
+}
+
+fn folder_for(folder: Path, quality: Quality) -> Path { "{folder}/public/{quality.name}" }
+
+fn list_path(folder: Path, quality: Quality) -> Path { "{folder_for(folder, quality)}/index.m3u8" }
 
 fn Outlet.file_path(self, quality: Quality, sequence: Size) -> Path {
-  "{@folder_for(quality)}/{sequence}.ts"
+  "{folder_for(@folder, quality)}/{sequence}.ts"
 }
 
 fn Outlet.write_files(self, sequence: Size, files: [List<u8>]) {
@@ -176,26 +233,17 @@ fn Outlet.save_state(self) {
   }))
 }
 
-// A state that's damaged, or put back from an older copy, may differ from what viewers were given.
-fn Outlet.check_lists(self) {
-  text = playlists.media(@ladder, @published.entries, @has_ended)
-  for quality in @ladder.qualities {
-    given = io.read(@list_path(quality)) catch io.Error { reason: :missing, .. } { continue }
-    if not text.bytes.starts_with(given) { fail Refusal.damaged }
-  }
-}
-
 fn Outlet.write_lists(self) {
   // Every quality's list has the whole timeline, so they all switch at the same segment.
   claim before io.save(_, contents, _) { playlists.lists(contents, @published.entries) }
   claim if succeeds {
     every quality in @ladder.qualities {
-      any io.save(path, _, _) returned _ { path == @list_path(quality) }
+      any io.save(path, _, _) returned _ { path == list_path(@folder, quality) }
     }
   }
 
   text = playlists.media(@ladder, @published.entries, @has_ended)
-  _ = tasks.map(@ladder.qualities, quality => io.save(@list_path(quality), text))
+  _ = tasks.map(@ladder.qualities, quality => io.save(list_path(@folder, quality), text))
 }
 
 fn Outlet.write_log(self) {

@@ -21,7 +21,7 @@ pub fn whole(entries: [Entry]) -> Text {
   text
 }
 
-table source_name(content: Content) -> Str {
+pub table source_name(content: Content) -> Str {
   :footage(footage) => footage.encoder.name
   :card(_)          => "card"
 }
