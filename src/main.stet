@@ -127,11 +127,16 @@ fn run(options: Options) {
   with Http = client.new_pool(quiet: true) { worker.run(policy, sources, edit broadcast) }
 }
 
+fn print_status(folder: Path) {
+  seen = outlet.inspect(folder)
+  Console.print(status.describe(seen, Clock.now()))
+}
+
 fn carry_out(command: Command) -> u8 {
   {
     match command {
       :run(options) => run(options)
-      :status(broadcast) => Console.print(status.describe(outlet.inspect(broadcast.out.path())))
+      :status(broadcast) => print_status(broadcast.out.path())
       :end(broadcast) => outlet.end(broadcast.out.path())
     }
   } catch e {

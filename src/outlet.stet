@@ -2,24 +2,31 @@
 //
 //   state                     the timeline, from which the lists and the log are written
 //   running                   empty, and locked for as long as a worker runs
+//   news                      what that worker has heard from the encoders
 //   switches.log
 //   public/index.m3u8
 //   public/QUALITY/index.m3u8
 //   public/QUALITY/N.ts       our own copy of segment N, since an encoder may reuse its file names
 import bytes { Bytes }
+import cores
 import io
 import tasks
 import ./ladder { Ladder, Quality }
 import ./playlists
 import ./switch_log
-import ./timeline { Content, Entry, Timeline }
+import ./timeline { Content, Encoder, Entry, Timeline }
 
 data State { ladder: Ladder, entries: List<Entry>, has_ended: Bool }
 
 State is Bytes { is_saved = true }
 
+// `conditions` leaves out an encoder that hasn't been heard from.
+pub data News { conditions: Map<Encoder, Text>, written_at: Moment, good_for: Duration }
+
+pub News is Bytes
+
 pub type Outlet {
-  folder: Path,
+  pub readonly folder: Path,
   ladder: Ladder,
   pub readonly published: Timeline,
   has_ended: Bool,
@@ -28,7 +35,7 @@ pub type Outlet {
 }
 
 // A broadcast as another process finds it.
-pub data Sighting { published: Timeline, has_ended: Bool, is_running: Bool }
+pub data Sighting { published: Timeline, has_ended: Bool, is_running: Bool, news: News? = none }
 
 pub table Refusal | message: LogLine {
   busy            | "another worker is using this folder"
@@ -54,6 +61,7 @@ pub fn Outlet.open(folder: Path, ladder: Ladder) -> Outlet {
 // The folder's own lock can only be tested by taking it, which would keep a worker from starting.
 // This kind can be asked about. It's shared, so that taking it never depends on anyone else.
 fn announce(folder: Path) -> io.File {
+  io.remove("{folder}/news", durable: false)  // It would pass for this worker's.
   file = io.open_to_write("{folder}/running", durable: false)
   if Disk.lock(file.handle, 0, 1, :shared) is :failed(reason) { fail file.error(reason) }
   file
@@ -66,6 +74,18 @@ fn is_running(folder: Path) -> Bool {
     :unlocked => false
     :failed(reason) => fail file.error(reason)
   }
+}
+
+// The broadcast matters more than its news, so this neither blocks it nor fails.
+pub fn write_news(folder: Path, news: News) {
+  cores.without_blocking(
+    () => io.save("{folder}/news", bytes.encode(news), durable: false)
+  ) catch _ {}
+}
+
+fn read_news(folder: Path) -> News? {
+  saved = io.read("{folder}/news") catch io.Error { reason: :missing, .. } { return none }
+  bytes.try_decode<News>(saved)
 }
 
 // Takes no lock, so a worker may publish meanwhile. That saves the state before the lists, so the
@@ -82,6 +102,7 @@ pub fn inspect(folder: Path) -> Sighting {
   lists = read_lists(folder, earlier.ladder)
   state = load(folder) else fail Refusal.no_state
   (seen.published, seen.has_ended) = (verify(state, lists), state.has_ended)
+  if seen.is_running { seen.news = read_news(folder) }
   seen
 }
 

@@ -77,6 +77,20 @@ table Trouble.text(self) -> Text {
   :clock_ahead(lead) => "lists footage from {lead} in the future"
 }
 
+// Says how an encoder is doing, by its lists alone. `quiet_for` is the time since it had new
+// footage.
+pub fn condition(policy: Policy, report: Report, lead: Duration, quiet_for: Duration) -> Text {
+  trouble: Trouble = match report {
+    :no_list(why) => :no_list(why)
+    :listed(_, true) => :ended
+    _ if lead > max_clock_lead => :clock_ahead(lead)
+    _ if quiet_for >= policy.max_lag() => :stalled
+    else => return "listing new footage"
+  }
+
+  trouble.text()
+}
+
 // A switch costs viewers a break, so trouble that often passes is given until the deadline.
 table Trouble.may_pass(self) -> Bool {
   :unheard or :no_list(_) or :stalled or :old_footage                     => true

@@ -1,9 +1,16 @@
 // Words what the operator is told about a broadcast.
+import system
 import ./outlet { Sighting }
 import ./switch_log
+import ./timeline { Encoder }
 
-pub fn describe(seen: Sighting) -> Text {
-  "worker: {if seen.is_running { "running" } else { "stopped" }}\non air: {on_air(seen)}"
+pub fn describe(seen: Sighting, now: Moment) -> Text {
+  """
+    worker: {if seen.is_running { "running" } else { "stopped" }}
+    on air: {on_air(seen)}
+    primary: {system.unquoted_line(condition(seen, :primary, now) else "unknown")}
+    backup: {system.unquoted_line(condition(seen, :backup, now) else "unknown")}
+    """
 }
 
 fn on_air(seen: Sighting) -> Text {
@@ -11,4 +18,10 @@ fn on_air(seen: Sighting) -> Text {
 
   newest = seen.published.entries.last() else return "nothing"
   "{switch_log.source_name(newest.content)}, segment {seen.published.entries.size - 1}"
+}
+
+fn condition(seen: Sighting, encoder: Encoder, now: Moment) -> Text? {
+  news = try seen.news
+  if (now - news.written_at).abs() > news.good_for { return none }
+  news.conditions.get(encoder)
 }

@@ -4,9 +4,10 @@ import system
 import tasks
 import ./clock_lead { Gauge }
 import ./feed { Feed }
+import ./growth { Growth }
 import ./messages { Messages }
 import ./offers { Offer }
-import ./outlet { Outlet }
+import ./outlet as output { News, Outlet }
 import ./pace { Pace }
 import ./planner { Move, Policy, Report, Situation }
 import ./progress { Progress }
@@ -43,6 +44,7 @@ shared port Board = Reports {
   latest,
   lead,
   is_live,
+  conditions,
   post_count,
   ask_again,
   ask_count,
@@ -52,7 +54,7 @@ shared port Board = Reports {
 type Reports { by_encoder: Map<Encoder, Post> = Map(), posts: Int = 0, asks: Int = 0 }
 
 // `asks` is the number of times that news had been asked for when the poll began.
-data Post { report: Report, lead: Duration, is_live: Bool, asks: Int }
+data Post { report: Report, lead: Duration, is_live: Bool, condition: Text, asks: Int }
 
 fn Reports.post(edit self, encoder: Encoder, take news: Post) {
   @by_encoder[encoder] = news
@@ -67,6 +69,10 @@ fn Reports.latest(self, encoder: Encoder) -> Report {
 fn Reports.lead(self, encoder: Encoder) -> Duration { @by_encoder.get(encoder)?.lead else 0s }
 
 fn Reports.is_live(self, encoder: Encoder) -> Bool { @by_encoder.get(encoder)?.is_live else false }
+
+fn Reports.conditions(self) -> Map<Encoder, Text> {
+  Map.of_pairs(@by_encoder.map((encoder, news) => (encoder, news.condition)))
+}
 
 fn Reports.post_count(self) -> Int { @posts }
 
@@ -88,28 +94,41 @@ pub fn run(policy: Policy, sources: Sources, edit outlet: Outlet) {
   // `Log` blocks every task until standard error is read. The HTTP client is told not to use it.
   claim never uses Log except [Http]
 
-  interval = policy.ladder.target() / polls_per_segment
+  folder = outlet.folder
   with Board = Reports {}, Uptime = Watch.new() {
     tasks.cancel_when(
       () => keep_publishing(policy, sources, edit outlet),
       () => {
         _ = tasks.all(
           () => uptime.keep_watching(),
-          () => tasks.map(Encoder.all, encoder => keep_polling(sources.feed(encoder), interval)),
+          () => tasks.map(Encoder.all, encoder => keep_polling(policy, sources.feed(encoder))),
+          () => keep_reporting(policy, folder),
         )
       },
     )
   }
 }
 
+fn poll_interval(policy: Policy) -> Duration { policy.ladder.target() / polls_per_segment }
+
+// The news is renewed even if it's the same, since only its age shows that this worker is paused.
+fn keep_reporting(policy: Policy, folder: Path) {
+  while not tasks.is_canceled() {
+    conditions = Board.conditions()
+    good_for = policy.ladder.target() * 3
+    output.write_news(folder, News { conditions, written_at: Clock.now(), good_for })
+    _ = posted.wait_until(poll_interval(policy), () => Board.conditions() != conditions)
+  }
+}
+
 // Also logs when a list is lost or comes back, so that a dead standby is noticed before it's
 // needed.
-fn keep_polling(source: Feed, interval: Duration) {
+fn keep_polling(policy: Policy, source: Feed) {
   var was_lost = false, clock = Gauge.new(), progress = Progress.new()
-  var paused = uptime.paused()
+  var paused = uptime.paused(), growth = Growth.new(uptime.now())
   loop {
     paused_before_last_poll = replace(edit paused, uptime.paused())
-    asks = Board.ask_count()
+    (asks, began) = (Board.ask_count(), uptime.now())
     report = source.poll()
     if tasks.is_canceled() { return }
 
@@ -125,8 +144,12 @@ fn keep_polling(source: Feed, interval: Duration) {
     if uptime.paused() != paused_before_last_poll { clock.note(none, Clock.now()) }
     clock.note(report.newest().map(offer => offer.stretch().end), Clock.now())
     progress.note(report.span())
-    Board.post(source.encoder, Post { report, lead: clock.lead, is_live: progress.is_live, asks })
-    _ = asked.wait_until(interval, () => Board.ask_count() != asks)
+    if report is :listed(offered, _) { growth.note(offered, uptime.now()) }
+
+    condition = planner.condition(policy, report, clock.lead, began - growth.grew_at)
+    news = Post { report, lead: clock.lead, is_live: progress.is_live, condition, asks }
+    Board.post(source.encoder, news)
+    _ = asked.wait_until(poll_interval(policy), () => Board.ask_count() != asks)
   }
 }
 
