@@ -1,4 +1,5 @@
 // failover run --out FOLDER --primary URL --backup URL --cards FOLDER --quality NAME:BANDWIDTH...
+// failover order --out FOLDER SOURCE
 // failover status --out FOLDER
 // failover end --out FOLDER
 //
@@ -13,6 +14,7 @@ import ./ladder { Ladder, Positive, Quality }
 import ./listing
 import ./messages { Backlog, Messages }
 import ./offers
+import ./orders { Choice }
 import ./outlet { Outlet, Refusal }
 import ./planner { Policy }
 import ./status
@@ -28,9 +30,10 @@ claim before offers.common(_, _) inside feed.on_other_core { true }
 data Failover { command: Command }
 
 type Command =
-  | run(Options)       // publish until stopped, carrying on from any earlier run
+  | run(Options)  // publish until stopped, carrying on from any earlier run
+  | order(source: Text, Broadcast)  // choose what's on air: primary, backup or auto
   | status(Broadcast)  // say what's on air, and how the worker and the encoders are doing
-  | end(Broadcast)     // tell players that the broadcast is over
+  | end(Broadcast)  // tell players that the broadcast is over
 
 data Options {
   out: cli.File,           // the broadcast's folder, whose public/ is for viewers
@@ -127,15 +130,23 @@ fn run(options: Options) {
   with Http = client.new_pool(quiet: true) { worker.run(policy, sources, edit broadcast) }
 }
 
+fn give_order(folder: Path, source: Str) {
+  choice = Choice.from_name(source)
+    else fail BadSetting { message: "the source {source} isn't primary, backup or auto" }
+
+  Console.print(status.heading(choice, outlet.give_order(folder, choice)))
+}
+
 fn print_status(folder: Path) {
   seen = outlet.inspect(folder)
-  Console.print(status.describe(seen, Clock.now()))
+  Console.print(status.describe(outlet.read_order(folder).choice, seen, Clock.now()))
 }
 
 fn carry_out(command: Command) -> u8 {
   {
     match command {
       :run(options) => run(options)
+      :order(source, broadcast) => give_order(broadcast.out.path(), source)
       :status(broadcast) => print_status(broadcast.out.path())
       :end(broadcast) => outlet.end(broadcast.out.path())
     }

@@ -13,6 +13,15 @@ fn status() -> List<Text> {
   result.stdout.lines().map(line => copy line)
 }
 
+// Gives an order, and returns the line about the worker.
+fn order(source: Str) -> Text {
+  result = run_command("order --out out {source}")
+  expect result.exit_code == 0 and result.stderr == ""
+  [first, second] = result.stdout.lines() else panic("an order prints two lines")
+  expect first == "order: {source}"
+  second
+}
+
 // The last two lines of the status.
 fn encoders() -> List<Text> { copy status().last_items(2) }
 
@@ -28,7 +37,7 @@ test "the status of a folder with no broadcast" {
   with_cards(() => {
     write_file("final/rota.txt", "kick-off at eight\n")
     expect run_command("status --out final") == CommandResult {
-      stdout: "worker: stopped\non air: nothing\nprimary: unknown\nbackup: unknown\n",
+      stdout: "order: auto\nworker: stopped\non air: nothing\nprimary: unknown\nbackup: unknown\n",
     }
   })
 }
@@ -39,21 +48,22 @@ test "the status follows a broadcast from its start to its end" {
     Peers.backup.incidents = [Incident { fault: :stalls, from: 3 }]
     process = start_command(run_arguments())
     wait(3s)
-    expect status()[..2] == ["worker: running", "on air: primary, segment 1"]
+    expect status()[1..3] == ["worker: running", "on air: primary, segment 1"]
     wait(4s)
-    expect status()[..2] == ["worker: running", "on air: backup, segment 3"]
+    expect status()[1..3] == ["worker: running", "on air: backup, segment 3"]
     wait(4s)
     process.signal(:kill)
-    expect status()[..2] == ["worker: stopped", "on air: card, segment 4"]
+    expect status()[1..3] == ["worker: stopped", "on air: card, segment 4"]
     expect run_command("end --out out") == CommandResult {}
-    expect status()[..2] == ["worker: stopped", "on air: ended"]
+    expect status()[1..3] == ["worker: stopped", "on air: ended"]
   })
 }
 
 test "a folder that's missing or can't be carried on is refused" {
-  command = "status --out out"
+  command = each("status --out out", "order --out out backup")
   with_cards(() => {
     expect is_refused(command, 1, "out")
+    expect is_refused("status --out out", 1, "out")  // It wasn't made.
     expect is_refused(command.replace(" out", " cards/high.ts"), 1, "cards/high.ts")
 
     process = start_command(run_arguments())
@@ -67,12 +77,12 @@ test "a folder that's missing or can't be carried on is refused" {
     }
 
     remove_file("out/state")
-    expect is_refused(command, 1, "no state")
+    expect is_refused(command, 1, "no state") and read_file("out/order") is none
   })
 }
 
 test "wherever a worker's start falls in a command, neither is refused" {
-  command = "status --out out"
+  command = each("status --out out", "order --out out backup")
   with_cards(() => {
     write_file("out/rota.txt", "")
     simulate(only: [], () => {
@@ -175,5 +185,54 @@ test "a worker that's suspended is running, but its news lasts only for three se
     process.signal(:cont)
     wait(100ms)
     expect encoders() == healthy
+  })
+}
+
+test "an order is saved before the broadcast, and a refusal leaves it as it was" {
+  with_cards(() => {
+    write_file("out/rota.txt", "kick-off at eight\n")
+    expect order("backup") == "worker: stopped"
+    expect is_refused("order --out out studio", 2, "studio")
+    expect is_refused("order --out finale backup", 1, "finale")
+    expect is_refused("end --out out", 1, "no broadcast")
+    expect status() == ["order: backup", "worker: stopped", "on air: nothing"] + unknown
+  })
+}
+
+test "no order is taken after the end" {
+  with_cards(() => {
+    process = start_command(run_arguments())
+    wait(1s)
+    expect order("primary") == "worker: running"
+    process.signal(:kill)
+    expect run_command("end --out out") == CommandResult {}
+    expect is_refused("order --out out backup", 1, "broadcast has ended")
+    expect status()[0] == "order: primary"
+  })
+}
+
+test "an order is saved whole or not at all, and outlasts a power cut" {
+  with_cards(() => {
+    write_file("out/rota.txt", "")
+    _ = order("primary")
+    scenarios.check_all_or_nothing("order --out out backup", reads: ["status --out out"])
+  })
+}
+
+test "orders that are given at once take turns" {
+  with_cards(() => {
+    write_file("out/rota.txt", "")
+    scenarios.check_concurrent("order --out out primary", "order --out out backup", reads: [
+      "status --out out",
+    ])
+  })
+}
+
+test "a damaged order is refused until it's replaced" {
+  with_cards(() => {
+    write_file("out/order", each("", "backup\n"))
+    expect is_refused("status --out out", 1, "order file is damaged")
+    _ = order("auto")
+    expect status()[0] == "order: auto"
   })
 }

@@ -1,6 +1,7 @@
 // The output folder. Only public/ is meant to be served.
 //
 //   state                     the timeline, from which the lists and the log are written
+//   order                     the operator's latest, which a worker only reads
 //   running                   empty, and locked for as long as a worker runs
 //   news                      what that worker has heard from the encoders
 //   switches.log
@@ -12,6 +13,7 @@ import cores
 import io
 import tasks
 import ./ladder { Ladder, Quality }
+import ./orders { Choice, Order }
 import ./playlists
 import ./switch_log
 import ./timeline { Content, Encoder, Entry, Timeline }
@@ -40,6 +42,7 @@ pub data Sighting { published: Timeline, has_ended: Bool, is_running: Bool, news
 pub table Refusal | message: LogLine {
   busy            | "another worker is using this folder"
   damaged         | "the state file is damaged, or doesn't match the lists in public/"
+  damaged_order   | "the order file is damaged, so give a new order"
   no_state        | "this folder has public/ but no state file, so it can't be carried on"
   no_broadcast    | "this folder has no broadcast"
   ended           | "this folder's broadcast has ended"
@@ -175,6 +178,19 @@ pub fn Outlet.publish(edit self, content: Content, reason: Str, files: [List<u8>
   @save_state()
   @write_lists()
   if @published.entries[sequence].reason is not none { @write_log() }
+}
+
+// Replaces the order, even if that's damaged, and returns the broadcast as it was just before.
+pub fn give_order(folder: Path, choice: Choice) -> Sighting {
+  seen = inspect(folder)
+  if seen.has_ended { fail Refusal.ended }
+  io.save("{folder}/order", Order { choice }.encode())
+  seen
+}
+
+pub fn read_order(folder: Path) -> Order {
+  saved = io.read("{folder}/order") catch io.Error { reason: :missing, .. } { return Order {} }
+  Order.decode(saved) else fail Refusal.damaged_order
 }
 
 fn take_lock(folder: Path) -> io.Lock {

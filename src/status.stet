@@ -1,12 +1,17 @@
 // Words what the operator is told about a broadcast.
 import system
+import ./orders { Choice }
 import ./outlet { Sighting }
 import ./switch_log
 import ./timeline { Encoder }
 
-pub fn describe(seen: Sighting, now: Moment) -> Text {
+pub fn heading(choice: Choice, seen: Sighting) -> Text {
+  "order: {choice}\nworker: {if seen.is_running { "running" } else { "stopped" }}"
+}
+
+pub fn describe(choice: Choice, seen: Sighting, now: Moment) -> Text {
   """
-    worker: {if seen.is_running { "running" } else { "stopped" }}
+    {heading(choice, seen)}
     on air: {on_air(seen)}
     primary: {system.unquoted_line(condition(seen, :primary, now) else "unknown")}
     backup: {system.unquoted_line(condition(seen, :backup, now) else "unknown")}

@@ -1,0 +1,31 @@
+// What the operator has ordered, and how that's saved.
+import bytes { Bytes }
+import crc
+import ./timeline { Encoder }
+
+pub type Choice = primary | backup | auto
+
+pub fn Choice.allows(self, encoder: Encoder) -> Bool {
+  match self {
+    :primary => encoder is :primary
+    :backup => encoder is :backup
+    :auto => true
+  }
+}
+
+pub data Order { choice: Choice = :auto }
+
+pub Order is Bytes { is_saved = true }
+
+// There's nothing else to check an order against, so it's saved with a checksum.
+pub fn Order.encode(self) -> List<u8> {
+  body = bytes.encode(self)
+  concat([crc.crc32(0, body).be_bytes(), body])
+}
+
+// Returns none if the order is damaged.
+pub fn Order.decode(saved: [u8]) -> Order? {
+  checksum = try saved.be32(0)
+  if crc.crc32(0, saved[4..]) != checksum { return none }
+  bytes.try_decode<Order>(saved[4..])
+}
