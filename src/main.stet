@@ -120,6 +120,7 @@ fn run(options: Options) {
     cards: policy.ladder.qualities.map(quality => read_card(options.cards.path(), quality)),
   }
 
+  order = outlet.read_order(options.out.path())
   var broadcast = Outlet.open(options.out.path(), policy.ladder)
 
   // The runtime warns of each TLS handshake that fails, which the worker logs as a lost list
@@ -127,7 +128,7 @@ fn run(options: Options) {
   if sources.primary.uses_tls() or sources.backup.uses_tls() { messages.silence_runtime() }
 
   // The worker logs an encoder's trouble once, where the client would log it at every poll.
-  with Http = client.new_pool(quiet: true) { worker.run(policy, sources, edit broadcast) }
+  with Http = client.new_pool(quiet: true) { worker.run(policy, sources, order, edit broadcast) }
 }
 
 fn give_order(folder: Path, source: Str) {

@@ -556,7 +556,7 @@ test "an encoder is joined once its clock has been put right" {
 
 // An encoder whose list was never ended. Its newest segment, slot -1, ended this long before the
 // scene starts.
-fn left_over(age: Duration) -> Rig {
+pub fn left_over(age: Duration) -> Rig {
   Rig { incidents: [Incident { fault: :stalls }], clock_error: -age.ms() }
 }
 

@@ -2,8 +2,8 @@
 import server/scenarios {
   CommandResult, Peers, read_file, remove_file, run_command, start_command, wait, write_file,
 }
-import ./main { with_cards }
-import ./studio { Fault, Incident, Rig, Studio, run_arguments }
+import ./main { left_over, switches, with_cards }
+import ./studio { Fault, Incident, Rig, Studio, follow, run_arguments, story, watch }
 
 with scenarios, Peers = Studio {}
 
@@ -232,7 +232,136 @@ test "a damaged order is refused until it's replaced" {
   with_cards(() => {
     write_file("out/order", each("", "backup\n"))
     expect is_refused("status --out out", 1, "order file is damaged")
+    expect is_refused(run_arguments(), 1, "order file is damaged")
+      and read_file("out/state") is none
     _ = order("auto")
     expect status()[0] == "order: auto"
+  })
+}
+
+// Waits until this long after the scene's start.
+fn wait_until(time: Duration) { wait(time - 1ms * scenarios.now()) }
+
+test "an ordered encoder takes over at the next boundary, and auto doesn't go back" {
+  with_cards(() => {
+    (Peers.primary, Peers.backup) = (Rig { window: 10 }, Rig { window: 10, delay: 500 })
+    _ = start_command(run_arguments())
+    wait(9s)
+    expect order("backup") == "worker: running"
+    wait_until(15s)
+    _ = order("auto")
+    wait_until(21s)
+    Peers.backup.incidents = [Incident { fault: :is_down }]
+    wait_until(28s)
+    expect story() == "primary -1 0 1 2 3 | backup 4 5 6 7 8 9 | primary 10 11 12"
+    expect switches()[1] == "segment 5: primary -> backup: the operator chose backup"
+
+    Peers.backup.incidents = []
+    _ = order("backup")
+    wait_until(32s)
+    _ = order("primary")
+    wait_until(35s)
+    expect switches()[4..] == ["segment 16: backup -> primary: the operator chose primary"]
+  })
+}
+
+test "the card goes out when the ordered encoder stalls, even after a restart" {
+  with_cards(() => {
+    Peers.backup = faulty([:stalls], from: 3)
+    first = start_command(run_arguments())
+    wait(1s)
+    _ = order("backup")
+    wait_until(13s)
+    expect switches()[2..]
+      == ["segment 4: backup -> card: backup stalled, and the operator ruled out primary"]
+    expect encoders() == [healthy[0], "backup: stalled"]
+
+    first.signal(:kill)
+    _ = start_command(run_arguments())
+    wait_until(20s)
+    expect story() == "primary -1 | backup 0 1 2 | card | card | card | card"
+    _ = order("auto")
+    wait(3s)
+    expect switches()[3..] == ["segment 8: card -> primary: primary has new footage"]
+  })
+}
+
+test "a card goes before an ordered encoder whose boundaries differ" {
+  with_cards(() => {
+    Peers.backup = Rig { offset: 700 }
+    _ = start_command(run_arguments())
+    wait(3s)
+    _ = order("backup")
+    wait(6500ms)
+    expect story() == "primary -1 0 | card | backup 1 2 3"
+    expect switches()[1]
+      == "segment 2: primary -> card: "
+        + "backup skipped 700ms past the boundary, and the operator ruled out primary"
+  })
+}
+
+test "an ordered encoder whose clock is fast brings cards until the order is replaced" {
+  with_cards(() => {
+    Peers.backup = Rig { clock_error: 60_000 }
+    _ = start_command(run_arguments())
+    wait(3s)
+    _ = order("backup")
+    expect follow(70s) <= 4s
+    expect watch()[2..].all(segment => segment.source == "card")
+    _ = order("auto")
+    wait(3s)
+    expect watch().last()?.source == "primary"
+  })
+}
+
+test "a broadcast starts on the ordered encoder or the card, and doesn't wait for the other" {
+  (backup, after, expected) = each(
+    (Rig {}, 500ms, "backup: backup is live"),
+    (
+      left_over(1h),
+      4500ms,
+      "card: backup lists only old footage, and the operator ruled out primary",
+    ),
+  )
+  with_cards(() => {
+    (Peers.primary, Peers.backup) = (Rig { list_time: 1500 }, backup)
+    write_file("out/rota.txt", "")
+    _ = order("backup")
+    _ = start_command(run_arguments())
+    wait(after)
+    expect switches() == ["segment 0: start -> {expected}"]
+  })
+}
+
+test "a worker that's catching up gives viewers at most one more segment that's ruled out" {
+  with_cards(() => {
+    (Peers.primary, Peers.backup) = (Rig { window: 30 }, Rig { window: 30 })
+    first = start_command(run_arguments())
+    wait(1s)
+    first.signal(:kill)
+    wait(50s)
+    _ = start_command(run_arguments())
+    wait(100ms + 23ms * each(0..5))
+    _ = order("backup")
+    before = watch().size
+    wait(5s)
+    expect before < 20 and watch()[before + 1..].all(segment => segment.source == "backup")
+  })
+}
+
+test "a running worker keeps its last order if that's damaged, and says so once" {
+  with_cards(() => {
+    Peers.backup = faulty([:stalls], from: 2)
+    process = start_command(run_arguments())
+    wait(1s)
+    _ = order("backup")
+    wait(2s)
+    write_file("out/order", "auto\n")
+    wait(8s)
+    expect story() == "primary -1 | backup 0 1 | card | card"
+    expect process.stderr().count("the order can't be read, so it's still backup") == 1
+    _ = order("primary")
+    wait(3s)
+    expect watch().last()?.source == "primary"
   })
 }

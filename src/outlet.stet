@@ -193,6 +193,12 @@ pub fn read_order(folder: Path) -> Order {
   Order.decode(saved) else fail Refusal.damaged_order
 }
 
+// For a task that runs beside the broadcast, which a disk that blocks mustn't hold up. Returns none
+// if the order can't be read.
+pub fn peek_at_order(folder: Path) -> Order? {
+  cores.without_blocking(() => read_order(folder)) catch _ { return none }
+}
+
 fn take_lock(folder: Path) -> io.Lock {
   io.lock("{folder}/", 0s) catch io.Error { reason: :busy, .. } { fail Refusal.busy }
 }

@@ -1,6 +1,7 @@
 // Decides what to publish next, and why.
 import ./ladder { Ladder }
 import ./offers { Offer }
+import ./orders { Choice }
 import ./timeline { Encoder, Footage, Stretch, Timeline, is_same_moment, tolerance }
 
 // How far an encoder's clock may run ahead of this machine's.
@@ -47,6 +48,7 @@ pub data Situation {
   live: List<Encoder> = [],       // those that this run has seen list a later segment
   paused: Duration = 0s,          // how long this run has spent paused
   spent_on_cards: Duration = 0s,  // in writing them, since the last wait or fetch
+  choice: Choice = :auto,
 }
 
 pub type Move = wait | card(reason: Text) | footage(Offer, reason: Text)
@@ -55,6 +57,7 @@ pub type Move = wait | card(reason: Text) | footage(Offer, reason: Text)
 type Finding = ready(Offer) | trouble(Trouble)
 
 type Trouble =
+  | ruled_out
   | unheard
   | no_list(Text)
   | no_file(Text)
@@ -66,6 +69,7 @@ type Trouble =
   | clock_ahead(Duration)
 
 table Trouble.text(self) -> Text {
+  :ruled_out         => "is ruled out"
   :unheard           => "hasn't answered yet"
   :no_list(why)      => "has no usable list ({why})"
   :no_file(why)      => "has a file that can't be fetched ({why})"
@@ -93,8 +97,9 @@ pub fn condition(policy: Policy, report: Report, lead: Duration, quiet_for: Dura
 
 // A switch costs viewers a break, so trouble that often passes is given until the deadline.
 table Trouble.may_pass(self) -> Bool {
-  :unheard or :no_list(_) or :stalled or :old_footage                     => true
+  :unheard or :no_list(_) or :stalled or :old_footage => true
   :no_file(_) or :ended or :skipped(_) or :too_long(_) or :clock_ahead(_) => false
+  :ruled_out => false
 }
 
 // The lag at which the next segment is overdue: it takes its own length to make, and may be late.
@@ -243,10 +248,13 @@ pub fn next_move(policy: Policy, published: Timeline, situation: Situation) -> M
   carry_on(policy, published, situation, on_air)
 }
 
-// Stays with the active encoder for as long as it works, even if that's the backup.
+// Stays with the active encoder for as long as it works, even if that's the backup. That's the one
+// on air, unless the operator has chosen the other.
 fn carry_on(policy: Policy, published: Timeline, situation: Situation, on_air: Footage) -> Move {
-  (active, edge) = (on_air.encoder, on_air.stretch.end)
+  (shown, edge) = (on_air.encoder, on_air.stretch.end)
+  active = if situation.choice.allows(shown) { shown } else { shown.other() }
   trouble = match find(policy, published, situation, active, edge) {
+    :ready(offer) if active != shown => return :footage(offer, "the operator chose {active}")
     :ready(offer) => return :footage(offer, "{active} restarted or marked a discontinuity")
     :trouble(found) => found
   }
@@ -254,11 +262,11 @@ fn carry_on(policy: Policy, published: Timeline, situation: Situation, on_air: F
   is_overdue = situation.lag >= policy.max_lag()
   if trouble.may_pass() and not is_overdue { return :wait }
 
-  standby: Encoder = if active is :primary { :backup } else { :primary }
+  standby = active.other()
   reason = "{active} {trouble.text()}"
   match find(policy, published, situation, standby, edge) {
     :ready(offer) => :footage(offer, reason)
-    :trouble(other) if is_overdue => :card("{reason}, and {standby} {other.text()}")
+    :trouble(other) if is_overdue => :card(both(active, trouble, other))
     :trouble(_) => :wait
   }
 }
@@ -266,23 +274,25 @@ fn carry_on(policy: Policy, published: Timeline, situation: Situation, on_air: F
 // Finds a way into the match, at the start of the broadcast or from the card.
 fn join(policy: Policy, published: Timeline, situation: Situation) -> Move {
   is_overdue = situation.lag >= policy.max_lag()
-  if not is_overdue and (situation.primary is :unheard or situation.backup is :unheard) {
-    return :wait
-  }
 
   // The card stands in for the match, so viewers come back no further behind than they were.
   edge = published.shown_until
   wanted = if edge is some(end) { end + published.time_on_card() } else { situation.now }
   primary = find(policy, published, situation, :primary, wanted)
   backup = find(policy, published, situation, :backup, wanted)
+  if not is_overdue and (primary is :trouble(:unheard) or backup is :trouble(:unheard)) {
+    return :wait
+  }
 
   // At the start either may have just listed a segment, so it takes more to pass over the primary.
   margin = if edge is none { policy.max_lag() } else { tolerance }
   offer = match (primary, backup) {
     (:ready(a), :ready(b)) => if distance(b, wanted) + margin < distance(a, wanted) { b } else { a }
     (:ready(only), _) | (_, :ready(only)) => only
-    (:trouble(a), :trouble(b)) => {
-      return if is_overdue { :card("primary {a.text()}, and backup {b.text()}") } else { :wait }
+    (:trouble(a), :trouble(b)) => return if is_overdue {
+      :card(both(:primary, a, b))
+    } else {
+      :wait
     }
   }
 
@@ -296,6 +306,13 @@ fn join(policy: Policy, published: Timeline, situation: Situation) -> Move {
   }
 
   :footage(offer, "{offer.encoder} has new footage")
+}
+
+// The reason for a card, given the trouble with one encoder and with the other.
+table both(one: Encoder, trouble: Trouble, other: Trouble) -> Text {
+  _ | :ruled_out | _          => "{one.other()} {other.text()}, and the operator ruled out {one}"
+  _ | _          | :ruled_out => "{one} {trouble.text()}, and the operator ruled out {one.other()}"
+  _ | _          | _          => "{one} {trouble.text()}, and {one.other()} {other.text()}"
 }
 
 fn distance(offer: Offer, moment: Moment) -> Duration { (offer.stretch().start - moment).abs() }
@@ -340,6 +357,8 @@ fn find(
       and wanted >= (published.shown_until else wanted) {
     result is :ready(_)
   }
+
+  if not situation.choice.allows(encoder) { return :trouble(:ruled_out) }
 
   (offered, has_ended) = match situation.report(encoder) {
     :unheard => return :trouble(:unheard)

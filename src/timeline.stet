@@ -6,6 +6,10 @@ pub const tolerance = 50ms
 
 pub type Encoder = primary | backup
 
+pub fn Encoder.other(self) -> Encoder {
+  if self is :primary { :backup } else { :primary }
+}
+
 // A stretch of the match, by the encoders' time stamps.
 pub data Stretch { start: Moment, end: Moment }
 

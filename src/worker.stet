@@ -7,6 +7,7 @@ import ./feed { Feed }
 import ./growth { Growth }
 import ./messages { Messages }
 import ./offers { Offer }
+import ./orders { Order }
 import ./outlet as output { News, Outlet }
 import ./pace { Pace }
 import ./planner { Move, Policy, Report, Situation }
@@ -22,6 +23,8 @@ const time_to_write = 200ms
 
 // How long the encoders have to answer a last poll, before an overdue segment is given up on.
 const last_poll_limit = 200ms
+
+const order_interval = 100ms
 
 pub data Sources {
   primary: Feed,
@@ -49,9 +52,16 @@ shared port Board = Reports {
   ask_again,
   ask_count,
   is_answered,
+  take_order,
+  order,
 }
 
-type Reports { by_encoder: Map<Encoder, Post> = Map(), posts: Int = 0, asks: Int = 0 }
+type Reports {
+  standing: Order,
+  by_encoder: Map<Encoder, Post> = Map(),
+  posts: Int = 0,
+  asks: Int = 0,
+}
 
 // `asks` is the number of times that news had been asked for when the poll began.
 data Post { report: Report, lead: Duration, is_live: Bool, condition: Text, asks: Int }
@@ -87,15 +97,27 @@ fn Reports.is_answered(self) -> Bool {
   Encoder.all.all(encoder => @by_encoder.get(encoder)?.asks == @asks)
 }
 
+// Returns whether it's a new one.
+fn Reports.take_order(edit self, order: Order) -> Bool {
+  if order == @standing { return false }
+
+  @standing = order
+  @posts += 1
+  posted.wake_all()
+  true
+}
+
+fn Reports.order(self) -> Order { @standing }
+
 // Publishes until it's canceled, or fails because the output can't be written.
-pub fn run(policy: Policy, sources: Sources, edit outlet: Outlet) {
+pub fn run(policy: Policy, sources: Sources, order: Order, edit outlet: Outlet) {
   claim never uses Feed.fetch except [fetch]
 
   // `Log` blocks every task until standard error is read. The HTTP client is told not to use it.
   claim never uses Log except [Http]
 
   folder = outlet.folder
-  with Board = Reports {}, Uptime = Watch.new() {
+  with Board = Reports { standing: order }, Uptime = Watch.new() {
     tasks.cancel_when(
       () => keep_publishing(policy, sources, edit outlet),
       () => {
@@ -103,6 +125,7 @@ pub fn run(policy: Policy, sources: Sources, edit outlet: Outlet) {
           () => uptime.keep_watching(),
           () => tasks.map(Encoder.all, encoder => keep_polling(policy, sources.feed(encoder))),
           () => keep_reporting(policy, folder),
+          () => keep_reading_orders(folder),
         )
       },
     )
@@ -119,6 +142,30 @@ fn keep_reporting(policy: Policy, folder: Path) {
     output.write_news(folder, News { conditions, written_at: Clock.now(), good_for })
     _ = posted.wait_until(poll_interval(policy), () => Board.conditions() != conditions)
   }
+}
+
+fn keep_reading_orders(folder: Path) {
+  var was_lost = false
+  while uptime.sleep_until(uptime.now() + order_interval) {
+    known = Board.order()
+    found = output.peek_at_order(folder)
+    if tasks.is_canceled() { return }
+
+    if found is some(order) {
+      // The task that publishes may have read a later one meanwhile.
+      if Board.order() == known { _ = Board.take_order(order) }
+    } else if not was_lost {
+      log("the order can't be read, so it's still {known.choice}")
+    }
+
+    was_lost = found is none
+  }
+}
+
+// Segments may follow each other too quickly for `keep_reading_orders`, so this comes before each.
+fn has_new_order(folder: Path) -> Bool {
+  order = output.read_order(folder) catch _ { return false }
+  Board.take_order(order)
 }
 
 // Also logs when a list is lost or comes back, so that a dead standby is noticed before it's
@@ -197,6 +244,8 @@ fn keep_publishing(policy: Policy, sources: Sources, edit outlet: Outlet) {
         if blocked < policy.card_length { pace.fall_behind(blocked) }
       }
       :footage(offer, reason) => {
+        if has_new_order(outlet.folder) { continue }
+
         (chosen, other) = match take fetched_early {
           some(early) if early.offer == offer => (early, none)
           else => fetch_with_spare(policy, sources, outlet.published, pace, failed_fetches, offer)
@@ -265,6 +314,7 @@ fn situation(pace: Pace, failed_fetches: Map<Encoder, Setback>) -> Situation {
     lag: pace.lag(uptime.now()),
     paused: uptime.paused(),
     now: Clock.now(),
+    choice: Board.order().choice,
   }
 }
 
