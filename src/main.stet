@@ -31,7 +31,7 @@ data Failover { command: Command }
 
 type Command =
   | run(Options)  // publish until stopped, carrying on from any earlier run
-  | order(source: Text, Broadcast)  // choose what's on air: primary, backup or auto
+  | order(source: Text, Broadcast)  // choose what's on air: primary, backup, card or auto
   | status(Broadcast)  // say what's on air, and how the worker and the encoders are doing
   | end(Broadcast)  // tell players that the broadcast is over
 
@@ -133,7 +133,7 @@ fn run(options: Options) {
 
 fn give_order(folder: Path, source: Str) {
   choice = Choice.from_name(source)
-    else fail BadSetting { message: "the source {source} isn't primary, backup or auto" }
+    else fail BadSetting { message: "the source {source} isn't primary, backup, card or auto" }
 
   Console.print(status.heading(choice, outlet.give_order(folder, choice)))
 }

@@ -191,11 +191,11 @@ test "a worker that's suspended is running, but its news lasts only for three se
 test "an order is saved before the broadcast, and a refusal leaves it as it was" {
   with_cards(() => {
     write_file("out/rota.txt", "kick-off at eight\n")
-    expect order("backup") == "worker: stopped"
+    expect order("card") == "worker: stopped"
     expect is_refused("order --out out studio", 2, "studio")
     expect is_refused("order --out finale backup", 1, "finale")
     expect is_refused("end --out out", 1, "no broadcast")
-    expect status() == ["order: backup", "worker: stopped", "on air: nothing"] + unknown
+    expect status() == ["order: card", "worker: stopped", "on air: nothing"] + unknown
   })
 }
 
@@ -206,7 +206,7 @@ test "no order is taken after the end" {
     expect order("primary") == "worker: running"
     process.signal(:kill)
     expect run_command("end --out out") == CommandResult {}
-    expect is_refused("order --out out backup", 1, "broadcast has ended")
+    expect is_refused("order --out out card", 1, "broadcast has ended")
     expect status()[0] == "order: primary"
   })
 }
@@ -363,5 +363,98 @@ test "a running worker keeps its last order if that's damaged, and says so once"
     _ = order("primary")
     wait(3s)
     expect watch().last()?.source == "primary"
+  })
+}
+
+fn cards() -> Int { watch().count(segment => segment.source == "card") }
+
+test "the ordered card goes out at once, and the rest keep real time" {
+  // The last footage went out at about 8 s, so two of the short cards are due at once.
+  (option, length, at_once) =
+    each(("", 2000, 1), ("--card-length 500ms", 500, 2), ("--card-length 2.4s", 2400, 1))
+  with_cards(() => {
+    _ = start_command("{run_arguments()} {option}")
+    wait(9s)
+    _ = order("card")
+    wait(200ms)
+    expect story() == "primary -1 0 1 2 3" + " | card".repeat(at_once)
+    expect follow(24s) <= 1ms * length + 100ms
+    expect cards() == at_once + 24_000 / length and watch().size == 5 + cards()
+    expect switches()[1..] == ["segment 5: primary -> card: the operator chose the card"]
+  })
+}
+
+test "the ordered card doesn't wait for a fetch, which isn't held against its encoder" {
+  with_cards(() => {
+    _ = start_command("{run_arguments()} --patience 10s")
+    wait(1s)
+    (Peers.primary, Peers.backup) = (Rig { file_time: 8000 }, Rig { delay: 1000 })
+    wait(2s)
+    _ = order("card")
+    _ = order("auto")
+    Peers.primary = Rig {}
+    wait(200ms)
+    expect story().starts_with("primary -1 | card")
+    wait(1500ms)
+    expect watch().last()?.source == "primary"
+  })
+}
+
+test "an order for the card puts out one, even if it's replaced while the worker is stopped" {
+  with_cards(() => {
+    var process = start_command(run_arguments())
+    for round in 1..=2 {
+      wait(9s)
+      process.signal(:kill)
+      _ = order("card")
+      _ = order("auto")
+      process = start_command(run_arguments())
+      wait(5s)
+      expect cards() == round and watch().last()?.slot is not none
+    }
+
+    // Neither a restart nor a damaged order brings it back.
+    process.signal(:kill)
+    process = start_command(run_arguments())
+    wait(3s)
+    write_file("out/order", "")
+    _ = order("auto")
+    wait(3s)
+    expect cards() == 2
+    _ = order("card")
+    _ = order("auto")
+    wait(1s)
+    expect cards() == 3
+  })
+}
+
+test "a broadcast starts with the ordered card" {
+  with_cards(() => {
+    write_file("out/rota.txt", "")
+    _ = order("card")
+    _ = start_command(run_arguments())
+    wait(5s)
+    expect switches() == ["segment 0: start -> card: the operator chose the card"] and cards() == 3
+    _ = order("backup")
+    wait(2s)
+    expect switches()[1..] == ["segment 3: card -> backup: backup is live"]
+  })
+}
+
+test "neither a stream of orders nor of restarts makes the cards run ahead of real time" {
+  with_cards(() => {
+    var process = start_command(run_arguments())
+    wait(1s)
+    for round in 0..40 {
+      _ = order("auto")
+      _ = order("card")
+      wait(200ms)
+      if round % 20 == 0 {
+        process.signal(:kill)
+        process = start_command(run_arguments())
+      }
+    }
+
+    expect 2000 * cards() <= scenarios.now() + 1000 and switches().size == 2
   })
 }

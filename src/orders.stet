@@ -3,19 +3,30 @@ import bytes { Bytes }
 import crc
 import ./timeline { Encoder }
 
-pub type Choice = primary | backup | auto
+pub type Choice = primary | backup | card | auto
 
 pub fn Choice.allows(self, encoder: Encoder) -> Bool {
   match self {
     :primary => encoder is :primary
     :backup => encoder is :backup
+    :card => false
     :auto => true
   }
 }
 
-pub data Order { choice: Choice = :auto }
+pub data Order {
+  choice: Choice = :auto,
+
+  // When the card was last ordered. Later orders keep this, so that a worker can't miss that one.
+  // It only tells one such order from another, which a count couldn't do after damage.
+  card_ordered_at: Moment? = none,
+}
 
 pub Order is Bytes { is_saved = true }
+
+pub fn Order.replaced_by(self, choice: Choice, now: Moment) -> Order {
+  Order { choice, card_ordered_at: if choice is :card { now } else { @card_ordered_at } }
+}
 
 // There's nothing else to check an order against, so it's saved with a checksum.
 pub fn Order.encode(self) -> List<u8> {

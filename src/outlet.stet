@@ -12,13 +12,14 @@ import bytes { Bytes }
 import cores
 import io
 import tasks
+import ./control { Cover }
 import ./ladder { Ladder, Quality }
 import ./orders { Choice, Order }
 import ./playlists
 import ./switch_log
 import ./timeline { Content, Encoder, Entry, Timeline }
 
-data State { ladder: Ladder, entries: List<Entry>, has_ended: Bool }
+data State { ladder: Ladder, entries: List<Entry>, has_ended: Bool, cover: Cover = Cover {} }
 
 State is Bytes { is_saved = true }
 
@@ -31,6 +32,7 @@ pub type Outlet {
   pub readonly folder: Path,
   ladder: Ladder,
   pub readonly published: Timeline,
+  pub readonly cover: Cover,
   has_ended: Bool,
   _lock: io.Lock,
   _running: io.File? = none,
@@ -127,6 +129,7 @@ fn restore(folder: Path, state: State, take lock: io.Lock) -> Outlet {
     folder,
     ladder: state.ladder,
     published,
+    cover: state.cover,
     has_ended: state.has_ended,
     _lock: lock,
   }
@@ -141,7 +144,7 @@ fn restore(folder: Path, state: State, take lock: io.Lock) -> Outlet {
 
 // Publishes the next entry, given its file in each quality. After a failure it's unknown how much
 // was saved, so the outlet has to be opened again.
-pub fn Outlet.publish(edit self, content: Content, reason: Str, files: [List<u8>]) {
+pub fn Outlet.publish(edit self, content: Content, reason: Str, files: [List<u8>], cover: Cover) {
   require @published.accepts(content), files.size == @ladder.qualities.size
 
   // Only the next number's files are written, so a published file is never replaced.
@@ -175,6 +178,7 @@ pub fn Outlet.publish(edit self, content: Content, reason: Str, files: [List<u8>
   sequence = @published.entries.size
   @write_files(sequence, files)
   if not @published.add(content, reason, Clock.now()) { panic("the timeline accepts this") }
+  @cover = cover
   @save_state()
   @write_lists()
   if @published.entries[sequence].reason is not none { @write_log() }
@@ -184,7 +188,13 @@ pub fn Outlet.publish(edit self, content: Content, reason: Str, files: [List<u8>
 pub fn give_order(folder: Path, choice: Choice) -> Sighting {
   seen = inspect(folder)
   if seen.has_ended { fail Refusal.ended }
-  io.save("{folder}/order", Order { choice }.encode())
+
+  now = Clock.now()
+  io.update("{folder}/order", saved => {
+    previous = Order.decode(saved else []) else Order {}
+    previous.replaced_by(choice, now).encode()
+  })
+
   seen
 }
 
@@ -273,6 +283,7 @@ fn Outlet.save_state(self) {
     ladder: @ladder,
     entries: @published.entries,
     has_ended: @has_ended,
+    cover: @cover,
   }))
 }
 

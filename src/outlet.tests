@@ -7,8 +7,8 @@ fn files(label: Str) -> List<List<u8>> { [concat(["high ", label]), concat(["low
 
 fn publish_two() {
   var outlet = Outlet.open("out", two_qualities())
-  outlet.publish(footage(:primary, 7, 0, 2000), "primary is live", files("first"))
-  outlet.publish(:card(2s), "both stalled", files("card"))
+  outlet.publish(footage(:primary, 7, 0, 2000), "primary is live", files("first"), Cover {})
+  outlet.publish(:card(2s), "both stalled", files("card"), Cover {})
 }
 
 test "each quality gets its own files and the same list" {

@@ -1,7 +1,7 @@
 // Decides what to publish next, and why.
+import ./control { Control }
 import ./ladder { Ladder }
 import ./offers { Offer }
-import ./orders { Choice }
 import ./timeline { Encoder, Footage, Stretch, Timeline, is_same_moment, tolerance }
 
 // How far an encoder's clock may run ahead of this machine's.
@@ -48,7 +48,7 @@ pub data Situation {
   live: List<Encoder> = [],       // those that this run has seen list a later segment
   paused: Duration = 0s,          // how long this run has spent paused
   spent_on_cards: Duration = 0s,  // in writing them, since the last wait or fetch
-  choice: Choice = :auto,
+  control: Control = Control {},
 }
 
 pub type Move = wait | card(reason: Text) | footage(Offer, reason: Text)
@@ -104,6 +104,11 @@ table Trouble.may_pass(self) -> Bool {
 
 // The lag at which the next segment is overdue: it takes its own length to make, and may be late.
 pub fn Policy.max_lag(self) -> Duration { @ladder.target() + @patience }
+
+// The lag at which waiting ends. An ordered card has no late segment to wait for.
+pub fn Policy.max_wait(self, control: Control) -> Duration {
+  if control.wants_card() { min(@card_length, @max_lag()) } else { @max_lag() }
+}
 
 // An encoder that takes longer to send a segment than to play it can't keep up.
 pub fn Policy.fetch_limit(self) -> Duration { max(@ladder.target(), @patience) }
@@ -244,6 +249,12 @@ pub fn next_move(policy: Policy, published: Timeline, situation: Situation) -> M
     situation.lag >= policy.max_lag()
   }
 
+  if situation.control.wants_card() {
+    is_first = not (published.entries.last()?.content is some(:card(_)))
+    is_due = situation.lag >= policy.max_wait(situation.control)
+    return if is_first or is_due { :card("the operator chose the card") } else { :wait }
+  }
+
   on_air = published.on_air() else return join(policy, published, situation)
   carry_on(policy, published, situation, on_air)
 }
@@ -252,7 +263,7 @@ pub fn next_move(policy: Policy, published: Timeline, situation: Situation) -> M
 // on air, unless the operator has chosen the other.
 fn carry_on(policy: Policy, published: Timeline, situation: Situation, on_air: Footage) -> Move {
   (shown, edge) = (on_air.encoder, on_air.stretch.end)
-  active = if situation.choice.allows(shown) { shown } else { shown.other() }
+  active = if situation.control.order.choice.allows(shown) { shown } else { shown.other() }
   trouble = match find(policy, published, situation, active, edge) {
     :ready(offer) if active != shown => return :footage(offer, "the operator chose {active}")
     :ready(offer) => return :footage(offer, "{active} restarted or marked a discontinuity")
@@ -358,7 +369,7 @@ fn find(
     result is :ready(_)
   }
 
-  if not situation.choice.allows(encoder) { return :trouble(:ruled_out) }
+  if not situation.control.order.choice.allows(encoder) { return :trouble(:ruled_out) }
 
   (offered, has_ended) = match situation.report(encoder) {
     :unheard => return :trouble(:unheard)

@@ -3,6 +3,7 @@
 import system
 import tasks
 import ./clock_lead { Gauge }
+import ./control { Control }
 import ./feed { Feed }
 import ./growth { Growth }
 import ./messages { Messages }
@@ -53,11 +54,12 @@ shared port Board = Reports {
   ask_count,
   is_answered,
   take_order,
-  order,
+  note_card,
+  control,
 }
 
 type Reports {
-  standing: Order,
+  standing: Control,
   by_encoder: Map<Encoder, Post> = Map(),
   posts: Int = 0,
   asks: Int = 0,
@@ -99,15 +101,16 @@ fn Reports.is_answered(self) -> Bool {
 
 // Returns whether it's a new one.
 fn Reports.take_order(edit self, order: Order) -> Bool {
-  if order == @standing { return false }
+  if not @standing.take_order(order) { return false }
 
-  @standing = order
   @posts += 1
   posted.wake_all()
   true
 }
 
-fn Reports.order(self) -> Order { @standing }
+fn Reports.note_card(edit self) { @standing.note_card() }
+
+fn Reports.control(self) -> Control { @standing }
 
 // Publishes until it's canceled, or fails because the output can't be written.
 pub fn run(policy: Policy, sources: Sources, order: Order, edit outlet: Outlet) {
@@ -116,8 +119,8 @@ pub fn run(policy: Policy, sources: Sources, order: Order, edit outlet: Outlet) 
   // `Log` blocks every task until standard error is read. The HTTP client is told not to use it.
   claim never uses Log except [Http]
 
-  folder = outlet.folder
-  with Board = Reports { standing: order }, Uptime = Watch.new() {
+  (folder, standing) = (outlet.folder, Control.resume(outlet.cover, order))
+  with Board = Reports { standing }, Uptime = Watch.new() {
     tasks.cancel_when(
       () => keep_publishing(policy, sources, edit outlet),
       () => {
@@ -147,13 +150,13 @@ fn keep_reporting(policy: Policy, folder: Path) {
 fn keep_reading_orders(folder: Path) {
   var was_lost = false
   while uptime.sleep_until(uptime.now() + order_interval) {
-    known = Board.order()
+    known = Board.control().order
     found = output.peek_at_order(folder)
     if tasks.is_canceled() { return }
 
     if found is some(order) {
       // The task that publishes may have read a later one meanwhile.
-      if Board.order() == known { _ = Board.take_order(order) }
+      if Board.control().order == known { _ = Board.take_order(order) }
     } else if not was_lost {
       log("the order can't be read, so it's still {known.choice}")
     }
@@ -202,7 +205,7 @@ fn keep_polling(policy: Policy, source: Feed) {
 
 fn keep_publishing(policy: Policy, sources: Sources, edit outlet: Outlet) {
   // An entry goes out with its own files: the card's, or those that were fetched for its footage.
-  claim before Outlet.publish(_, content, _, files) {
+  claim before Outlet.publish(_, content, _, files, _) {
     match content {
       :card(length) => length == policy.card_length and files == sources.cards
       :footage(footage) => any Feed.fetch(_, offer, _) returned fetched {
@@ -224,7 +227,8 @@ fn keep_publishing(policy: Policy, sources: Sources, edit outlet: Outlet) {
     if move is not :card(_) { spent_on_cards = 0s }
     match move {
       :wait => {
-        _ = posted.wait_until(pace.deadline() - uptime.now(), () => Board.post_count() != seen)
+        until_due = policy.max_wait(Board.control()) - pace.lag(uptime.now())
+        _ = posted.wait_until(until_due, () => Board.post_count() != seen)
         failed_fetches.clear()
       }
       :card(reason) => {
@@ -234,6 +238,7 @@ fn keep_publishing(policy: Policy, sources: Sources, edit outlet: Outlet) {
           failed_fetches.clear()
         }
 
+        Board.note_card()
         (started, paused) = (Clock.monotonic(), uptime.paused())
         publish(edit outlet, edit pace, :card(policy.card_length), reason, sources.cards)
         spent_on_cards += Clock.monotonic() - started
@@ -248,7 +253,9 @@ fn keep_publishing(policy: Policy, sources: Sources, edit outlet: Outlet) {
 
         (chosen, other) = match take fetched_early {
           some(early) if early.offer == offer => (early, none)
-          else => fetch_with_spare(policy, sources, outlet.published, pace, failed_fetches, offer)
+          else => unless_card_is_ordered(() => {
+            fetch_with_spare(policy, sources, outlet.published, pace, failed_fetches, offer)
+          }) else continue
         }
 
         match chosen.outcome {
@@ -267,6 +274,19 @@ fn keep_publishing(policy: Policy, sources: Sources, edit outlet: Outlet) {
       }
     }
   }
+}
+
+// A fetch may take longer than an ordered card can wait. Returns none if it's cut short.
+fn unless_card_is_ordered(work: fn() -> (Fetch, Fetch?)) -> (Fetch, Fetch?)? {
+  tasks.cancel_when(
+    () => {
+      done = work()
+      if tasks.is_canceled() { none } else { done }
+    },
+    () => {
+      _ = posted.wait_until(forever, () => Board.control().wants_card())
+    },
+  )
 }
 
 // The latest polls may be from before the segment was due, so the encoder on air is only left for
@@ -314,7 +334,7 @@ fn situation(pace: Pace, failed_fetches: Map<Encoder, Setback>) -> Situation {
     lag: pace.lag(uptime.now()),
     paused: uptime.paused(),
     now: Clock.now(),
-    choice: Board.order().choice,
+    control: Board.control(),
   }
 }
 
@@ -398,7 +418,7 @@ fn time_left(policy: Policy, pace: Pace) -> Duration {
 
 fn publish(edit outlet: Outlet, edit pace: Pace, content: Content, reason: Str, files: [List<u8>]) {
   sequence = outlet.published.entries.size
-  outlet.publish(content, reason, files)
+  outlet.publish(content, reason, files, Board.control().cover)
   pace.record(outlet.published.entries[sequence], uptime.now())
   if switch_log.line(outlet.published.entries, sequence) is some(line) {
     Messages.add(system.unquoted_line(line))
