@@ -1,9 +1,34 @@
 // The order that stands, and what the worker has done about ordered cards.
 import ./orders { Order }
+import ./timeline { Encoder, Stretch }
 
 // This is saved with each entry, so a crash can't part an ordered card from the record of it.
 pub data Cover {
   shown_for: Moment? = none,  // the latest order for which a card has gone out
+  primary: Extent = Extent {},
+  backup: Extent = Extent {},
+}
+
+// Each encoder has its own delay, so one may still offer covered footage after the other is back on
+// air.
+pub data Extent {
+  listed_until: Moment? = none,  // the furthest that it's been seen to list
+  covered: Covered = :nothing,
+}
+
+// It's `everything` from an order for the card until the first list after that's replaced.
+pub type Covered = nothing | everything | until(Moment)
+
+pub fn Covered.hides(self, stretch: Stretch) -> Bool {
+  match self {
+    :nothing => false
+    :everything => true
+    :until(edge) => not stretch.is_after(edge)
+  }
+}
+
+pub fn Cover.extent(self, encoder: Encoder) -> edit Extent {
+  if encoder is :primary { @primary } else { @backup }
 }
 
 pub data Control { order: Order = Order {}, cover: Cover = Cover {} }
@@ -20,6 +45,10 @@ pub fn Control.take_order(edit self, found: Order) -> Bool {
   order = Order { ..found, card_ordered_at: found.card_ordered_at else @order.card_ordered_at }
   if order == @order { return false }
 
+  if order.choice is :card or order.card_ordered_at != @order.card_ordered_at {
+    (@cover.primary.covered, @cover.backup.covered) = (:everything, :everything)
+  }
+
   @order = order
   true
 }
@@ -29,3 +58,17 @@ pub fn Control.wants_card(self) -> Bool {
 }
 
 pub fn Control.note_card(edit self) { @cover.shown_for = @order.card_ordered_at }
+
+// Notes how far an encoder's lists go, and which order stood when they were asked for. Only lists
+// that were asked for after the card's order was replaced are sure to have all that it covered.
+pub fn Control.note_lists(edit self, encoder: Encoder, end: Moment, asked_under: Order) {
+  is_replaced = @order.choice is not :card
+    and asked_under.choice is not :card
+    and asked_under.card_ordered_at == @order.card_ordered_at
+
+  // A list may have shrunk, as when its encoder restarts, and get the same footage back.
+  edit extent = @cover.extent(encoder)
+  furthest = max(end, extent.listed_until else end)
+  extent.listed_until = furthest
+  if is_replaced and extent.covered is :everything { extent.covered = :until(furthest) }
+}

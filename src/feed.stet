@@ -56,10 +56,14 @@ pub fn Feed.poll(self) -> Report {
     return :no_list(problem.text)
   }
 
-  offered = on_other_core(@time_limit, () => Frozen.of(offers.common(@encoder, listings)))
-    else return :no_list("its qualities took too long to line up")
+  on_other_core(@time_limit, () => line_up(@encoder, listings))
+    else :no_list("its qualities took too long to line up")
+}
 
-  :listed(offered, listings.any(each => each.has_ended))
+fn line_up(encoder: Encoder, listings: [Listing]) -> Report {
+  ends = listings.flat_map(each => each.segments.map(segment => segment.stretch.end))
+  has_ended = listings.any(each => each.has_ended)
+  :listed(Frozen.of(offers.common(encoder, listings)), has_ended, ends.max())
 }
 
 // Returns the offer's file in every quality, or fails if any one of them can't be had in time.

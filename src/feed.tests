@@ -33,7 +33,7 @@ test "a poll and a fetch go to the list, and to the file beside it" {
   list = web.reply(200, "#EXTM3U\n{entry(0, "high/0.ts")}")
   var http = web.FakeHttp { replies: [list, web.reply(200, video), list] }
   with Http = edit http {
-    :listed(offered, false) = one_quality().poll() else panic("the list is fine")
+    :listed(offered, false, _) = one_quality().poll() else panic("the list is fine")
     expect one_quality().fetch(offered[0], 2s) == [concat([video])]
   }
 
@@ -65,7 +65,7 @@ test "a poll says that the list has ended if any quality's has" {
   source = Feed.new(:primary, "https://a.example/QUALITY.m3u8", two_qualities(), 2s)
     else panic("it's valid")
   with Http = web.FakeHttp { replies } {
-    expect source.poll() is :listed(_, has_ended) and has_ended == (ended[0] or ended[1])
+    expect source.poll() is :listed(_, has_ended, _) and has_ended == (ended[0] or ended[1])
   }
 }
 

@@ -458,3 +458,143 @@ test "neither a stream of orders nor of restarts makes the cards run ahead of re
     expect 2000 * cards() <= scenarios.now() + 1000 and switches().size == 2
   })
 }
+
+// When each segment after the first card was first listed, if its encoder had no faults.
+fn listing_times() -> List<Duration> {
+  seen = watch()
+  first_card = seen.find_where(segment => segment.source == "card") else panic("there's no card")
+  seen[first_card..].filter_map(segment => {
+    rig = if segment.source == "primary" { Peers.primary } else { Peers.backup }
+    1ms * (rig.start((try segment.slot) + 1) + rig.delay)
+  })
+}
+
+type Mishap = nothing | suspended | killed | lists_lost | lists_empty | lists_slow
+
+test "footage comes back only with what was listed after the card's order was replaced" {
+  (mishap, first_listed) = each(
+    (Mishap.nothing, 22s),
+    (Mishap.suspended, 26s),
+    (Mishap.killed, 22s),
+    (Mishap.lists_lost, 26s),
+    (Mishap.lists_empty, 26s),
+    (Mishap.lists_slow, 24s),
+  )
+  with_cards(() => {
+    process = start_command(run_arguments())
+    wait(9s)
+    _ = order("card")
+    wait_until(12s)
+    if mishap is :suspended { process.signal(:stop) }
+    rig = match mishap {
+      :lists_lost => faulty([:is_down])
+      :lists_empty => faulty([:stalls], from: -8)
+      :lists_slow => Rig { list_time: 1700 }
+      else => Rig {}
+    }
+
+    (Peers.primary, Peers.backup) = (rig, rig)
+    wait_until(21s)
+    _ = order("auto")
+    if mishap is :killed {
+      process.signal(:kill)
+      _ = start_command(run_arguments())
+    }
+
+    wait_until(24s)
+    if mishap is :suspended { process.signal(:cont) }
+    (Peers.primary, Peers.backup) = (Rig {}, Rig {})
+    wait_until(27s)
+    expect switches()[1] == "segment 5: primary -> card: the operator chose the card"
+    expect listing_times().first() == first_listed
+  })
+}
+
+test "a card that's ordered and replaced while the worker is stopped covers up to its start" {
+  with_cards(() => {
+    first = start_command(run_arguments())
+    wait(9s)
+    first.signal(:kill)
+    _ = order("card")
+    _ = order("auto")
+    wait_until(13s)
+    _ = start_command(run_arguments())
+    wait(4s)
+    expect story().starts_with("primary -1 0 1 2 3 | card") and listing_times() == [14s, 16s]
+  })
+}
+
+test "footage that one quality had listed, or that a list lost and got back, stays covered" {
+  (before, after) = each(
+    (faulty([:low_stalls], from: 2), faulty([:low_stalls], from: 2)),
+    (Rig {}, faulty([:stalls], from: 2)),
+  )
+  with_cards(() => {
+    (Peers.primary, Peers.backup) = (before, faulty([:is_down], from: 0))
+    _ = start_command(run_arguments())
+    wait(3s)
+    _ = order("card")
+    wait(9500ms)
+    Peers.primary = after
+    _ = order("auto")
+    wait(500ms)
+    Peers.primary = Rig {}
+    wait(2s)
+    expect listing_times() == [14s]
+  })
+}
+
+test "what the backup had listed stays covered once a later primary is back, even after a restart" {
+  is_restarted = each(false, true)
+  with_cards(() => {
+    Peers.primary = Rig { ..faulty([:ends], from: 4), delay: 5500 }
+    first = start_command(run_arguments())
+    wait(1s)
+    _ = order("card")
+    wait(11_200ms)
+    _ = order("primary")
+    wait(2s)
+    expect story().ends_with("card | primary 3")
+    if is_restarted {
+      first.signal(:kill)
+      _ = start_command(run_arguments())
+    }
+
+    _ = order("auto")
+    wait(8s)
+    expect switches()[3].ends_with("ended its list, and backup has footage that the card covered")
+    expect listing_times().all(time => time > 12_200ms) and watch().last()?.source == "backup"
+  })
+}
+
+test "a restart after footage has come back loses none of it" {
+  with_cards(() => {
+    first = start_command(run_arguments())
+    wait(1s)
+    _ = order("card")
+    _ = order("primary")
+    wait(4s)
+    first.signal(:kill)
+    wait(6s)
+    Peers.primary = faulty([:ends], from: 3)
+    _ = order("auto")
+    _ = start_command(run_arguments())
+    wait(2s)
+    expect story() == "primary -1 | card | primary 0 1 2 | backup 3 4 5"
+  })
+}
+
+test "a clock that was ahead while the card was ordered doesn't keep its encoder off the air" {
+  with_cards(() => {
+    Peers.backup = Rig { clock_error: 3_600_000 }
+    _ = start_command(run_arguments())
+    wait(1s)
+    _ = order("card")
+    wait(4s)
+    _ = order("backup")
+    wait(1300ms)
+    Peers.backup = Rig {}
+    wait(4700ms)
+    expect listing_times() == [8s, 10s]
+  })
+}

@@ -16,26 +16,33 @@ pub data Policy {
   patience: Duration,  // how late a segment may be
 }
 
-// The latest news of an encoder.
+// The latest news of an encoder. `listed_until` goes past the offers if one quality is ahead.
 pub type Report =
   | unheard
   | no_list(Text)
   | no_file(Text)
-  | listed(offers: Frozen<List<Offer>>, has_ended: Bool)
+  | listed(offers: Frozen<List<Offer>>, has_ended: Bool, listed_until: Moment?)
 
 pub fn Report.newest(self) -> Offer? {
-  if self is :listed(offered, _) { offered.last() } else { none }
+  if self is :listed(offered, _, _) { offered.last() } else { none }
 }
 
 // From the start of the oldest footage to the end of the newest.
 pub fn Report.span(self) -> Stretch? {
-  :listed(offered, _) = self else return none
+  :listed(offered, _, _) = self else return none
   Stretch { start: (try offered.first()).stretch().start, end: (try offered.last()).stretch().end }
 }
 
+// How far the encoder has got. An empty list may get its footage back, and stamps from the future
+// say nothing of those that will follow once the clock is put right, so neither tells.
+pub fn Report.reach(self, now: Moment) -> Moment? {
+  :listed(offered, _, some(end)) = self else return none
+  if offered.is_empty() or end - now > max_clock_lead { none } else { end }
+}
+
 pub fn Report.only_newest(self) -> Report {
-  :listed(offered, has_ended) = self else return self
-  :listed(Frozen.of(copy offered.last_items(1)), has_ended)
+  :listed(offered, has_ended, listed_until) = self else return self
+  :listed(Frozen.of(copy offered.last_items(1)), has_ended, listed_until)
 }
 
 pub data Situation {
@@ -64,6 +71,7 @@ type Trouble =
   | stalled
   | ended
   | old_footage
+  | covered
   | skipped(Duration)
   | too_long(Duration)
   | clock_ahead(Duration)
@@ -76,6 +84,7 @@ table Trouble.text(self) -> Text {
   :stalled           => "stalled"
   :ended             => "ended its list"
   :old_footage       => "lists only old footage"
+  :covered           => "has footage that the card covered"
   :skipped(gap)      => "skipped {gap} past the boundary"
   :too_long(length)  => "has a segment of {length}, which is over the target"
   :clock_ahead(lead) => "lists footage from {lead} in the future"
@@ -86,7 +95,7 @@ table Trouble.text(self) -> Text {
 pub fn condition(policy: Policy, report: Report, lead: Duration, quiet_for: Duration) -> Text {
   trouble: Trouble = match report {
     :no_list(why) => :no_list(why)
-    :listed(_, true) => :ended
+    :listed(_, true, _) => :ended
     _ if lead > max_clock_lead => :clock_ahead(lead)
     _ if quiet_for >= policy.max_lag() => :stalled
     else => return "listing new footage"
@@ -99,7 +108,7 @@ pub fn condition(policy: Policy, report: Report, lead: Duration, quiet_for: Dura
 table Trouble.may_pass(self) -> Bool {
   :unheard or :no_list(_) or :stalled or :old_footage => true
   :no_file(_) or :ended or :skipped(_) or :too_long(_) or :clock_ahead(_) => false
-  :ruled_out => false
+  :ruled_out or :covered                              => false
 }
 
 // The lag at which the next segment is overdue: it takes its own length to make, and may be late.
@@ -136,7 +145,7 @@ fn Situation.lead(self, encoder: Encoder) -> Duration {
 }
 
 spec fn offers_in(report: Report) -> [Offer] {
-  if report is :listed(offered, _) { offered } else { [] }
+  if report is :listed(offered, _, _) { offered } else { [] }
 }
 
 spec fn fits_target(policy: Policy, offer: Offer) -> Bool {
@@ -178,7 +187,7 @@ spec fn can_join(
     and if published.shown_until is some(edge) {
       is_new(newest, edge) and published.time_on_card() >= 0s
     } else {
-      report is :listed(_, false) and may_open(situation, encoder, newest)
+      report is :listed(_, false, _) and may_open(situation, encoder, newest)
     }
 }
 
@@ -222,7 +231,7 @@ pub fn next_move(policy: Policy, published: Timeline, situation: Situation) -> M
     if published.on_air() is some(shown)
         and has_match(policy, situation.report(encoder), shown.stretch.end)
         and has_sound_clock(situation, encoder) {
-      if situation.report(shown.encoder) is :no_file(_) | :listed(_, true) {
+      if situation.report(shown.encoder) is :no_file(_) | :listed(_, true, _) {
         result is :footage(_, _)
       } else {
         result is not :card(_)
@@ -375,7 +384,7 @@ fn find(
     :unheard => return :trouble(:unheard)
     :no_list(why) => return :trouble(:no_list(why))
     :no_file(why) => return :trouble(:no_file(why))
-    :listed(all, is_over) => (all, is_over)
+    :listed(all, is_over, _) => (all, is_over)
   }
 
   nothing_new: Finding = :trouble(if has_ended { :ended } else { :stalled })
@@ -384,7 +393,9 @@ fn find(
   // After a card there's no reason to be far behind, and the oldest files may already be gone.
   // But a pause puts the cards that much further behind, and mustn't cost viewers any of the match.
   recent = newest.stretch().end - policy.max_lag() * 2 - situation.paused
-  from = if published.on_air() is none { max(wanted, recent) } else { wanted }
+  covered = situation.control.cover.extent(encoder).covered
+  earliest = if covered is :until(edge) { max(recent, edge) } else { recent }
+  from = if published.on_air() is none { max(wanted, earliest) } else { wanted }
 
   // An encoder that restarted may list one boundary twice, and an overlong segment mustn't hide a
   // good one.
@@ -413,5 +424,6 @@ fn find(
   }
 
   if not policy.ladder.allows(stretch.length()) { return :trouble(:too_long(stretch.length())) }
+  if covered.hides(stretch) { return :trouble(:covered) }
   :ready(offer)
 }

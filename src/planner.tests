@@ -11,7 +11,7 @@ fn listed(encoder: Encoder, starts: [Int], has_ended: Bool = false, length: Int 
     Segment { number: 0, stretch: stretch(start, start + length), uri: "", is_marked: false }
   })
 
-  :listed(Frozen.of(offers.common(encoder, [Listing { segments, has_ended }])), has_ended)
+  :listed(Frozen.of(offers.common(encoder, [Listing { segments, has_ended }])), has_ended, none)
 }
 
 // Describes the next move, a minute after kick-off.
@@ -68,8 +68,12 @@ test "an overlong segment doesn't hide a good one at the same boundary" {
   })
 
   offered = offers.common(:primary, [Listing { segments, has_ended: false }])
-  expect decide(playing(each(Encoder.all)), 4s, :listed(Frozen.of(offered), false), :no_list("404"))
-    .starts_with("primary 2000")
+  expect decide(
+    playing(each(Encoder.all)),
+    4s,
+    :listed(Frozen.of(offered), false, none),
+    :no_list("404"),
+  ).starts_with("primary 2000")
 }
 
 test "with no matching boundary, the card goes out at the deadline" {

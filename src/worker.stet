@@ -55,6 +55,7 @@ shared port Board = Reports {
   is_answered,
   take_order,
   note_card,
+  note_lists,
   control,
 }
 
@@ -99,13 +100,17 @@ fn Reports.is_answered(self) -> Bool {
   Encoder.all.all(encoder => @by_encoder.get(encoder)?.asks == @asks)
 }
 
-// Returns whether it's a new one.
-fn Reports.take_order(edit self, order: Order) -> Bool {
-  if not @standing.take_order(order) { return false }
+// The encoders are polled at once, since what they list from now on isn't covered by the card.
+fn Reports.take_order(edit self, order: Order) {
+  if not @standing.take_order(order) { return }
 
+  @ask_again()
   @posts += 1
   posted.wake_all()
-  true
+}
+
+fn Reports.note_lists(edit self, encoder: Encoder, end: Moment, asked_under: Order) {
+  @standing.note_lists(encoder, end, asked_under)
 }
 
 fn Reports.note_card(edit self) { @standing.note_card() }
@@ -156,7 +161,7 @@ fn keep_reading_orders(folder: Path) {
 
     if found is some(order) {
       // The task that publishes may have read a later one meanwhile.
-      if Board.control().order == known { _ = Board.take_order(order) }
+      if Board.control().order == known { Board.take_order(order) }
     } else if not was_lost {
       log("the order can't be read, so it's still {known.choice}")
     }
@@ -167,8 +172,9 @@ fn keep_reading_orders(folder: Path) {
 
 // Segments may follow each other too quickly for `keep_reading_orders`, so this comes before each.
 fn has_new_order(folder: Path) -> Bool {
-  order = output.read_order(folder) catch _ { return false }
-  Board.take_order(order)
+  known = Board.control().order
+  Board.take_order(output.read_order(folder)) catch _ {}
+  Board.control().order != known
 }
 
 // Also logs when a list is lost or comes back, so that a dead standby is noticed before it's
@@ -178,7 +184,7 @@ fn keep_polling(policy: Policy, source: Feed) {
   var paused = uptime.paused(), growth = Growth.new(uptime.now())
   loop {
     paused_before_last_poll = replace(edit paused, uptime.paused())
-    (asks, began) = (Board.ask_count(), uptime.now())
+    (asks, began, order) = (Board.ask_count(), uptime.now(), Board.control().order)
     report = source.poll()
     if tasks.is_canceled() { return }
 
@@ -194,7 +200,8 @@ fn keep_polling(policy: Policy, source: Feed) {
     if uptime.paused() != paused_before_last_poll { clock.note(none, Clock.now()) }
     clock.note(report.newest().map(offer => offer.stretch().end), Clock.now())
     progress.note(report.span())
-    if report is :listed(offered, _) { growth.note(offered, uptime.now()) }
+    if report is :listed(offered, _, _) { growth.note(offered, uptime.now()) }
+    if report.reach(Clock.now()) is some(end) { Board.note_lists(source.encoder, end, order) }
 
     condition = planner.condition(policy, report, clock.lead, began - growth.grew_at)
     news = Post { report, lead: clock.lead, is_live: progress.is_live, condition, asks }
