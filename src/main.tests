@@ -142,7 +142,7 @@ fn in_slot_3(faults: [Fault]) -> Rig {
 }
 
 // A player holds three segments, so it mustn't wait longer than that for the next.
-const player_buffer = 6s
+pub const player_buffer = 6s
 
 test "a segment that's listed just before it's overdue can't hold up the list" {
   (primary, backup, expected) = each(
@@ -227,7 +227,7 @@ test "whatever the encoders do, the list keeps growing and gets back to the matc
 }
 
 // The log has a line for the start and for each break that isn't between cards, and no other.
-fn check_log(seen: [Seen]) {
+pub fn check_log(seen: [Seen]) {
   var expected: List<Text> = ["segment 0: start -> {seen[0].source}: "]
   for i in 1..seen.size {
     (from, to) = (seen[i - 1].source, seen[i].source)
@@ -263,9 +263,9 @@ table Stamps | error: Int {
 
 type Delay = Int where 0 <= it <= 60  // in tenths of a second
 
-data Setup { cut: Cut, stamps: Stamps, delay: Delay, troubles: Troubles }
+pub data Setup { cut: Cut, stamps: Stamps, delay: Delay, troubles: Troubles }
 
-fn Setup.rig(self) -> Rig {
+pub fn Setup.rig(self) -> Rig {
   Rig {
     incidents: @troubles.map(trouble => trouble.incident()),
     length: @cut.length,

@@ -1,9 +1,11 @@
 // The operator's commands, run beside the real worker and the fake encoders in studio.tests.
+import tasks
 import server/scenarios {
   CommandResult, Peers, read_file, remove_file, run_command, start_command, wait, write_file,
 }
-import ./main { left_over, switches, with_cards }
-import ./studio { Fault, Incident, Rig, Studio, follow, run_arguments, story, watch }
+import ./main { Setup, check_log, left_over, player_buffer, switches, with_cards }
+import ./orders { Choice }
+import ./studio { Fault, Incident, Rig, Seen, Studio, follow, run_arguments, story, watch }
 
 with scenarios, Peers = Studio {}
 
@@ -459,15 +461,19 @@ test "neither a stream of orders nor of restarts makes the cards run ahead of re
   })
 }
 
-// When each segment after the first card was first listed, if its encoder had no faults.
-fn listing_times() -> List<Duration> {
-  seen = watch()
-  first_card = seen.find_where(segment => segment.source == "card") else panic("there's no card")
-  seen[first_card..].filter_map(segment => {
+// When each piece of footage was first listed by its encoder.
+fn listing_times_of(seen: [Seen]) -> List<Duration> {
+  seen.filter_map(segment => {
     rig = if segment.source == "primary" { Peers.primary } else { Peers.backup }
-    1ms * (rig.start((try segment.slot) + 1) + rig.delay)
+    rig.listed_at(try segment.slot)
   })
 }
+
+fn from_first_card(seen: [Seen]) -> [Seen] {
+  seen[seen.find_where(segment => segment.source == "card") else panic("there's no card")..]
+}
+
+fn listing_times() -> List<Duration> { listing_times_of(from_first_card(watch())) }
 
 type Mishap = nothing | suspended | killed | lists_lost | lists_empty | lists_slow
 
@@ -596,5 +602,128 @@ test "a clock that was ahead while the card was ordered doesn't keep its encoder
     Peers.backup = Rig {}
     wait(4700ms)
     expect listing_times() == [8s, 10s]
+  })
+}
+
+// An order, with the time just before it was given, and the number of segments on each side of
+// that.
+data Given { source: Text, time: Duration, before: Size, after: Size }
+
+// A power cut just as a list is replaced puts the old one back until the worker has started again,
+// so what viewers had by the order before is counted too.
+fn give(edit given: List<Given>, choice: Choice) {
+  (time, before) = (1ms * scenarios.now(), max(watch().size, given.last()?.after else 0))
+  _ = order(choice.name)
+  given.push(Given { source: choice.name, time, before, after: max(watch().size, before) })
+}
+
+// Checks what viewers got against the rules that must always hold.
+fn check_orders(given: [Given]) {
+  seen = watch()
+  check_log(seen)
+  for index, this in given {
+    next = given.get(index + 1)
+    ruled_out = seen[this.after..(next?.before else seen.size)].count(segment => {
+      this.source != "auto" and segment.source != "card" and segment.source != this.source
+    })
+
+    expect ruled_out <= 1
+    if this.source == "card" and next is some(replacement) {
+      // A card that went out while the command ran may not be the ordered one, and then one more
+      // piece of footage may come before that.
+      is_unsure = seen[this.before..this.after].any(segment => segment.source == "card")
+      later = if is_unsure { seen[this.after + 1..] } else { from_first_card(seen[this.after..]) }
+      expect listing_times_of(later).all(time => time > replacement.time)
+    }
+  }
+}
+
+type Upset = nothing | kill | suspension | power_cut
+type Tenths = Int where 0 <= it <= 50
+
+// The order is given while the worker is upset, which lasts for `away`.
+data Step { after: Tenths, choice: Choice, upset: Upset, away: Tenths }
+
+type Steps = List<Step> where it.size <= 6
+
+test "orders are obeyed, whatever happens to the encoders and the worker" (
+  first: Setup,
+  second: Setup,
+  steps: Steps,
+) {
+  set_time_limit(120s)
+  with_cards(() => {
+    (Peers.primary, Peers.backup) = (first.rig(), second.rig())
+    var process = start_command(run_arguments()), given = List<Given>()
+    wait(500ms)
+    for step in steps {
+      wait(100ms * step.after)
+      match step.upset {
+        :nothing => {}
+        :kill | :power_cut => process.signal(:kill)
+        :suspension => process.signal(:stop)
+      }
+
+      give(edit given, step.choice)
+      if step.upset is :power_cut { scenarios.power_loss() }
+      wait(100ms * step.away)
+      match step.upset {
+        :nothing => {}
+        :kill | :power_cut => process = start_command(run_arguments())
+        :suspension => process.signal(:cont)
+      }
+    }
+
+    give(edit given, :auto)
+    wait(46s)
+    check_orders(given)
+    expect watch().last_items(2).all(segment => segment.source != "card")
+  })
+}
+
+test "no orders make the list stand still for longer than a player can bear" (
+  first: Setup,
+  second: Setup,
+  steps: Steps,
+) {
+  set_time_limit(120s)
+  with_cards(() => {
+    (Peers.primary, Peers.backup) = (first.rig(), second.rig())
+    _ = start_command(run_arguments())
+    (standstill, _) = tasks.all(
+      () => follow(40s),
+      () => {
+        wait(500ms)
+        for step in steps {
+          wait(100ms * step.after)
+          _ = order(step.choice.name)
+        }
+      },
+    )
+
+    expect standstill <= player_buffer
+  })
+}
+
+test "no crash or power cut loses an ordered card, or lets out what it covered" {
+  set_time_limit(120s)
+  with_cards(() => {
+    first = start_command(run_arguments())
+    wait(1s)
+    first.signal(:kill)
+    wait(2s)
+    var given = List<Given>()
+    give(edit given, :card)
+    give(edit given, :auto)
+    simulate(only: [:crash, :power_loss, :error], () => {
+      second = start_command(run_arguments())
+      wait(1500ms)
+      second.signal(:kill)
+    })
+
+    _ = start_command(run_arguments())
+    wait(9s)
+    check_orders(given)
+    expect watch().last()?.slot is not none
   })
 }

@@ -40,6 +40,12 @@ pub data Rig {
 
 pub fn Rig.start(self, slot: Int) -> Int { @offset + slot * @length }
 
+// When a slot is first listed, if it ever is. One that's late holds back the next.
+pub fn Rig.listed_at(self, slot: Int) -> Duration {
+  ready = [slot - 1, slot].map(made => @start(made + 1) + if @has(:runs_late, made) { 1400 } else { 0 })
+  1ms * (max(ready[0], ready[1]) + @delay)
+}
+
 fn Rig.has(self, fault: Fault, slot: Int) -> Bool {
   @incidents.any(incident => incident.fault == fault and incident.from <= slot < incident.until)
 }
