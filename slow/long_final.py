@@ -10,7 +10,7 @@ import sys
 import time
 
 sys.path.insert(0, str(pathlib.Path(__file__).resolve().parent.parent / "test"))
-from rig import Encoder, play, wait_until, worker
+from rig import Encoder, command, play, wait_until, worker
 
 qualities = ["a", "b", "c", "d", "e"]
 primary, backup = (Encoder(name, seconds=2, history=7200) for name in ["primary", "backup"])
@@ -25,6 +25,11 @@ with worker(primary, backup, qualities):
     primary.stop_at, started = None, time.monotonic()
     wait_until("four hours", lambda: os.path.exists("out/public/a/7200.ts"), seconds=1800)
     print(f"{(time.monotonic() - started) / 7.2:.0f} ms for each segment")
+
+    for words in [["status"], ["order", "auto"]]:
+        started = time.monotonic()
+        assert command(*words)[:2] == ["order: auto", "worker: running"]
+        print(f"{(time.monotonic() - started) * 1000:.0f} ms for {words[0]}")
 
     wait_until("the live edge", lambda: play("a")[-1][1] >= primary.now() - 2, every=1)
     primary.is_down, backup.is_down = True, False

@@ -42,7 +42,8 @@ pub fn Rig.start(self, slot: Int) -> Int { @offset + slot * @length }
 
 // When a slot is first listed, if it ever is. One that's late holds back the next.
 pub fn Rig.listed_at(self, slot: Int) -> Duration {
-  ready = [slot - 1, slot].map(made => @start(made + 1) + if @has(:runs_late, made) { 1400 } else { 0 })
+  ready =
+    [slot - 1, slot].map(made => @start(made + 1) + if @has(:runs_late, made) { 1400 } else { 0 })
   1ms * (max(ready[0], ready[1]) + @delay)
 }
 

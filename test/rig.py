@@ -89,6 +89,12 @@ def worker(primary, backup, qualities, *options, stderr=None):
         process.wait()
 
 
+def command(name, *operands):
+    """Runs one of $PROGRAM's other commands on the folder out, and returns the lines that it prints."""
+    words = [os.environ["PROGRAM"], name, "--out", "out", *operands]
+    return subprocess.run(words, check=True, stdout=subprocess.PIPE, text=True, timeout=30).stdout.splitlines()
+
+
 def play(quality):
     """Returns each published segment's source and slot, and checks the rules on the way."""
     folder = pathlib.Path("out/public", quality)

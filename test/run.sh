@@ -34,3 +34,7 @@ rm -r final/public
 echo 'not a state' > final/state
 refuses 1 damaged "$@"
 refuses 1 damaged end --out final
+refuses 1 damaged order --out final primary
+refuses 2 studio order --out final studio
+refuses 1 finale status --out finale
+test ! -e finale
