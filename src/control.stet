@@ -41,6 +41,18 @@ pub fn Control.resume(cover: Cover, order: Order) -> Control {
 
 // Returns whether it's a new one.
 pub fn Control.take_order(edit self, found: Order) -> Bool {
+  claim @order.choice == found.choice and @cover.shown_for == old @cover.shown_for
+  claim @order.card_ordered_at == (found.card_ordered_at else old @order.card_ordered_at)
+
+  // An order for the card covers everything, even one that has already been replaced. No other
+  // order changes what's covered.
+  claim if @order.card_ordered_at != old @order.card_ordered_at
+      or (found.choice is :card and old @order.choice is not :card) {
+    @cover.primary.covered is :everything and @cover.backup.covered is :everything
+  } else {
+    @cover == old @cover
+  }
+
   // An order that replaces a damaged one doesn't know of the cards before it.
   order = Order { ..found, card_ordered_at: found.card_ordered_at else @order.card_ordered_at }
   if order == @order { return false }
@@ -62,6 +74,21 @@ pub fn Control.note_card(edit self) { @cover.shown_for = @order.card_ordered_at 
 // Notes how far an encoder's lists go, and which order stood when they were asked for. Only lists
 // that were asked for after the card's order was replaced are sure to have all that it covered.
 pub fn Control.note_lists(edit self, encoder: Encoder, end: Moment, asked_under: Order) {
+  claim @order == old @order and @cover.shown_for == old @cover.shown_for
+  claim @cover.extent(encoder.other()) == (old self).cover.extent(encoder.other())
+  claim @cover.extent(encoder).listed_until
+    == max(end, (old self).cover.extent(encoder).listed_until else end)
+
+  // The cover is lifted by just the first such lists, and only past all that has been listed.
+  claim if (old self).cover.extent(encoder).covered is :everything
+      and @order.choice is not :card
+      and asked_under.choice is not :card
+      and asked_under.card_ordered_at == @order.card_ordered_at {
+    @cover.extent(encoder).covered is :until(edge) and @cover.extent(encoder).listed_until == edge
+  } else {
+    @cover.extent(encoder).covered == (old self).cover.extent(encoder).covered
+  }
+
   is_replaced = @order.choice is not :card
     and asked_under.choice is not :card
     and asked_under.card_ordered_at == @order.card_ordered_at

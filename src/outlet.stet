@@ -96,6 +96,8 @@ fn read_news(folder: Path) -> News? {
 // Takes no lock, so a worker may publish meanwhile. That saves the state before the lists, so the
 // state that they're checked against is read after them.
 pub fn inspect(folder: Path) -> Sighting {
+  claim never uses files except [files.read]
+
   _ = io.open("{folder}/")
   var seen = Sighting {
     published: Timeline.new(),
@@ -167,6 +169,7 @@ pub fn Outlet.publish(edit self, content: Content, reason: Str, files: [List<u8>
   ]
 
   // What's written is what was given, and the lists have it.
+  claim before Outlet.save_state(saved) { saved.cover == cover }
   claim before Outlet.write_files(_, _, written) { written == files }
   claim if succeeds {
     @published.entries.last()?.content == content
@@ -186,6 +189,10 @@ pub fn Outlet.publish(edit self, content: Content, reason: Str, files: [List<u8>
 
 // Replaces the order, even if that's damaged, and returns the broadcast as it was just before.
 pub fn give_order(folder: Path, choice: Choice) -> Sighting {
+  // A refusal leaves the order as it was, and nothing but the order is changed or locked.
+  claim before io.update(_, _, _, _) { last inspect returned found and not found.has_ended }
+  claim never uses files except [files.read, io.update]
+
   seen = inspect(folder)
   if seen.has_ended { fail Refusal.ended }
 
@@ -272,10 +279,13 @@ fn Outlet.write_files(self, sequence: Size, files: [List<u8>]) {
 }
 
 fn Outlet.save_state(self) {
-  // The whole timeline is saved, so that it outlasts a power cut.
+  // The whole timeline is saved with the cover, so that they outlast a power cut.
   claim if succeeds {
     any io.save(_, contents, durable) returned _ {
-      durable and bytes.try_decode<State>(contents)?.entries == @published.entries
+      durable
+        and bytes.try_decode<State>(contents) is some(saved)
+        and saved.entries == @published.entries
+        and saved.cover == @cover
     }
   }
 

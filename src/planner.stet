@@ -1,5 +1,5 @@
 // Decides what to publish next, and why.
-import ./control { Control }
+import ./control { Control, Covered }
 import ./ladder { Ladder }
 import ./offers { Offer }
 import ./timeline { Encoder, Footage, Stretch, Timeline, is_same_moment, tolerance }
@@ -173,7 +173,35 @@ spec fn may_open(situation: Situation, encoder: Encoder, offer: Offer) -> Bool {
   situation.now - offer.stretch().end <= 60s or situation.live.has(encoder)
 }
 
-// Whether an encoder is working, and has got past what viewers have seen.
+spec fn is_allowed(situation: Situation, encoder: Encoder) -> Bool {
+  choice = situation.control.order.choice
+  choice is :auto or if encoder is :primary { choice is :primary } else { choice is :backup }
+}
+
+spec fn is_card_ordered(situation: Situation) -> Bool {
+  situation.control.order.choice is :card
+    or situation.control.order.card_ordered_at != situation.control.cover.shown_for
+}
+
+spec fn covered_in(situation: Situation, encoder: Encoder) -> Covered {
+  cover = situation.control.cover
+  if encoder is :primary { cover.primary.covered } else { cover.backup.covered }
+}
+
+spec fn is_uncovered(situation: Situation, encoder: Encoder, offer: Offer) -> Bool {
+  covered = covered_in(situation, encoder)
+  covered is :nothing or (covered is :until(end) and is_new(offer, end))
+}
+
+// Whether the operator's orders leave all of an encoder's footage from this boundary on.
+spec fn is_free_from(situation: Situation, encoder: Encoder, edge: Moment) -> Bool {
+  covered = covered_in(situation, encoder)
+  not is_card_ordered(situation)
+    and is_allowed(situation, encoder)
+    and (covered is :nothing or (covered is :until(end) and end <= edge))
+}
+
+// Whether an encoder is working and may be used, and has got past what viewers have seen.
 spec fn can_join(
   policy: Policy,
   published: Timeline,
@@ -182,6 +210,9 @@ spec fn can_join(
 ) -> Bool {
   report = situation.report(encoder)
   offers_in(report).last() is some(newest)
+    and not is_card_ordered(situation)
+    and is_allowed(situation, encoder)
+    and is_uncovered(situation, encoder, newest)
     and has_sound_clock(situation, encoder)
     and (every offer in offers_in(report) { fits_target(policy, offer) })
     and if published.shown_until is some(edge) {
@@ -219,16 +250,46 @@ pub fn next_move(policy: Policy, published: Timeline, situation: Situation) -> M
     }
   }
 
+  // Footage is never from an encoder that's ruled out, or part of what an ordered card covered.
+  claim if result is :footage(offer, _) {
+    not is_card_ordered(situation) and any encoder: Encoder {
+      offers_in(situation.report(encoder)).has(offer)
+        and is_allowed(situation, encoder)
+        and is_uncovered(situation, encoder, offer)
+    }
+  }
+
+  // An ordered card replaces footage with no wait, and follows another card as soon as one is due.
+  claim if is_card_ordered(situation) {
+    (result is :card(_))
+      == (published.entries.is_empty()
+        or published.on_air() is not none
+        or situation.lag >= min(policy.card_length, policy.max_lag()))
+  }
+
+  // The ordered encoder takes over, with no wait, whenever it has the matching segment.
+  claim if published.on_air() is some(shown) and not is_allowed(situation, shown.encoder) {
+    every encoder: Encoder {
+      if is_free_from(situation, encoder, shown.stretch.end)
+          and has_match(policy, situation.report(encoder), shown.stretch.end)
+          and has_sound_clock(situation, encoder) {
+        result is :footage(offer, _) and offers_in(situation.report(encoder)).has(offer)
+      }
+    }
+  }
+
   // The encoder on air is kept, with no wait, whenever it has the matching segment.
   claim if published.on_air() is some(shown)
+      and is_free_from(situation, shown.encoder, shown.stretch.end)
       and has_match(policy, situation.report(shown.encoder), shown.stretch.end) {
     result is :footage(offer, _) and offers_in(situation.report(shown.encoder)).has(offer)
   }
 
-  // The card never cuts into the match while either encoder has that segment. After a bad file or
-  // an ended list, there's no wait for it either.
+  // The card never cuts into the match while an encoder that may be used has that segment. After a
+  // bad file or an ended list, there's no wait for it either.
   claim every encoder: Encoder {
     if published.on_air() is some(shown)
+        and is_free_from(situation, encoder, shown.stretch.end)
         and has_match(policy, situation.report(encoder), shown.stretch.end)
         and has_sound_clock(situation, encoder) {
       if situation.report(shown.encoder) is :no_file(_) | :listed(_, true, _) {
@@ -244,8 +305,8 @@ pub fn next_move(policy: Policy, published: Timeline, situation: Situation) -> M
   claim every encoder: Encoder {
     if published.on_air() is none
         and can_join(policy, published, situation, encoder)
-        and situation.primary is not :unheard
-        and situation.backup is not :unheard
+        and (situation.primary is not :unheard or not is_allowed(situation, :primary))
+        and (situation.backup is not :unheard or not is_allowed(situation, :backup))
         and (published.shown_until is none
           or situation.lag < min(policy.card_length, policy.max_lag())
           or situation.spent_on_cards >= policy.ladder.target()) {
@@ -253,9 +314,9 @@ pub fn next_move(policy: Policy, published: Timeline, situation: Situation) -> M
     }
   }
 
-  // The card never cuts into the match before a segment is overdue.
+  // The card never cuts into the match before a segment is overdue, unless it's ordered.
   claim if published.on_air() is not none and result is :card(_) {
-    situation.lag >= policy.max_lag()
+    situation.lag >= policy.max_lag() or is_card_ordered(situation)
   }
 
   if situation.control.wants_card() {
@@ -357,6 +418,14 @@ fn find(
     fits_target(policy, offer) and offers_in(situation.report(encoder)).has(offer)
   }
 
+  claim if result is :ready(offer) {
+    is_allowed(situation, encoder) and is_uncovered(situation, encoder, offer)
+  }
+
+  claim if result is :trouble(:unheard) {
+    is_allowed(situation, encoder) and situation.report(encoder) is :unheard
+  }
+
   claim if result is :ready(_) {
     published.on_air()?.encoder == encoder or situation.lead(encoder) <= 5s
   }
@@ -368,6 +437,7 @@ fn find(
   claim if published.on_air() is some(shown)
       and has_match(policy, situation.report(encoder), wanted)
       and wanted == shown.stretch.end
+      and is_free_from(situation, encoder, wanted)
       and (encoder == shown.encoder or has_sound_clock(situation, encoder)) {
     result is :ready(_)
   }

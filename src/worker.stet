@@ -221,6 +221,11 @@ fn keep_publishing(policy: Policy, sources: Sources, edit outlet: Outlet) {
     }
   }
 
+  // Footage only goes out if the last look at the order found no new one.
+  claim before Outlet.publish(_, content, _, _, _) {
+    content is :card(_) or last has_new_order returned false
+  }
+
   var pace = Pace.new(uptime.now(), policy.max_lag()), spent_on_cards = 0s
 
   // A failed fetch is held against its encoder until the other encoder has had its turn.
