@@ -99,7 +99,8 @@
   log gains no line. Orders that are given before it goes out share that one card.
 - What an ordered card covered ends, for each encoder, with the first list that's asked for after the
   worker has read the replacement. So a segment that's listed in that instant is covered too. It takes
-  in all that the encoder was seen to list before, in any quality, and goes by the stamps.
+  in all that the encoder was seen to list before, in any quality, and goes by the stamps. A list that
+  comes before all of that is taken to be by a clock that was put back, and the rest is forgotten.
 - A list that has no footage, or has some from over 5 s in the future, doesn't count as that list.
 - Footage stays covered after the card has gone, and through restarts. A switch that would need it
   brings a card, and the reason is "backup has footage that the card covered", or primary.

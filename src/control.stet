@@ -12,7 +12,7 @@ pub data Cover {
 // Each encoder has its own delay, so one may still offer covered footage after the other is back on
 // air.
 pub data Extent {
-  listed_until: Moment? = none,  // the furthest that it's been seen to list
+  listed: Stretch? = none,  // takes in all that it's been seen to list
   covered: Covered = :nothing,
 }
 
@@ -71,20 +71,24 @@ pub fn Control.wants_card(self) -> Bool {
 
 pub fn Control.note_card(edit self) { @cover.shown_for = @order.card_ordered_at }
 
-// Notes how far an encoder's lists go, and which order stood when they were asked for. Only lists
+// Notes what an encoder's lists take in, and which order stood when they were asked for. Only lists
 // that were asked for after the card's order was replaced are sure to have all that it covered.
-pub fn Control.note_lists(edit self, encoder: Encoder, end: Moment, asked_under: Order) {
+pub fn Control.note_lists(edit self, encoder: Encoder, span: Stretch, asked_under: Order) {
   claim @order == old @order and @cover.shown_for == old @cover.shown_for
   claim @cover.extent(encoder.other()) == (old self).cover.extent(encoder.other())
-  claim @cover.extent(encoder).listed_until
-    == max(end, (old self).cover.extent(encoder).listed_until else end)
+
+  // Nothing that was listed is forgotten, unless these lists come before all of it.
+  claim @cover.extent(encoder).listed is some(all) and all.end >= span.end
+  claim if (old self).cover.extent(encoder).listed is some(seen) and span.end > seen.start {
+    @cover.extent(encoder).listed is some(all) and all.end == max(seen.end, span.end)
+  }
 
   // The cover is lifted by just the first such lists, and only past all that has been listed.
   claim if (old self).cover.extent(encoder).covered is :everything
       and @order.choice is not :card
       and asked_under.choice is not :card
       and asked_under.card_ordered_at == @order.card_ordered_at {
-    @cover.extent(encoder).covered is :until(edge) and @cover.extent(encoder).listed_until == edge
+    @cover.extent(encoder).covered is :until(edge) and @cover.extent(encoder).listed?.end == edge
   } else {
     @cover.extent(encoder).covered == (old self).cover.extent(encoder).covered
   }
@@ -93,9 +97,15 @@ pub fn Control.note_lists(edit self, encoder: Encoder, end: Moment, asked_under:
     and asked_under.choice is not :card
     and asked_under.card_ordered_at == @order.card_ordered_at
 
-  // A list may have shrunk, as when its encoder restarts, and get the same footage back.
+  // A list may shrink, as when its encoder restarts, and get the same footage back. But one that's
+  // earlier than all the others is by a clock that was put back, which their stamps would shut out.
   edit extent = @cover.extent(encoder)
-  furthest = max(end, extent.listed_until else end)
-  extent.listed_until = furthest
-  if is_replaced and extent.covered is :everything { extent.covered = :until(furthest) }
+  all = if extent.listed is some(seen) and span.end > seen.start {
+    Stretch { start: min(seen.start, span.start), end: max(seen.end, span.end) }
+  } else {
+    span
+  }
+
+  extent.listed = all
+  if is_replaced and extent.covered is :everything { extent.covered = :until(all.end) }
 }

@@ -605,6 +605,20 @@ test "a clock that was ahead while the card was ordered doesn't keep its encoder
   })
 }
 
+test "a leftover list doesn't cover an encoder that then goes live with a slow clock" {
+  with_cards(() => {
+    (Peers.primary, Peers.backup) = (left_over(2m), faulty([:is_down], from: 0))
+    _ = start_command(run_arguments())
+    wait(1s)
+    _ = order("card")
+    Peers.primary = Rig { clock_error: -3_600_000 }
+    wait(4s)
+    _ = order("auto")
+    wait(4s)
+    expect listing_times() == [6s, 8s]
+  })
+}
+
 // An order, with the time just before it was given, and the number of segments on each side of
 // that.
 data Given { source: Text, time: Duration, before: Size, after: Size }

@@ -33,11 +33,12 @@ pub fn Report.span(self) -> Stretch? {
   Stretch { start: (try offered.first()).stretch().start, end: (try offered.last()).stretch().end }
 }
 
-// How far the encoder has got. An empty list may get its footage back, and stamps from the future
-// say nothing of those that will follow once the clock is put right, so neither tells.
-pub fn Report.reach(self, now: Moment) -> Moment? {
-  :listed(offered, _, some(end)) = self else return none
-  if offered.is_empty() or end - now > max_clock_lead { none } else { end }
+// The span, up to the end of the quality that's furthest on. An empty list may get its footage
+// back, and stamps from the future say nothing of those after the clock is put right, so neither
+// has one.
+pub fn Report.reach(self, now: Moment) -> Stretch? {
+  :listed(_, _, some(end)) = self else return none
+  if end - now > max_clock_lead { none } else { Stretch { start: (try @span()).start, end } }
 }
 
 pub fn Report.only_newest(self) -> Report {

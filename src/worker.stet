@@ -14,7 +14,7 @@ import ./pace { Pace }
 import ./planner { Move, Policy, Report, Situation }
 import ./progress { Progress }
 import ./switch_log
-import ./timeline { Content, Encoder, Timeline }
+import ./timeline { Content, Encoder, Stretch, Timeline }
 import ./uptime { Uptime, Watch }
 
 const polls_per_segment = 4
@@ -109,8 +109,8 @@ fn Reports.take_order(edit self, order: Order) {
   posted.wake_all()
 }
 
-fn Reports.note_lists(edit self, encoder: Encoder, end: Moment, asked_under: Order) {
-  @standing.note_lists(encoder, end, asked_under)
+fn Reports.note_lists(edit self, encoder: Encoder, span: Stretch, asked_under: Order) {
+  @standing.note_lists(encoder, span, asked_under)
 }
 
 fn Reports.note_card(edit self) { @standing.note_card() }
@@ -201,7 +201,7 @@ fn keep_polling(policy: Policy, source: Feed) {
     clock.note(report.newest().map(offer => offer.stretch().end), Clock.now())
     progress.note(report.span())
     if report is :listed(offered, _, _) { growth.note(offered, uptime.now()) }
-    if report.reach(Clock.now()) is some(end) { Board.note_lists(source.encoder, end, order) }
+    if report.reach(Clock.now()) is some(span) { Board.note_lists(source.encoder, span, order) }
 
     condition = planner.condition(policy, report, clock.lead, began - growth.grew_at)
     news = Post { report, lead: clock.lead, is_live: progress.is_live, condition, asks }
