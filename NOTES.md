@@ -47,7 +47,8 @@
 - A skip, a bad file, an overlong segment or an ended list brings a switch as soon as the other
   encoder has the matching segment. A stall or a lost list waits until the segment is overdue.
 - A segment is overdue when the list is a segment plus the patience behind real time. Small delays
-  add up. Unless it's ordered, the card goes out only then. It's repeated at the pace of real time.
+  add up. Unless it's ordered, the card goes out only then. It's repeated at the pace of real
+  time.
 - Before an overdue segment brings a switch or the card, both encoders are polled once more, and have
   200 ms to answer.
 - Time for which the worker is paused counts toward no limit on an encoder, so it also puts off a
@@ -96,7 +97,8 @@
 - The worker looks for a new order every 100 ms, and before each fetch. A fetch that's under way is
   given up for `card`, but is finished for any other order.
 - An ordered card goes out at once, unless a card is on air already. Then it waits its turn, and the
-  log gains no line. Orders that are given before it goes out share that one card.
+  log gains no line. Real time counts from the last segment, so short cards may start with several.
+  Orders for the card that are given before one goes out share it.
 - What an ordered card covered ends, for each encoder, with the first list that's asked for after the
   worker has read the replacement. So a segment that's listed in that instant is covered too. It takes
   in all that the encoder was seen to list before, in any quality, and goes by the stamps. A list that
@@ -104,6 +106,8 @@
 - A list that has no footage, or has some from over 5 s in the future, doesn't count as that list.
 - Footage stays covered after the card has gone, and through restarts. A switch that would need it
   brings a card, and the reason is "backup has footage that the card covered", or primary.
+- After an ordered card, `auto` joins whichever encoder first has new footage, which may not be the one
+  that was on air before.
 - A running worker says once on standard error that it can't read the order. Deleting the order is the
   same as `auto`.
 - `status` gives each encoder as of its latest poll. Time to be "stalled" runs from the run's first

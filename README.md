@@ -3,7 +3,8 @@
 `failover` keeps a live HLS broadcast going from two redundant encoders. It polls both, copies each
 segment in every quality to a folder, and publishes one growing list for each quality. When the
 encoder on air stalls, skips or loses a file, it switches to the other at the same moment of the
-match. When both fail, it shows a holding card until one is back.
+match. When both fail, it shows a holding card until one is back. The operator can also order
+either encoder, or the card.
 
 ## Running it
 
@@ -37,15 +38,59 @@ You can start the worker before the encoders. It shows the card in place of a li
 minute old, until that encoder lists a new segment. If the worker is suspended, that time isn't held
 against the encoders, and it carries on with the next segment if that's still listed.
 
-It's safe to stop or kill the worker at any time, and the same command carries on from there. It
-exits with 2 for a bad setting, and with 1 if it can't use or write the folder. After the match, stop
-it, and tell players that the broadcast is over:
+It's safe to stop or kill the worker at any time, and the same command carries on from there. After
+the match, stop it, and tell players that the broadcast is over:
 
     tmp/main end --out final
 
 To watch it fail over between two stand-in encoders, which takes about 15 seconds:
 
     (export PROGRAM="$PWD/tmp/main" demo="$PWD/test/outage.py"; cd "$(mktemp -d)" && "$demo")
+
+## Choosing what's on air
+
+The worker can't see pictures, so you can overrule it. Both commands work whether or not it's running,
+and in an existing folder before the broadcast begins.
+
+    tmp/main order --out final backup
+
+| Order | What viewers get |
+|-|-|
+| `primary`, `backup` | That encoder, from the next boundary. While it can't be used they get the card, and never the other. |
+| `card` | The card, within a segment. At least one goes out, even if you replace the order at once. |
+| `auto` | Whichever encoder works, as with no order. It causes no switch by itself. |
+
+The latest order stands, even through a crash or a power cut. Once it's saved, viewers get at most one
+more segment that it rules out. When `card` is replaced, footage comes back only with a segment that
+its encoder hadn't yet listed. If the worker was stopped or paused, or had lost the list, it waits for
+a newer segment than the next list has.
+
+**An encoder's delay can still let out the last seconds before you replaced `card`.** A segment is
+listed only once it's complete and has got through the encoder. So keep the card on for at least a
+segment, plus the slower encoder's delay, after what you're covering is over.
+
+    $ tmp/main status --out final
+    order: auto
+    worker: running
+    on air: primary, segment 41
+    primary: listing new footage
+    backup: stalled
+
+A worker that's suspended is still `running`. An encoder's line goes by its lists alone, even if it's
+ruled out, and says nothing of its files or pictures. It's `unknown` if the worker is stopped, hasn't
+heard from it yet, or has been paused for over three segments.
+
+## Exit codes
+
+| Code | Meaning |
+|-|-|
+| 1 | The folder can't be used or written: it's missing, its state is damaged or gone, another worker has it, or its broadcast has ended. `run` and `status` also refuse a damaged order until you give a new one. A worker that's already running keeps its last. |
+| 2 | A setting or a source is wrong. |
+| 101 | The program panicked, which is a bug, or `order` or `status` couldn't write its output. |
+| 102 | Memory ran out. Long lists take a lot: two of 32 MiB need 600 MB, and hostile ones up to 1.9 GB. |
+
+If an encoder uses https, the worker prints nothing for 101 or 102, and the code is all that you get.
+After either, start it again, and it carries on.
 
 ## What's proved
 
@@ -70,27 +115,44 @@ stamps, and "the same" means within 50 ms. Nothing compares the pictures.
   gets the file that was fetched for its own segment, and only if it's still listed for the same
   stretch afterward. A card goes out with the card's files.
 - Publishing an entry writes the files for the next number only, in every quality. It then saves the
-  whole timeline, and only after those saves are durable replaces the lists.
+  whole timeline, with the record of ordered cards that it was given, and only after those saves are
+  durable replaces the lists.
 
 These start from an encoder's list as it was parsed, and stop at the calls that save a file.
 
 **Each decision**, given the latest news of the encoders. Here an encoder that isn't on air only
 counts if it lists nothing from over 5 s in the future, and its clock hasn't been found that far
 ahead. After a fetch that fails or is too slow, the news is that its encoder offers nothing, or on the
-card just its newest segment. That, and how fresh the news is, are only tested.
+card just its newest segment. That, and how fresh the news is, are only tested. The promises to choose
+footage hold when no card is ordered or still to go out, for an encoder that the order allows, and
+from where an ordered card's cover ends.
+- Footage is never chosen from an encoder that the order rules out, or from what's recorded as covered.
+  The ordered encoder takes over with no wait if it offers the matching segment.
+- An ordered card is chosen at once, or after another card as soon as the list is a card behind.
 - The encoder on air is kept whenever it offers the matching segment, at a length that's allowed.
 - No switch is made to an encoder whose clock has been found over 5 s ahead. A stall or a lost list
   doesn't undo that finding. Passing it from the polls to the decision is only tested.
-- The card doesn't cut into the match while either encoder offers that segment, or before it's
-  overdue. After a bad file or an ended list, that segment is chosen with no wait.
+- Unless it's ordered, the card doesn't cut into the match while either encoder offers that segment,
+  or before it's overdue. After a bad file or an ended list, that segment is chosen with no wait.
 - Footage that ended over a minute ago doesn't open the broadcast unless its encoder counts as live.
   That takes a list that ends later than the one before it, and not within the first that this run
   found. Passing that from the polls to the decision is only tested.
-- Once both encoders have been polled, footage is chosen if either has something new and nothing
-  overlong: at the start unless its list has ended or is too old, and from the card whenever no card
-  is owed or the owed ones have taken a segment to write.
+- Once the allowed encoders have been polled, footage is chosen if either has something new and
+  nothing overlong: at the start unless its list has ended or is too old, and from the card whenever no
+  card is owed or the owed ones have taken a segment to write.
 - Once a segment is overdue, the decision is never to wait. Footage that's chosen is always on offer,
   isn't overlong and fits the timeline.
+
+**Orders** are proved a step at a time. That the steps add up to "at most one more segment" and "what
+the card covered stays covered" is only tested, as is passing the polls and the saved record to them.
+- Footage is only published if the worker's last look at the order found no new one. That it looks
+  before every segment is only tested.
+- When the worker takes in a new order for the card, even one that's already replaced, all footage is
+  recorded as covered. No other order changes that record.
+- A poll lifts an encoder's cover only if it began after the worker took in the replacement. The
+  cover then ends with the furthest footage that was noted, unless a list has come before all of that.
+- Looking at a broadcast, as `status` does, only reads files. `order` also updates a file, but only
+  after that look has succeeded and found that the broadcast hasn't ended.
 
 **How long the list stands still** is proved only in part. Every fetch is given a time limit that
 ends by one cutoff, which is at most three segments after the list was last noted to grow, unless
@@ -110,6 +172,7 @@ and lined up only inside one helper. That it keeps a costly list from holding up
 - A saved timeline is checked at each start against the timeline's rules, and against the lists that
   viewers have been given.
 - Each entry is checked to fit the timeline, and to have a file for each quality, before it's written.
+- An order is checked against its checksum each time that it's read.
 - Each card and each fetched file is checked to be whole MPEG-TS packets.
 
 ## What's only tested
@@ -122,11 +185,14 @@ and lined up only inside one helper. That it keeps a costly list from holding up
 - The order of the lines on standard error, and the count of those that were dropped.
 - Which list's address and which card belong to each quality.
 - Which encoder is joined and where, at the start and after the card, and how many cards go out.
+- That an order outlasts a crash, how soon it's noticed, and that `card` always puts out a card.
+- What `status` and `order` print, and that neither holds up a worker or keeps one from starting.
 - The text of the log, and whether its reasons are the right ones.
 - The paths of the files, the list of qualities, the digits of a length and the lists' other tags.
 - That kills, power cuts and a failing disk leave what viewers have seen unchanged.
 
 src/main.tests runs the whole program against simulated encoders. It draws pairs that differ in
 their stamps, boundaries, segment lengths and delays, each with up to three faults, and looks at the
-lists every 20 ms. The scripts in test/ run the built program, and slow/long_final.py publishes four
-hours in five qualities. No test uses real video or a real player.
+lists every 20 ms. src/operator.tests also draws up to six orders, among kills, pauses and power cuts.
+The scripts in test/ run the built program, and slow/long_final.py publishes four hours in five
+qualities. No test uses real video or a real player.

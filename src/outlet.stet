@@ -189,7 +189,7 @@ pub fn Outlet.publish(edit self, content: Content, reason: Str, files: [List<u8>
 
 // Replaces the order, even if that's damaged, and returns the broadcast as it was just before.
 pub fn give_order(folder: Path, choice: Choice) -> Sighting {
-  // A refusal leaves the order as it was, and nothing but the order is changed or locked.
+  // A refusal leaves the order as it was, and there's no other change.
   claim before io.update(_, _, _, _) { last inspect returned found and not found.has_ended }
   claim never uses files except [files.read, io.update]
 
