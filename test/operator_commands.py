@@ -77,7 +77,11 @@ def through_fifty_starts():
 
     for loop in loops:
         loop.result()
-    assert play("low")
+
+    before = play("low")
+    with worker(primary, backup, qualities):
+        wait_until("another segment", lambda: len(play("low")) > len(before))
+    assert play("low")[: len(before)] == before
 
 
 def is_running():
