@@ -1,11 +1,11 @@
 # Notes
 
 ## Open questions
-- **Should replacing a damaged order put out a card?** The damaged one may have been a `card` that no
-  worker had read yet, and that card is then lost. None goes out, since `auto` causes no switch.
+None.
 
 ## Rules that must always hold
-1. A segment that viewers have been given never changes or goes away, even after a crash.
+1. A segment that viewers have been given never changes or goes away, even after a crash. It leaves
+   the short lists in time, but stays in the folder and the whole lists.
 2. Sequence numbers rise by exactly one.
 3. All qualities switch at the same moment.
 4. Viewers never see a stretch of the match twice, even when an encoder restarts its numbering.
@@ -22,6 +22,12 @@
 12. After an ordered card, viewers never get footage that its encoder had listed before that order was
     replaced.
 13. Neither `order` nor `status` holds up the worker, or keeps one from starting.
+14. Neither the short lists nor the window changes the whole lists, the segments' files or the log.
+15. A short list stays short, however long the broadcast runs: without its oldest segment, it would
+    play for less than the window.
+16. A short list only gains segments at its end and loses them from its start, even through a crash or
+    a change of window. A segment has the same number, and the same count of breaks before it, as in
+    the whole list.
 
 ## Other rules
 - Two stamps within 50 ms are the same moment, so neighboring segments can overlap, or leave out, up
@@ -88,10 +94,22 @@
   fails, and the next write says how many. The worker doesn't exit until the rest are written.
 - If an encoder uses https, only the exit code tells of a panic or of running out of memory. Stet's
   runtime would write its report, and its TLS warnings, in a way that breaks rule 8.
-- Nothing is ever removed from the lists or the folder, so the disk has to hold the whole broadcast.
-- The qualities' lists are replaced one by one, so one may be a segment ahead for an instant, or after
-  a crash until the next start.
+- Nothing is ever removed from the whole lists or the folder, so the disk has to hold the whole
+  broadcast.
+- The lists, whole and short, are replaced one by one, so one may be a segment ahead for an instant,
+  or after a crash until the next start.
 - A broadcast's qualities and segment length can't change, and one that has ended can't be resumed.
+
+### Short lists
+- The window is measured by the lengths that are listed. Its default of ten segments, and its least of
+  three, go by `--segment`. So short cards or short segments make for more lines.
+- A shorter window cuts the lists as soon as the worker starts. With a longer one they keep their first
+  segment until they've grown to it, since a player can't be given back a segment that has left.
+- A run with no `--window` has the default, whatever the run before it had.
+- A break stays marked for as long as the segment after it is listed, even if that's the first.
+  `EXT-X-DISCONTINUITY-SEQUENCE` counts the marks that have left.
+- If `end` finds a broadcast from before there were short lists, they get the default window. That
+  goes for one that has already ended too, which `run` still refuses.
 
 ### Orders and status
 - The worker looks for a new order every 100 ms, and before each fetch. A fetch that's under way is
@@ -110,6 +128,7 @@
   that was on air before.
 - A running worker says once on standard error that it can't read the order. Deleting the order is the
   same as `auto`.
+- Replacing a damaged order puts out no card, even if that was a `card` that no worker had read.
 - `status` gives each encoder as of its latest poll. Time to be "stalled" runs from the run's first
   poll at the earliest, and leaves out pauses. Footage that a list loses and gets back isn't new.
 - The worker renews its news of the encoders four times a segment, so they can be `unknown` up to a
