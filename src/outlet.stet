@@ -140,7 +140,7 @@ fn restore(folder: Path, state: State, take lock: io.Lock) -> Outlet {
   for quality in state.ladder.qualities { io.make_folders(folder_for(folder, quality)) }
   outlet.write_lists()
   outlet.write_log()
-  io.save("{folder}/public/index.m3u8", playlists.master(state.ladder))
+  io.save("{folder}/public/index.m3u8", playlists.master(state.ladder, :whole))
   outlet
 }
 

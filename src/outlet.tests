@@ -15,7 +15,7 @@ test "each quality gets its own files and the same list" {
   publish_two()
   expect io.read_text("out/public/high/0.ts") == "high first"
   expect io.read_text("out/public/low/1.ts") == "low card"
-  expect io.read_text("out/public/index.m3u8") == playlists.master(two_qualities())
+  expect io.read_text("out/public/index.m3u8") == playlists.master(two_qualities(), :whole)
 
   list = io.read_text("out/public/high/index.m3u8")
   expect list.ends_with("\n1.ts\n") and io.read_text("out/public/low/index.m3u8") == list

@@ -4,13 +4,19 @@ import ./ladder { Ladder }
 import ./player { Listed, Reading, has_whole_lines, no_tags, reading }
 import ./timeline { Entry, is_break }
 
+// A list of qualities and the lists that it points to have the same name.
+pub table Kind | file_name: Str {
+  whole        | "index.m3u8"
+  short        | "live.m3u8"
+}
+
 // The list of qualities, which is the address that a player is given.
-pub fn master(ladder: Ladder) -> Text {
+pub fn master(ladder: Ladder, kind: Kind) -> Text {
   var text = "#EXTM3U\n"
   for quality in ladder.qualities {
     text.add("#EXT-X-STREAM-INF:BANDWIDTH={quality.bandwidth}")
     if quality.resolution is some((width, height)) { text.add(",RESOLUTION={width}x{height}") }
-    text.add("\n{quality.name}/index.m3u8\n")
+    text.add("\n{quality.name}/{kind.file_name}\n")
   }
 
   text
@@ -28,6 +34,16 @@ pub fn media(ladder: Ladder, entries: [Entry], has_ended: Bool = false) -> Text 
     add_entry(edit text, entries, sequence)
   }
 
+  if has_ended { add_line(edit text, "#EXT-X-ENDLIST") }
+  text
+}
+
+// The list of the segments from `first` on.
+pub fn short(ladder: Ladder, entries: [Entry], first: Size, has_ended: Bool = false) -> Text {
+  require first <= entries.size
+
+  var text = short_header(ladder, first, count_marks(entries, first))
+  for sequence in first..entries.size { add_entry(edit text, entries, sequence) }
   if has_ended { add_line(edit text, "#EXT-X-ENDLIST") }
   text
 }
@@ -66,6 +82,36 @@ fn header(ladder: Ladder) -> Text {
   text
 }
 
+// A player matches up the qualities, and one read of a list with the next, by counting breaks. So
+// it has to be told how many marks have left the list.
+fn short_header(ladder: Ladder, first: Size, marks_before: Int) -> Text {
+  var text = ""
+  add_line(edit text, "#EXTM3U")
+  add_line(edit text, "#EXT-X-VERSION:3")
+  add_line(edit text, "#EXT-X-TARGETDURATION:{ladder.target_seconds}")
+  add_line(edit text, "#EXT-X-MEDIA-SEQUENCE:{first}")
+  add_line(edit text, "#EXT-X-DISCONTINUITY-SEQUENCE:{marks_before}")
+  text
+}
+
+fn is_marked(entries: [Entry], sequence: Size) -> Bool {
+  require sequence < entries.size
+
+  sequence > 0 and not entries[sequence].content.continues(entries[sequence - 1].content)
+}
+
+// Counts those of the entries before `end`.
+fn count_marks(entries: [Entry], end: Size) -> Int {
+  require end <= entries.size
+
+  var marks = 0
+  for sequence in 0..end {
+    if is_marked(entries, sequence) { marks += 1 }
+  }
+
+  marks
+}
+
 fn add_entry(edit text: Text, entries: [Entry], sequence: Size) {
   require sequence < entries.size
   proved require has_whole_lines(text) and reading(text).pending == no_tags()
@@ -76,10 +122,7 @@ fn add_entry(edit text: Text, entries: [Entry], sequence: Size) {
       == Reading { ..reading(old text), segments: reading(old text).segments + [listed] }
 
   content = entries[sequence].content
-  if sequence > 0 and not content.continues(entries[sequence - 1].content) {
-    add_line(edit text, "#EXT-X-DISCONTINUITY")
-  }
-
+  if is_marked(entries, sequence) { add_line(edit text, "#EXT-X-DISCONTINUITY") }
   if content is :footage(footage) {
     add_line(edit text, "#EXT-X-PROGRAM-DATE-TIME:{time.format(footage.stretch.start)}")
   }
