@@ -20,6 +20,7 @@ import ./planner { Policy }
 import ./status
 import ./timeline { Encoder }
 import ./transport_stream
+import ./window
 import ./worker { Sources }
 
 // However costly an encoder's lists are, they aren't read on the core that publishes.
@@ -44,6 +45,7 @@ data Options {
   segment: Positive = 2,   // the length of the encoders' longest segment, to the nearest second
   card_length: Duration?,  // how long the card plays, if that isn't one segment
   patience: Duration?,     // how late a segment may be, if that isn't one segment
+  window: Duration?,       // how long the short lists play, if that isn't ten segments
 }
 
 data Broadcast {
@@ -62,6 +64,7 @@ Options is cli.Cli {
   segment as "--segment SECONDS"
   card_length as "--card-length DURATION"
   patience as "--patience DURATION"
+  window as "--window DURATION"
 }
 
 data BadSetting { message: Text }
@@ -96,6 +99,13 @@ fn read_policy(options: Options) -> Policy {
   policy
 }
 
+fn read_window(options: Options, ladder: Ladder) -> Duration {
+  length = options.window else window.default_for(ladder)
+  least = window.least_for(ladder)
+  check(length >= least, "--window has to be at least three segments, which is {least}")
+  length
+}
+
 fn open_feed(encoder: Encoder, address: cli.Setting, policy: Policy) -> Feed {
   bad_address = BadSetting {
     message: "--{encoder} has to be an http or https URL, with {feed.placeholder} after its host",
@@ -114,6 +124,7 @@ fn read_card(folder: Path, quality: Quality) -> List<u8> {
 
 fn run(options: Options) {
   policy = read_policy(options)
+  window_length = read_window(options, policy.ladder)
   sources = Sources {
     primary: open_feed(:primary, options.primary, policy),
     backup: open_feed(:backup, options.backup, policy),
@@ -121,7 +132,7 @@ fn run(options: Options) {
   }
 
   order = outlet.read_order(options.out.path())
-  var broadcast = Outlet.open(options.out.path(), policy.ladder)
+  var broadcast = Outlet.open(options.out.path(), policy.ladder, window_length)
 
   // The runtime warns of each TLS handshake that fails, which the worker logs as a lost list
   // anyway.

@@ -6,7 +6,9 @@
 //   news                      what that worker has heard from the encoders
 //   switches.log
 //   public/index.m3u8
-//   public/QUALITY/index.m3u8
+//   public/live.m3u8
+//   public/QUALITY/index.m3u8 the whole list
+//   public/QUALITY/live.m3u8  the short list
 //   public/QUALITY/N.ts       our own copy of segment N, since an encoder may reuse its file names
 import bytes { Bytes }
 import cores
@@ -15,11 +17,18 @@ import tasks
 import ./control { Cover }
 import ./ladder { Ladder, Quality }
 import ./orders { Choice, Order }
-import ./playlists
+import ./playlists { Kind }
 import ./switch_log
 import ./timeline { Content, Encoder, Entry, Timeline }
+import ./window
 
-data State { ladder: Ladder, entries: List<Entry>, has_ended: Bool, cover: Cover = Cover {} }
+data State {
+  ladder: Ladder,
+  entries: List<Entry>,
+  has_ended: Bool,
+  cover: Cover = Cover {},
+  short_start: Size? = none,  // the short lists' first entry, unless it's from before they existed
+}
 
 State is Bytes { is_saved = true }
 
@@ -34,6 +43,8 @@ pub type Outlet {
   pub readonly published: Timeline,
   pub readonly cover: Cover,
   has_ended: Bool,
+  window_length: Duration,
+  short_start: Size,
   _lock: io.Lock,
   _running: io.File? = none,
 }
@@ -52,13 +63,13 @@ pub table Refusal | message: LogLine {
 }
 
 // Begins a broadcast, or takes up the one that's in the folder.
-pub fn Outlet.open(folder: Path, ladder: Ladder) -> Outlet {
+pub fn Outlet.open(folder: Path, ladder: Ladder, window_length: Duration) -> Outlet {
   io.make_folders(folder)
   lock = take_lock(folder)
   state = load(folder) else State { ladder, entries: [], has_ended: false }
   if state.has_ended { fail Refusal.ended }
   if state.ladder != ladder { fail Refusal.other_ladder }
-  var outlet = restore(folder, state, lock)
+  var outlet = restore(folder, state, window_length, lock)
   outlet._running = announce(folder)
   outlet
 }
@@ -117,12 +128,15 @@ pub fn inspect(folder: Path) -> Sighting {
 pub fn end(folder: Path) {
   lock = take_lock(folder)
   state = load(folder) else fail Refusal.no_broadcast
-  _ended = restore(folder, State { ..state, has_ended: true }, lock)
+
+  // Short lists that are already there keep all that they have.
+  window_length = if state.short_start is none { window.default_for(state.ladder) } else { forever }
+  _ended = restore(folder, State { ..state, has_ended: true }, window_length, lock)
 }
 
 // Writes everything out, since the last run may have been cut off before its state was synced or
 // its lists were written.
-fn restore(folder: Path, state: State, take lock: io.Lock) -> Outlet {
+fn restore(folder: Path, state: State, window_length: Duration, take lock: io.Lock) -> Outlet {
   claim before Outlet.save_state(_) { verify returned _ }
   claim before Outlet.write_lists(_) { Outlet.save_state returned _ }
 
@@ -133,6 +147,8 @@ fn restore(folder: Path, state: State, take lock: io.Lock) -> Outlet {
     published,
     cover: state.cover,
     has_ended: state.has_ended,
+    window_length,
+    short_start: window.start(published.entries, window_length, state.short_start else 0),
     _lock: lock,
   }
 
@@ -140,7 +156,10 @@ fn restore(folder: Path, state: State, take lock: io.Lock) -> Outlet {
   for quality in state.ladder.qualities { io.make_folders(folder_for(folder, quality)) }
   outlet.write_lists()
   outlet.write_log()
-  io.save("{folder}/public/index.m3u8", playlists.master(state.ladder, :whole))
+  for kind in Kind.all {
+    io.save("{folder}/public/{kind.file_name}", playlists.master(state.ladder, kind))
+  }
+
   outlet
 }
 
@@ -182,6 +201,7 @@ pub fn Outlet.publish(edit self, content: Content, reason: Str, files: [List<u8>
   @write_files(sequence, files)
   if not @published.add(content, reason, Clock.now()) { panic("the timeline accepts this") }
   @cover = cover
+  @short_start = window.start(@published.entries, @window_length, @short_start)
   @save_state()
   @write_lists()
   if @published.entries[sequence].reason is not none { @write_log() }
@@ -235,7 +255,9 @@ fn load(folder: Path) -> State? {
 // The lists that viewers have been given.
 fn read_lists(folder: Path, ladder: Ladder) -> List<List<u8>> {
   ladder.qualities.filter_map(quality => {
-    io.read(list_path(folder, quality)) catch io.Error { reason: :missing, .. } { return none }
+    io.read(list_path(folder, quality, :whole)) catch io.Error { reason: :missing, .. } {
+      return none
+    }
   })
 }
 
@@ -244,12 +266,15 @@ fn verify(state: State, lists: [List<u8>]) -> Timeline {
   published = Timeline.restore(state.entries) else fail Refusal.damaged
   text = playlists.media(state.ladder, published.entries, state.has_ended)
   if not lists.all(given => text.bytes.starts_with(given)) { fail Refusal.damaged }
+  if state.short_start is some(first) and first > published.entries.size { fail Refusal.damaged }
   published
 }
 
 fn folder_for(folder: Path, quality: Quality) -> Path { "{folder}/public/{quality.name}" }
 
-fn list_path(folder: Path, quality: Quality) -> Path { "{folder_for(folder, quality)}/index.m3u8" }
+fn list_path(folder: Path, quality: Quality, kind: Kind) -> Path {
+  "{folder_for(folder, quality)}/{kind.file_name}"
+}
 
 fn Outlet.file_path(self, quality: Quality, sequence: Size) -> Path {
   "{folder_for(@folder, quality)}/{sequence}.ts"
@@ -294,20 +319,31 @@ fn Outlet.save_state(self) {
     entries: @published.entries,
     has_ended: @has_ended,
     cover: @cover,
+    short_start: @short_start,
   }))
 }
 
+// The two kinds wait for the disk together, so that the short lists don't slow the broadcast.
 fn Outlet.write_lists(self) {
+  _ = tasks.all(() => @write_whole_lists(), () => @write_short_lists())
+}
+
+fn Outlet.write_whole_lists(self) {
   // Every quality's list has the whole timeline, so they all switch at the same segment.
   claim before io.save(_, contents, _) { playlists.lists(contents, @published.entries) }
   claim if succeeds {
     every quality in @ladder.qualities {
-      any io.save(path, _, _) returned _ { path == list_path(@folder, quality) }
+      any io.save(path, _, _) returned _ { path == list_path(@folder, quality, :whole) }
     }
   }
 
   text = playlists.media(@ladder, @published.entries, @has_ended)
-  _ = tasks.map(@ladder.qualities, quality => io.save(list_path(@folder, quality), text))
+  _ = tasks.map(@ladder.qualities, quality => io.save(list_path(@folder, quality, :whole), text))
+}
+
+fn Outlet.write_short_lists(self) {
+  text = playlists.short(@ladder, @published.entries, @short_start, @has_ended)
+  _ = tasks.map(@ladder.qualities, quality => io.save(list_path(@folder, quality, :short), text))
 }
 
 fn Outlet.write_log(self) {

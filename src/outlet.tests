@@ -6,7 +6,7 @@ with Fs, Disk, FileInfo, FileControl = FakeDisk.new()
 fn files(label: Str) -> List<List<u8>> { [concat(["high ", label]), concat(["low ", label])] }
 
 fn publish_two() {
-  var outlet = Outlet.open("out", two_qualities())
+  var outlet = Outlet.open("out", two_qualities(), 20s)
   outlet.publish(footage(:primary, 7, 0, 2000), "primary is live", files("first"), Cover {})
   outlet.publish(:card(2s), "both stalled", files("card"), Cover {})
 }
@@ -28,7 +28,7 @@ test "the next run carries on, and mends a list and a log that were left behind"
   io.remove("out/public/low/index.m3u8")
   io.remove("out/switches.log")
 
-  outlet = Outlet.open("out", two_qualities())
+  outlet = Outlet.open("out", two_qualities(), 20s)
   expect outlet.published.entries.size == 2
   expect not outlet.published.accepts(footage(:backup, 0, 0, 2000))
   expect io.read_text("out/public/low/index.m3u8") == list
@@ -37,20 +37,18 @@ test "the next run carries on, and mends a list and a log that were left behind"
 
 test "a folder that can't be carried on is refused" {
   publish_two()
-  expect Outlet.open("out", Ladder {
-    ..two_qualities(),
-    target_seconds: 6,
-  }) fails Refusal.other_ladder
+  other = Ladder { ..two_qualities(), target_seconds: 6 }
+  expect Outlet.open("out", other, 20s) fails Refusal.other_ladder
 
   state = load("out") else panic("two entries were published")
   io.save("out/state", bytes.encode(State { ..state, entries: state.entries + state.entries }))
-  expect Outlet.open("out", two_qualities()) fails Refusal.damaged
+  expect Outlet.open("out", two_qualities(), 20s) fails Refusal.damaged
 
   io.save("out/state", "nonsense")
-  expect Outlet.open("out", two_qualities()) fails Refusal.damaged
+  expect Outlet.open("out", two_qualities(), 20s) fails Refusal.damaged
 
   io.remove("out/state")
-  expect Outlet.open("out", two_qualities()) fails Refusal.no_state
+  expect Outlet.open("out", two_qualities(), 20s) fails Refusal.no_state
 }
 
 test "a state that's older than the lists is refused" {
@@ -59,7 +57,7 @@ test "a state that's older than the lists is refused" {
   state = load("out") else panic("two entries were published")
   io.save("out/state", bytes.encode(State { ..state, entries: state.entries[..1] }))
 
-  expect Outlet.open("out", two_qualities()) fails Refusal.damaged
+  expect Outlet.open("out", two_qualities(), 20s) fails Refusal.damaged
   expect end("out") fails Refusal.damaged
   expect io.read_text("out/public/low/index.m3u8") == list
 }
@@ -71,11 +69,11 @@ test "no damage to the state changes a list" (position: u16, new_byte: u8) {
   state[Int(position) % state.size] = new_byte
   io.save("out/state", state)
 
-  _ = Outlet.open("out", two_qualities()) catch _ {}
+  _ = Outlet.open("out", two_qualities(), 20s) catch _ {}
   expect io.read_text("out/public/low/index.m3u8") == list
 }
 
 test "a folder has one worker at a time" {
-  _first = Outlet.open("out", two_qualities())
-  expect Outlet.open("out", two_qualities()) fails Refusal.busy
+  _first = Outlet.open("out", two_qualities(), 20s)
+  expect Outlet.open("out", two_qualities(), 20s) fails Refusal.busy
 }

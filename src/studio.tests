@@ -167,6 +167,8 @@ fn play(quality: Str) -> List<Seen> {
   seen
 }
 
+pub fn short_text(quality: Str) -> Text { read_file("out/public/{quality}/live.m3u8") else "" }
+
 // Plays every quality. Their lists are replaced one by one, so one may be a segment ahead.
 pub fn watch() -> List<Seen> {
   (high, low) = (play(qualities[0]), play(qualities[1]))
