@@ -1,3 +1,4 @@
+import codec
 import system { FakeDisk }
 import ./samples { footage, two_qualities }
 
@@ -76,4 +77,57 @@ test "no damage to the state changes a list" (position: u16, new_byte: u8) {
 test "a folder has one worker at a time" {
   _first = Outlet.open("out", two_qualities(), 20s)
   expect Outlet.open("out", two_qualities(), 20s) fails Refusal.busy
+}
+
+// As the program saved it before there were short lists: 2 s of footage, and eleven cards of 2 s.
+const old_state: Text =
+  "84d967c9bb4dbeabed00825e470d60a2030106df30ae411ac0c62d44686967686219000519d0021a00350c43"
+    + "6c6f77e00283f70570947df282b47023c1c0f7fce082b47023c1c0f7fce0e0ac037c53a497baa6c1726a8400"
+    + "0db534ba39dd8782241ff4611e8088263ea168061e0004083ea16806c0f7054107001eecd7083ea168064377"
+    + "6879c178d11a80841e1eac35093ea1680643776879c178d11a80841e1e6c93093ea16806e0c178d11a80841e"
+    + "1ebcd9093ea16806e0c178d11a80841e1e0c200a3ea16806e0c178d11a80841e1e5c660a3ea16806e0c178d1"
+    + "1a80841e1eacac0a3ea16806e0c178d11a80841e1efcf20a3ea16806e0c178d11a80841e1e4c390b3ea16806"
+    + "e0c178d11a80841e1e9c7f0b3ea16806e0c178d11a80841e1eecc50b3ea16806e0c178d11a80841e1e3c0c0c"
+    + "3ea16806e0"
+
+fn make_old_broadcast() {
+  io.make_folders("out")
+  io.save("out/state", codec.from_hex(old_state) else panic("it's hex"))
+}
+
+// Whether both qualities' short lists have the saved entries from `first` on.
+fn starts_at(first: Size, has_ended: Bool = false) -> Bool {
+  state = load("out") else panic("there's a broadcast")
+  expected = playlists.short(two_qualities(), state.entries, first, has_ended)
+  ["high", "low"].all(quality => io.read_text("out/public/{quality}/live.m3u8") == expected)
+}
+
+test "an older broadcast gains short lists at its next run" {
+  (window_length, first) = each((6s, 9), (22s, 1))
+  make_old_broadcast()
+  _outlet = Outlet.open("out", two_qualities(), window_length)
+  expect starts_at(first)
+  expect io.read_text("out/public/live.m3u8") == playlists.master(two_qualities(), :short)
+}
+
+test "an older broadcast gains short lists of ten segments at its end, even a second one" {
+  make_old_broadcast()
+  state = load("out") else panic("there's a broadcast")
+  io.save("out/state", bytes.encode(State { ..state, has_ended: each(false, true) }))
+
+  end("out")
+  expect starts_at(2, has_ended: true)
+  expect io.read_text("out/public/live.m3u8") == playlists.master(two_qualities(), :short)
+}
+
+test "short lists that were lost or left behind are mended, and keep their start" {
+  make_old_broadcast()
+  _ = Outlet.open("out", two_qualities(), 20s)
+  behind = io.read("out/public/low/live.m3u8")
+  _ = Outlet.open("out", two_qualities(), 6s)
+  io.save("out/public/low/live.m3u8", behind)
+  io.remove("out/public/high/live.m3u8")
+
+  _ = Outlet.open("out", two_qualities(), 20s)
+  expect starts_at(9)
 }

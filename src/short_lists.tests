@@ -58,6 +58,27 @@ test "the window sets their length, and end leaves them the segments that they h
   })
 }
 
+test "a longer window is grown into, and a shorter one cuts the lists at once" {
+  with_cards(() => {
+    first = start_command("{run_arguments()} --window 6s")
+    wait_for_file(9)
+    first.signal(:kill)
+
+    second = start_command(run_arguments())
+    wait(100ms)
+    expect has_files(7, 9)
+    for last in 10..=18 {
+      wait_for_file(last)
+      expect has_files(max(7, last - 9), last)
+    }
+
+    second.signal(:kill)
+    _ = start_command("{run_arguments()} --window 8s")
+    wait(100ms)
+    expect has_files(15, 18)
+  })
+}
+
 test "a window of under three segments is refused before the folder is made" {
   options = each("--window 5999ms", "--segment 4 --window 11s", "--window soon", "--window 0s")
   with_cards(() => {
