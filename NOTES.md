@@ -108,6 +108,8 @@ None.
 - A run with no `--window` has the default, whatever the run before it had.
 - A break stays marked for as long as the segment after it is listed, even if that's the first.
   `EXT-X-DISCONTINUITY-SEQUENCE` counts the marks that have left.
+- A state counts as damaged if it lacks something that a short list has, would give one a segment back,
+  or would cut them to under three segments. A short list with no sequence number is just replaced.
 - If `end` finds a broadcast from before there were short lists, they get the default window. That
   goes for one that has already ended too, which `run` still refuses.
 

@@ -253,20 +253,38 @@ fn load(folder: Path) -> State? {
 }
 
 // The lists that viewers have been given.
-fn read_lists(folder: Path, ladder: Ladder) -> List<List<u8>> {
+data Lists { whole: List<List<u8>>, short: List<List<u8>> }
+
+fn read_lists(folder: Path, ladder: Ladder) -> Lists {
+  Lists { whole: read_kind(folder, ladder, :whole), short: read_kind(folder, ladder, :short) }
+}
+
+fn read_kind(folder: Path, ladder: Ladder, kind: Kind) -> List<List<u8>> {
   ladder.qualities.filter_map(quality => {
-    io.read(list_path(folder, quality, :whole)) catch io.Error { reason: :missing, .. } {
+    io.read(list_path(folder, quality, kind)) catch io.Error { reason: :missing, .. } {
       return none
     }
   })
 }
 
 // A state that's damaged, or put back from an older copy, may differ from what viewers were given.
-fn verify(state: State, lists: [List<u8>]) -> Timeline {
+fn verify(state: State, lists: Lists) -> Timeline {
   published = Timeline.restore(state.entries) else fail Refusal.damaged
   text = playlists.media(state.ladder, published.entries, state.has_ended)
-  if not lists.all(given => text.bytes.starts_with(given)) { fail Refusal.damaged }
-  if state.short_start is some(first) and first > published.entries.size { fail Refusal.damaged }
+  if not lists.whole.all(given => text.bytes.starts_with(given)) { fail Refusal.damaged }
+
+  // No window cuts the short lists further than the least one.
+  short_start = state.short_start else 0
+  furthest = window.start(published.entries, window.least_for(state.ladder), 0)
+  if short_start > furthest { fail Refusal.damaged }
+
+  for given in lists.short {
+    first = playlists.first_number(given) else continue  // No player could follow it.
+    if first > short_start { fail Refusal.damaged }
+    short = playlists.short(state.ladder, published.entries, first, state.has_ended)
+    if not short.bytes.starts_with(given) { fail Refusal.damaged }
+  }
+
   published
 }
 

@@ -131,3 +131,37 @@ test "short lists that were lost or left behind are mended, and keep their start
   _ = Outlet.open("out", two_qualities(), 20s)
   expect starts_at(9)
 }
+
+test "a state that would give the short lists a segment back, or cut them too far, is refused" {
+  make_old_broadcast()
+  _ = Outlet.open("out", two_qualities(), 8s)
+  list = io.read_text("out/public/low/live.m3u8")
+  state = load("out") else panic("there's a broadcast")
+  expect state.short_start == 8
+
+  short_start = each<Size?>(none, 0, 7, 10, 12, 13)
+  io.save("out/state", bytes.encode(State { ..state, short_start }))
+  expect Outlet.open("out", two_qualities(), 20s) fails Refusal.damaged
+  expect end("out") fails Refusal.damaged
+  expect inspect("out") fails Refusal.damaged
+  expect io.read_text("out/public/low/live.m3u8") == list
+}
+
+// A crash can leave them a segment ahead of the whole lists.
+test "a state that's older than just the short lists is refused" {
+  publish_two()
+  state = load("out") else panic("two entries were published")
+  io.save("out/state", bytes.encode(State { ..state, entries: state.entries[..1] }))
+  for quality in ["high", "low"] {
+    io.save("out/public/{quality}/index.m3u8", playlists.media(state.ladder, state.entries[..1]))
+  }
+
+  expect Outlet.open("out", two_qualities(), 20s) fails Refusal.damaged
+}
+
+test "a file that has a short list's name but no numbers is replaced" {
+  publish_two()
+  io.save("out/public/low/live.m3u8", each("", "#EXTM3U\n", "nonsense"))
+  _ = Outlet.open("out", two_qualities(), 20s)
+  expect starts_at(0)
+}

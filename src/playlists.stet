@@ -48,6 +48,12 @@ pub fn short(ladder: Ladder, entries: [Entry], first: Size, has_ended: Bool = fa
   text
 }
 
+// Reads back where a list starts.
+pub fn first_number(text: [u8]) -> Size? {
+  digits = try text.cut_bytes("#EXT-X-MEDIA-SEQUENCE:").1
+  Size.of(try digits.cut('\n').0.parse_digits(10))
+}
+
 // Whether a player finds just these entries in this text, numbered 0, 1, 2 and so on.
 pub spec fn lists(text: [u8], entries: [Entry]) -> Bool {
   reading(text).first_number == "0"
