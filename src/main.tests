@@ -16,8 +16,8 @@ pub fn with_cards(scene: fn()) {
 }
 
 // The log without its times.
-pub fn switches() -> List<Text> {
-  (read_file("out/switches.log") else "").lines().map(line => copy (line.cut(' ').1 else ""))
+pub fn switches(folder: Str = "out") -> List<Text> {
+  (read_file("{folder}/switches.log") else "").lines().map(line => copy (line.cut(' ').1 else ""))
 }
 
 with scenarios, Peers = Studio {}
