@@ -10,7 +10,7 @@ import sys
 import time
 
 sys.path.insert(0, str(pathlib.Path(__file__).resolve().parent.parent / "test"))
-from rig import Encoder, command, play, wait_until, worker
+from rig import Encoder, check_short_list, command, play, wait_until, worker
 
 qualities = ["a", "b", "c", "d", "e"]
 primary, backup = (Encoder(name, seconds=2, history=7200) for name in ["primary", "backup"])
@@ -37,3 +37,7 @@ with worker(primary, backup, qualities):
 
 slots = [slot for _, slot in itertools.dropwhile(lambda each: each[0] == "card", play("a"))]
 assert slots == list(range(primary.first + 1, primary.first + 1 + len(slots)))
+
+command("end")
+for quality in qualities:
+    check_short_list(quality, 10)

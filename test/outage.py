@@ -4,7 +4,7 @@ import itertools
 import os
 import subprocess
 
-from rig import Encoder, play, wait_until, worker
+from rig import Encoder, check_short_list, play, wait_until, worker
 
 qualities = ["high", "low"]
 primary, backup = Encoder("primary", seconds=1), Encoder("backup", seconds=1)
@@ -23,7 +23,7 @@ with worker(primary, backup, qualities, "--patience", "3s"):
 
 before_kill = play("low")
 primary.first, primary.stop_at = primary.now() - 30, None  # Every file name gets other footage.
-with worker(primary, backup, qualities, "--patience", "3s"):
+with worker(primary, backup, qualities, "--patience", "3s", "--window", "3s"):
     wait_for("primary")
 
 subprocess.run([os.environ["PROGRAM"], "end", "--out", "out"], check=True)
@@ -47,3 +47,5 @@ assert [line.split(": ", 1)[1] for line in lines] == [
 ]
 with open("out/public/high/index.m3u8") as playlist:
     assert playlist.read().endswith("#EXT-X-ENDLIST\n")
+for quality in qualities:
+    check_short_list(quality, 3)

@@ -120,6 +120,18 @@ def play(quality):
     return seen
 
 
+def check_short_list(quality, count):
+    """Checks that a short list has the newest `count` segments, just as the whole list does."""
+    whole = pathlib.Path("out/public", quality, "index.m3u8").read_text()
+    short = pathlib.Path("out/public", quality, "live.m3u8").read_text()
+    first = whole.count(".ts\n") - count
+    gone, file, kept = whole.partition(f"\n{first - 1}.ts\n")
+    marks = gone.count("#EXT-X-DISCONTINUITY")
+    assert file and "PLAYLIST-TYPE" not in short
+    assert short.endswith(f"#EXT-X-MEDIA-SEQUENCE:{first}\n#EXT-X-DISCONTINUITY-SEQUENCE:{marks}\n{kept}")
+    assert f"\n{quality}/live.m3u8\n" in pathlib.Path("out/public/live.m3u8").read_text()
+
+
 def switches():
     """Returns the lines of switches.log, each from after its segment's number."""
     return [line.split(": ", 1)[1] for line in pathlib.Path("out/switches.log").read_text().splitlines()]

@@ -26,6 +26,8 @@ set -- run --out final --cards cards --quality high:3000000 \
 
 refuses 2 --card-length "$@" --card-length 2400ms --patience 100ms
 refuses 2 low.ts "$@" --quality low:800000
+refuses 2 --window "$@" --window 5999ms
+refuses 2 --window end --out final --window 20s
 
 echo '#EXTM3U' > final/public/index.m3u8
 refuses 1 state "$@"
