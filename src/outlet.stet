@@ -140,6 +140,18 @@ fn restore(folder: Path, state: State, window_length: Duration, take lock: io.Lo
   claim before Outlet.save_state(_) { verify returned _ }
   claim before Outlet.write_lists(_) { Outlet.save_state returned _ }
 
+  // The short lists carry on from where the last run left them.
+  claim before Outlet.write_lists(listed) {
+    window.is_start(listed.short_start, state.entries, window_length, state.short_start else 0)
+      and listed.published.entries == state.entries
+      and any Outlet.save_state(saved) returned _ { saved.short_start == listed.short_start }
+  }
+
+  claim if succeeds {
+    result.window_length == window_length
+      and any Outlet.write_lists(listed) returned _ { listed.short_start == result.short_start }
+  }
+
   published = verify(state, read_lists(folder, state.ladder))
   outlet = Outlet {
     folder,
@@ -195,6 +207,21 @@ pub fn Outlet.publish(edit self, content: Content, reason: Str, files: [List<u8>
       and any Outlet.write_lists(listed) returned _ {
         listed.published.entries == @published.entries
       }
+  }
+
+  // The short lists move on with the window, and their new start is saved before it's shown.
+  claim @window_length == old @window_length
+  claim before Outlet.write_lists(listed) {
+    window.is_start(
+      listed.short_start,
+      listed.published.entries,
+      old @window_length,
+      old @short_start,
+    ) and any Outlet.save_state(saved) returned _ { saved.short_start == listed.short_start }
+  }
+
+  claim if succeeds {
+    any Outlet.write_lists(listed) returned _ { listed.short_start == @short_start }
   }
 
   sequence = @published.entries.size
@@ -322,13 +349,15 @@ fn Outlet.write_files(self, sequence: Size, files: [List<u8>]) {
 }
 
 fn Outlet.save_state(self) {
-  // The whole timeline is saved with the cover, so that they outlast a power cut.
+  // The whole timeline is saved with the cover and the short lists' start, so that they outlast a
+  // power cut.
   claim if succeeds {
     any io.save(_, contents, durable) returned _ {
       durable
         and bytes.try_decode<State>(contents) is some(saved)
         and saved.entries == @published.entries
         and saved.cover == @cover
+        and saved.short_start == @short_start
     }
   }
 
@@ -343,6 +372,16 @@ fn Outlet.save_state(self) {
 
 // The two kinds wait for the disk together, so that the short lists don't slow the broadcast.
 fn Outlet.write_lists(self) {
+  claim never uses files except [Outlet.write_whole_lists, Outlet.write_short_lists]
+  claim before Outlet.write_whole_lists(listed) { listed.published.entries == @published.entries }
+  claim before Outlet.write_short_lists(listed) {
+    listed.published.entries == @published.entries and listed.short_start == @short_start
+  }
+
+  claim if succeeds {
+    Outlet.write_whole_lists returned _ and Outlet.write_short_lists returned _
+  }
+
   _ = tasks.all(() => @write_whole_lists(), () => @write_short_lists())
 }
 
@@ -360,6 +399,18 @@ fn Outlet.write_whole_lists(self) {
 }
 
 fn Outlet.write_short_lists(self) {
+  // Every quality's short list has the same end of the timeline, and nothing else is saved.
+  claim before io.save(path, contents, _) {
+    playlists.lists_from(contents, @published.entries, @short_start)
+      and any quality in @ladder.qualities { path == list_path(@folder, quality, :short) }
+  }
+
+  claim if succeeds {
+    every quality in @ladder.qualities {
+      any io.save(path, _, _) returned _ { path == list_path(@folder, quality, :short) }
+    }
+  }
+
   text = playlists.short(@ladder, @published.entries, @short_start, @has_ended)
   _ = tasks.map(@ladder.qualities, quality => io.save(list_path(@folder, quality, :short), text))
 }

@@ -6,15 +6,22 @@ pub spec data Tags { is_marked: Bool, stamp: List<u8>, length: List<u8> }
 
 pub spec data Listed { file: List<u8>, tags: Tags }
 
-// A segment's sequence number is `first_number` plus its position.
-pub spec data Reading { first_number: List<u8>, segments: List<Listed>, pending: Tags }
+// A segment's sequence number is `first_number` plus its position. Its discontinuity sequence
+// number is `marks_before`, if that's given, plus the marks up to and including its own.
+pub spec data Reading {
+  first_number: List<u8>,
+  marks_before: List<u8>,
+  segments: List<Listed>,
+  pending: Tags,
+}
 
 pub spec fn no_tags() -> Tags { Tags { is_marked: false, stamp: [], length: [] } }
 
 pub spec fn reading(text: [u8]) -> Reading { after_lines(text.parts('\n')) }
 
 spec fn after_lines(lines: [List<u8>]) -> Reading {
-  line = lines.last() else return Reading { first_number: [], segments: [], pending: no_tags() }
+  line = lines.last()
+    else return Reading { first_number: [], marks_before: [], segments: [], pending: no_tags() }
   after_line(after_lines(lines[..lines.size - 1]), line)
 }
 
@@ -27,6 +34,8 @@ pub spec fn after_line(so_far: Reading, line: [u8]) -> Reading {
     Reading { ..so_far, pending: Tags { ..so_far.pending, length } }
   } else if line.strip_prefix("#EXT-X-MEDIA-SEQUENCE:") is some(first_number) {
     Reading { ..so_far, first_number }
+  } else if line.strip_prefix("#EXT-X-DISCONTINUITY-SEQUENCE:") is some(marks_before) {
+    Reading { ..so_far, marks_before }
   } else if line.size == 0 or line[0] == '#' {
     so_far
   } else {

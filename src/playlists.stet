@@ -41,9 +41,20 @@ pub fn media(ladder: Ladder, entries: [Entry], has_ended: Bool = false) -> Text 
 // The list of the segments from `first` on.
 pub fn short(ladder: Ladder, entries: [Entry], first: Size, has_ended: Bool = false) -> Text {
   require first <= entries.size
+  claim lists_from(result, entries, first)
 
   var text = short_header(ladder, first, count_marks(entries, first))
-  for sequence in first..entries.size { add_entry(edit text, entries, sequence) }
+  for sequence in first..entries.size {
+    invariant reading(text).first_number == signed_decimal(first)
+    invariant reading(text).marks_before == signed_decimal(breaks_before(entries, first))
+    invariant reading(text).segments.size == sequence - first
+    invariant every i in 0..sequence - first {
+      describes(reading(text).segments[i], entries, first + i)
+    }
+
+    add_entry(edit text, entries, sequence)
+  }
+
   if has_ended { add_line(edit text, "#EXT-X-ENDLIST") }
   text
 }
@@ -59,6 +70,24 @@ pub spec fn lists(text: [u8], entries: [Entry]) -> Bool {
   reading(text).first_number == "0"
     and reading(text).segments.size == entries.size
     and every i in 0..entries.size { describes(reading(text).segments[i], entries, i) }
+}
+
+// Whether a player finds just the entries from `first` on, each under its own number, and is told
+// of every break that a whole list marks before them.
+pub spec fn lists_from(text: [u8], entries: [Entry], first: Int) -> Bool {
+  reading(text).first_number == signed_decimal(first)
+    and reading(text).marks_before == signed_decimal(breaks_before(entries, first))
+    and reading(text).segments.size == entries.size - first
+    and every i in 0..entries.size - first {
+      describes(reading(text).segments[i], entries, first + i)
+    }
+}
+
+spec fn breaks_before(entries: [Entry], end: Int) -> Int {
+  if not (2 <= end <= entries.size) { return 0 }
+
+  breaks_before(entries, end - 1)
+    + if is_break(entries[end - 2].content, entries[end - 1].content) { 1 } else { 0 }
 }
 
 // Segment N is the file N.ts, has its entry's stamp and length, and is marked just if it follows a
@@ -77,7 +106,8 @@ spec fn describes(listed: Listed, entries: [Entry], sequence: Int) -> Bool {
 
 fn header(ladder: Ladder) -> Text {
   claim has_whole_lines(result)
-  claim reading(result) == Reading { first_number: "0".bytes, segments: [], pending: no_tags() }
+  claim reading(result)
+    == Reading { first_number: "0".bytes, marks_before: [], segments: [], pending: no_tags() }
 
   var text = ""
   add_line(edit text, "#EXTM3U")
@@ -91,6 +121,14 @@ fn header(ladder: Ladder) -> Text {
 // A player matches up the qualities, and one read of a list with the next, by counting breaks. So
 // it has to be told how many marks have left the list.
 fn short_header(ladder: Ladder, first: Size, marks_before: Int) -> Text {
+  claim has_whole_lines(result)
+  claim reading(result) == Reading {
+    first_number: signed_decimal(first),
+    marks_before: signed_decimal(marks_before),
+    segments: [],
+    pending: no_tags(),
+  }
+
   var text = ""
   add_line(edit text, "#EXTM3U")
   add_line(edit text, "#EXT-X-VERSION:3")
@@ -109,9 +147,12 @@ fn is_marked(entries: [Entry], sequence: Size) -> Bool {
 // Counts those of the entries before `end`.
 fn count_marks(entries: [Entry], end: Size) -> Int {
   require end <= entries.size
+  claim result == breaks_before(entries, end)
 
   var marks = 0
   for sequence in 0..end {
+    invariant marks == breaks_before(entries, sequence)
+
     if is_marked(entries, sequence) { marks += 1 }
   }
 

@@ -12,12 +12,36 @@ pub fn least_for(ladder: Ladder) -> Duration { ladder.target() * 3 }
 // so a window that has been made longer has to wait for new ones.
 pub fn start(entries: [Entry], window: Duration, earlier: Size) -> Size {
   require earlier <= entries.size
+  claim is_start(result, entries, window, earlier)
 
-  var first = entries.size, unfilled = window
-  while first > earlier and unfilled > 0s {
+  // Viewers always have the newest segment, however long that one is.
+  claim if earlier < entries.size and window > 0s { result < entries.size }
+
+  var first = entries.size, filled = 0
+  while first > earlier and filled < window.micros() {
+    invariant earlier <= first <= entries.size and filled == micros_from(entries, first)
+    invariant every later in first + 1..=entries.size {
+      micros_from(entries, later) < window.micros()
+    }
+
     first -= 1
-    unfilled -= entries[first].content.length()
+    filled += entries[first].content.length().micros()
   }
 
   first
+}
+
+// No segment comes back, none leaves unless the rest fill the window, and no fewer would fill it.
+pub spec fn is_start(first: Int, entries: [Entry], window: Duration, earlier: Int) -> Bool {
+  earlier <= first <= entries.size
+    and (first == earlier or micros_from(entries, first) >= window.micros())
+    and every later in first + 1..=entries.size { micros_from(entries, later) < window.micros() }
+}
+
+// How long the entries from `first` on play.
+spec fn micros_from(entries: [Entry], first: Int) -> Int {
+  decreases entries.size - first
+
+  entry = entries.get(first) else return 0
+  entry.content.length().micros() + micros_from(entries, first + 1)
 }
