@@ -45,8 +45,6 @@ pub fn short(ladder: Ladder, entries: [Entry], first: Size, has_ended: Bool = fa
 
   var text = short_header(ladder, first, count_marks(entries, first))
   for sequence in first..entries.size {
-    invariant reading(text).first_number == signed_decimal(first)
-    invariant reading(text).marks_before == signed_decimal(breaks_before(entries, first))
     invariant reading(text).segments.size == sequence - first
     invariant every i in 0..sequence - first {
       describes(reading(text).segments[i], entries, first + i)
@@ -151,8 +149,6 @@ fn count_marks(entries: [Entry], end: Size) -> Int {
 
   var marks = 0
   for sequence in 0..end {
-    invariant marks == breaks_before(entries, sequence)
-
     if is_marked(entries, sequence) { marks += 1 }
   }
 

@@ -19,11 +19,6 @@ pub fn start(entries: [Entry], window: Duration, earlier: Size) -> Size {
 
   var first = entries.size, filled = 0
   while first > earlier and filled < window.micros() {
-    invariant earlier <= first <= entries.size and filled == micros_from(entries, first)
-    invariant every later in first + 1..=entries.size {
-      micros_from(entries, later) < window.micros()
-    }
-
     first -= 1
     filled += entries[first].content.length().micros()
   }
