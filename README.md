@@ -1,9 +1,9 @@
 # Live playlist failover
 
 `failover` keeps a live HLS broadcast going from two redundant encoders. It polls both, copies each
-segment in every quality to a folder, and publishes one growing list for each quality. When the
-encoder on air stalls, skips or loses a file, it switches to the other at the same moment of the
-match. When both fail, it shows a holding card until one is back. The operator can also order
+segment in every quality to a folder, and publishes a whole list and a short one for each quality.
+When the encoder on air stalls, skips or loses a file, it switches to the other at the same moment
+of the match. When both fail, it shows a holding card until one is back. The operator can also order
 either encoder, or the card.
 
 ## Running it
@@ -25,9 +25,22 @@ either encoder, or the card.
 - `cards` has the holding card for each quality, here as 720p.ts and 360p.ts.
 - `--segment` is the encoders' segment length in seconds, 2 by default. `--card-length` is how long
   the card plays, and `--patience` is how late a segment may be. Both default to one segment.
+- `--window` is how long the short lists play, such as `30s`. It's ten segments by default, and has
+  to be at least three.
 
-Serve final/public with any web server, and give players its index.m3u8. Each switch is logged to
-standard error and to final/switches.log:
+Serve final/public with any web server. It has two addresses, which use the same files:
+
+| Give | To | Its lists have |
+|-|-|-|
+| live.m3u8 | Viewers who don't rewind, and above all those on phones | The fewest of the newest segments that fill the window. That's about 1 KB by default, however long the broadcast runs. |
+| index.m3u8 | Viewers who want to rewind, pause for long, or watch after the end | The whole broadcast. After four hours that's 550 KB, which a player fetches again for each segment. |
+
+To change the window during a match, stop the worker and start it with the new one. A shorter window
+applies at once, and the lists grow into a longer one as segments are published. A broadcast that
+was begun before there were short lists gains them at its next `run` or `end`, and after that the
+older program can't open it.
+
+Each switch is logged to standard error and to final/switches.log:
 
     2027-03-01T09:00:10.112Z segment 4: primary -> backup: primary stalled
 
@@ -42,6 +55,8 @@ It's safe to stop or kill the worker at any time, and the same command carries o
 the match, stop it, and tell players that the broadcast is over:
 
     tmp/main end --out final
+
+That ends the short lists too, with the segments that they have.
 
 To watch it fail over between two stand-in encoders, which takes about 15 seconds:
 
@@ -105,12 +120,16 @@ stamps, and "the same" means within 50 ms. Nothing compares the pictures.
 - Every break has a reason in it, apart from one between two cards.
 
 **What viewers get**, with the list's text read as src/player.stet says that a player reads it
-- Sequence numbers start at 0 and rise by exactly one. Segment N is the file N.ts, and has the time
-  stamp of the timeline's entry N.
+- Sequence numbers rise by exactly one, and in a whole list they start at 0. Segment N is the file
+  N.ts, and has the time stamp of the timeline's entry N.
 - A segment is marked as a break if, and only if, it follows another and the encoder changes, either
   of the two is a card, or the encoder marked it or broke its numbering in any quality.
-- When an entry has been published, every quality's list has the whole timeline, so they all switch
-  at the same segment.
+- When an entry has been published, every quality's whole list has all of the timeline, and every
+  short list has the same end of it, so they all switch at the same segment.
+- A short list says how many breaks are marked before its first segment.
+- Each time that the short lists are written, they have the fewest of the newest entries that fill the
+  window, but none from before the start that they had, which at the beginning of a run is the saved
+  one. Their new start is saved before they're written.
 - An encoder's footage is on offer just when all its qualities list the same stretch. Each quality
   gets the file that was fetched for its own segment, and only if it's still listed for the same
   stretch afterward. A card goes out with the card's files.
@@ -170,7 +189,7 @@ and lined up only inside one helper. That it keeps a costly list from holding up
 ## What's checked as it runs
 
 - A saved timeline is checked at each start against the timeline's rules, and against the lists that
-  viewers have been given.
+  viewers have been given, whole and short. So is the short lists' saved start.
 - Each entry is checked to fit the timeline, and to have a file for each quality, before it's written.
 - An order is checked against its checksum each time that it's read.
 - Each card and each fetched file is checked to be whole MPEG-TS packets.
@@ -187,12 +206,16 @@ and lined up only inside one helper. That it keeps a costly list from holding up
 - Which encoder is joined and where, at the start and after the card, and how many cards go out.
 - That an order outlasts a crash, how soon it's noticed, and that `card` always puts out a card.
 - What `status` and `order` print, and that neither holds up a worker or keeps one from starting.
+- The window's default and its least, that `end` leaves the short lists their segments, and that an
+  older broadcast gains them.
+- That the window makes no difference to the whole lists, the files or the log.
 - The text of the log, and whether its reasons are the right ones.
-- The paths of the files, the list of qualities, the digits of a length and the lists' other tags.
+- The paths of the files, the lists of qualities, the digits of a length and the lists' other tags.
 - That kills, power cuts and a failing disk leave what viewers have seen unchanged.
 
 src/main.tests runs the whole program against simulated encoders. It draws pairs that differ in
 their stamps, boundaries, segment lengths and delays, each with up to three faults, and looks at the
 lists every 20 ms. src/operator.tests also draws up to six orders, among kills, pauses and power cuts.
+src/short_lists.tests follows a short list through up to four runs, each with its own window.
 The scripts in test/ run the built program, and slow/long_final.py publishes four hours in five
 qualities. No test uses real video or a real player.
