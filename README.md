@@ -109,87 +109,100 @@ After either, start it again, and it carries on.
 
 ## What's proved
 
-All lists are written from one timeline. A stretch of the match is known only by the encoders' time
-stamps, and "the same" means within 50 ms. Nothing compares the pictures.
+The worker keeps one record of what it has published, the timeline, with an entry for each segment or
+card. All lists are written from it. These limits apply to everything below:
+
+- **Footage is known only by its time stamps,** and "the same" means within 50 ms. Nothing compares
+  the pictures. So a switch can still repeat the match if the new encoder's clock is fast, or the old
+  one's is slow.
+- **An encoder is known only as the primary or the backup.** If you restart with another address for
+  the one on air, the change may get no mark and no line in the log.
+- **The proofs assume that nothing else changes the folder.** Stop the worker before you move, delete
+  or relink it, or the worker can write over another broadcast (REVIEWS.md, bug 1).
+- **The proofs start from an encoder's parsed list, and stop at the calls that save a file.**
 
 **The timeline**
 - It only grows, by one entry at a time, and no entry changes.
-- No two of its segments overlap by more than 50 ms, and each ends later than all before it. Unless
-  a card comes between two segments, their boundaries are the same. The card, and a segment of over
-  50 ms that starts exactly at the boundary, are never refused.
-- Every break has a reason in it, apart from one between two cards.
+- No two segments of footage overlap by more than 50 ms, and each ends later than all before it.
+- Unless a card comes between them, each starts where the one before it ended.
+- It never refuses the card, or a segment of over 50 ms that starts exactly where the footage ended.
+- Every break has a reason, apart from one between two cards.
 
-**What viewers get**, with the list's text read as src/player.stet says that a player reads it
+**What viewers get**, reading a list as src/player.stet says that a player does
 - Sequence numbers rise by exactly one, and in a whole list they start at 0. Segment N is the file
   N.ts, and has the time stamp of the timeline's entry N.
-- A segment is marked as a break if, and only if, it follows another and the encoder changes, either
-  of the two is a card, or the encoder marked it or broke its numbering in any quality.
-- When an entry has been published, every quality's whole list has all of the timeline, and every
-  short list has the same end of it, so they all switch at the same segment.
-- A short list says how many breaks are marked before its first segment.
-- Each time that the short lists are written, they have the fewest of the newest entries that fill the
-  window, but none from before the start that they had, which at the beginning of a run is the saved
-  one. Their new start is saved before they're written.
-- An encoder's footage is on offer just when all its qualities list the same stretch. Each quality
-  gets the file that was fetched for its own segment, and only if it's still listed for the same
-  stretch afterward. A card goes out with the card's files.
-- Publishing an entry writes the files for the next number only, in every quality. It then saves the
-  whole timeline, with the record of ordered cards that it was given, and only after those saves are
-  durable replaces the lists.
+- A break is marked between two segments just if the encoder changes, either is a card, or the encoder
+  marked one or broke its numbering in any quality.
+- All qualities switch at the same segment. Once an entry is published, every whole list has the
+  whole timeline, and every short list has the same end of it.
+- A short list has the fewest of the newest entries that fill the window, except that it never gets
+  back one that it has dropped. Its start is saved before it's shown, for the next run to keep to.
+- A short list says how many breaks came before its first segment.
+- An encoder offers a segment just when all its qualities list the same stretch of the match.
+- Each quality gets the file that was fetched for its own segment, and only if that's still listed for
+  the same stretch afterward. A card goes out with the card's files.
+- Publishing writes segment files under the next number only. Those, the timeline and the record of
+  ordered cards are safely on disk before the lists are replaced.
 
-These start from an encoder's list as it was parsed, and stop at the calls that save a file.
+**What's chosen next.** This is proved of one decision, given the news of the encoders. That the news
+is right and fresh, and that the worker does what was decided, are only tested. After a fetch that fails
+or is too slow, the news is that its encoder offers nothing, or during the card just its newest segment.
 
-**Each decision**, given the latest news of the encoders. Here an encoder that isn't on air only
-counts if it lists nothing from over 5 s in the future, and its clock hasn't been found that far
-ahead. After a fetch that fails or is too slow, the news is that its encoder offers nothing, or on the
-card just its newest segment. That, and how fresh the news is, are only tested. The promises to choose
-footage hold when no card is ordered or still to go out, for an encoder that the order allows, and
-from where an ordered card's cover ends.
-- Footage is never chosen from an encoder that the order rules out, or from what's recorded as covered.
-  The ordered encoder takes over with no wait if it offers the matching segment.
-- An ordered card is chosen at once, or after another card as soon as the list is a card behind.
-- The encoder on air is kept whenever it offers the matching segment, at a length that's allowed.
-- No switch is made to an encoder whose clock has been found over 5 s ahead. A stall or a lost list
-  doesn't undo that finding. Passing it from the polls to the decision is only tested.
-- Unless it's ordered, the card doesn't cut into the match while either encoder offers that segment,
-  or before it's overdue. After a bad file or an ended list, that segment is chosen with no wait.
-- Footage that ended over a minute ago doesn't open the broadcast unless its encoder counts as live.
-  That takes a list that ends later than the one before it, and not within the first that this run
-  found. Passing that from the polls to the decision is only tested.
-- Once the allowed encoders have been polled, footage is chosen if either has something new and
-  nothing overlong: at the start unless its list has ended or is too old, and from the card whenever no
-  card is owed or the owed ones have taken a segment to write.
-- Once a segment is overdue, the decision is never to wait. Footage that's chosen is always on offer,
-  isn't overlong and fits the timeline.
+What's never chosen:
+- Footage that isn't on offer, is too long for `--segment`, or doesn't fit the timeline.
+- Footage from an encoder that the order rules out, or that's recorded as covered by an ordered card.
+- A switch to an encoder whose clock is recorded as over 5 s fast. A lost or unchanged list doesn't
+  clear that record. A restart does, and so can a list that shrinks (REVIEWS.md, bug 3).
+- To open the broadcast, footage that ended over a minute ago, unless this run has seen its encoder
+  list something later, which wasn't in the first list that it found.
+- A card that cuts into the match before the next segment is overdue, unless it's ordered.
+- To wait, once a segment is overdue.
+
+What's always chosen:
+- An ordered card, at once. After another card, it waits until the list is a card behind real time.
+- The encoder on air, if it offers the next segment at a length that's allowed.
+- The ordered encoder, with no wait, if it offers that segment.
+- Footage or a wait, and not the card, while either encoder offers that segment. After a bad file or an
+  ended list, it's the footage.
+- At the start or during the card, footage, once the allowed encoders have been polled and one has
+  something new and nothing too long. At the start, its list mustn't have ended or be too old. During
+  the card, any cards that are owed go first, until they've taken a segment to write.
+
+The last four hold only while no card is ordered or still to go out, for footage that the order allows
+and no card covered. An encoder that isn't on air also mustn't be recorded as fast, or list anything
+from over 5 s in the future. **One such stamp is enough to keep a healthy encoder off the air, even
+after its clock is put right** (REVIEWS.md, bug 2).
 
 **Orders** are proved a step at a time. That the steps add up to "at most one more segment" and "what
 the card covered stays covered" is only tested, as is passing the polls and the saved record to them.
-- Footage is only published if the worker's last look at the order found no new one. That it looks
-  before every segment is only tested.
-- When the worker takes in a new order for the card, even one that's already replaced, all footage is
-  recorded as covered. No other order changes that record.
-- A poll lifts an encoder's cover only if it began after the worker took in the replacement. The
-  cover then ends with the furthest footage that was noted, unless a list has come before all of that.
-- Looking at a broadcast, as `status` does, only reads files. `order` also updates a file, but only
-  after that look has succeeded and found that the broadcast hasn't ended.
+- Footage is only published if the worker's last check for a new order said that there was none. That
+  the check finds a new order, and is made before every segment, is only tested.
+- A new order for the card, even one that's already replaced, records all footage as covered. No other
+  order changes that record.
+- Only a poll that began after the worker read the replacement ends an encoder's cover. All the footage
+  that's recorded for it stays covered, unless it has served a list that's earlier than all of that.
+- `status` reads the broadcast without changing it. `order` reads it in the same way, and saves an order
+  only if that succeeds and the broadcast hasn't ended.
 
-**How long the list stands still** is proved only in part. Every fetch is given a time limit that
-ends by one cutoff, which is at most three segments after the list was last noted to grow, unless
-`--patience` is over one segment. That goes by a clock that counts at most 100 ms of each pause.
-Noting those times, keeping to the limit, and that the list really grows by then are only tested. That
-also needs a running worker, and a disk that takes a card within 200 ms. Lists are proved to be parsed
-and lined up only inside one helper. That it keeps a costly list from holding up the rest is tested.
+**How long the list stands still** is proved only in part. That it really keeps growing is only tested,
+and needs a running worker and a disk that takes a card within 200 ms.
+- Every fetch is given a time limit that ends within three segments of when the list last grew, unless
+  `--patience` is over one segment. At most 100 ms of each pause is counted. Noting when the list grew,
+  and keeping to the limit, are only tested.
+- The work of parsing and matching the encoders' lists is always handed to one helper. That the helper
+  keeps a huge list from holding up the broadcast is only tested.
 
 **Memory and standard error**
 - Every request for a list tells the HTTP client to stop at 32 MiB. That it does is only tested.
 - At most 1,000 lines wait for standard error, and the code that polls and publishes never uses the
-  blocking log. That the HTTP client, the runtime and the task that writes the lines don't hold it up
-  either is only tested, with pipes, a socket and a terminal.
+  log that waits for a reader. That nothing else makes it wait for one is only tested, with pipes, a
+  socket and a terminal.
 
 ## What's checked as it runs
 
 - A saved timeline is checked at each start against the timeline's rules, and against the lists that
-  viewers have been given, whole and short. So is the short lists' saved start.
+  viewers have been given, whole and short. So is the short lists' saved start. The segments' files
+  aren't checked again, so one that's deleted or damaged stays listed.
 - Each entry is checked to fit the timeline, and to have a file for each quality, before it's written.
 - An order is checked against its checksum each time that it's read.
 - Each card and each fetched file is checked to be whole MPEG-TS packets.
@@ -202,7 +215,9 @@ and lined up only inside one helper. That it keeps a costly list from holding up
 - That a pause brings no switch or card, and loses no footage.
 - That an encoder with a slow clock comes to count as live.
 - The order of the lines on standard error, and the count of those that were dropped.
-- Which list's address and which card belong to each quality.
+- Which list's address and which card belong to each quality, and that files are fetched from the
+  encoder that was chosen.
+- That a second worker is kept out of the folder.
 - Which encoder is joined and where, at the start and after the card, and how many cards go out.
 - That an order outlasts a crash, how soon it's noticed, and that `card` always puts out a card.
 - What `status` and `order` print, and that neither holds up a worker or keeps one from starting.
