@@ -5,7 +5,9 @@ import server/scenarios {
 }
 import ./main { Setup, check_log, left_over, player_buffer, switches, with_cards }
 import ./orders { Choice }
-import ./studio { Fault, Incident, Rig, Seen, Studio, follow, run_arguments, story, watch }
+import ./studio {
+  Fault, Incident, Rig, Seen, Studio, follow, run_arguments, story, wait_until, watch,
+}
 
 with scenarios, Peers = Studio {}
 
@@ -240,9 +242,6 @@ test "a damaged order is refused until it's replaced" {
     expect status()[0] == "order: auto"
   })
 }
-
-// Waits until this long after the scene's start.
-fn wait_until(time: Duration) { wait(time - 1ms * scenarios.now()) }
 
 test "an ordered encoder takes over at the next boundary, and auto doesn't go back" {
   with_cards(() => {

@@ -119,6 +119,9 @@ pub fn run_arguments() -> Text {
     + " --backup {peer_address("backup")}/QUALITY/list.m3u8"
 }
 
+// Waits until this long after the scene's start.
+pub fn wait_until(time: Duration) { wait(time - 1ms * scenarios.now()) }
+
 // One segment as a viewer gets it. `source` is an encoder's name or "card".
 pub data Seen { source: Text, slot: Int?, length: Int, follows_break: Bool }
 

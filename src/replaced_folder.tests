@@ -1,0 +1,71 @@
+// What the real worker does when --out comes to lead to another folder.
+import file_details
+import io
+import server/scenarios { CommandResult, Peers, main_host, run_command, start_command, wait }
+import ./main { with_cards }
+import ./studio { Studio, run_arguments, story, wait_until }
+
+with scenarios, Peers = Studio {}
+
+const complaint = "failover: this worker's folder was replaced, moved or deleted\n"
+
+// Changes the machine's files, as an operator would from a shell.
+fn by_hand(change: fn() fails io.Error) {
+  main_host().run_function(() => change() catch e { panic("{e}") })
+}
+
+// Every file below a folder, with its contents.
+fn files_in(folder: Str) -> List<(Text, List<u8>)> {
+  main_host()
+    .edit_disk(disk => disk.files.map((path, contents) => (path, contents)))
+    .filter(((path, _)) => path.starts_with("{folder}/"))
+    .sorted_by(((path, _)) => path)
+}
+
+fn make_ended_broadcast(folder: Str) {
+  process = start_command(run_arguments().replace("--out out", "--out {folder}"))
+  wait(3s)
+  process.signal(:kill)
+  expect run_command("end --out {folder}") == CommandResult {}
+}
+
+fn point_link(at: Path, to: Path) {
+  file_details.make_symlink(to, "new_link")
+  io.rename("new_link", at)
+}
+
+test "a worker whose folder is deleted or moved leaves the new one to the next worker" {
+  is_moved = each(false, true)
+  with_cards(() => {
+    first = start_command(run_arguments())
+    wait_until(11s)
+    by_hand(() => if is_moved { io.rename("out", "rehearsal") } else { io.remove_tree("out") })
+    second = start_command(run_arguments())
+    wait_until(13s)
+    expect first.exit_code() == 1 and first.stderr().ends_with(complaint)
+
+    wait_until(21s)
+    expect second.exit_code() is none and story() == "primary 4 5 6 7 8 9"
+    if is_moved {
+      expect run_command("end --out rehearsal") == CommandResult {}
+    }
+  })
+}
+
+test "an ended broadcast is left as it was when a worker's link is pointed at it" {
+  with_cards(() => {
+    make_ended_broadcast("ended")
+    before = files_in("ended")
+    by_hand(() => {
+      io.make_folders("own")
+      point_link("out", "own")
+    })
+
+    process = start_command(run_arguments())
+    wait_until(7s)
+    by_hand(() => point_link("out", "ended"))
+    wait_until(9s)
+    expect before.size > 10 and files_in("ended") == before
+    expect process.exit_code() == 1 and process.stderr().ends_with(complaint)
+  })
+}
