@@ -1,7 +1,9 @@
 // What the real worker does when --out comes to lead to another folder.
 import file_details
 import io
-import server/scenarios { CommandResult, Peers, main_host, run_command, start_command, wait }
+import server/scenarios {
+  CommandResult, Peers, main_host, run_command, set_disk_fault, start_command, wait,
+}
 import ./main { with_cards }
 import ./studio { Studio, run_arguments, story, wait_until }
 
@@ -67,5 +69,65 @@ test "an ended broadcast is left as it was when a worker's link is pointed at it
     wait_until(9s)
     expect before.size > 10 and files_in("ended") == before
     expect process.exit_code() == 1 and process.stderr().ends_with(complaint)
+  })
+}
+
+type Replacement = moved | deleted | relinked
+
+type Instant = Int where 0 <= it <= 150  // in steps of 20 ms
+
+// The disk is slow, so that many of these fall in the middle of a start or of publishing.
+test "whenever and however its folder is replaced, a worker changes nothing there, and stops" (
+  replacement: Replacement,
+  instant: Instant,
+  is_on_card: Bool,
+) {
+  set_time_limit(120s)
+  with_cards(() => {
+    make_ended_broadcast("other")
+    before = files_in("other").map(((_, contents)) => contents)
+    by_hand(() => {
+      io.make_folders(if replacement is :relinked { "own" } else { "out" })
+      if replacement is :relinked { point_link("out", "own") }
+    })
+
+    if is_on_card { _ = run_command("order --out out card") }
+    set_disk_fault(:slow(30ms), optional: true)
+    process = start_command(run_arguments())
+    wait(100ms + 20ms * instant)
+    process.signal(:stop)
+    by_hand(() => {
+      match replacement {
+        :moved => io.rename("out", "rehearsal")
+        :deleted => io.remove_tree("out")
+        :relinked => return point_link("out", "other")
+      }
+
+      io.rename("other", "out")
+    })
+
+    process.signal(:cont)
+    wait(4s)
+    after = files_in(if replacement is :relinked { "other" } else { "out" })
+    expect after.map(((_, contents)) => contents) == before
+    expect process.exit_code() == 1 and process.stderr().ends_with(complaint)
+  })
+}
+
+test "links that stay inside the folder are followed" {
+  with_cards(() => {
+    first = start_command(run_arguments())
+    wait(1s)
+    first.signal(:kill)
+    by_hand(() => {
+      io.rename("out/public", "out/site")
+      point_link("out/public", "site")
+      point_link("out/switches.log", "site/log.txt")
+    })
+
+    _ = start_command(run_arguments())
+    wait(4s)
+    expect scenarios.read_file("out/site/log.txt") is not none
+    expect scenarios.read_file("out/site/low/2.ts") is not none
   })
 }
