@@ -28,6 +28,8 @@ None.
 16. A short list only gains segments at its end and loses them from its start, even through a crash or
     a change of window. A segment has the same number, and the same count of breaks before it, as in
     the whole list.
+17. A worker never changes a broadcast other than its own, which is the one in the folder that it
+    opened. README.md gives the two limits.
 
 ## Other rules
 - Two stamps within 50 ms are the same moment, so neighboring segments can overlap, or leave out, up

@@ -58,6 +58,13 @@ the match, stop it, and tell players that the broadcast is over:
 
 That ends the short lists too, with the segments that they have.
 
+A worker keeps to the folder that it opened. If you move or delete that, or point `--out`'s link
+elsewhere, it exits with 1 by its next segment, and changes nothing in the folder that's there now.
+There are two limits:
+- If you've put a link inside the folder, what's behind it is written by its path, just after a check.
+  So a replacement in the instant of such a write can't be ruled out.
+- Another broadcast's files that are copied or moved into a running worker's folder aren't noticed.
+
 To watch it fail over between two stand-in encoders, which takes about 15 seconds:
 
     (export PROGRAM="$PWD/tmp/main" demo="$PWD/test/outage.py"; cd "$(mktemp -d)" && "$demo")
@@ -99,7 +106,7 @@ heard from it yet, or has been paused for over three segments.
 
 | Code | Meaning |
 |-|-|
-| 1 | The folder can't be used or written: it's missing, its state is damaged or gone, another worker has it, or its broadcast has ended. `run` and `status` also refuse a damaged order until you give a new one. A worker that's already running keeps its last. |
+| 1 | The folder can't be used or written: it's missing or was replaced, its state is damaged or gone, another worker has it, or its broadcast has ended. `run` and `status` also refuse a damaged order until you give a new one. A worker that's already running keeps its last. |
 | 2 | A setting or a source is wrong. |
 | 101 | The program panicked, which is a bug, or `order` or `status` couldn't write its output. |
 | 102 | Memory ran out. Long lists take a lot: two of 32 MiB need 600 MB, and hostile ones up to 1.9 GB. |
@@ -117,8 +124,7 @@ card. All lists are written from it. These limits apply to everything below:
   one's is slow.
 - **An encoder is known only as the primary or the backup.** If you restart with another address for
   the one on air, the change may get no mark and no line in the log.
-- **The proofs assume that nothing else changes the folder.** Stop the worker before you move, delete
-  or relink it, or the worker can write over another broadcast (REVIEWS.md, bug 1).
+- **The proofs assume that nothing else changes what's in the folder.**
 - **The proofs start from an encoder's parsed list, and stop at the calls that save a file.**
 
 **The timeline**
@@ -143,6 +149,9 @@ card. All lists are written from it. These limits apply to everything below:
   the same stretch afterward. A card goes out with the card's files.
 - Publishing writes segment files under the next number only. Those, the timeline and the record of
   ordered cards are safely on disk before the lists are replaced.
+- Once it has started, a worker saves files only through a folder that it holds open, or by their path
+  after a check of `--out`. That check also comes before each entry. That it tells one folder from
+  another is only tested.
 
 **What's chosen next.** This is proved of one decision, given the news of the encoders. That the news
 is right and fresh, and that the worker does what was decided, are only tested. After a fetch that fails

@@ -37,8 +37,31 @@ pub data News { conditions: Map<Encoder, Text>, written_at: Moment, good_for: Du
 
 pub News is Bytes
 
+// A broadcast's folder, held open. Its path may come to lead to another broadcast, so every change
+// goes through this.
+pub type Home { path: Path, opened: io.Folder }
+
+// A file that's saved in that folder.
+type Place = state | news | log | master(Kind) | list(Quality, Kind) | segment(Quality, Size)
+
+table Place.path(self) -> Text {
+  :state                      => "state"
+  :news                       => "news"
+  :log                        => "switches.log"
+  :master(kind)               => "public/{kind.file_name}"
+  :list(quality, kind)        => "public/{quality.name}/{kind.file_name}"
+  :segment(quality, sequence) => "public/{quality.name}/{sequence}.ts"
+}
+
+// A path only follows a link at its end if that name is written out.
+table Place.path_in(self, folder: Path) -> Path {
+  :state | _ => "{folder}/state"
+  :log   | _ => "{folder}/switches.log"
+  _      | _ => folder.inside(@path()) else panic("a quality's name is plain")
+}
+
 pub type Outlet {
-  pub readonly folder: Path,
+  pub readonly home: Home,
   ladder: Ladder,
   pub readonly published: Timeline,
   pub readonly cover: Cover,
@@ -54,6 +77,7 @@ pub data Sighting { published: Timeline, has_ended: Bool, is_running: Bool, news
 
 pub table Refusal | message: LogLine {
   busy            | "another worker is using this folder"
+  replaced        | "this worker's folder was replaced, moved or deleted"
   damaged         | "the state file is damaged, or doesn't match the lists in public/"
   damaged_order   | "the order file is damaged, so give a new order"
   no_state        | "this folder has public/ but no state file, so it can't be carried on"
@@ -62,23 +86,83 @@ pub table Refusal | message: LogLine {
   other_ladder    | "this folder's broadcast has other qualities or another segment length"
 }
 
+fn Home.open(path: Path) -> Home { Home { path, opened: io.Folder.open_to_edit(path) } }
+
+// The same folder, for tasks that run beside the one that publishes.
+pub fn Home.reopen(self) -> Home {
+  again = Home.open(@path)
+  if not @is_at(again.opened.stat()) { fail Refusal.replaced }
+  again
+}
+
+fn Home.is_at(self, found: io.Stat?) -> Bool {
+  found is some(other) and @opened.stat() is some(own) and own.is_same_file(other)
+}
+
+fn Home.lock(self) -> io.Lock {
+  @opened.lock(0s) catch io.Error { reason: :busy, .. } { fail Refusal.busy }
+}
+
+// Fails unless the path still leads to this folder.
+pub fn Home.check(self) {
+  if not @is_at(io.stat(@path)) { fail Refusal.replaced }
+}
+
+// An open folder follows no links, so what's behind one has to be reached by its whole path. This
+// passes on any other failure, unless that's because the folder has gone.
+fn Home.check_for_link(self, failure: io.Error) {
+  @check()
+  if failure.reason is not :link { fail failure }
+}
+
+fn Home.save(self, place: Place, contents: [u8], durable: Bool = true) {
+  // The right contents go under the right name, in this folder.
+  claim before io.Folder.save(folder, text, saved, _, is_synced) {
+    folder.handle == @opened.handle
+      and text == place.path()
+      and saved == contents
+      and is_synced == durable
+  }
+
+  claim before io.save(_, saved, is_synced) {
+    Home.check returned _ and saved == contents and is_synced == durable
+  }
+
+  claim if succeeds { io.Folder.save returned _ or io.save returned _ }
+
+  @opened.save(place.path(), contents, durable: durable) catch io.Error(e) {
+    @check_for_link(e)
+    io.save(place.path_in(@path), contents, durable)
+  }
+}
+
+fn Home.make_folder(self, quality: Quality) {
+  claim before io.make_folders(_, _) { Home.check returned _ }
+
+  @opened.make_folders("public/{quality.name}") catch io.Error(e) {
+    @check_for_link(e)
+    io.make_folders("{@path}/public/{quality.name}")
+  }
+}
+
 // Begins a broadcast, or takes up the one that's in the folder.
 pub fn Outlet.open(folder: Path, ladder: Ladder, window_length: Duration) -> Outlet {
   io.make_folders(folder)
-  lock = take_lock(folder)
+  home = Home.open(folder)
+  lock = home.lock()
   state = load(folder) else State { ladder, entries: [], has_ended: false }
   if state.has_ended { fail Refusal.ended }
   if state.ladder != ladder { fail Refusal.other_ladder }
-  var outlet = restore(folder, state, window_length, lock)
-  outlet._running = announce(folder)
+  var outlet = restore(home, state, window_length, lock)
+  outlet._running = announce(outlet.home)
   outlet
 }
 
 // The folder's own lock can only be tested by taking it, which would keep a worker from starting.
 // This kind can be asked about. It's shared, so that taking it never depends on anyone else.
-fn announce(folder: Path) -> io.File {
-  io.remove("{folder}/news", durable: false)  // It would pass for this worker's.
-  file = io.open_to_write("{folder}/running", durable: false)
+fn announce(home: Home) -> io.File {
+  home.opened.remove("news", durable: false)  // It would pass for this worker's.
+  file = home.opened.open_to_write("running", durable: false)
   if Disk.lock(file.handle, 0, 1, :shared) is :failed(reason) { fail file.error(reason) }
   file
 }
@@ -93,10 +177,8 @@ fn is_running(folder: Path) -> Bool {
 }
 
 // The broadcast matters more than its news, so this neither blocks it nor fails.
-pub fn write_news(folder: Path, news: News) {
-  cores.without_blocking(
-    () => io.save("{folder}/news", bytes.encode(news), durable: false)
-  ) catch _ {}
+pub fn write_news(home: Home, news: News) {
+  cores.without_blocking(() => home.save(:news, bytes.encode(news), durable: false)) catch _ {}
 }
 
 fn read_news(folder: Path) -> News? {
@@ -126,18 +208,20 @@ pub fn inspect(folder: Path) -> Sighting {
 
 // Tells players that nothing more is coming. It's safe to do again.
 pub fn end(folder: Path) {
-  lock = take_lock(folder)
+  home = Home.open(folder)
+  lock = home.lock()
   state = load(folder) else fail Refusal.no_broadcast
 
   // Short lists that are already there keep all that they have.
   window_length = if state.short_start is none { window.default_for(state.ladder) } else { forever }
-  _ended = restore(folder, State { ..state, has_ended: true }, window_length, lock)
+  _ended = restore(home, State { ..state, has_ended: true }, window_length, lock)
 }
 
 // Writes everything out, since the last run may have been cut off before its state was synced or
 // its lists were written.
-fn restore(folder: Path, state: State, window_length: Duration, take lock: io.Lock) -> Outlet {
-  claim before Outlet.save_state(_) { verify returned _ }
+fn restore(take home: Home, state: State, window_length: Duration, take lock: io.Lock) -> Outlet {
+  claim before Outlet.save_state(_) { verify returned _ and Home.check returned _ }
+  claim never uses files except [files.read, Home.save, Home.make_folder]
   claim before Outlet.write_lists(_) { Outlet.save_state returned _ }
 
   // The short lists carry on from where the last run left them.
@@ -152,9 +236,12 @@ fn restore(folder: Path, state: State, window_length: Duration, take lock: io.Lo
       and any Outlet.write_lists(listed) returned _ { listed.short_start == result.short_start }
   }
 
-  published = verify(state, read_lists(folder, state.ladder))
+  // The state and the lists were read by their paths, so they may be another folder's.
+  lists = read_lists(home.path, state.ladder)
+  home.check()
+  published = verify(state, lists)
   outlet = Outlet {
-    folder,
+    home,
     ladder: state.ladder,
     published,
     cover: state.cover,
@@ -165,11 +252,11 @@ fn restore(folder: Path, state: State, window_length: Duration, take lock: io.Lo
   }
 
   outlet.save_state()
-  for quality in state.ladder.qualities { io.make_folders(folder_for(folder, quality)) }
+  for quality in state.ladder.qualities { outlet.home.make_folder(quality) }
   outlet.write_lists()
   outlet.write_log()
   for kind in Kind.all {
-    io.save("{folder}/public/{kind.file_name}", playlists.master(state.ladder, kind))
+    outlet.home.save(:master(kind), playlists.master(state.ladder, kind))
   }
 
   outlet
@@ -179,6 +266,9 @@ fn restore(folder: Path, state: State, window_length: Duration, take lock: io.Lo
 // was saved, so the outlet has to be opened again.
 pub fn Outlet.publish(edit self, content: Content, reason: Str, files: [List<u8>], cover: Cover) {
   require @published.accepts(content), files.size == @ladder.qualities.size
+
+  // Nothing is published once the path leads to another folder.
+  claim before Outlet.write_files(_, _, _) { Home.check returned _ }
 
   // Only the next number's files are written, so a published file is never replaced.
   claim before Outlet.write_files(_, sequence, _) { sequence == (old self).published.entries.size }
@@ -193,6 +283,7 @@ pub fn Outlet.publish(edit self, content: Content, reason: Str, files: [List<u8>
   }
 
   claim never uses files except [
+    Home.check,
     Outlet.write_files,
     Outlet.save_state,
     Outlet.write_lists,
@@ -224,6 +315,7 @@ pub fn Outlet.publish(edit self, content: Content, reason: Str, files: [List<u8>
     any Outlet.write_lists(listed) returned _ { listed.short_start == @short_start }
   }
 
+  @home.check()
   sequence = @published.entries.size
   @write_files(sequence, files)
   if not @published.add(content, reason, Clock.now()) { panic("the timeline accepts this") }
@@ -257,14 +349,21 @@ pub fn read_order(folder: Path) -> Order {
   Order.decode(saved) else fail Refusal.damaged_order
 }
 
-// For a task that runs beside the broadcast, which a disk that blocks mustn't hold up. Returns none
-// if the order can't be read.
-pub fn peek_at_order(folder: Path) -> Order? {
-  cores.without_blocking(() => read_order(folder)) catch _ { return none }
+pub fn Home.read_order(self) -> Order {
+  saved = @opened.read("order") catch e {
+    if e.reason is :missing { return Order {} }
+
+    @check_for_link(e)
+    return read_order(@path)
+  }
+
+  Order.decode(saved) else fail Refusal.damaged_order
 }
 
-fn take_lock(folder: Path) -> io.Lock {
-  io.lock("{folder}/", 0s) catch io.Error { reason: :busy, .. } { fail Refusal.busy }
+// For a task that runs beside the broadcast, which a disk that blocks mustn't hold up. Returns none
+// if the order can't be read.
+pub fn peek_at_order(home: Home) -> Order? {
+  cores.without_blocking(() => home.read_order()) catch _ { return none }
 }
 
 fn load(folder: Path) -> State? {
@@ -288,7 +387,7 @@ fn read_lists(folder: Path, ladder: Ladder) -> Lists {
 
 fn read_kind(folder: Path, ladder: Ladder, kind: Kind) -> List<List<u8>> {
   ladder.qualities.filter_map(quality => {
-    io.read(list_path(folder, quality, kind)) catch io.Error { reason: :missing, .. } {
+    io.read(Place.list(quality, kind).path_in(folder)) catch io.Error { reason: :missing, .. } {
       return none
     }
   })
@@ -315,36 +414,26 @@ fn verify(state: State, lists: Lists) -> Timeline {
   published
 }
 
-fn folder_for(folder: Path, quality: Quality) -> Path { "{folder}/public/{quality.name}" }
-
-fn list_path(folder: Path, quality: Quality, kind: Kind) -> Path {
-  "{folder_for(folder, quality)}/{kind.file_name}"
-}
-
-fn Outlet.file_path(self, quality: Quality, sequence: Size) -> Path {
-  "{folder_for(@folder, quality)}/{sequence}.ts"
-}
-
 fn Outlet.write_files(self, sequence: Size, files: [List<u8>]) {
   require files.size == @ladder.qualities.size
 
   // Each quality gets its own file under this number, and nothing else is saved.
-  claim before io.save(path, contents, _) {
+  claim before Home.save(_, place, contents, _) {
     any index, quality in @ladder.qualities {
-      path == @file_path(quality, sequence) and contents == files[index]
+      place == :segment(quality, sequence) and contents == files[index]
     }
   }
 
   claim if succeeds {
     every index, quality in @ladder.qualities {
-      any io.save(path, contents, durable) returned _ {
-        durable and path == @file_path(quality, sequence) and contents == files[index]
+      any Home.save(_, place, contents, durable) returned _ {
+        durable and place == :segment(quality, sequence) and contents == files[index]
       }
     }
   }
 
   tasks.each_index(files.size, index => {
-    io.save(@file_path(@ladder.qualities[index], sequence), files[index])
+    @home.save(:segment(@ladder.qualities[index], sequence), files[index])
   })
 }
 
@@ -352,7 +441,7 @@ fn Outlet.save_state(self) {
   // The whole timeline is saved with the cover and the short lists' start, so that they outlast a
   // power cut.
   claim if succeeds {
-    any io.save(_, contents, durable) returned _ {
+    any Home.save(_, _, contents, durable) returned _ {
       durable
         and bytes.try_decode<State>(contents) is some(saved)
         and saved.entries == @published.entries
@@ -361,7 +450,7 @@ fn Outlet.save_state(self) {
     }
   }
 
-  io.save("{@folder}/state", bytes.encode(State {
+  @home.save(:state, bytes.encode(State {
     ladder: @ladder,
     entries: @published.entries,
     has_ended: @has_ended,
@@ -387,34 +476,32 @@ fn Outlet.write_lists(self) {
 
 fn Outlet.write_whole_lists(self) {
   // Every quality's list has the whole timeline, so they all switch at the same segment.
-  claim before io.save(_, contents, _) { playlists.lists(contents, @published.entries) }
+  claim before Home.save(_, _, contents, _) { playlists.lists(contents, @published.entries) }
   claim if succeeds {
     every quality in @ladder.qualities {
-      any io.save(path, _, _) returned _ { path == list_path(@folder, quality, :whole) }
+      any Home.save(_, place, _, _) returned _ { place == :list(quality, :whole) }
     }
   }
 
   text = playlists.media(@ladder, @published.entries, @has_ended)
-  _ = tasks.map(@ladder.qualities, quality => io.save(list_path(@folder, quality, :whole), text))
+  _ = tasks.map(@ladder.qualities, quality => @home.save(:list(quality, :whole), text))
 }
 
 fn Outlet.write_short_lists(self) {
   // Every quality's short list has the same end of the timeline, and nothing else is saved.
-  claim before io.save(path, contents, _) {
+  claim before Home.save(_, place, contents, _) {
     playlists.lists_from(contents, @published.entries, @short_start)
-      and any quality in @ladder.qualities { path == list_path(@folder, quality, :short) }
+      and any quality in @ladder.qualities { place == :list(quality, :short) }
   }
 
   claim if succeeds {
     every quality in @ladder.qualities {
-      any io.save(path, _, _) returned _ { path == list_path(@folder, quality, :short) }
+      any Home.save(_, place, _, _) returned _ { place == :list(quality, :short) }
     }
   }
 
   text = playlists.short(@ladder, @published.entries, @short_start, @has_ended)
-  _ = tasks.map(@ladder.qualities, quality => io.save(list_path(@folder, quality, :short), text))
+  _ = tasks.map(@ladder.qualities, quality => @home.save(:list(quality, :short), text))
 }
 
-fn Outlet.write_log(self) {
-  io.save("{@folder}/switches.log", switch_log.whole(@published.entries))
-}
+fn Outlet.write_log(self) { @home.save(:log, switch_log.whole(@published.entries)) }

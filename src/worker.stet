@@ -9,7 +9,7 @@ import ./growth { Growth }
 import ./messages { Messages }
 import ./offers { Offer }
 import ./orders { Order }
-import ./outlet as output { News, Outlet }
+import ./outlet as output { Home, News, Outlet }
 import ./pace { Pace }
 import ./planner { Move, Policy, Report, Situation }
 import ./progress { Progress }
@@ -121,10 +121,13 @@ fn Reports.control(self) -> Control { @standing }
 pub fn run(policy: Policy, sources: Sources, order: Order, edit outlet: Outlet) {
   claim never uses Feed.fetch except [fetch]
 
+  // Files are only changed through the folder that this worker opened.
+  claim never uses files except [files.read, Home.save, Home.reopen]
+
   // `Log` blocks every task until standard error is read. The HTTP client is told not to use it.
   claim never uses Log except [Http]
 
-  (folder, standing) = (outlet.folder, Control.resume(outlet.cover, order))
+  (home, standing) = (outlet.home.reopen(), Control.resume(outlet.cover, order))
   with Board = Reports { standing }, Uptime = Watch.new() {
     tasks.cancel_when(
       () => keep_publishing(policy, sources, edit outlet),
@@ -132,8 +135,8 @@ pub fn run(policy: Policy, sources: Sources, order: Order, edit outlet: Outlet) 
         _ = tasks.all(
           () => uptime.keep_watching(),
           () => tasks.map(Encoder.all, encoder => keep_polling(policy, sources.feed(encoder))),
-          () => keep_reporting(policy, folder),
-          () => keep_reading_orders(folder),
+          () => keep_reporting(policy, home),
+          () => keep_reading_orders(home),
         )
       },
     )
@@ -143,20 +146,20 @@ pub fn run(policy: Policy, sources: Sources, order: Order, edit outlet: Outlet) 
 fn poll_interval(policy: Policy) -> Duration { policy.ladder.target() / polls_per_segment }
 
 // The news is renewed even if it's the same, since only its age shows that this worker is paused.
-fn keep_reporting(policy: Policy, folder: Path) {
+fn keep_reporting(policy: Policy, home: Home) {
   while not tasks.is_canceled() {
     conditions = Board.conditions()
     good_for = policy.ladder.target() * 3
-    output.write_news(folder, News { conditions, written_at: Clock.now(), good_for })
+    output.write_news(home, News { conditions, written_at: Clock.now(), good_for })
     _ = posted.wait_until(poll_interval(policy), () => Board.conditions() != conditions)
   }
 }
 
-fn keep_reading_orders(folder: Path) {
+fn keep_reading_orders(home: Home) {
   var was_lost = false
   while uptime.sleep_until(uptime.now() + order_interval) {
     known = Board.control().order
-    found = output.peek_at_order(folder)
+    found = output.peek_at_order(home)
     if tasks.is_canceled() { return }
 
     if found is some(order) {
@@ -171,9 +174,9 @@ fn keep_reading_orders(folder: Path) {
 }
 
 // Segments may follow each other too quickly for `keep_reading_orders`, so this comes before each.
-fn has_new_order(folder: Path) -> Bool {
+fn has_new_order(home: Home) -> Bool {
   known = Board.control().order
-  Board.take_order(output.read_order(folder)) catch _ {}
+  Board.take_order(home.read_order()) catch _ {}
   Board.control().order != known
 }
 
@@ -261,7 +264,7 @@ fn keep_publishing(policy: Policy, sources: Sources, edit outlet: Outlet) {
         if blocked < policy.card_length { pace.fall_behind(blocked) }
       }
       :footage(offer, reason) => {
-        if has_new_order(outlet.folder) { continue }
+        if has_new_order(outlet.home) { continue }
 
         (chosen, other) = match take fetched_early {
           some(early) if early.offer == offer => (early, none)

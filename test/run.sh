@@ -40,3 +40,16 @@ refuses 1 damaged order --out final primary
 refuses 2 studio order --out final studio
 refuses 1 finale status --out finale
 test ! -e finale
+refuses 1 finale end --out finale
+
+rm -r final
+echo 'kick-off at eight' > final
+refuses 1 folder "$@"
+
+rm final
+mkdir final
+echo 'not an order' > final/order
+refuses 1 damaged "$@"
+"$PROGRAM" order --out final card | grep -qx 'order: card'
+"$PROGRAM" order --out final primary | grep -qx 'order: primary'
+"$PROGRAM" status --out final | grep -qx 'order: primary'
