@@ -6,7 +6,7 @@ import server/scenarios {
 import ./main { Setup, check_log, left_over, player_buffer, switches, with_cards }
 import ./orders { Choice }
 import ./studio {
-  Fault, Incident, Rig, Seen, Studio, follow, run_arguments, story, wait_until, watch,
+  Fault, Holdup, Incident, Rig, Seen, Studio, follow, run_arguments, story, wait_until, watch,
 }
 
 with scenarios, Peers = Studio {}
@@ -615,6 +615,62 @@ test "a leftover list doesn't cover an encoder that then goes live with a slow c
     _ = order("auto")
     wait(4s)
     expect listing_times() == [6s, 8s]
+  })
+}
+
+// The slots that viewers got after the first card.
+fn slots_after_card() -> List<Int> { from_first_card(watch()).filter_map(segment => segment.slot) }
+
+const held_up = Rig { window: 30, holdup: Holdup { from: 9000, until: 39_200 } }
+
+test "a backup that stood still under the card doesn't air what that covered as it catches up" {
+  with_cards(() => {
+    Peers.backup = held_up
+    _ = start_command(run_arguments())
+    wait_until(9s)
+    _ = order("card")
+    wait_until(39s)
+    _ = order("auto")
+    wait_until(43s)
+    expect slots_after_card() == [19, 20] and watch().last()?.source == "primary"
+  })
+}
+
+test "the card stays on until an ordered encoder has caught up with it, even after a restart" {
+  restart_at = each<Duration?>(none, 25s, 41s)
+  with_cards(() => {
+    Peers.primary = held_up
+    process = start_command(run_arguments())
+    for second in 1..=45 {
+      wait_until(1s * second)
+      if second == 9 { _ = order("card") }
+      if second == 39 { _ = order("primary") }
+      if restart_at == 1s * second {
+        process.signal(:kill)
+        _ = start_command(run_arguments())
+      }
+    }
+
+    expect slots_after_card().is_empty()
+
+    // It has listed 38 to 40, and nothing later.
+    Peers.primary = Rig { holdup: Holdup { from: 40_000, until: 99_000 } }
+    wait(1s)
+    expect slots_after_card() == [19]
+  })
+}
+
+test "the card covers no more for clocks that are slow" {
+  with_cards(() => {
+    slow = Rig { clock_error: -3_600_000 }
+    (Peers.primary, Peers.backup) = (slow, slow)
+    _ = start_command(run_arguments())
+    wait_until(9s)
+    _ = order("card")
+    wait_until(21s)
+    _ = order("auto")
+    wait_until(25s)
+    expect slots_after_card() == [10, 11]
   })
 }
 

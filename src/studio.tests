@@ -24,6 +24,9 @@ pub type Fault =
 // The fault lasts from the start of slot `from` to the start of slot `until`.
 pub data Incident { fault: Fault = :healthy, from: Int = 0, until: Int = 1000 }
 
+// Its lists stand still for this time, and then catch up at five times real time.
+pub data Holdup { from: Int, until: Int }
+
 // One encoder. Its incidents may overlap.
 pub data Rig {
   incidents: List<Incident> = [],
@@ -36,6 +39,7 @@ pub data Rig {
   file_time: Int = 0,    // and a file
   kept_slots: Int = 5,   // how long it keeps a file, if it purges them
   purged_time: Int = 0,  // how long it takes to say that one has gone
+  holdup: Holdup? = none,
 }
 
 pub fn Rig.start(self, slot: Int) -> Int { @offset + slot * @length }
@@ -45,6 +49,12 @@ pub fn Rig.listed_at(self, slot: Int) -> Duration {
   ready =
     [slot - 1, slot].map(made => @start(made + 1) + if @has(:runs_late, made) { 1400 } else { 0 })
   1ms * (max(ready[0], ready[1]) + @delay)
+}
+
+// How far it has got with the match.
+fn Rig.made_until(self, time: Int) -> Int {
+  Holdup { from, until } = @holdup else return time - @delay
+  min(time, from + 5 * max(time - until, 0)) - @delay
 }
 
 fn Rig.has(self, fault: Fault, slot: Int) -> Bool {
@@ -57,7 +67,7 @@ pub Studio is Peers {
   fn respond(edit self, request: PeerRequest) -> FakeResponse {
     ["GET", quality, name] = request.route else return FakeResponse { status: 404 }
     rig = if request.peer == "primary" { @primary } else { @backup }
-    made_until = (request.at - kick_off).ms() - rig.delay
+    made_until = rig.made_until((request.at - kick_off).ms())
     now = (made_until - rig.offset).floor_div(rig.length)
     if rig.has(:is_down, now) or rig.has(:restarts, now) { return FakeResponse { status: 503 } }
 
