@@ -796,3 +796,57 @@ test "no crash or power cut loses an ordered card, or lets out what it covered" 
     expect watch().last()?.slot is not none
   })
 }
+
+type Lifting = auto | primary | backup | deleted | damaged
+type Seconds = Int where 0 <= it <= 20
+
+// An encoder's lists stand still from `after` the card is ordered, for `length`.
+data Stall { after: Tenths, length: Seconds }
+
+fn Stall.rig(self, ordered_at: Int, clock_error: Int) -> Rig {
+  from = ordered_at + 100 * @after
+  Rig { window: 30, clock_error, holdup: Holdup { from, until: from + 1000 * @length } }
+}
+
+// The pictures say when they were taken, so this goes by neither the stamps nor the lists.
+test "nothing that was over while the card stood goes out, however late it's listed" (
+  stalls: (Stall, Stall),
+  is_slow: Bool,
+  covered_for: Seconds,
+  lifting: Lifting,
+  is_stopped_first: Bool,
+  restarts: (Tenths, Tenths),
+) {
+  set_time_limit(120s)
+  (ordered_at, clock_error) = (5000, if is_slow { -3_600_000 } else { 0 })
+  with_cards(() => {
+    Peers.primary = stalls.0.rig(ordered_at, clock_error)
+    Peers.backup = stalls.1.rig(ordered_at, clock_error)
+    var process = start_command(run_arguments())
+    wait_until(1ms * ordered_at)
+    _ = order("card")
+    wait(500ms + 1s * covered_for)
+    if is_stopped_first { process.signal(:kill) }
+
+    replaced_at = scenarios.now()
+    match lifting {
+      :auto | :primary | :backup => _ = order(lifting.name)
+      :deleted => remove_file("out/order")
+      :damaged => {
+        write_file("out/order", "")
+        _ = order("auto")
+      }
+    }
+
+    for after in [restarts.0, restarts.1] {
+      wait(100ms * after)
+      process.signal(:kill)
+      process = start_command(run_arguments())
+    }
+
+    // The last footage before the card took up to 700 ms to go out.
+    wait_until(44s)
+    expect slots_after_card().all(slot => 2000 * (slot + 1) > replaced_at - 700)
+    expect slots_after_card().has(20)
+  })
+}
