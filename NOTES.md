@@ -20,7 +20,9 @@ None.
     unless an ordered card covered it (rule 12).
 11. Once an order is saved, and while it stands, viewers get at most one more segment that it rules out.
 12. After an ordered card, viewers never get footage that its encoder had listed before that order was
-    replaced.
+    replaced. Nor, if footage had been shown, do they get a segment that ends within the time under
+    the card, however late it's listed. That's as long as from when the last footage went out until
+    the order was replaced, and runs on from that footage's end.
 13. Neither `order` nor `status` holds up the worker, or keeps one from starting.
 14. Neither the short lists nor the window changes the whole lists, the segments' files or the log.
 15. A short list stays short, however long the broadcast runs: without its oldest segment, it would
@@ -125,6 +127,9 @@ None.
   worker has read the replacement. So a segment that's listed in that instant is covered too. It takes
   in all that the encoder was seen to list before, in any quality, and goes by the stamps. A list that
   comes before all of that is taken to be by a clock that was put back, and the rest is forgotten.
+- The time under the card goes by this machine's clock. It ends with the first order after `card`, and
+  later ones don't add to it. If the order was deleted, or replaced by an older program, it ends when
+  a worker finds that. A segment that ends within 50 ms of it is covered too.
 - A list that has no footage, or has some from over 5 s in the future, doesn't count as that list.
 - Footage stays covered after the card has gone, and through restarts. A switch that would need it
   brings a card, and the reason is "backup has footage that the card covered", or primary.

@@ -37,8 +37,8 @@ Serve final/public with any web server. It has two addresses, which use the same
 
 To change the window during a match, stop the worker and start it with the new one. A shorter window
 applies at once, and the lists grow into a longer one as segments are published. A broadcast that
-was begun before there were short lists gains them at its next `run` or `end`, and after that the
-older program can't open it.
+was begun before there were short lists gains them at its next `run` or `end`. Once this program has
+written a folder's state or order, an older one can't read it.
 
 Each switch is logged to standard error and to final/switches.log:
 
@@ -87,9 +87,16 @@ more segment that it rules out. When `card` is replaced, footage comes back only
 its encoder hadn't yet listed. If the worker was stopped or paused, or had lost the list, it waits for
 a newer segment than the next list has.
 
-**An encoder's delay can still let out the last seconds before you replaced `card`.** A segment is
-listed only once it's complete and has got through the encoder. So keep the card on for at least a
-segment, plus the slower encoder's delay, after what you're covering is over.
+The card also covers by time, for an encoder that stalls under it and then catches up. Take the time
+from when the last footage went out until you replaced `card`. No segment that ends within that long
+of that footage's end goes out, from either encoder, even after a restart.
+
+- **The last seconds before you replaced `card` can still go out,** as many as that footage was behind
+  the match, plus the segment that was being made. So keep the card on for that long after what you're
+  covering is over. That's a segment plus the encoder's delay and a poll, unless the worker was catching up.
+- **Before any footage has been shown, only what was listed is covered.** An encoder that stalls under
+  an opening card can still air what it lists late.
+- If this machine's clock is put forward under the card, footage is held back for that much longer.
 
     $ tmp/main status --out final
     order: auto
@@ -159,7 +166,8 @@ or is too slow, the news is that its encoder offers nothing, or during the card 
 
 What's never chosen:
 - Footage that isn't on offer, is too long for `--segment`, or doesn't fit the timeline.
-- Footage from an encoder that the order rules out, or that's recorded as covered by an ordered card.
+- Footage from an encoder that the order rules out, or that's recorded as covered by an ordered card,
+  whether by its lists or by time.
 - A switch to an encoder whose clock is recorded as over 5 s fast. A lost or unchanged list doesn't
   clear that record. A restart does, and so can a list that shrinks (REVIEWS.md, bug 3).
 - To open the broadcast, footage that ended over a minute ago, unless this run has seen its encoder
@@ -190,6 +198,8 @@ the card covered stays covered" is only tested, as is passing the polls and the 
   order changes that record.
 - Only a poll that began after the worker read the replacement ends an encoder's cover. All the footage
   that's recorded for it stays covered, unless it has served a list that's earlier than all of that.
+- The time under the card is settled once, when that order has been replaced, and as given above. That
+  it's worked out from the right footage and the right time of replacement is only tested.
 - `status` reads the broadcast without changing it. `order` reads it in the same way, and saves an order
   only if that succeeds and the broadcast hasn't ended.
 

@@ -1,12 +1,13 @@
 // The order that stands, and what the worker has done about ordered cards.
 import ./orders { Order }
-import ./timeline { Encoder, Stretch }
+import ./timeline { Encoder, Stretch, tolerance }
 
 // This is saved with each entry, so a crash can't part an ordered card from the record of it.
 pub data Cover {
   shown_for: Moment? = none,  // the latest order for which a card has gone out
   primary: Extent = Extent {},
   backup: Extent = Extent {},
+  elapsed: Elapsed = :nothing,
 }
 
 // Each encoder has its own delay, so one may still offer covered footage after the other is back on
@@ -27,6 +28,18 @@ pub fn Covered.hides(self, stretch: Stretch) -> Bool {
   }
 }
 
+// How far the match went on under the card, whatever the encoders had listed. It's `counting` from
+// an order for the card until that's replaced.
+pub type Elapsed = nothing | counting | until(Moment)
+
+pub fn Elapsed.hides(self, stretch: Stretch) -> Bool {
+  match self {
+    :nothing => false
+    :counting => true
+    :until(edge) => stretch.end - edge <= tolerance
+  }
+}
+
 pub fn Cover.extent(self, encoder: Encoder) -> edit Extent {
   if encoder is :primary { @primary } else { @backup }
 }
@@ -35,6 +48,14 @@ pub data Control { order: Order = Order {}, cover: Cover = Cover {} }
 
 pub fn Control.resume(cover: Cover, order: Order) -> Control {
   var control = Control { order: Order { card_ordered_at: cover.shown_for }, cover }
+
+  // A state from before the time was counted shows only like this that its card still stood.
+  if cover.elapsed is :nothing
+      and cover.primary.covered is :everything
+      and cover.backup.covered is :everything {
+    control.cover.elapsed = :counting
+  }
+
   _ = control.take_order(order)
   control
 }
@@ -48,7 +69,9 @@ pub fn Control.take_order(edit self, found: Order) -> Bool {
   // order changes what's covered.
   claim if @order.card_ordered_at != old @order.card_ordered_at
       or (found.choice is :card and old @order.choice is not :card) {
-    @cover.primary.covered is :everything and @cover.backup.covered is :everything
+    @cover.primary.covered is :everything
+      and @cover.backup.covered is :everything
+      and @cover.elapsed is :counting
   } else {
     @cover == old @cover
   }
@@ -57,8 +80,10 @@ pub fn Control.take_order(edit self, found: Order) -> Bool {
   order = Order { ..found, card_ordered_at: found.card_ordered_at else @order.card_ordered_at }
   if order == @order { return false }
 
-  if order.choice is :card or order.card_ordered_at != @order.card_ordered_at {
+  if order.card_ordered_at != @order.card_ordered_at
+      or (order.choice is :card and @order.choice is not :card) {
     (@cover.primary.covered, @cover.backup.covered) = (:everything, :everything)
+    @cover.elapsed = :counting
   }
 
   @order = order
@@ -71,10 +96,33 @@ pub fn Control.wants_card(self) -> Bool {
 
 pub fn Control.note_card(edit self) { @cover.shown_for = @order.card_ordered_at }
 
+// Settles how far the match went on under the card, once its order has been replaced. An order that
+// was deleted doesn't say when, so that counts as now.
+pub fn Control.stop_counting(edit self, latest_footage: (Moment, Moment)?, now: Moment) {
+  claim self == Control { ..old self, cover: Cover { ..old @cover, elapsed: @cover.elapsed } }
+
+  // The cover runs on from the footage for as long as it was from its going out to the replacement.
+  claim if old @cover.elapsed is not :counting or @order.choice is :card {
+    @cover.elapsed == old @cover.elapsed
+  } else if latest_footage is some((end, went_out_at)) {
+    @cover.elapsed == :until(end + ((@order.card_replaced_at else now) - went_out_at))
+  } else {
+    @cover.elapsed is :nothing
+  }
+
+  if @cover.elapsed is not :counting or @order.choice is :card { return }
+
+  @cover.elapsed = match latest_footage {
+    some((end, went_out_at)) => :until(end + ((@order.card_replaced_at else now) - went_out_at))
+    none => :nothing
+  }
+}
+
 // Notes what an encoder's lists take in, and which order stood when they were asked for. Only lists
 // that were asked for after the card's order was replaced are sure to have all that it covered.
 pub fn Control.note_lists(edit self, encoder: Encoder, span: Stretch, asked_under: Order) {
   claim @order == old @order and @cover.shown_for == old @cover.shown_for
+  claim @cover.elapsed == old @cover.elapsed
   claim @cover.extent(encoder.other()) == (old self).cover.extent(encoder.other())
 
   // Nothing that was listed is forgotten, unless these lists come before all of it.

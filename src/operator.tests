@@ -553,6 +553,10 @@ test "what the backup had listed stays covered once a later primary is back, eve
   is_restarted = each(false, true)
   with_cards(() => {
     Peers.primary = Rig { ..faulty([:ends], from: 4), delay: 5500 }
+
+    // The time under the card counts from the primary's footage, so it ends before the backup's.
+    write_file("out/rota.txt", "")
+    _ = order("primary")
     first = start_command(run_arguments())
     wait(1s)
     _ = order("card")

@@ -20,12 +20,16 @@ pub data Order {
   // When the card was last ordered. Later orders keep this, so that a worker can't miss that one.
   // It only tells one such order from another, which a count couldn't do after damage.
   card_ordered_at: Moment? = none,
+
+  // When the first order since then was given, since a worker may read it much later.
+  card_replaced_at: Moment? = none,
 }
 
 pub Order is Bytes { is_saved = true }
 
 pub fn Order.replaced_by(self, choice: Choice, now: Moment) -> Order {
-  Order { choice, card_ordered_at: if choice is :card { now } else { @card_ordered_at } }
+  if choice is :card { return Order { choice, card_ordered_at: now } }
+  Order { ..self, choice, card_replaced_at: @card_replaced_at else now }
 }
 
 // There's nothing else to check an order against, so it's saved with a checksum.

@@ -335,10 +335,9 @@ pub fn give_order(folder: Path, choice: Choice) -> Sighting {
   seen = inspect(folder)
   if seen.has_ended { fail Refusal.ended }
 
-  now = Clock.now()
   io.update("{folder}/order", saved => {
     previous = Order.decode(saved else []) else Order {}
-    previous.replaced_by(choice, now).encode()
+    previous.replaced_by(choice, Clock.now()).encode()
   })
 
   seen

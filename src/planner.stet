@@ -1,5 +1,5 @@
 // Decides what to publish next, and why.
-import ./control { Control, Covered }
+import ./control { Control, Covered, Elapsed }
 import ./ladder { Ladder }
 import ./offers { Offer }
 import ./timeline { Encoder, Footage, Stretch, Timeline, is_same_moment, tolerance }
@@ -191,15 +191,19 @@ spec fn covered_in(situation: Situation, encoder: Encoder) -> Covered {
 
 spec fn is_uncovered(situation: Situation, encoder: Encoder, offer: Offer) -> Bool {
   covered = covered_in(situation, encoder)
-  covered is :nothing or (covered is :until(end) and is_new(offer, end))
+  elapsed = situation.control.cover.elapsed
+  (covered is :nothing or (covered is :until(end) and is_new(offer, end)))
+    and (elapsed is :nothing or (elapsed is :until(last) and offer.stretch().end - last > 50ms))
 }
 
 // Whether the operator's orders leave all of an encoder's footage from this boundary on.
 spec fn is_free_from(situation: Situation, encoder: Encoder, edge: Moment) -> Bool {
   covered = covered_in(situation, encoder)
+  elapsed = situation.control.cover.elapsed
   not is_card_ordered(situation)
     and is_allowed(situation, encoder)
     and (covered is :nothing or (covered is :until(end) and end <= edge))
+    and (elapsed is :nothing or (elapsed is :until(last) and last <= edge))
 }
 
 // Whether an encoder is working and may be used, and has got past what viewers have seen.
@@ -405,6 +409,18 @@ fn can_follow(policy: Policy, stretch: Stretch, edge: Moment) -> Bool {
     and policy.ladder.allows(stretch.length())
 }
 
+// An encoder that restarted may list one boundary twice, and an overlong segment mustn't hide a
+// good one.
+fn first_from(policy: Policy, offered: [Offer], from: Moment, elapsed: Elapsed) -> Offer? {
+  for each in offered {
+    if can_follow(policy, each.stretch(), from) and not elapsed.hides(each.stretch()) {
+      return each
+    }
+  }
+
+  offered.first_where(each => each.stretch().is_after(from) and not elapsed.hides(each.stretch()))
+}
+
 // Looks for an encoder's first segment from `wanted` on. After a card, if the encoder hasn't got
 // that far, its newest will do, or one that came back with more delay would never catch up.
 fn find(
@@ -468,11 +484,8 @@ fn find(
   earliest = if covered is :until(edge) { max(recent, edge) } else { recent }
   from = if published.on_air() is none { max(wanted, earliest) } else { wanted }
 
-  // An encoder that restarted may list one boundary twice, and an overlong segment mustn't hide a
-  // good one.
-  offer = offered.first_where(each => can_follow(policy, each.stretch(), from))
-    else offered.first_where(each => each.stretch().is_after(from))
-    else newest
+  elapsed = situation.control.cover.elapsed
+  offer = first_from(policy, offered, from, elapsed) else newest
   stretch = offer.stretch()
 
   if published.shown_until is some(edge) {
@@ -495,6 +508,6 @@ fn find(
   }
 
   if not policy.ladder.allows(stretch.length()) { return :trouble(:too_long(stretch.length())) }
-  if covered.hides(stretch) { return :trouble(:covered) }
+  if covered.hides(stretch) or elapsed.hides(stretch) { return :trouble(:covered) }
   :ready(offer)
 }

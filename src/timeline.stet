@@ -138,6 +138,12 @@ pub fn Timeline.on_air(self) -> Footage? {
   if entry.content is :footage(footage) { footage } else { none }
 }
 
+// Where the latest footage ends, and when it went out.
+pub fn Timeline.latest_footage(self) -> (Moment, Moment)? {
+  entry = try @entries.last_where(each => each.content is :footage(_))
+  (try @shown_until, entry.published_at)
+}
+
 // How long the card has run since the latest footage.
 pub fn Timeline.time_on_card(self) -> Duration {
   var total = 0s

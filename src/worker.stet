@@ -56,6 +56,7 @@ shared port Board = Reports {
   take_order,
   note_card,
   note_lists,
+  stop_counting,
   control,
 }
 
@@ -111,6 +112,10 @@ fn Reports.take_order(edit self, order: Order) {
 
 fn Reports.note_lists(edit self, encoder: Encoder, span: Stretch, asked_under: Order) {
   @standing.note_lists(encoder, span, asked_under)
+}
+
+fn Reports.stop_counting(edit self, latest_footage: (Moment, Moment)?, now: Moment) {
+  @standing.stop_counting(latest_footage, now)
 }
 
 fn Reports.note_card(edit self) { @standing.note_card() }
@@ -236,6 +241,7 @@ fn keep_publishing(policy: Policy, sources: Sources, edit outlet: Outlet) {
   while not tasks.is_canceled() {
     invariant if spare is some(kept) { is_genuine(kept) }
 
+    Board.stop_counting(outlet.published.latest_footage(), Clock.now())
     seen = Board.post_count()
     fetched_early = spare.take()
     move = decide(policy, outlet.published, pace, failed_fetches, spent_on_cards)
