@@ -18,7 +18,7 @@ fn status() -> List<Text> {
 }
 
 // Gives an order, and returns the line about the worker.
-fn order(source: Str) -> Text {
+pub fn order(source: Str) -> Text {
   result = run_command("order --out out {source}")
   expect result.exit_code == 0 and result.stderr == ""
   [first, second] = result.stdout.lines() else panic("an order prints two lines")
@@ -27,7 +27,7 @@ fn order(source: Str) -> Text {
 }
 
 // The last two lines of the status.
-fn encoders() -> List<Text> { copy status().last_items(2) }
+pub fn encoders() -> List<Text> { copy status().last_items(2) }
 
 const unknown: List<Text> = ["primary: unknown", "backup: unknown"]
 const healthy: List<Text> = ["primary: listing new footage", "backup: listing new footage"]
@@ -96,7 +96,7 @@ test "wherever a worker's start falls in a command, neither is refused" {
   })
 }
 
-fn faulty(faults: [Fault], from: Int = 1) -> Rig {
+pub fn faulty(faults: [Fault], from: Int = 1) -> Rig {
   Rig { incidents: faults.map(fault => Incident { fault, from }) }
 }
 

@@ -27,6 +27,9 @@ pub data Incident { fault: Fault = :healthy, from: Int = 0, until: Int = 1000 }
 // Its lists stand still for this time, and then catch up at five times real time.
 pub data Holdup { from: Int, until: Int }
 
+// The slots from `from` up to `until` are stamped this much later.
+pub data Misstamp { from: Int, until: Int, error: Int }
+
 // One encoder. Its incidents may overlap.
 pub data Rig {
   incidents: List<Incident> = [],
@@ -40,6 +43,8 @@ pub data Rig {
   kept_slots: Int = 5,   // how long it keeps a file, if it purges them
   purged_time: Int = 0,  // how long it takes to say that one has gone
   holdup: Holdup? = none,
+  misstamps: List<Misstamp> = [],
+  keeps_all: Bool = false,  // whether its list grows, from a first one of `window` segments
 }
 
 pub fn Rig.start(self, slot: Int) -> Int { @offset + slot * @length }
@@ -49,6 +54,10 @@ pub fn Rig.listed_at(self, slot: Int) -> Duration {
   ready =
     [slot - 1, slot].map(made => @start(made + 1) + if @has(:runs_late, made) { 1400 } else { 0 })
   1ms * (max(ready[0], ready[1]) + @delay)
+}
+
+fn Rig.error(self, slot: Int) -> Int {
+  @clock_error + @misstamps.filter(each => each.from <= slot < each.until).sum(each => each.error)
 }
 
 // How far it has got with the match.
@@ -105,16 +114,16 @@ pub Studio is Peers {
       rig.file_time
     }
 
-    subject = "{request.peer} {slot} {rig.start(slot)} {rig.length} {rig.clock_error}"
+    subject = "{request.peer} {slot} {rig.start(slot)} {rig.length} {rig.error(slot)}"
     FakeResponse { body: picture(subject, quality), delay_ms }
   }
 }
 
 fn Rig.list_of(self, slots: [Int]) -> Text {
-  first = max(slots.size - @window, 0)
+  first = if @keeps_all { 0 } else { max(slots.size - @window, 0) }
   var text = "#EXTM3U\n#EXT-X-TARGETDURATION:2\n#EXT-X-MEDIA-SEQUENCE:{first}\n"
   for number in first..slots.size {
-    text.add("#EXT-X-PROGRAM-DATE-TIME:{at(@start(slots[number]) + @clock_error)}\n")
+    text.add("#EXT-X-PROGRAM-DATE-TIME:{at(@start(slots[number]) + @error(slots[number]))}\n")
     text.add("#EXTINF:{F64(@length) / 1000.0},\n{number}.ts\n")
   }
 

@@ -1,0 +1,47 @@
+// The real worker, with fake encoders whose stamps are wrong for a while.
+import server/scenarios { Peers, start_command, wait }
+import ./main { with_cards }
+import ./operator { encoders, faulty, order }
+import ./studio { Misstamp, Rig, Studio, run_arguments, story, wait_until, watch }
+
+with scenarios, Peers = Studio {}
+
+fn misstamped(from: Int, until: Int, error: Int) -> Rig {
+  Rig { keeps_all: true, misstamps: [Misstamp { from, until, error }] }
+}
+
+fn slots() -> List<Int> { watch().filter_map(segment => segment.slot) }
+
+test "a backup whose first stamp was an hour ahead takes over with no card" {
+  with_cards(() => {
+    (Peers.primary, Peers.backup) = (faulty([:stalls], from: 4), misstamped(-8, -7, 3_600_000))
+    _ = start_command(run_arguments())
+    wait(15s)
+    expect story() == "primary -1 0 1 2 3 | backup 4 5 6"
+    expect encoders()[1] == "backup: listing new footage"
+  })
+}
+
+test "footage comes back after three stamps that were ahead, and those three never go out" {
+  with_cards(() => {
+    (Peers.primary, Peers.backup) = (misstamped(4, 7, 24_000), faulty([:is_down], from: 0))
+    _ = start_command(run_arguments())
+    wait_until(21s)
+    expect story() == "primary -1 0 1 2 3 | card | card | card | primary 7 8 9"
+    wait_until(51s)
+    expect slots()[5..] == List.filled_by(18, i => 7 + i) and watch().size == 26
+  })
+}
+
+test "a stamp that was ahead doesn't keep an ordered card on air" {
+  with_cards(() => {
+    (Peers.primary, Peers.backup) = (misstamped(-8, -7, 3_600_000), faulty([:is_down], from: 0))
+    _ = start_command(run_arguments())
+    wait(3s)
+    _ = order("card")
+    wait(4s)
+    _ = order("primary")
+    wait(4s)
+    expect slots() == [-1, 0, 3, 4]
+  })
+}
