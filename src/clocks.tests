@@ -45,3 +45,40 @@ test "a stamp that was ahead doesn't keep an ordered card on air" {
     expect slots() == [-1, 0, 3, 4]
   })
 }
+
+type Slot = Int where 0 <= it <= 6
+type Slots = Int where 1 <= it <= 12
+type Lead = Int where 6 <= it <= 30  // in seconds
+
+// The other encoder has stalled by the time that the stamps are right again. The run of wrong ones
+// may be longer than their error, so that no later entry has the same time as its first.
+test "whatever was stamped ahead never goes out, and what's stamped right after it does" (
+  from: Slot,
+  length: Slots,
+  lead: Lead?,
+  is_on_air: Bool,
+  keeps_all: Bool,
+  stalls_before: Slot,
+) {
+  set_time_limit(120s)
+  until = from + length
+  wrong = Rig { ..misstamped(from, until, 1000 * (lead else 3600)), keeps_all, window: 20 }
+  stalled = faulty([:stalls], from: max(until - stalls_before, 1))
+  name = if is_on_air { "primary" } else { "backup" }
+  with_cards(() => {
+    (Peers.primary, Peers.backup) = if is_on_air { (wrong, stalled) } else { (stalled, wrong) }
+    _ = start_command(run_arguments())
+    wait_until(2s * until + 1s)
+    expect encoders().any(line => line.starts_with("{name}: lists footage from"))
+    for _ in 0..16 {
+      wait(2s)
+      expect encoders().has("{name}: listing new footage")
+    }
+
+    expect not watch().any(segment => {
+      segment.source == name and segment.slot is some(slot) and from <= slot < until
+    })
+
+    expect slots().ends_with(List.filled_by(15, i => until + 1 + i))
+  })
+}
