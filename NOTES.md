@@ -87,9 +87,14 @@ None.
   Any fetch is given up 200 ms before rule 5's limit, to leave time to write the card.
 - A file has to be whole MPEG-TS packets, and still be listed for the same stretch after it's fetched.
   Lists that use encryption, byte ranges or fragmented MP4 are treated as lost.
-- An encoder that lists footage from over 5 s in this machine's future isn't switched to, until
-  it's seen to list a new segment that isn't, with no pause since the poll before. A restart of the
-  worker forgets that.
+- An encoder isn't switched to once the last entry of any of its lists has been from over 5 s in this
+  machine's future. That lasts until the list is seen to end with a new segment that isn't, with no
+  pause, lost list or empty list since the poll before. A restart of the worker forgets it.
+- Where a list's stamps go back, every entry that runs past the start of a later one counts as not
+  listed, even if it was the later one that was wrong. A later one that's too long to go out isn't
+  trusted in this way.
+- Once an encoder's clock is put right, the segments that this run saw it list from over 5 s in the
+  future count as not listed too.
 - A list's first segment counts as marked if its `EXT-X-DISCONTINUITY-SEQUENCE` isn't 0, since the
   break may have come just before it.
 - Every card is marked as a break, but a run of cards is one line in the log. Cards have no time stamp.
@@ -130,7 +135,8 @@ None.
 - The time under the card goes by this machine's clock. It ends with the first order after `card`, and
   later ones don't add to it. If the order was deleted, or replaced by an older program, it ends when
   a worker finds that. A segment that ends within 50 ms of it is covered too.
-- A list that has no footage, or has some from over 5 s in the future, doesn't count as that list.
+- A list that has no footage, or ends with some from over 5 s in the future, doesn't count as that list.
+  Entries that a list has gone back on are covered if their time had come.
 - Footage stays covered after the card has gone, and through restarts. A switch that would need it
   brings a card, and the reason is "backup has footage that the card covered", or primary.
 - After an ordered card, `auto` joins whichever encoder first has new footage, which may not be the one

@@ -19,6 +19,8 @@ either encoder, or the card.
   same boundaries, and `EXT-X-PROGRAM-DATE-TIME` stamps from synchronized clocks.
 - Keep those clocks right. One that's up to 5 s fast isn't noticed, and a switch to its encoder can
   repeat that much of the match.
+- An encoder that stamps further ahead than that isn't switched to, until it lists a new segment that
+  isn't from the future. Where a list's stamps go back, the later entries are trusted.
 - Stamps need a time zone, such as `Z` or `+01:00`, and a file's address mustn't change between two
   reads of its list, as it does with a token that's made for each. Otherwise the encoder isn't used.
 - A list may be up to 32 MiB, and a segment's file up to 256 MiB.
@@ -151,7 +153,9 @@ card. All lists are written from it. These limits apply to everything below:
 - A short list has the fewest of the newest entries that fill the window, except that it never gets
   back one that it has dropped. Its start is saved before it's shown, for the next run to keep to.
 - A short list says how many breaks came before its first segment.
-- An encoder offers a segment just when all its qualities list the same stretch of the match.
+- An encoder offers a segment just when all its qualities have a trusted entry for the same stretch.
+  A list's trusted entries are in order, overlong ones apart, and its last is among them. That no
+  others are left out, but for those that were seen to be stamped ahead, is only tested.
 - Each quality gets the file that was fetched for its own segment, and only if that's still listed for
   the same stretch afterward. A card goes out with the card's files.
 - Publishing writes segment files under the next number only. Those, the timeline and the record of
@@ -186,9 +190,8 @@ What's always chosen:
   the card, any cards that are owed go first, until they've taken a segment to write.
 
 The last four hold only while no card is ordered or still to go out, for footage that the order allows
-and no card covered. An encoder that isn't on air also mustn't be recorded as fast, or list anything
-from over 5 s in the future. **One such stamp is enough to keep a healthy encoder off the air, even
-after its clock is put right** (REVIEWS.md, bug 2).
+and no card covered. An encoder that isn't on air also mustn't be recorded as fast, or offer anything
+from over 5 s in the future.
 
 **Orders** are proved a step at a time. That the steps add up to "at most one more segment" and "what
 the card covered stays covered" is only tested, as is passing the polls and the saved record to them.

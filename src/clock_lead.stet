@@ -1,25 +1,91 @@
 // Measures how far an encoder's clock is ahead of this machine's.
-import ./timeline { is_same_moment }
+import ./listing { Listing, Segment }
+import ./timeline { is_same_moment, tolerance }
+
+// How far an encoder's clock may run ahead of this machine's.
+pub const max_lead = 5s
+
+// An encoder decides how long its lists are and how often they change, so only the newest segments
+// of each are remembered, and only so many in all.
+const remembered_per_list = 100
+const max_remembered = 100_000
 
 pub type Gauge {
-  pub readonly lead: Duration = 0s,
-  newest_end: Moment? = none,  // in the latest poll
+  qualities: List<History> = [],
+  paused: Duration? = none,  // by when the latest poll began, unless that found no lists
 }
+
+// What one quality's lists have shown.
+type History {
+  lead: Duration = 0s,
+  newest: Segment? = none,  // in the latest list
+
+  // How far ahead each segment was when it was first seen, by its number and the tick of its end.
+  leads: Map<(Size, Int), Duration> = Map(),
+}
+
+// The total time that the worker had spent paused, at each end of a poll.
+pub data Pauses { before: Duration, after: Duration }
 
 pub fn Gauge.new() -> Gauge { Gauge {} }
 
-// Notes where the footage in a poll ends, if it has any. Stamps fall into the past while an encoder
-// is stalled, so only a segment that's new since the poll before can show that its clock is right.
-pub fn Gauge.note(edit self, newest_end: Moment?, now: Moment) {
-  claim if newest_end is some(end) { @lead >= end - now }
-  claim if newest_end is none or old @newest_end is none or newest_end == old @newest_end {
-    @lead >= old @lead
+pub fn Gauge.lead(self) -> Duration { @qualities.map(history => history.lead).max() else 0s }
+
+pub fn Gauge.note_lost_list(edit self) { @paused = none }
+
+// Notes a poll's lists, and returns their segments that were stamped by a clock that has since been
+// put right. Those mustn't go out when their time comes.
+pub fn Gauge.note(edit self, listings: [Listing], now: Moment, paused: Pauses) -> List<Segment> {
+  // A segment that's first seen after a pause or a lost list may be old by now.
+  is_watched = replace(edit @paused, paused.before) == paused.after
+  @qualities.grow_to(listings.size, History {})
+
+  var misstamped = List<Segment>()
+  for quality, listed in listings {
+    edit history = @qualities[quality]
+    history.note(listed.segments, now, is_watched)
+    misstamped.append(history.misstamped(listed.segments))
   }
 
-  if newest_end is some(end) {
-    is_new = @newest_end is some(before) and not is_same_moment(before, end)
-    @lead = if is_new { end - now } else { max(@lead, end - now) }
-  }
-
-  @newest_end = newest_end
+  misstamped
 }
+
+// Stamps fall into the past while an encoder is stalled, so only a new segment can show that its
+// clock is right.
+fn History.note(edit self, segments: [Segment], now: Moment, is_watched: Bool) {
+  claim if segments.last() is some(newest) { @lead >= newest.stretch.end - now }
+  claim if not is_watched or segments.is_empty() or old @newest is none { @lead >= old @lead }
+  claim if segments.last()?.stretch == (old @newest)?.stretch { @lead >= old @lead }
+
+  if segments.last() is some(newest) {
+    is_new = is_watched
+      and @newest is some(before)
+      and not is_same_moment(before.stretch.end, newest.stretch.end)
+    @lead = if is_new { newest.stretch.end - now } else { max(@lead, newest.stretch.end - now) }
+  }
+
+  @newest = segments.last()
+  if @leads.size > max_remembered { @leads.clear() }
+  for segment in segments.last_items(remembered_per_list) {
+    if @first_lead(segment) is none {
+      @leads[(segment.number, tick(segment))] = segment.stretch.end - now
+    }
+  }
+}
+
+// A clock that's still as far ahead, as that of the encoder on air may be, hasn't been put right.
+fn History.misstamped(self, segments: [Segment]) -> List<Segment> {
+  segments.last_items(remembered_per_list).filter(segment => {
+    @first_lead(segment) is some(lead) and lead > max(@lead, 0s) + max_lead
+  })
+}
+
+// Returns none if this segment hasn't been seen.
+fn History.first_lead(self, segment: Segment) -> Duration? {
+  near(tick(segment)).filter_map(each => @leads.get((segment.number, each))).max()
+}
+
+fn tick(segment: Segment) -> Int { segment.stretch.end.ms().floor_div(tolerance.ms()) }
+
+// The same moment may be stamped a little differently in the next list.
+fn near(at: Int) -> [Int; 3] { [at - 1, at, at + 1] }

@@ -3,6 +3,7 @@ import cores
 import tasks
 import url
 import web
+import ./clock_lead { Gauge, Pauses }
 import ./ladder { Ladder }
 import ./listing { Listing, Segment }
 import ./offers { Offer }
@@ -22,6 +23,7 @@ const max_file_size = 256 << 20
 pub type Feed {
   pub readonly encoder: Encoder,
   client: web.Client,
+  ladder: Ladder,
   lists: List<ListAddress>,  // one for each quality
   time_limit: Duration,
 }
@@ -43,27 +45,48 @@ pub fn Feed.new(encoder: Encoder, template: Url, ladder: Ladder, time_limit: Dur
   if lists.any(list => site.path_to(list.address) is none) { return none }
 
   // The client's own timeout would count a pause.
-  Feed { encoder, client: web.Client { site, timeout: forever }, lists, time_limit }
+  Feed { encoder, client: web.Client { site, timeout: forever }, ladder, lists, time_limit }
 }
 
 pub fn Feed.uses_tls(self) -> Bool {
   @lists.any(list => list.address.lower_ascii().starts_with("https:"))
 }
 
-// Reads the lists of all qualities at once.
-pub fn Feed.poll(self) -> Report {
+// Reads the lists of all qualities at once, and shows them to the gauge of this encoder's clock.
+pub fn Feed.poll(self, edit clock: Gauge) -> Report {
+  paused = uptime.paused()
   listings = tasks.map(@lists, list => @read_list(list)) catch problem {
+    clock.note_lost_list()
     return :no_list(problem.text)
   }
 
-  on_other_core(@time_limit, () => line_up(@encoder, listings))
+  now = Clock.now()
+  misstamped = clock.note(listings, now, Pauses { before: paused, after: uptime.paused() })
+  on_other_core(@time_limit, () => line_up(@encoder, @ladder, listings, misstamped, now))
     else :no_list("its qualities took too long to line up")
 }
 
-fn line_up(encoder: Encoder, listings: [Listing]) -> Report {
-  ends = listings.flat_map(each => each.segments.map(segment => segment.stretch.end))
+fn line_up(
+  encoder: Encoder,
+  ladder: Ladder,
+  listings: [Listing],
+  misstamped: [Segment],
+  now: Moment,
+) -> Report {
+  usable = listings.map(each => {
+    var segments = listing.trusted(each.segments, ladder)
+    segments.retain(segment => not misstamped.has(segment))
+    Listing { segments, has_ended: each.has_ended }
+  })
+
+  // What an encoder has gone back on was still listed, unless its time hasn't come.
+  ends = ends_in(usable) + ends_in(listings).filter(end => end <= now)
   has_ended = listings.any(each => each.has_ended)
-  :listed(Frozen.of(offers.common(encoder, listings)), has_ended, ends.max())
+  :listed(Frozen.of(offers.common(encoder, usable)), has_ended, ends.max())
+}
+
+fn ends_in(listings: [Listing]) -> List<Moment> {
+  listings.flat_map(each => each.segments.map(segment => segment.stretch.end))
 }
 
 // Returns the offer's file in every quality, or fails if any one of them can't be had in time.

@@ -1,4 +1,4 @@
-import ./samples { stretch, two_qualities }
+import ./samples { at, stretch, two_qualities }
 import ./uptime { Uptime, Watch }
 
 with Uptime = Watch.new()
@@ -7,6 +7,11 @@ fn one_quality() -> Feed {
   ladder = Ladder { ..two_qualities(), qualities: two_qualities().qualities[..1] }
   Feed.new(:primary, "https://a.example/live/QUALITY.m3u8?token=t", ladder, 2s)
     else panic("it's valid")
+}
+
+fn Feed.first_poll(self) -> Report {
+  var clock = Gauge.new()
+  @poll(edit clock)
 }
 
 fn entry(second: Int, uri: Str) -> Text {
@@ -33,7 +38,7 @@ test "a poll and a fetch go to the list, and to the file beside it" {
   list = web.reply(200, "#EXTM3U\n{entry(0, "high/0.ts")}")
   var http = web.FakeHttp { replies: [list, web.reply(200, video), list] }
   with Http = edit http {
-    :listed(offered, false, _) = one_quality().poll() else panic("the list is fine")
+    :listed(offered, false, _) = one_quality().first_poll() else panic("the list is fine")
     expect one_quality().fetch(offered[0], 2s) == [concat([video])]
   }
 
@@ -43,16 +48,16 @@ test "a poll and a fetch go to the list, and to the file beside it" {
 
 test "a poll says what's wrong with a list" {
   with Http = web.FakeHttp { replies: [web.reply(503), web.reply(200, "<html>"), :timed_out] } {
-    expect one_quality().poll() == :no_list("high: HTTP status 503")
-    expect one_quality().poll() == :no_list("high: it isn't an HLS playlist")
-    expect one_quality().poll() == :no_list("high: it took too long")
+    expect one_quality().first_poll() == :no_list("high: HTTP status 503")
+    expect one_quality().first_poll() == :no_list("high: it isn't an HLS playlist")
+    expect one_quality().first_poll() == :no_list("high: it took too long")
   }
 }
 
 test "a list that's over the limit is lost, and an error page that is keeps its status" {
   with Http = web.FakeHttp { replies: [:too_large(200, :body), :too_large(503, :body)] } {
-    expect one_quality().poll() == :no_list("high: it's too large")
-    expect one_quality().poll() == :no_list("high: HTTP status 503")
+    expect one_quality().first_poll() == :no_list("high: it's too large")
+    expect one_quality().first_poll() == :no_list("high: HTTP status 503")
   }
 }
 
@@ -65,7 +70,16 @@ test "a poll says that the list has ended if any quality's has" {
   source = Feed.new(:primary, "https://a.example/QUALITY.m3u8", two_qualities(), 2s)
     else panic("it's valid")
   with Http = web.FakeHttp { replies } {
-    expect source.poll() is :listed(_, has_ended, _) and has_ended == (ended[0] or ended[1])
+    expect source.first_poll() is :listed(_, has_ended, _) and has_ended == (ended[0] or ended[1])
+  }
+}
+
+test "footage that a list has gone back on isn't offered, but was listed if its time has come" {
+  _ = tasks.sleep(at(20_000) - Clock.now())
+  entries = [0, 2, 4, 40, 2].map(second => entry(second, "{second}.ts")).join("")
+  with Http = web.FakeHttp { replies: [web.reply(200, "#EXTM3U\n{entries}")] } {
+    report = one_quality().first_poll()
+    expect report.span() == stretch(0, 4000) and report.reach(Clock.now()) == stretch(0, 6000)
   }
 }
 

@@ -1,6 +1,7 @@
 // Reads an encoder's HLS media playlist for one quality.
 import time
-import ./timeline { Stretch }
+import ./ladder { Ladder }
+import ./timeline { Stretch, tolerance }
 
 pub data Segment {
   number: Size,
@@ -86,6 +87,42 @@ pub fn parse(body: [u8]) -> Listing {
 
   if has_files and not has_times { fail Unusable.no_times }
   listing
+}
+
+spec fn is_in_order(earlier: Segment, later: Segment, ladder: Ladder) -> Bool {
+  earlier.stretch.end - later.stretch.start <= 50ms
+    or later.stretch.end - later.stretch.start >= ladder.target() + 500ms
+}
+
+// Where a list's stamps go back, the later entries are trusted, and those that run past their start
+// are left out. But one that's too long to go out mustn't hide a good one.
+pub fn trusted(segments: [Segment], ladder: Ladder) -> List<Segment> {
+  claim result.last() == segments.last() and every segment in result { segments.has(segment) }
+  claim every later in 0..result.size {
+    every earlier in 0..later { is_in_order(result[earlier], result[later], ladder) }
+  }
+
+  var kept = List<Segment>(), next_start: Moment? = none
+  for at, segment in reverse segments {
+    invariant kept.first() == segments[at..].last() and if kept.is_empty() { next_start is none }
+    invariant every later in kept {
+      if ladder.allows(later.stretch.length()) {
+        next_start is some(start) and start <= later.stretch.start
+      }
+    }
+
+    invariant every earlier in 0..kept.size {
+      every later in 0..earlier { is_in_order(kept[earlier], kept[later], ladder) }
+    }
+
+    Stretch { start, end } = segment.stretch
+    if next_start is some(next) and end - next > tolerance { continue }
+    if ladder.allows(end - start) { next_start = min(start, next_start else start) }
+    kept.push(segment)
+  }
+
+  kept.reverse()
+  kept
 }
 
 fn parse_number(digits: Str) -> Size? { Size.of(try digits.parse_digits(10)) }

@@ -1,4 +1,4 @@
-import ./samples { at, stretch }
+import ./samples { at, stretch, two_qualities }
 
 const sample = """
   #EXTM3U
@@ -103,4 +103,28 @@ test "a damaged list is read or refused, without a panic" (position: u16, new_by
   if new_byte is some(byte) { damaged[index] = byte } else { damaged.truncate(index) }
   listing = parse(damaged) catch _ { return }
   expect listing.segments.all(segment => segment.stretch.start <= segment.stretch.end)
+}
+
+// The positions of those that are trusted, among entries with these times.
+fn trusted_of(times: [(Int, Int)]) -> List<Size> {
+  segments = List.filled_by(times.size, number => {
+    Segment {
+      number,
+      stretch: stretch(times[number].0, times[number].1),
+      uri: "",
+      is_marked: false,
+    }
+  })
+
+  trusted(segments, two_qualities()).map(segment => segment.number)
+}
+
+test "where stamps go back, the later entries are trusted, and so is what comes before them" {
+  expect trusted_of([(0, 2000), (9000, 11_000), (11_000, 13_000), (6000, 8000)]) == [0, 3]
+  expect trusted_of([(0, 2000), (4000, 6000), (4000, 6000)]) == [0, 2]
+  expect trusted_of([(0, 2050), (2000, 4000), (9000, 11_000)]) == [0, 1, 2]
+}
+
+test "an overlong entry doesn't hide a good one, whichever comes first" {
+  expect trusted_of([(0, 2000), (0, 6000)]).has(0) and trusted_of([(0, 6000), (0, 2000)]).has(1)
 }

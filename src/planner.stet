@@ -1,11 +1,9 @@
 // Decides what to publish next, and why.
+import ./clock_lead
 import ./control { Control, Covered, Elapsed }
 import ./ladder { Ladder }
 import ./offers { Offer }
 import ./timeline { Encoder, Footage, Stretch, Timeline, is_same_moment, tolerance }
-
-// How far an encoder's clock may run ahead of this machine's.
-const max_clock_lead = 5s
 
 // How old footage may be and still open a broadcast, if its encoder hasn't been seen to be live.
 const max_opening_age = 60s
@@ -38,7 +36,7 @@ pub fn Report.span(self) -> Stretch? {
 // has one.
 pub fn Report.reach(self, now: Moment) -> Stretch? {
   :listed(_, _, some(end)) = self else return none
-  if end - now > max_clock_lead { none } else { Stretch { start: (try @span()).start, end } }
+  if end - now > clock_lead.max_lead { none } else { Stretch { start: (try @span()).start, end } }
 }
 
 pub fn Report.only_newest(self) -> Report {
@@ -97,7 +95,7 @@ pub fn condition(policy: Policy, report: Report, lead: Duration, quiet_for: Dura
   trouble: Trouble = match report {
     :no_list(why) => :no_list(why)
     :listed(_, true, _) => :ended
-    _ if lead > max_clock_lead => :clock_ahead(lead)
+    _ if lead > clock_lead.max_lead => :clock_ahead(lead)
     _ if quiet_for >= policy.max_lag() => :stalled
     else => return "listing new footage"
   }
@@ -503,7 +501,7 @@ fn find(
   // An encoder whose clock is ahead stamps old footage as new. Joining it would repeat that, and
   // then shut out the other encoder until real time caught up.
   lead = max(newest.stretch().end - situation.now, situation.lead(encoder))
-  if lead > max_clock_lead and published.on_air()?.encoder != encoder {
+  if lead > clock_lead.max_lead and published.on_air()?.encoder != encoder {
     return :trouble(:clock_ahead(lead))
   }
 

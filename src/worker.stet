@@ -189,11 +189,11 @@ fn has_new_order(home: Home) -> Bool {
 // needed.
 fn keep_polling(policy: Policy, source: Feed) {
   var was_lost = false, clock = Gauge.new(), progress = Progress.new()
-  var paused = uptime.paused(), growth = Growth.new(uptime.now())
+  var growth = Growth.new(uptime.now())
   loop {
-    paused_before_last_poll = replace(edit paused, uptime.paused())
     (asks, began, order) = (Board.ask_count(), uptime.now(), Board.control().order)
-    report = source.poll()
+    was_ahead = clock.lead() > clock_lead.max_lead
+    report = source.poll(edit clock)
     if tasks.is_canceled() { return }
 
     if report is :no_list(why) {
@@ -204,15 +204,14 @@ fn keep_polling(policy: Policy, source: Feed) {
 
     was_lost = report is :no_list(_)
 
-    // A segment that's first seen after a pause may be old by now, so it can't clear a fast clock.
-    if uptime.paused() != paused_before_last_poll { clock.note(none, Clock.now()) }
-    clock.note(report.newest().map(offer => offer.stretch().end), Clock.now())
+    // A clock that's been put right may give new footage the stamps that it gave before.
+    if was_ahead and clock.lead() <= clock_lead.max_lead { growth = Growth.new(uptime.now()) }
     progress.note(report.span())
     if report is :listed(offered, _, _) { growth.note(offered, uptime.now()) }
     if report.reach(Clock.now()) is some(span) { Board.note_lists(source.encoder, span, order) }
 
-    condition = planner.condition(policy, report, clock.lead, began - growth.grew_at)
-    news = Post { report, lead: clock.lead, is_live: progress.is_live, condition, asks }
+    condition = planner.condition(policy, report, clock.lead(), began - growth.grew_at)
+    news = Post { report, lead: clock.lead(), is_live: progress.is_live, condition, asks }
     Board.post(source.encoder, news)
     _ = asked.wait_until(poll_interval(policy), () => Board.ask_count() != asks)
   }
