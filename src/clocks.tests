@@ -2,7 +2,7 @@
 import server/scenarios { Peers, start_command, wait }
 import ./main { with_cards }
 import ./operator { encoders, faulty, order }
-import ./studio { Misstamp, Rig, Studio, run_arguments, story, wait_until, watch }
+import ./studio { Incident, Misstamp, Rig, Studio, run_arguments, story, wait_until, watch }
 
 with scenarios, Peers = Studio {}
 
@@ -80,5 +80,27 @@ test "whatever was stamped ahead never goes out, and what's stamped right after 
     })
 
     expect slots().ends_with(List.filled_by(15, i => until + 1 + i))
+  })
+}
+
+// It stalls at 7 s.
+fn fast(error: Int) -> Rig { Rig { ..faulty([:stalls], from: 3), clock_error: error } }
+
+test "a fast backup isn't switched to for losing its newest segment, or for getting it back" {
+  (was_lost, comes_back) = (each(true, false), each(false, true))
+  with_cards(() => {
+    (Peers.primary, Peers.backup) = (faulty([:stalls], from: 11), fast(20_000))
+    if was_lost {
+      Peers.backup.incidents.push(Incident { fault: :is_down, from: 1, until: 10 })
+    }
+
+    _ = start_command(run_arguments())
+    wait_until(22s)
+    Peers.backup.lost = (1, 1)
+    wait_until(24s)
+    if comes_back { Peers.backup.lost = (0, 0) }
+    wait_until(31s)
+    expect story().ends_with("9 10 | card | card | card")
+    expect encoders()[1].starts_with("backup: lists footage from")
   })
 }

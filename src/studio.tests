@@ -45,6 +45,8 @@ pub data Rig {
   holdup: Holdup? = none,
   misstamps: List<Misstamp> = [],
   keeps_all: Bool = false,  // whether its list grows, from a first one of `window` segments
+  lost: (Int, Int) = (0, 0),  // how many of the newest segments each quality's list lacks, as in a cache
+  first_number: Int = 0,
 }
 
 pub fn Rig.start(self, slot: Int) -> Int { @offset + slot * @length }
@@ -93,10 +95,11 @@ pub Studio is Peers {
     if name == "list.m3u8" {
       delay_ms = if rig.has(:lists_hang, now) { 20_000 } else { rig.list_time }
       end = if rig.has(:ends, now) { "#EXT-X-ENDLIST\n" } else { "" }
-      return FakeResponse { body: rig.list_of(slots) + end, delay_ms }
+      lost = if quality == "high" { rig.lost.0 } else { rig.lost.1 }
+      return FakeResponse { body: rig.list_of(slots.first_items(max(slots.size - lost, 0))) + end, delay_ms }
     }
 
-    slot = slots.get(name.trim_suffix(".ts").to_int() else -1)
+    slot = slots.get((name.trim_suffix(".ts").to_int() else -1) - rig.first_number)
       else return FakeResponse { status: 404 }
     if rig.has(:low_files_missing, slot) and quality == "low" {
       return FakeResponse { status: 404 }
@@ -121,10 +124,10 @@ pub Studio is Peers {
 
 fn Rig.list_of(self, slots: [Int]) -> Text {
   first = if @keeps_all { 0 } else { max(slots.size - @window, 0) }
-  var text = "#EXTM3U\n#EXT-X-TARGETDURATION:2\n#EXT-X-MEDIA-SEQUENCE:{first}\n"
+  var text = "#EXTM3U\n#EXT-X-TARGETDURATION:2\n#EXT-X-MEDIA-SEQUENCE:{@first_number + first}\n"
   for number in first..slots.size {
     text.add("#EXT-X-PROGRAM-DATE-TIME:{at(@start(slots[number]) + @error(slots[number]))}\n")
-    text.add("#EXTINF:{F64(@length) / 1000.0},\n{number}.ts\n")
+    text.add("#EXTINF:{F64(@length) / 1000.0},\n{@first_number + number}.ts\n")
   }
 
   text
