@@ -104,3 +104,54 @@ test "a fast backup isn't switched to for losing its newest segment, or for gett
     expect encoders()[1].starts_with("backup: lists footage from")
   })
 }
+
+// What a stalled encoder serves for a second: an older copy of each list, or all under new numbers.
+type Serving = older(high_lacks: Slot, low_lacks: Slot) | renumbered(Slots)
+
+type Servings = List<Serving> where it.size <= 6
+
+test "only new footage shows that a clock is right, whatever its lists did before" (
+  lead: Lead,
+  window: Slots,
+  servings: Servings,
+  restarts_numbers: Bool,
+) {
+  set_time_limit(120s)
+  stalled = Rig { ..fast(1000 * lead), window, first_number: 50 }
+  with_cards(() => {
+    Peers.backup = stalled
+    _ = start_command(run_arguments())
+
+    // By now none of its stamps is over 5 s in the future.
+    wait_until(max(7s, 1s * lead + 1500ms))
+    for serving in servings {
+      Peers.backup = match serving {
+        :older(high, low) => Rig { ..stalled, lost: (high, low) }
+        :renumbered(shift) => Rig { ..stalled, first_number: 10 * shift }
+      }
+
+      wait(1s)
+      expect encoders()[1].starts_with("backup: lists footage from")
+    }
+
+    // Its clock is put right, and its new footage may have stamps that it has listed before.
+    Peers.backup = stalled
+    wait(1s)
+    slot = scenarios.now() / 2000
+    hole = Incident { fault: :stalls, from: if restarts_numbers { -99 } else { 3 }, until: slot }
+    Peers.backup = Rig {
+      incidents: [hole],
+      window,
+      first_number: if restarts_numbers { 0 } else { 50 },
+      misstamps: [Misstamp { from: -99, until: 3, error: 1000 * lead }],
+    }
+
+    // A new numbering looks like an older copy until it has grown.
+    wait_until(2s * (slot + if restarts_numbers { 2 } else { 1 }) + 700ms)
+    expect encoders()[1] == "backup: listing new footage"
+    _ = order("backup")
+    wait(4s)
+    expect story().ends_with("backup {scenarios.now() / 2000 - 2} {scenarios.now() / 2000 - 1}")
+    expect not story().contains("card")
+  })
+}
