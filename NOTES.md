@@ -32,6 +32,8 @@ None.
     the whole list.
 17. A worker never changes a broadcast other than its own, which is the one in the folder that it
     opened. README.md gives the two limits.
+18. Within a run, an encoder that stamped ahead can be switched to once it's seen to list a new segment
+    that isn't from the future, and not before. Footage that it was seen to list before isn't new.
 
 ## Other rules
 - Two stamps within 50 ms are the same moment, so neighboring segments can overlap, or leave out, up
@@ -90,6 +92,10 @@ None.
 - An encoder isn't switched to once the last entry of any of its lists has been from over 5 s in this
   machine's future. That lasts until the list is seen to end with a new segment that isn't, with no
   pause, lost list or empty list since the poll before. A restart of the worker forgets it.
+- For that, a segment isn't new if this run has seen it with the same number and stamp, or if both are
+  lower than in the poll before. With a stamp that's been seen under another number, it's new only if
+  it was added to the list before. So an encoder that restarts its numbering may need a second segment.
+  The worker remembers the last 100 entries of each list that it reads, and starts over at 100,000.
 - Where a list's stamps go back, every entry that runs past the start of a later one counts as not
   listed, even if it was the later one that was wrong. A later one that's too long to go out isn't
   trusted in this way.

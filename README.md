@@ -173,7 +173,8 @@ What's never chosen:
 - Footage from an encoder that the order rules out, or that's recorded as covered by an ordered card,
   whether by its lists or by time.
 - A switch to an encoder whose clock is recorded as over 5 s fast. A lost or unchanged list doesn't
-  clear that record. A restart does, and so can a list that shrinks (REVIEWS.md, bug 3).
+  clear that record, nor does one that ends with a segment that's remembered. Remembering them is only
+  tested, and a restart clears the record.
 - To open the broadcast, footage that ended over a minute ago, unless this run has seen its encoder
   list something later, which wasn't in the first list that it found.
 - A card that cuts into the match before the next segment is overdue, unless it's ordered.

@@ -22,6 +22,7 @@ type History {
 
   // How far ahead each segment was when it was first seen, by its number and the tick of its end.
   leads: Map<(Size, Int), Duration> = Map(),
+  ticks: Set<Int> = Set(),  // the same, under any number
 }
 
 // The total time that the worker had spent paused, at each end of a poll.
@@ -57,20 +58,41 @@ fn History.note(edit self, segments: [Segment], now: Moment, is_watched: Bool) {
   claim if not is_watched or segments.is_empty() or old @newest is none { @lead >= old @lead }
   claim if segments.last()?.stretch == (old @newest)?.stretch { @lead >= old @lead }
 
+  // A segment that's remembered never shows that the clock is right.
+  claim if segments.last() is some(newest) and (old self).first_lead(newest) is not none {
+    @lead >= old @lead
+  }
+
   if segments.last() is some(newest) {
-    is_new = is_watched
-      and @newest is some(before)
-      and not is_same_moment(before.stretch.end, newest.stretch.end)
-    @lead = if is_new { newest.stretch.end - now } else { max(@lead, newest.stretch.end - now) }
+    lead = newest.stretch.end - now
+    @lead = if is_watched and @ends_with_new(segments) { lead } else { max(@lead, lead) }
   }
 
   @newest = segments.last()
-  if @leads.size > max_remembered { @leads.clear() }
+  if @leads.size > max_remembered { (@leads, @ticks) = (Map(), Set()) }
   for segment in segments.last_items(remembered_per_list) {
-    if @first_lead(segment) is none {
-      @leads[(segment.number, tick(segment))] = segment.stretch.end - now
-    }
+    if @first_lead(segment) is not none { continue }
+
+    @leads[(segment.number, tick(segment))] = segment.stretch.end - now
+    @ticks.add(tick(segment))
   }
+}
+
+// Whether a list's last segment has been made since the list before.
+fn History.ends_with_new(self, segments: [Segment]) -> Bool {
+  (some(before), some(newest)) = (@newest, segments.last()) else return false
+  if @first_lead(newest) is not none or is_same_moment(before.stretch.end, newest.stretch.end) {
+    return false
+  }
+
+  // A clock that's been put right may reuse its stamps, so a list that has grown needs no new ones.
+  if newest.number - before.number == 1 or segments.last_items(remembered_per_list).has(before) {
+    return true
+  }
+
+  // Otherwise this may be a copy from before the first poll, or old footage under new numbers.
+  is_older = newest.number < before.number and newest.stretch.end < before.stretch.end
+  not is_older and not near(tick(newest)).any(each => @ticks.has(each))
 }
 
 // A clock that's still as far ahead, as that of the encoder on air may be, hasn't been put right.

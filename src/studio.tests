@@ -45,7 +45,8 @@ pub data Rig {
   holdup: Holdup? = none,
   misstamps: List<Misstamp> = [],
   keeps_all: Bool = false,  // whether its list grows, from a first one of `window` segments
-  lost: (Int, Int) = (0, 0),  // how many of the newest segments each quality's list lacks, as in a cache
+  // how many of the newest segments each quality's list lacks, as in a cache
+  lost: (Int, Int) = (0, 0),
   first_number: Int = 0,
 }
 
@@ -96,7 +97,10 @@ pub Studio is Peers {
       delay_ms = if rig.has(:lists_hang, now) { 20_000 } else { rig.list_time }
       end = if rig.has(:ends, now) { "#EXT-X-ENDLIST\n" } else { "" }
       lost = if quality == "high" { rig.lost.0 } else { rig.lost.1 }
-      return FakeResponse { body: rig.list_of(slots.first_items(max(slots.size - lost, 0))) + end, delay_ms }
+      return FakeResponse {
+        body: rig.list_of(slots.first_items(max(slots.size - lost, 0))) + end,
+        delay_ms,
+      }
     }
 
     slot = slots.get((name.trim_suffix(".ts").to_int() else -1) - rig.first_number)
