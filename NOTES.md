@@ -16,8 +16,9 @@ None.
 7. Every break is marked for the player, and every switch has its reason in the log.
 8. The lists keep growing, whatever happens to standard error.
 9. A list left over from more than a minute ago never opens the broadcast.
-10. Viewers lose none of the match because the worker was paused, while its encoder still has it,
-    unless an ordered card covered it (rule 12).
+10. Viewers lose none of the match because the worker was paused, if its encoder lists it for long
+    enough to be fetched, unless an ordered card covered it (rule 12). If the next segment has left the
+    lists, they get a card and then the oldest that hasn't.
 11. Once an order is saved, and while it stands, viewers get at most one more segment that it rules out.
 12. After an ordered card, viewers never get footage that its encoder had listed before that order was
     replaced. Nor, if footage had been shown, do they get a segment that ends within the time under
@@ -59,8 +60,8 @@ None.
 - A skip, a bad file, an overlong segment or an ended list brings a switch as soon as the other
   encoder has the matching segment. A stall or a lost list waits until the segment is overdue.
 - A segment is overdue when the list is a segment plus the patience behind real time. Small delays
-  add up. Unless it's ordered, the card goes out only then. It's repeated at the pace of real
-  time.
+  add up. Unless it's ordered, or a pause has cost that segment, the card goes out only then. It's
+  repeated at the pace of real time.
 - Before an overdue segment brings a switch or the card, both encoders are polled once more, and have
   200 ms to answer.
 - Time for which the worker is paused counts toward no limit on an encoder, so it also puts off a
@@ -68,12 +69,22 @@ None.
   50 ms are counted. A request that fails across one is made again, in the time that it has left.
   No cards are owed for a pause. A disk that blocks the worker counts as one too, unless it's in
   writing a card, and for less time than the card plays.
+- A pause has cost a segment if viewers have a segment or more of it to catch up on, and a list now
+  starts after that one. The card then goes out once the encoder on air has answered, and the other
+  has too or has had half a segment, unless its list was lost. It's logged as "the next segment left
+  the lists while the worker was paused". A lost list on air is still waited for until it's overdue.
+- A stall on air isn't waited out after a pause of a segment plus the patience, if the other encoder's
+  list would move past the segment meanwhile.
+- After that card, footage comes back with the oldest in either list, unless the cards have run for
+  longer than the pause. If that can't be fetched, the next is tried, and from the fifth failure on
+  ever more are passed over. If its fetch runs out of time, footage comes back with the newest.
 - While the other encoder lacks the segment, a failed fetch is tried again after each poll, so one
   that hangs can put off the switch by one more fetch.
 - If the other encoder has no matching boundary, a card goes between the two.
-- Footage comes back where the cards end, but at most twice (a segment plus the patience) behind the
-  encoder's newest, plus the time that this run has spent paused. If the encoder hasn't got that far,
-  or that file can't be fetched, it comes back with its newest.
+- After any other card, footage comes back where the cards end, but at most twice (a segment plus the
+  patience) behind the encoder's newest, plus the time that this run has spent paused. If the encoder
+  hasn't got that far, or that file can't be fetched, it comes back with its newest. But after a pause,
+  the oldest in a list gives way to the next, as above.
 - `--card-length` can't be over a segment plus the patience. The patience also has to cover any time
   by which the encoders' segments run over `--segment`, or they count as late.
 - Cards that are owed go out before footage comes back, until they've taken a segment to write.
@@ -94,8 +105,9 @@ None.
   pause, lost list or empty list since the poll before. A restart of the worker forgets it.
 - For that, a segment isn't new if this run has seen it with the same number and stamp, or if both are
   lower than in the poll before. With a stamp that's been seen under another number, it's new only if
-  it was added to the list before. So an encoder that restarts its numbering may need a second segment.
-  The worker remembers the last 100 entries of each list that it reads, and starts over at 100,000.
+  it was added to the list before, and that ended with another stamp. So an encoder that restarts its
+  numbering may need a second segment. The worker remembers the last 100 entries of each list that it
+  reads, and starts over at 100,000.
 - Where a list's stamps go back, every entry that runs past the start of a later one counts as not
   listed, even if it was the later one that was wrong. A later one that's too long to go out isn't
   trusted in this way.

@@ -51,7 +51,8 @@ and a later line says how many. switches.log always has every switch.
 
 You can start the worker before the encoders. It shows the card in place of a list that's over a
 minute old, until that encoder lists a new segment. If the worker is suspended, that time isn't held
-against the encoders, and it carries on with the next segment if that's still listed.
+against the encoders, and it carries on with the next segment if that's still listed. If not, viewers
+get a card, and then the oldest segment that's still there to be fetched.
 
 It's safe to stop or kill the worker at any time, and the same command carries on from there. After
 the match, stop it, and tell players that the broadcast is over:
@@ -166,7 +167,7 @@ card. All lists are written from it. These limits apply to everything below:
 
 **What's chosen next.** This is proved of one decision, given the news of the encoders. That the news
 is right and fresh, and that the worker does what was decided, are only tested. After a fetch that fails
-or is too slow, the news is that its encoder offers nothing, or during the card just its newest segment.
+or is too slow, the news is that its encoder offers nothing, or during the card only later segments.
 
 What's never chosen:
 - Footage that isn't on offer, is too long for `--segment`, or doesn't fit the timeline.
@@ -177,8 +178,12 @@ What's never chosen:
   tested, and a restart clears the record.
 - To open the broadcast, footage that ended over a minute ago, unless this run has seen its encoder
   list something later, which wasn't in the first list that it found.
-- A card that cuts into the match before the next segment is overdue, unless it's ordered.
-- To wait, once a segment is overdue.
+- A card that cuts into the match before the next segment is overdue, unless it's ordered, or viewers
+  are a segment behind for a pause and a list has moved past that segment.
+- After such a pause, footage that's over 100 ms later than a working encoder's oldest, unless some of
+  that was shown or covered, or the cards have run for longer than the pause.
+- To wait, once a segment is overdue, or once a pause has cost it and both encoders have since listed
+  later footage.
 
 What's always chosen:
 - An ordered card, at once. After another card, it waits until the list is a card behind real time.
@@ -235,7 +240,8 @@ and needs a running worker and a disk that takes a card within 200 ms.
 - Polling and parsing the encoders' lists, the HTTP requests, and the test for MPEG-TS.
 - That each setting has its effect, when a segment counts as overdue, and how soon it goes out.
 - That an encoder that's in time is never left, and that one whose files can't keep up is.
-- That a pause brings no switch or card, and loses no footage.
+- That a pause brings no switch or card while the next segment is listed, how far behind it has put
+  viewers, and that it loses no footage that could be fetched.
 - That an encoder with a slow clock comes to count as live.
 - The order of the lines on standard error, and the count of those that were dropped.
 - Which list's address and which card belong to each quality, and that files are fetched from the

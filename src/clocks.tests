@@ -146,8 +146,10 @@ test "only new footage shows that a clock is right, whatever its lists did befor
       misstamps: [Misstamp { from: -99, until: 3, error: 1000 * lead }],
     }
 
-    // A new numbering looks like an older copy until it has grown.
-    wait_until(2s * (slot + if restarts_numbers { 2 } else { 1 }) + 700ms)
+    // Until the list has grown again, a new numbering looks like an older copy, and a segment with
+    // the stamp of the one before it like a repeat.
+    is_unclear = restarts_numbers or 2 * (slot + 1) == 6 + lead
+    wait_until(2s * (slot + if is_unclear { 2 } else { 1 }) + 700ms)
     expect encoders()[1] == "backup: listing new footage"
     _ = order("backup")
     wait(4s)

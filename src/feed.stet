@@ -31,7 +31,9 @@ pub type Feed {
 data ListAddress { quality: Text, address: Text }
 
 // This goes in the log, so it holds no address, which may have a token in it.
-pub data Problem { text: Text }
+pub data Problem { text: Text, cause: Cause }
+
+pub type Cause = too_slow | unlisted | other
 
 // Returns none unless the address is an HTTP one that names a different list for each quality.
 pub fn Feed.new(encoder: Encoder, template: Url, ladder: Ladder, time_limit: Duration) -> Feed? {
@@ -131,7 +133,7 @@ fn Feed.fetch_file(self, list: ListAddress, segment: Segment) -> List<u8> {
   if not (latest is some(found)
       and is_same_moment(found.stretch.start, segment.stretch.start)
       and is_same_moment(found.stretch.end, segment.stretch.end)) {
-    fail list.problem("its name is no longer listed for that moment")
+    fail list.problem("its name is no longer listed for that moment", :unlisted)
   }
 
   file
@@ -146,7 +148,7 @@ fn Feed.read_list(self, list: ListAddress) -> Listing {
     fail list.problem("it {unusable.message}")
   }
 
-  parsed else fail list.problem("it took too long")
+  parsed else fail list.problem("it took too long", :too_slow)
 }
 
 fn Feed.get(self, list: ListAddress, address: Str, max_body: Size) -> List<u8> {
@@ -157,7 +159,7 @@ fn Feed.get(self, list: ListAddress, address: Str, max_body: Size) -> List<u8> {
     :response(response) => fail list.problem("HTTP status {response.status}")
     :too_large(200, _) => fail list.problem("it's too large")
     :too_large(status, _) => fail list.problem("HTTP status {status}")
-    other if is_out_of_time(other) => fail list.problem("it took too long")
+    other if is_out_of_time(other) => fail list.problem("it took too long", :too_slow)
     other => fail list.problem(other.describe())
   }
 }
@@ -183,7 +185,9 @@ fn Feed.send(self, path: Url, request: web.Request) -> web.SendResult {
   }
 }
 
-fn ListAddress.problem(self, what: Str) -> Problem { Problem { text: "{@quality}: {what}" } }
+fn ListAddress.problem(self, what: Str, cause: Cause = :other) -> Problem {
+  Problem { text: "{@quality}: {what}", cause }
+}
 
 // Tasks share one core, so work whose size is up to an encoder is kept off it. Returns none if the
 // time runs out.

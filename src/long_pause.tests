@@ -1,7 +1,7 @@
 // The real worker, paused for longer than the fake encoders' lists last.
 import server/scenarios { Peers, start_command, wait }
-import ./main { switches, with_cards }
-import ./studio { Incident, Rig, Studio, run_arguments, story, wait_until, watch }
+import ./main { player_buffer, switches, with_cards }
+import ./studio { Fault, Incident, Rig, Studio, follow, run_arguments, story, wait_until, watch }
 
 with scenarios, Peers = Studio {}
 
@@ -59,6 +59,74 @@ test "a segment that leaves the list while it's fetched gives way to the next" {
   })
 }
 
+test "the card stands in for nothing that's still listed, even if it's longer than what was lost" {
+  rig = Rig { ..answering_in(20, purges: false), length: 1000 }
+  with_cards(() => {
+    (Peers.primary, Peers.backup) = (rig, rig)
+    run_with_pause(6900ms, 22_300ms)
+    wait(3s)
+    expect story().contains("4 5 | card | primary 7 8 9 ")
+  })
+}
+
+test "a pause on the card is followed by the oldest footage too" {
+  set_time_limit(120s)
+  rig = answering_in(300, purges: true)
+  outage = Rig {
+    ..rig,
+    incidents: rig.incidents + [Incident { fault: :is_down, from: 2, until: 6 }],
+  }
+
+  resumed_at = 50s + 200ms * each(0..10)
+  with_cards(() => {
+    (Peers.primary, Peers.backup) = (outage, outage)
+    run_with_pause(11s, resumed_at)
+    wait(10s)
+    expect slots_after_card()[0] <= 12 and has_no_hole(slots_after_card())
+  })
+}
+
+test "no card goes out after a pause while a slower backup still lists the next segment" {
+  with_cards(() => {
+    (Peers.primary, Peers.backup) = (Rig { window: 3 }, Rig { window: 30, list_time: 900 })
+    run_with_pause(7s, 21s)
+    wait(6s)
+    expect story().starts_with("primary -1 0 1 2 | backup 3 4 5 ")
+  })
+}
+
+test "a backup that has moved on doesn't bring a card while the primary has what was missed" {
+  (fault, clock_error) =
+    (each(Fault.healthy, Fault.is_down, Fault.low_files_missing), each(0, -60_000))
+  with_cards(() => {
+    Peers.primary = Rig { window: 30, clock_error }
+    Peers.backup.incidents = [Incident { fault: :is_down }]
+    process = start_command(run_arguments())
+    wait_until(5s)
+    Peers.backup = Rig { window: 3 }
+    wait_until(7s)
+    process.signal(:stop)
+    wait_until(21s)
+    Peers.primary.incidents = [Incident { fault }]
+    process.signal(:cont)
+    wait(1s)
+    Peers.primary.incidents = []
+    wait(9s)
+    expect switches().size == 1 and watch().last()?.slot == 14
+  })
+}
+
+test "footage comes back after a pause, even if the oldest files are never to be had" {
+  purged_time = each(0, 1500, 20_000)
+  rig = Rig { ..answering_in(20, purges: true), kept_slots: 3, purged_time }
+  with_cards(() => {
+    (Peers.primary, Peers.backup) = (rig, rig)
+    run_with_pause(7s, 200s)
+    expect follow(30s) <= player_buffer
+    expect watch().last()?.slot == 113
+  })
+}
+
 type Window = Int where 3 <= it <= 12
 type Tenths = Int where 0 <= it <= 60
 type Speed = Int where 0 <= it <= 7  // in tenths of a second for each request
@@ -78,7 +146,7 @@ test "after any pause, viewers get all that stays listed for long enough to be f
   incidents: List<Incident> = match other {
     :healthy => []
     :down => [Incident { fault: :is_down, from: 1 }]
-    :lists_hang => [Incident { fault: :lists_hang, from: 0 }]
+    :lists_hang => [Incident { fault: :lists_hang, from: 2 }]
     :stalled | :stalled_on_air => [Incident { fault: :stalls, from: 3 }]
   }
 
@@ -86,8 +154,9 @@ test "after any pause, viewers get all that stays listed for long enough to be f
   longest = if other is :healthy { max(windows.0, windows.1) } else { windows.0 }
   paused_at = 6s + 30ms * pause.0
 
-  // A stall on air is waited out, unless it has lasted for as long as a segment may take.
-  resumed_at = 6s + 2s * longest + 100ms * pause.1 + if other is :stalled_on_air { 8s } else { 0s }
+  // A stall on air is waited out, unless the pause has already outlasted the patience.
+  is_waited_out = is_patient and other is :stalled | :stalled_on_air
+  resumed_at = 6s + 2s * longest + 100ms * pause.1 + if is_waited_out { 10s } else { 0s }
   options = "--card-length {if is_card_short { 500ms } else { 2s }}"
     + " --patience {if is_patient { 10s } else { 2s }}"
   with_cards(() => {
@@ -100,8 +169,9 @@ test "after any pause, viewers get all that stays listed for long enough to be f
     run_with_pause(paused_at, resumed_at, options)
     wait(20s)
 
-    // It takes a poll, a card and a fetch, and one fetch from each encoder may be in vain.
-    in_time = resumed_at + 300ms + 100ms * speed * 8
+    // It takes a poll, a card and a fetch, and one fetch from each encoder may be in vain. A list
+    // that isn't known to be lost is given half a segment.
+    in_time = resumed_at + 300ms + 100ms * speed * 8 + if other is :lists_hang { 1s } else { 0s }
     first = (in_time - 100ms).ms() / 2000 - longest
     slots = watch().filter_map(segment => segment.slot).filter(slot => slot >= first)
     expect slots.first() == first and slots.size >= 8 and has_no_hole(slots)

@@ -6,6 +6,8 @@ pub type Pace {
   pub readonly grew_at: MonotonicTime,  // when the list last grew or this run began
   level_at: MonotonicTime,              // when the end of the list was, or would have been, live
   max_lag: Duration,
+  made_up: Duration = 0s,                    // the time spent paused that viewers have caught up on
+  footage: (Moment, MonotonicTime)? = none,  // where this run's footage ends, and when it went out
 }
   claim @level_at <= @grew_at
 
@@ -50,4 +52,18 @@ pub fn Pace.record(edit self, entry: Entry, now: MonotonicTime) {
   // A long holdup, as by the disk, is written off, and not paid back as a flood of cards.
   owed_from = max(@level_at, now - @max_lag * 2)
   @level_at = min(owed_from + entry.content.length(), now)
+}
+
+// How much of this run's time spent paused viewers have still to catch up on.
+pub fn Pace.behind(self, paused: Duration) -> Duration { paused - @made_up }
+
+// Notes footage that has just gone out. It makes up for a pause by as much as the match has moved
+// on by more than this clock.
+pub fn Pace.catch_up(edit self, end: Moment, now: MonotonicTime, paused: Duration) {
+  @made_up = match @footage {
+    some((earlier_end, then)) => min(@made_up + max((end - earlier_end) - (now - then), 0s), paused)
+    none => paused
+  }
+
+  @footage = (end, now)
 }

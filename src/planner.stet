@@ -44,6 +44,19 @@ pub fn Report.only_newest(self) -> Report {
   :listed(Frozen.of(copy offered.last_items(1)), has_ended, listed_until)
 }
 
+// Leaves out the footage that ends by this moment, unless it's the newest.
+pub fn Report.since(self, edge: Moment) -> Report {
+  :listed(offered, has_ended, listed_until) = self else return self
+  first =
+    offered.find_where(each => each.stretch().end - edge > tolerance) else return @only_newest()
+  :listed(Frozen.of(copy offered[first..]), has_ended, listed_until)
+}
+
+// Whether the list has moved on so far that it has dropped whatever started at this moment.
+pub fn Report.is_past(self, edge: Moment) -> Bool {
+  @span() is some(listed) and listed.start - edge > tolerance
+}
+
 pub data Situation {
   primary: Report,
   backup: Report,
@@ -53,6 +66,8 @@ pub data Situation {
   backup_lead: Duration = 0s,
   live: List<Encoder> = [],       // those that this run has seen list a later segment
   paused: Duration = 0s,          // how long this run has spent paused
+  behind: Duration = 0s,          // the part of that since viewers last had an encoder's newest
+  stale: List<Encoder> = [],      // those whose lists were asked for before a long pause
   spent_on_cards: Duration = 0s,  // in writing them, since the last wait or fetch
   control: Control = Control {},
 }
@@ -131,6 +146,9 @@ pub fn Policy.max_standstill(self) -> Duration {
 
 // Cards that are owed go first, but only for so long, since a slow disk may never catch up.
 pub fn Policy.max_spent_on_cards(self) -> Duration { @ladder.target() }
+
+// Whether a pause is long enough for an encoder's list to move on meanwhile.
+pub fn Policy.is_long(self, pause: Duration) -> Bool { pause >= @ladder.target() }
 
 fn Situation.report(self, encoder: Encoder) -> read Report {
   match encoder {
@@ -225,6 +243,16 @@ spec fn can_join(
     }
 }
 
+// Whether a pause has lasted a segment, and an encoder has since dropped the one at this boundary.
+spec fn is_dropped_in_pause(policy: Policy, situation: Situation, edge: Moment) -> Bool {
+  situation.behind >= policy.ladder.target() and any encoder: Encoder {
+    is_allowed(situation, encoder)
+      and situation.lead(encoder) <= 5s
+      and offers_in(situation.report(encoder)).first() is some(oldest)
+      and oldest.stretch().start - edge > 50ms
+  }
+}
+
 pub fn next_move(policy: Policy, published: Timeline, situation: Situation) -> Move {
   // There's no more waiting once the segment is overdue.
   claim if situation.lag >= policy.max_lag() { result is not :wait }
@@ -317,9 +345,38 @@ pub fn next_move(policy: Policy, published: Timeline, situation: Situation) -> M
     }
   }
 
-  // The card never cuts into the match before a segment is overdue, unless it's ordered.
-  claim if published.on_air() is not none and result is :card(_) {
-    situation.lag >= policy.max_lag() or is_card_ordered(situation)
+  // The card never cuts into the match before a segment is overdue, unless it's ordered or a pause
+  // has cost that segment.
+  claim if published.on_air() is some(shown) and result is :card(_) {
+    situation.lag >= policy.max_lag()
+      or is_card_ordered(situation)
+      or is_dropped_in_pause(policy, situation, shown.stretch.end)
+  }
+
+  // If both have since listed later footage, there's then no wait in which they'd drop more.
+  claim if published.on_air() is some(shown)
+      and is_dropped_in_pause(policy, situation, shown.stretch.end)
+      and situation.stale.is_empty()
+      and every encoder: Encoder {
+        offers_in(situation.report(encoder)).last() is some(newest)
+          and is_new(newest, shown.stretch.end)
+      } {
+    result is not :wait
+  }
+
+  // After that card, no working encoder's oldest footage is passed over, unless it's covered.
+  claim every encoder: Encoder {
+    if published.on_air() is none
+        and published.shown_until is some(edge)
+        and is_dropped_in_pause(policy, situation, edge)
+        and situation.behind >= published.time_on_card()
+        and can_join(policy, published, situation, encoder)
+        and is_free_from(situation, encoder, edge)
+        and offers_in(situation.report(encoder)).first() is some(oldest)
+        and is_new(oldest, edge)
+        and result is :footage(offer, _) {
+      offer.stretch().start - max(oldest.stretch().start, edge) <= 100ms
+    }
   }
 
   if situation.control.wants_card() {
@@ -344,15 +401,43 @@ fn carry_on(policy: Policy, published: Timeline, situation: Situation, on_air: F
   }
 
   is_overdue = situation.lag >= policy.max_lag()
-  if trouble.may_pass() and not is_overdue { return :wait }
+  is_current = not situation.stale.has(active)
+  is_missed = is_current and is_lost_to_pause(policy, situation, edge)
 
+  // A stall that has outlasted a pause isn't waited out again if the other list would move on.
   standby = active.other()
+  has_waited = is_current
+    and trouble is :stalled
+    and situation.behind >= policy.max_lag()
+    and situation.report(standby).is_past(edge - policy.max_lag())
+  if trouble.may_pass() and not is_overdue and not has_waited { return :wait }
+
   reason = "{active} {trouble.text()}"
   match find(policy, published, situation, standby, edge) {
     :ready(offer) => :footage(offer, reason)
+    :trouble(other) if is_missed and trouble is not :no_file(_) and other is not :no_file(_) =>
+      :card("the next segment left the lists while the worker was paused")
     :trouble(other) if is_overdue => :card(both(active, trouble, other))
     :trouble(_) => :wait
   }
+}
+
+fn is_lost_to_pause(policy: Policy, situation: Situation, edge: Moment) -> Bool {
+  claim result == is_dropped_in_pause(policy, situation, edge)
+
+  policy.is_long(situation.behind) and Encoder.all.any(encoder => {
+    situation.control.order.choice.allows(encoder)
+      and situation.lead(encoder) <= clock_lead.max_lead
+      and situation.report(encoder).is_past(edge)
+  })
+}
+
+// Whether the cards are down to a pause more than to the encoders. They then stand in for nothing
+// that's still listed.
+fn is_catching_up(policy: Policy, published: Timeline, situation: Situation) -> Bool {
+  published.shown_until is some(edge)
+    and is_lost_to_pause(policy, situation, edge)
+    and situation.behind >= published.time_on_card()
 }
 
 // Finds a way into the match, at the start of the broadcast or from the card.
@@ -361,7 +446,9 @@ fn join(policy: Policy, published: Timeline, situation: Situation) -> Move {
 
   // The card stands in for the match, so viewers come back no further behind than they were.
   edge = published.shown_until
-  wanted = if edge is some(end) { end + published.time_on_card() } else { situation.now }
+  catches_up = is_catching_up(policy, published, situation)
+  stood_in_for = if catches_up { 0s } else { published.time_on_card() }
+  wanted = if edge is some(end) { end + stood_in_for } else { situation.now }
   primary = find(policy, published, situation, :primary, wanted)
   backup = find(policy, published, situation, :backup, wanted)
   if not is_overdue and (primary is :trouble(:unheard) or backup is :trouble(:unheard)) {
@@ -384,7 +471,9 @@ fn join(policy: Policy, published: Timeline, situation: Situation) -> Move {
 
   // Cards that are owed go out before a fetch is tried, or files that hang would hold up the list.
   hole = offer.stretch().start - wanted
-  card_fits = hole + tolerance >= policy.card_length and situation.lag >= policy.card_length
+  card_fits = not catches_up
+    and hole + tolerance >= policy.card_length
+    and situation.lag >= policy.card_length
   if (is_overdue or card_fits) and situation.spent_on_cards < policy.max_spent_on_cards() {
     return :card("no encoder has this stretch")
   }
@@ -463,6 +552,16 @@ fn find(
     result is :ready(_)
   }
 
+  claim if result is :ready(offer)
+      and published.shown_until == wanted
+      and is_dropped_in_pause(policy, situation, wanted)
+      and situation.behind >= published.time_on_card()
+      and is_free_from(situation, encoder, wanted)
+      and offers_in(situation.report(encoder)).first() is some(oldest)
+      and is_new(oldest, wanted) {
+    offer.stretch() == oldest.stretch() or offer.stretch().start - wanted <= 50ms
+  }
+
   if not situation.control.order.choice.allows(encoder) { return :trouble(:ruled_out) }
 
   (offered, has_ended) = match situation.report(encoder) {
@@ -477,7 +576,12 @@ fn find(
 
   // After a card there's no reason to be far behind, and the oldest files may already be gone.
   // But a pause puts the cards that much further behind, and mustn't cost viewers any of the match.
-  recent = newest.stretch().end - policy.max_lag() * 2 - situation.paused
+  recent = if is_catching_up(policy, published, situation) {
+    wanted
+  } else {
+    newest.stretch().end - policy.max_lag() * 2 - situation.paused
+  }
+
   covered = situation.control.cover.extent(encoder).covered
   earliest = if covered is :until(edge) { max(recent, edge) } else { recent }
   from = if published.on_air() is none { max(wanted, earliest) } else { wanted }

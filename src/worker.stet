@@ -4,7 +4,7 @@ import system
 import tasks
 import ./clock_lead { Gauge }
 import ./control { Control }
-import ./feed { Feed }
+import ./feed { Feed, Problem }
 import ./growth { Growth }
 import ./messages { Messages }
 import ./offers { Offer }
@@ -48,6 +48,7 @@ shared port Board = Reports {
   latest,
   lead,
   is_live,
+  paused_at_poll,
   conditions,
   post_count,
   ask_again,
@@ -67,8 +68,14 @@ type Reports {
   asks: Int = 0,
 }
 
-// `asks` is the number of times that news had been asked for when the poll began.
-data Post { report: Report, lead: Duration, is_live: Bool, condition: Text, asks: Int }
+data Post {
+  report: Report,
+  lead: Duration,
+  is_live: Bool,
+  condition: Text,
+  asks: Int,         // how often news had been asked for when the poll began
+  paused: Duration,  // and how long this run had spent paused
+}
 
 fn Reports.post(edit self, encoder: Encoder, take news: Post) {
   @by_encoder[encoder] = news
@@ -83,6 +90,10 @@ fn Reports.latest(self, encoder: Encoder) -> Report {
 fn Reports.lead(self, encoder: Encoder) -> Duration { @by_encoder.get(encoder)?.lead else 0s }
 
 fn Reports.is_live(self, encoder: Encoder) -> Bool { @by_encoder.get(encoder)?.is_live else false }
+
+fn Reports.paused_at_poll(self, encoder: Encoder) -> Duration {
+  @by_encoder.get(encoder)?.paused else 0s
+}
 
 fn Reports.conditions(self) -> Map<Encoder, Text> {
   Map.of_pairs(@by_encoder.map((encoder, news) => (encoder, news.condition)))
@@ -192,7 +203,7 @@ fn keep_polling(policy: Policy, source: Feed) {
   var growth = Growth.new(uptime.now())
   loop {
     (asks, began, order) = (Board.ask_count(), uptime.now(), Board.control().order)
-    was_ahead = clock.lead() > clock_lead.max_lead
+    (paused, was_ahead) = (uptime.paused(), clock.lead() > clock_lead.max_lead)
     report = source.poll(edit clock)
     if tasks.is_canceled() { return }
 
@@ -211,8 +222,10 @@ fn keep_polling(policy: Policy, source: Feed) {
     if report.reach(Clock.now()) is some(span) { Board.note_lists(source.encoder, span, order) }
 
     condition = planner.condition(policy, report, clock.lead(), began - growth.grew_at)
-    news = Post { report, lead: clock.lead(), is_live: progress.is_live, condition, asks }
+    news = Post { report, lead: clock.lead(), is_live: progress.is_live, condition, asks, paused }
     Board.post(source.encoder, news)
+    if policy.is_long(uptime.paused() - paused) { continue }  // The news is already old.
+
     _ = asked.wait_until(poll_interval(policy), () => Board.ask_count() != asks)
   }
 }
@@ -241,6 +254,12 @@ fn keep_publishing(policy: Policy, sources: Sources, edit outlet: Outlet) {
     invariant if spare is some(kept) { is_genuine(kept) }
 
     Board.stop_counting(outlet.published.latest_footage(), Clock.now())
+
+    // A segment that left the list after a pause won't be tried again, so it isn't waited for.
+    if outlet.published.on_air() is some(shown) and policy.is_long(pace.behind(uptime.paused())) {
+      failed_fetches.retain((encoder, _) => not Board.latest(encoder).is_past(shown.stretch.end))
+    }
+
     seen = Board.post_count()
     fetched_early = spare.take()
     move = decide(policy, outlet.published, pace, failed_fetches, spent_on_cards)
@@ -281,13 +300,16 @@ fn keep_publishing(policy: Policy, sources: Sources, edit outlet: Outlet) {
         match chosen.outcome {
           :files(files) => {
             publish(edit outlet, edit pace, :footage(offer.footage()), reason, files)
+            pace.catch_up(offer.stretch().end, uptime.now(), uptime.paused())
             failed_fetches.clear()
           }
-          :problem(why) => {
-            may_skip_ahead = outlet.published.on_air() is none
-              and not failed_fetches.has(offer.encoder)
-              and Board.latest(offer.encoder).newest() != offer
-            failed_fetches[offer.encoder] = if may_skip_ahead { :old_file } else { :no_file(why) }
+          :problem(problem) => {
+            if outlet.published.on_air() is none {
+              note_failure_on_card(policy, pace, offer, problem, edit failed_fetches)
+            } else {
+              failed_fetches[offer.encoder] = :no_file(problem.text)
+            }
+
             spare = other
           }
         }
@@ -310,7 +332,7 @@ fn unless_card_is_ordered(work: fn() -> (Fetch, Fetch?)) -> (Fetch, Fetch?)? {
 }
 
 // The latest polls may be from before the segment was due, so the encoder on air is only left for
-// being late after both have been asked again.
+// being late after both have been asked again. After a pause they may be from before that.
 fn decide(
   policy: Policy,
   published: Timeline,
@@ -318,33 +340,93 @@ fn decide(
   failed_fetches: Map<Encoder, Setback>,
   spent_on_cards: Duration,
 ) -> Move {
-  known = Situation { ..situation(pace, failed_fetches), spent_on_cards }
+  known = Situation { ..situation(policy, pace, failed_fetches), spent_on_cards }
   move = planner.next_move(policy, published, known)
   on_air = published.on_air() else return move
   is_kept = move is :footage(offer, _) and offer.encoder == on_air.encoder
-  if is_kept or known.lag < policy.max_lag() { return move }
+  if is_kept { return move }
 
-  Board.ask_again()
-  _ = uptime.limit(min(last_poll_limit, time_left(policy, pace)), () => {
-    posted.wait_until(forever, () => Board.is_answered())
-  })
+  if known.lag >= policy.max_lag() {
+    Board.ask_again()
+    _ = uptime.limit(min(last_poll_limit, time_left(policy, pace)), () => {
+      posted.wait_until(forever, () => Board.is_answered())
+    })
+  } else if move is :card(_) and is_awaited(policy) {
+    // The other encoder may still have the segment, but the lists move on meanwhile.
+    _ = uptime.limit(policy.ladder.target() / 2, () => {
+      posted.wait_until(forever, () => not is_awaited(policy))
+    })
+  } else {
+    return move
+  }
 
-  planner.next_move(policy, published, situation(pace, failed_fetches))
+  planner.next_move(policy, published, situation(policy, pace, failed_fetches))
 }
 
 type Setback =
   | old_file  // Nothing has to match a card, so the encoder's newest is still worth a try.
   | no_file(Text)
+  | left_list(until: Moment, stride: Duration)  // After a pause, the one after it is tried.
+
+fn note_failure_on_card(
+  policy: Policy,
+  pace: Pace,
+  offer: Offer,
+  problem: Problem,
+  edit failed_fetches: Map<Encoder, Setback>,
+) {
+  (latest, stretch) = (Board.latest(offer.encoder), offer.stretch())
+  may_have_left = policy.is_long(pace.behind(uptime.paused())) and problem.cause is not :too_slow
+  was_oldest = problem.cause is :unlisted
+    or is_stale(policy, offer.encoder)
+    or (latest.span() is some(listed) and listed.start >= stretch.start)
+
+  // A list that moves on faster than its oldest files can be tried would be chased for ever, so
+  // more is passed over each time. That comes to a whole segment at the fifth failure.
+  setback: Setback = match failed_fetches.get(offer.encoder) {
+    _ if latest.newest() == offer => :no_file(problem.text)
+    none if may_have_left and was_oldest => :left_list(stretch.end, 0s)
+    some(:left_list(until, stride)) if may_have_left and until < stretch.end =>
+      :left_list(stretch.end + stride, stride * 2 + stretch.length() / 4)
+    none | some(:left_list(_, _)) => :old_file
+    some(:old_file | :no_file(_)) => :no_file(problem.text)
+  }
+
+  // The other encoder had nothing older, so it's about to drop that segment too.
+  other = offer.encoder.other()
+  if problem.cause is :unlisted
+      and setback is :left_list(_, _)
+      and failed_fetches.get(other) is none | some(:left_list(_, _)) {
+    failed_fetches[other] = setback
+  }
+
+  failed_fetches[offer.encoder] = setback
+}
 
 fn usable_report(encoder: Encoder, failed_fetches: Map<Encoder, Setback>) -> Report {
   match failed_fetches.get(encoder) {
     none => Board.latest(encoder)
     some(:old_file) => Board.latest(encoder).only_newest()
     some(:no_file(why)) => :no_file(why)
+    some(:left_list(until, _)) => Board.latest(encoder).since(until)
   }
 }
 
-fn situation(pace: Pace, failed_fetches: Map<Encoder, Setback>) -> Situation {
+fn is_stale(policy: Policy, encoder: Encoder) -> Bool {
+  policy.is_long(uptime.paused() - Board.paused_at_poll(encoder))
+}
+
+// Whether an encoder that may be used has yet to answer after a pause. A list that was lost before
+// that may well hang, so it isn't waited for.
+fn is_awaited(policy: Policy) -> Bool {
+  not Board.control().wants_card() and Encoder.all.any(encoder => {
+    Board.control().order.choice.allows(encoder)
+      and is_stale(policy, encoder)
+      and Board.latest(encoder) is not :no_list(_)
+  })
+}
+
+fn situation(policy: Policy, pace: Pace, failed_fetches: Map<Encoder, Setback>) -> Situation {
   Situation {
     primary: usable_report(:primary, failed_fetches),
     backup: usable_report(:backup, failed_fetches),
@@ -353,6 +435,8 @@ fn situation(pace: Pace, failed_fetches: Map<Encoder, Setback>) -> Situation {
     live: Encoder.all.filter(encoder => Board.is_live(encoder)),
     lag: pace.lag(uptime.now()),
     paused: uptime.paused(),
+    behind: pace.behind(uptime.paused()),
+    stale: Encoder.all.filter(encoder => is_stale(policy, encoder)),
     now: Clock.now(),
     control: Board.control(),
   }
@@ -360,7 +444,7 @@ fn situation(pace: Pace, failed_fetches: Map<Encoder, Setback>) -> Situation {
 
 data Fetch { offer: Offer, outcome: Outcome }
 
-type Outcome = files(List<List<u8>>) | problem(Text)
+type Outcome = files(List<List<u8>>) | problem(Problem)
 
 spec fn is_genuine(done: Fetch) -> Bool {
   if done.outcome is :files(files) {
@@ -406,7 +490,7 @@ fn fetch_spare(
   if not uptime.sleep_until(pace.deadline()) { return none }
 
   failed_fetches[slow.encoder] = :no_file("it's taking too long")
-  move = planner.next_move(policy, published, situation(pace, failed_fetches))
+  move = planner.next_move(policy, published, situation(policy, pace, failed_fetches))
   :footage(offer, _) = move else return none
   spare = fetch(policy, sources, pace, offer)
 
@@ -423,7 +507,7 @@ fn fetch(policy: Policy, sources: Sources, pace: Pace, offer: Offer) -> Fetch {
   claim before Feed.fetch(_, _, allowed) { last time_left(policy, pace) returned allowed }
 
   files = sources.feed(offer.encoder).fetch(offer, time_left(policy, pace)) catch problem {
-    return Fetch { offer, outcome: :problem(problem.text) }
+    return Fetch { offer, outcome: :problem(problem) }
   }
 
   Fetch { offer, outcome: :files(files) }
