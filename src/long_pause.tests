@@ -127,6 +127,18 @@ test "footage comes back after a pause, even if the oldest files are never to be
   })
 }
 
+// The disk's calls have a time limit of 30 s, which a pause counts toward.
+test "a long pause at any step of publishing doesn't stop the worker" {
+  set_time_limit(120s)
+  paused_at = 2090ms + 1ms * each(0..70)
+  with_cards(() => {
+    (Peers.primary, Peers.backup) = (Rig { window: 30 }, Rig { window: 30 })
+    run_with_pause(paused_at, 43s)
+    wait(2s)
+    expect switches().size == 1 and watch().last()?.slot == 21
+  })
+}
+
 type Window = Int where 3 <= it <= 12
 type Tenths = Int where 0 <= it <= 60
 type Speed = Int where 0 <= it <= 7  // in tenths of a second for each request
