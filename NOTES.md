@@ -67,6 +67,7 @@ None.
 - Time for which the worker is paused counts toward no limit on an encoder, so it also puts off a
   switch by that long. A pause is any 100 ms or more in which the worker didn't run, and its first
   50 ms are counted. A request that fails across one is made again, in the time that it has left.
+  So is a save that fails across one of 10 s or more.
   No cards are owed for a pause. A disk that blocks the worker counts as one too, unless it's in
   writing a card, and for less time than the card plays.
 - A pause has cost a segment if viewers have a segment or more of it to catch up on, and a list now

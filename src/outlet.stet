@@ -20,7 +20,10 @@ import ./orders { Choice, Order }
 import ./playlists { Kind }
 import ./switch_log
 import ./timeline { Content, Encoder, Entry, Timeline }
+import ./uptime
 import ./window
+
+const long_pause = 10s
 
 data State {
   ladder: Ladder,
@@ -115,7 +118,22 @@ fn Home.check_for_link(self, failure: io.Error) {
   if failure.reason is not :link { fail failure }
 }
 
-fn Home.save(self, place: Place, contents: [u8], durable: Bool = true) {
+// The disk's own time limit of 30 s counts a pause, so a save that fails across one is made again.
+fn Home.save(self, place: Place, contents: [u8]) {
+  claim before Home.save_once(_, where_to, saved, durable) {
+    where_to == place and saved == contents and durable
+  }
+
+  claim if succeeds { Home.save_once returned _ }
+
+  paused = uptime.paused()
+  @save_once(place, contents, durable: true) catch io.Error(e) {
+    if uptime.paused() - paused < long_pause { fail e }
+    @save_once(place, contents, durable: true)
+  }
+}
+
+fn Home.save_once(self, place: Place, contents: [u8], durable: Bool) {
   // The right contents go under the right name, in this folder.
   claim before io.Folder.save(folder, text, saved, _, is_synced) {
     folder.handle == @opened.handle
@@ -178,7 +196,7 @@ fn is_running(folder: Path) -> Bool {
 
 // The broadcast matters more than its news, so this neither blocks it nor fails.
 pub fn write_news(home: Home, news: News) {
-  cores.without_blocking(() => home.save(:news, bytes.encode(news), durable: false)) catch _ {}
+  cores.without_blocking(() => home.save_once(:news, bytes.encode(news), durable: false)) catch _ {}
 }
 
 fn read_news(folder: Path) -> News? {
@@ -417,7 +435,7 @@ fn Outlet.write_files(self, sequence: Size, files: [List<u8>]) {
   require files.size == @ladder.qualities.size
 
   // Each quality gets its own file under this number, and nothing else is saved.
-  claim before Home.save(_, place, contents, _) {
+  claim before Home.save(_, place, contents) {
     any index, quality in @ladder.qualities {
       place == :segment(quality, sequence) and contents == files[index]
     }
@@ -425,8 +443,8 @@ fn Outlet.write_files(self, sequence: Size, files: [List<u8>]) {
 
   claim if succeeds {
     every index, quality in @ladder.qualities {
-      any Home.save(_, place, contents, durable) returned _ {
-        durable and place == :segment(quality, sequence) and contents == files[index]
+      any Home.save(_, place, contents) returned _ {
+        place == :segment(quality, sequence) and contents == files[index]
       }
     }
   }
@@ -440,9 +458,8 @@ fn Outlet.save_state(self) {
   // The whole timeline is saved with the cover and the short lists' start, so that they outlast a
   // power cut.
   claim if succeeds {
-    any Home.save(_, _, contents, durable) returned _ {
-      durable
-        and bytes.try_decode<State>(contents) is some(saved)
+    any Home.save(_, _, contents) returned _ {
+      bytes.try_decode<State>(contents) is some(saved)
         and saved.entries == @published.entries
         and saved.cover == @cover
         and saved.short_start == @short_start
@@ -475,10 +492,10 @@ fn Outlet.write_lists(self) {
 
 fn Outlet.write_whole_lists(self) {
   // Every quality's list has the whole timeline, so they all switch at the same segment.
-  claim before Home.save(_, _, contents, _) { playlists.lists(contents, @published.entries) }
+  claim before Home.save(_, _, contents) { playlists.lists(contents, @published.entries) }
   claim if succeeds {
     every quality in @ladder.qualities {
-      any Home.save(_, place, _, _) returned _ { place == :list(quality, :whole) }
+      any Home.save(_, place, _) returned _ { place == :list(quality, :whole) }
     }
   }
 
@@ -488,14 +505,14 @@ fn Outlet.write_whole_lists(self) {
 
 fn Outlet.write_short_lists(self) {
   // Every quality's short list has the same end of the timeline, and nothing else is saved.
-  claim before Home.save(_, place, contents, _) {
+  claim before Home.save(_, place, contents) {
     playlists.lists_from(contents, @published.entries, @short_start)
       and any quality in @ladder.qualities { place == :list(quality, :short) }
   }
 
   claim if succeeds {
     every quality in @ladder.qualities {
-      any Home.save(_, place, _, _) returned _ { place == :list(quality, :short) }
+      any Home.save(_, place, _) returned _ { place == :list(quality, :short) }
     }
   }
 

@@ -7,6 +7,9 @@ const beat = 50ms
 
 pub shared port Uptime = Watch { look }
 
+// Outside a run nothing keeps watching, so any long wait counts as a pause.
+default Uptime = Watch.new()
+
 pub type Watch { last_look: MonotonicTime? = none, paused: Duration = 0s }
 
 pub fn Watch.new() -> Watch { Watch {} }

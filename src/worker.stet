@@ -138,7 +138,7 @@ pub fn run(policy: Policy, sources: Sources, order: Order, edit outlet: Outlet) 
   claim never uses Feed.fetch except [fetch]
 
   // Files are only changed through the folder that this worker opened.
-  claim never uses files except [files.read, Home.save, Home.reopen]
+  claim never uses files except [files.read, Home.save_once, Home.reopen]
 
   // `Log` blocks every task until standard error is read. The HTTP client is told not to use it.
   claim never uses Log except [Http]
