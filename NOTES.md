@@ -4,21 +4,27 @@
 None.
 
 ## Rules that must always hold
-1. A segment that viewers have been given never changes or goes away, even after a crash. It leaves
-   the short lists in time, but stays in the folder and the whole lists.
+1. The program never changes or removes a segment that viewers have been given, even after a crash.
+   It leaves the short lists in time, but stays in the folder and the whole lists.
 2. Sequence numbers rise by exactly one.
 3. All qualities switch at the same moment.
-4. Viewers never see a stretch of the match twice, even when an encoder restarts its numbering.
+4. Viewers never see a stretch of the match twice, even when an encoder restarts its numbering. That
+   goes by the stamps, so a wrong clock or a wrong file can still bring a repeat.
 5. The list keeps growing: from the other encoder at a matching boundary, or else with the card.
    Whatever the encoders do, it stands still for at most a segment, plus the patience, plus the longer
    of the two. That's three segments by default. Time for which the worker is paused isn't counted.
-6. Viewers are never sent to a file that isn't there.
-7. Every break is marked for the player, and every switch has its reason in the log.
-8. The lists keep growing, whatever happens to standard error.
-9. A list left over from more than a minute ago never opens the broadcast.
+6. Viewers are never sent to a file that isn't there, unless someone else removes it or damages the state.
+7. Every break is marked for the player, and every switch has a reason in the log. A restart with
+   another address for an encoder isn't known to be a switch.
+8. The lists keep growing, whatever happens to standard error, unless it's a terminal that stops the
+   worker for writing, as with `stty tostop`.
+9. A list left over from more than a minute ago never opens the broadcast, unless this run has seen it
+   gain a segment, however long ago, or seem to, as behind two caches.
 10. Viewers lose none of the match because the worker was paused, if its encoder lists it for long
     enough to be fetched, unless an ordered card covered it (rule 12). If the next segment has left the
-    lists, they get a card and then the oldest that hasn't.
+    lists, they get a card and then the oldest that hasn't. This is about the whole lists, since the
+    short ones may move on between two reads. After a card, a failed fetch can still cost what a pause
+    had put off, and so can waiting out a stall or a lost list.
 11. Once an order is saved, and while it stands, viewers get at most one more segment that it rules out.
 12. After an ordered card, viewers never get footage that its encoder had listed before that order was
     replaced. Nor, if footage had been shown, do they get a segment that ends within the time under
@@ -43,12 +49,14 @@ None.
   meant. Old footage that's stamped with a new time can be shown again, and so can a file that's
   overwritten while its list still gives that name the old time.
 - An encoder may seem up to 5 s ahead of this machine, and its delay hides more. A switch to one
-  whose clock is fast repeats that much of the match.
+  whose clock is fast repeats that much of the match, and so does one from an encoder whose clock is
+  slow, by any amount.
 - Only the operator ends a broadcast, since an encoder also ends its list when it's restarted.
 - A `--patience` of over a segment raises rule 5's limit, and can let players run dry. It's waited out
   even if it outlasts a short list on the other encoder, so that a stall costs a card.
 - A file with no stated length is trusted, so one that's cut off between two packets is published short.
 - An encoder is unusable if its stamps have no time zone, or its files' addresses change between reads.
+  Segments after a break are ignored until one has a stamp.
 - A broadcast starts at the newest segment, even after a pause, and on the primary unless that's down
   or well behind. A list that has already ended isn't started from. If neither encoder has anything,
   it starts with the card.
@@ -58,7 +66,8 @@ None.
 - Under `auto`, the worker stays with the encoder on air while it works, and doesn't go back to the
   primary.
 - A skip, a bad file, an overlong segment or an ended list brings a switch as soon as the other
-  encoder has the matching segment. A stall or a lost list waits until the segment is overdue.
+  encoder has the matching segment. A stall or a lost list waits until the segment is overdue. But if
+  the list that's read again after a fetch is lost, that counts as a bad file.
 - A segment is overdue when the list is a segment plus the patience behind real time. Small delays
   add up. Unless it's ordered, or a pause has cost that segment, the card goes out only then. It's
   repeated at the pace of real time.

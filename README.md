@@ -112,6 +112,41 @@ A worker that's suspended is still `running`. An encoder's line goes by its list
 ruled out, and says nothing of its files or pictures. It's `unknown` if the worker is stopped, hasn't
 heard from it yet, or has been paused for over three segments.
 
+## Known limits
+
+**Clocks and stamps**
+- A switch from an encoder whose clock is slow repeats that much of the match. A backup whose clock is
+  slow may be too far behind to take over, though `status` says "listing new footage".
+- A restart forgets which clocks were fast. So a fast encoder that has stalled can then be switched to,
+  and repeat the match. So can one that lists new footage so late that it's no longer from the future.
+- Stamps that were ahead while the worker was stopped or paused are only caught if a later entry goes
+  back over them. One stamp that's far behind costs all the entries before it in that list.
+- The encoder on air is followed even if it runs ahead of real time, which shuts out the other for as long.
+- A leftover list can open the broadcast if this run saw it grow, so restart the worker after a
+  rehearsal. Two cached copies of one can pass for growth too.
+
+**Encoders**
+- Each `EXT-X-DISCONTINUITY` needs a stamp after it, and a file's name can't have a colon.
+- A short last segment, as from an encoder that's stopped cleanly, can cost a card.
+- One failed request for a list, just after a fetch, brings a switch, and the log blames the file.
+- A file that's cut off between packets and has no stated length, or that holds the wrong footage, is
+  published for good.
+- A `--patience` that outlasts the other encoder's list makes a stall cost cards and footage.
+- A restart with other addresses can switch encoders with no mark and no line in the log.
+
+**Pauses**
+- The worker catches up at once, so viewers of live.m3u8 miss whatever doesn't fit the window.
+- After a card, one failed fetch can give up all that a pause had put off, unless it's of the oldest
+  segment in its list.
+
+**The folder and the terminal**
+- Give the broadcast a folder of its own. Files there named `news` or `switches.log` are replaced.
+- Links can't lead out of `--out` or `--cards`, so point the web server at public/ itself.
+- A published file that's later deleted or damaged stays listed, and some damage to the state isn't
+  noticed. That can change the log, or point viewers to a folder with no segments.
+- switches.log is replaced at each switch, so follow it with `tail -F`.
+- With `stty tostop`, a worker in the background is stopped at its first line. Send standard error to a file.
+
 ## Exit codes
 
 | Code | Meaning |
@@ -242,7 +277,8 @@ and needs a running worker and a disk that takes a card within 200 ms.
 - That an encoder that's in time is never left, and that one whose files can't keep up is.
 - That a pause brings no switch or card while the next segment is listed, how far behind it has put
   viewers, and that it loses no footage that could be fetched.
-- That an encoder with a slow clock comes to count as live.
+- That an encoder with a slow clock comes to count as live, that one whose clock is put right is used
+  again, and that what it stamped ahead doesn't go out.
 - The order of the lines on standard error, and the count of those that were dropped.
 - Which list's address and which card belong to each quality, and that files are fetched from the
   encoder that was chosen.
@@ -260,6 +296,8 @@ and needs a running worker and a disk that takes a card within 200 ms.
 src/main.tests runs the whole program against simulated encoders. It draws pairs that differ in
 their stamps, boundaries, segment lengths and delays, each with up to three faults, and looks at the
 lists every 20 ms. src/operator.tests also draws up to six orders, among kills, pauses and power cuts.
+src/clocks.tests draws wrong stamps and older copies of lists, src/long_pause.tests pauses that outlast
+the lists, and src/replaced_folder.tests the moment at which the folder is replaced.
 src/short_lists.tests follows a short list through up to four runs, each with its own window.
 The scripts in test/ run the built program, and slow/long_final.py publishes four hours in five
 qualities. No test uses real video or a real player.

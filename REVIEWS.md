@@ -1,5 +1,8 @@
 # Reviews
 
+Bugs 1 to 4 below have since been fixed, and so has the second review's first gap. The owner has
+accepted the rest, which README.md gives as known limits.
+
 ## 2027-01-08, of 2b9cb7b
 
 I ran the built program against stand-in encoders whose files say which moment they show. Unless it
