@@ -119,8 +119,9 @@ None.
   numbering may need a second segment. The worker remembers the last 100 entries of each list that it
   reads, and starts over at 100,000.
 - Where a list's stamps go back, every entry that runs past the start of a later one counts as not
-  listed, even if it was the later one that was wrong. A later one that's too long to go out isn't
-  trusted in this way.
+  listed. A later one that's too long to go out isn't trusted in this way. Nor are those that were
+  stamped behind, if the list's last entry isn't from the future, and with the lengths in between
+  bears out the earlier one.
 - Once an encoder's clock is put right, the segments that this run saw it list from over 5 s in the
   future count as not listed too.
 - A list's first segment counts as marked if its `EXT-X-DISCONTINUITY-SEQUENCE` isn't 0, since the

@@ -120,7 +120,7 @@ heard from it yet, or has been paused for over three segments.
 - A restart forgets which clocks were fast. So a fast encoder that has stalled can then be switched to,
   and repeat the match. So can one that lists new footage so late that it's no longer from the future.
 - Stamps that were ahead while the worker was stopped or paused are only caught if a later entry goes
-  back over them. One stamp that's far behind costs all the entries before it in that list.
+  back over them. A stamp that's far behind hides the entries before it until a right one follows.
 - The encoder on air is followed even if it runs ahead of real time, which shuts out the other for as long.
 - A leftover list can open the broadcast if this run saw it grow, so restart the worker after a
   rehearsal. Two cached copies of one can pass for growth too.

@@ -46,6 +46,17 @@ test "a stamp that was ahead doesn't keep an ordered card on air" {
   })
 }
 
+test "a stamp that was behind doesn't cost a paused worker the footage before it" {
+  with_cards(() => {
+    (Peers.primary, Peers.backup) = (misstamped(5, 6, -3_600_000), faulty([:is_down], from: 0))
+    _ = start_command(run_arguments())
+    wait(3s)
+    scenarios.main_host().pause(12s)
+    wait(18s)
+    expect slots().starts_with([-1, 0, 1, 2, 3, 4]) and not slots().has(5) and slots().has(9)
+  })
+}
+
 type Slot = Int where 0 <= it <= 6
 type Slots = Int where 1 <= it <= 12
 type Lead = Int where 6 <= it <= 30  // in seconds

@@ -76,7 +76,7 @@ fn line_up(
   now: Moment,
 ) -> Report {
   usable = listings.map(each => {
-    var segments = listing.trusted(each.segments, ladder)
+    var segments = listing.trusted(each.segments, ladder, now + clock_lead.max_lead)
     segments.retain(segment => not misstamped.has(segment))
     Listing { segments, has_ended: each.has_ended }
   })

@@ -1,7 +1,7 @@
 // Reads an encoder's HLS media playlist for one quality.
 import time
 import ./ladder { Ladder }
-import ./timeline { Stretch, tolerance }
+import ./timeline { Stretch, is_same_moment, tolerance }
 
 pub data Segment {
   number: Size,
@@ -95,14 +95,17 @@ spec fn is_in_order(earlier: Segment, later: Segment, ladder: Ladder) -> Bool {
 }
 
 // Where a list's stamps go back, the later entries are trusted, and those that run past their start
-// are left out. But one that's too long to go out mustn't hide a good one.
-pub fn trusted(segments: [Segment], ladder: Ladder) -> List<Segment> {
+// are left out. But one that's too long to go out mustn't hide a good one. Stamps after `future`
+// can't be right yet.
+pub fn trusted(segments: [Segment], ladder: Ladder, future: Moment) -> List<Segment> {
   claim result.last() == segments.last() and every segment in result { segments.has(segment) }
   claim every later in 0..result.size {
     every earlier in 0..later { is_in_order(result[earlier], result[later], ladder) }
   }
 
+  last = segments.last() else return []
   var kept = List<Segment>(), next_start: Moment? = none
+  var counted_back = last.stretch.end  // where this entry ends, going by the lengths after it
   for at, segment in reverse segments {
     invariant kept.first() == segments[at..].last() and if kept.is_empty() { next_start is none }
     invariant every later in kept {
@@ -116,7 +119,18 @@ pub fn trusted(segments: [Segment], ladder: Ladder) -> List<Segment> {
     }
 
     Stretch { start, end } = segment.stretch
-    if next_start is some(next) and end - next > tolerance { continue }
+    is_in_step = is_same_moment(end, counted_back)
+      and end - last.stretch.start <= tolerance
+      and last.stretch.end <= future
+    counted_back -= end - start
+    if next_start is some(next) and end - next > tolerance {
+      if not is_in_step { continue }
+
+      // The last entry bears this one out, so it's those in between that were stamped behind.
+      kept.retain(later => end - later.stretch.start <= tolerance)
+      next_start = end - tolerance
+    }
+
     if ladder.allows(end - start) { next_start = min(start, next_start else start) }
     kept.push(segment)
   }

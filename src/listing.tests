@@ -116,13 +116,20 @@ fn trusted_of(times: [(Int, Int)]) -> List<Size> {
     }
   })
 
-  trusted(segments, two_qualities()).map(segment => segment.number)
+  trusted(segments, two_qualities(), at(15_000)).map(segment => segment.number)
 }
 
 test "where stamps go back, the later entries are trusted, and so is what comes before them" {
   expect trusted_of([(0, 2000), (9000, 11_000), (11_000, 13_000), (6000, 8000)]) == [0, 3]
   expect trusted_of([(0, 2000), (4000, 6000), (4000, 6000)]) == [0, 2]
   expect trusted_of([(0, 2050), (2000, 4000), (9000, 11_000)]) == [0, 1, 2]
+}
+
+test "an entry that was stamped behind doesn't cost the ones before it, once the list goes on" {
+  expect trusted_of([(0, 2000), (2000, 4000), (-9000, -7000), (6000, 8000)]) == [0, 1, 3]
+
+  // These are two stamps that were ahead, and the last of them bears out nothing.
+  expect trusted_of([(20_000, 22_000), (2000, 4000), (24_000, 26_000)]) == [1, 2]
 }
 
 test "an overlong entry doesn't hide a good one, whichever comes first" {
