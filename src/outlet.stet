@@ -93,6 +93,7 @@ fn Home.open(path: Path) -> Home { Home { path, opened: io.Folder.open_to_edit(p
 
 // The same folder, for tasks that run beside the one that publishes.
 pub fn Home.reopen(self) -> Home {
+  @check()
   again = Home.open(@path)
   if not @is_at(again.opened.stat()) { fail Refusal.replaced }
   again
@@ -172,7 +173,11 @@ pub fn Outlet.open(folder: Path, ladder: Ladder, window_length: Duration) -> Out
   if state.has_ended { fail Refusal.ended }
   if state.ladder != ladder { fail Refusal.other_ladder }
   var outlet = restore(home, state, window_length, lock)
-  outlet._running = announce(outlet.home)
+  outlet._running = announce(outlet.home) catch e {
+    outlet.home.check()
+    fail e
+  }
+
   outlet
 }
 

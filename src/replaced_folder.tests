@@ -114,6 +114,21 @@ test "whenever and however its folder is replaced, a worker changes nothing ther
   })
 }
 
+test "a worker whose folder is deleted at any step of its start says so" {
+  set_time_limit(120s)
+  deleted_at = 100ms + 15ms * each(0..50)
+  with_cards(() => {
+    by_hand(() => io.make_folders("out"))
+    set_disk_fault(:slow(30ms), optional: true)
+    process = start_command(run_arguments())
+    wait(deleted_at)
+    process.signal(:stop)
+    by_hand(() => io.remove_tree("out"))
+    process.signal(:cont)
+    expect process.wait_for_exit(4s) == 1 and process.stderr().ends_with(complaint)
+  })
+}
+
 test "links that stay inside the folder are followed" {
   with_cards(() => {
     first = start_command(run_arguments())
