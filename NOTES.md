@@ -24,7 +24,7 @@ None.
     enough to be fetched, unless an ordered card covered it (rule 12). If the next segment has left the
     lists, they get a card and then the oldest that hasn't. This is about the whole lists, since the
     short ones may move on between two reads. After a card, a failed fetch can still cost what a pause
-    had put off, and so can waiting out a stall or a lost list.
+    had put off, and so can waiting out a stall, a lost list or a fetch that hangs.
 11. Once an order is saved, and while it stands, viewers get at most one more segment that it rules out.
 12. After an ordered card, viewers never get footage that its encoder had listed before that order was
     replaced. Nor, if footage had been shown, do they get a segment that ends within the time under
@@ -87,7 +87,8 @@ None.
   list would move past the segment meanwhile.
 - After that card, footage comes back with the oldest in either list, unless the cards have run for
   longer than the pause. If that can't be fetched, the next is tried, and from the fifth failure on
-  ever more are passed over. If its fetch runs out of time, footage comes back with the newest.
+  ever more are passed over. One that has left its list is passed over in the other encoder's too. If
+  a fetch runs out of time, that encoder comes back with its newest.
 - While the other encoder lacks the segment, a failed fetch is tried again after each poll, so one
   that hangs can put off the switch by one more fetch.
 - If the other encoder has no matching boundary, a card goes between the two.

@@ -95,6 +95,27 @@ test "no card goes out after a pause while a slower backup still lists the next 
   })
 }
 
+test "a backup that's down or hangs doesn't hold up the card until more has left the list" {
+  incident = Incident { fault: each(Fault.is_down, Fault.lists_hang), from: each(0, 9) }
+  rig = answering_in(20, purges: false)
+  with_cards(() => {
+    (Peers.primary, Peers.backup) = (rig, Rig { ..rig, incidents: [incident] })
+    run_with_pause(7s, 38_300ms)
+    wait(4s)
+    expect story().contains("1 2 | card | primary 4 5 6 ")
+  })
+}
+
+test "lists of different lengths aren't chased by turns" {
+  rig = answering_in(400, purges: false)
+  with_cards(() => {
+    (Peers.primary, Peers.backup) = (Rig { ..rig, window: 10 }, Rig { ..rig, window: 11 })
+    run_with_pause(6s, 28s)
+    wait(8s)
+    expect slots_after_card()[0] <= 4 and has_no_hole(slots_after_card())
+  })
+}
+
 test "a backup that has moved on doesn't bring a card while the primary has what was missed" {
   (fault, clock_error) =
     (each(Fault.healthy, Fault.is_down, Fault.low_files_missing), each(0, -60_000))
@@ -179,11 +200,15 @@ test "after any pause, viewers get all that stays listed for long enough to be f
     }
 
     run_with_pause(paused_at, resumed_at, options)
-    wait(20s)
+    wait(40s)
 
-    // It takes a poll, a card and a fetch, and one fetch from each encoder may be in vain. A list
-    // that isn't known to be lost is given half a segment.
-    in_time = resumed_at + 300ms + 100ms * speed * 8 + if other is :lists_hang { 1s } else { 0s }
+    // It takes a poll, a card and a fetch, and one fetch from each encoder may be in vain. Slow
+    // ones gain on a moving list by only what's left of a segment each time.
+    fetching = 100ms * max(8 * speed, 60 * speed / (10 - speed))
+
+    // A list that hangs is given half a segment, and if it does come, a fetch may hang too.
+    hanging = if other is not :lists_hang { 0s } else if is_patient { 11s } else { 3s }
+    in_time = resumed_at + 300ms + fetching + hanging
     first = (in_time - 100ms).ms() / 2000 - longest
     slots = watch().filter_map(segment => segment.slot).filter(slot => slot >= first)
     expect slots.first() == first and slots.size >= 8 and has_no_hole(slots)

@@ -25,6 +25,10 @@ pub fn Report.newest(self) -> Offer? {
   if self is :listed(offered, _, _) { offered.last() } else { none }
 }
 
+pub fn Report.oldest(self) -> Offer? {
+  if self is :listed(offered, _, _) { offered.first() } else { none }
+}
+
 // From the start of the oldest footage to the end of the newest.
 pub fn Report.span(self) -> Stretch? {
   :listed(offered, _, _) = self else return none

@@ -304,12 +304,7 @@ fn keep_publishing(policy: Policy, sources: Sources, edit outlet: Outlet) {
             failed_fetches.clear()
           }
           :problem(problem) => {
-            if outlet.published.on_air() is none {
-              note_failure_on_card(policy, pace, offer, problem, edit failed_fetches)
-            } else {
-              failed_fetches[offer.encoder] = :no_file(problem.text)
-            }
-
+            note_failure(policy, outlet.published, pace, offer, problem, edit failed_fetches)
             spare = other
           }
         }
@@ -368,8 +363,9 @@ type Setback =
   | no_file(Text)
   | left_list(until: Moment, stride: Duration)  // After a pause, the one after it is tried.
 
-fn note_failure_on_card(
+fn note_failure(
   policy: Policy,
+  published: Timeline,
   pace: Pace,
   offer: Offer,
   problem: Problem,
@@ -377,14 +373,20 @@ fn note_failure_on_card(
 ) {
   (latest, stretch) = (Board.latest(offer.encoder), offer.stretch())
   may_have_left = policy.is_long(pace.behind(uptime.paused())) and problem.cause is not :too_slow
-  was_oldest = problem.cause is :unlisted
+  has_left = may_have_left and problem.cause is :unlisted
+  was_oldest = has_left
     or is_stale(policy, offer.encoder)
-    or (latest.span() is some(listed) and listed.start >= stretch.start)
+    or (latest.oldest() is some(first) and first.stretch().start >= stretch.start)
 
   // A list that moves on faster than its oldest files can be tried would be chased for ever, so
   // more is passed over each time. That comes to a whole segment at the fifth failure.
   setback: Setback = match failed_fetches.get(offer.encoder) {
     _ if latest.newest() == offer => :no_file(problem.text)
+    _ if published.on_air() is not none => if has_left {
+      :left_list(stretch.end, 0s)
+    } else {
+      :no_file(problem.text)
+    }
     none if may_have_left and was_oldest => :left_list(stretch.end, 0s)
     some(:left_list(until, stride)) if may_have_left and until < stretch.end =>
       :left_list(stretch.end + stride, stride * 2 + stretch.length() / 4)
@@ -392,15 +394,18 @@ fn note_failure_on_card(
     some(:old_file | :no_file(_)) => :no_file(problem.text)
   }
 
-  // The other encoder had nothing older, so it's about to drop that segment too.
-  other = offer.encoder.other()
-  if problem.cause is :unlisted
-      and setback is :left_list(_, _)
-      and failed_fetches.get(other) is none | some(:left_list(_, _)) {
-    failed_fetches[other] = setback
-  }
-
   failed_fetches[offer.encoder] = setback
+
+  // The other list has most likely moved on too, and another fetch in vain would cost a segment.
+  other = offer.encoder.other()
+  if has_left and published.on_air() is none and Board.latest(other).oldest() is some(oldest) {
+    gone = max(stretch.end, oldest.stretch().end)
+    failed_fetches[other] = match failed_fetches.get(other) {
+      none => :left_list(gone, 0s)
+      some(:left_list(until, stride)) => :left_list(max(until, gone), stride)
+      some(earlier) => earlier
+    }
+  }
 }
 
 fn usable_report(encoder: Encoder, failed_fetches: Map<Encoder, Setback>) -> Report {
