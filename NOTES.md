@@ -1,7 +1,9 @@
 # Notes
 
 ## Open questions
-None.
+- The owner wants a fast encoder used again "once it lists new footage that's stamped right", and also
+  once it lists a new segment "that isn't from the future". One that's still fast, but lists a segment
+  late enough, meets only the second, and its stamps can't show that. Rule 18 takes the second.
 
 ## Rules that must always hold
 1. The program never changes or removes a segment that viewers have been given, even after a crash.
@@ -104,7 +106,7 @@ None.
   Files have to be on their list's host, and redirects aren't followed.
 - A list of over 32 MiB is lost, and a file of over 256 MiB can't be fetched. The reason is "it's too
   large", and the rest isn't read. Lists within the limit still cost memory: two ordinary ones of
-  32 MiB take 600 MB, and two hostile ones 1.9 GB. Each further quality adds to that.
+  32 MiB take about 700 MB, and two hostile ones over 2 GB. Each further quality adds to that.
 - A request that runs out of time, at any stage, is logged as "it took too long".
 - If a fetch is still running when its segment is overdue, the other encoder's is started beside it.
   That's used if the first fails, or takes longer than its segment plays, less 200 ms to write it.

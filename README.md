@@ -154,7 +154,7 @@ heard from it yet, or has been paused for over three segments.
 | 1 | The folder can't be used or written: it's missing or was replaced, its state is damaged or gone, another worker has it, or its broadcast has ended. `run` and `status` also refuse a damaged order until you give a new one. A worker that's already running keeps its last. |
 | 2 | A setting or a source is wrong. |
 | 101 | The program panicked, which is a bug, or `order` or `status` couldn't write its output. |
-| 102 | Memory ran out. Long lists take a lot: two of 32 MiB need 600 MB, and hostile ones up to 1.9 GB. |
+| 102 | Memory ran out. Long lists take a lot: two of 32 MiB need about 700 MB, and hostile ones over 2 GB. |
 
 If an encoder uses https, the worker prints nothing for 101 or 102, and the code is all that you get.
 After either, start it again, and it carries on.
@@ -209,8 +209,8 @@ What's never chosen:
 - Footage from an encoder that the order rules out, or that's recorded as covered by an ordered card,
   whether by its lists or by time.
 - A switch to an encoder whose clock is recorded as over 5 s fast. A lost or unchanged list doesn't
-  clear that record, nor does one that ends with a segment that's remembered. Remembering them is only
-  tested, and a restart clears the record.
+  clear that record, nor does one that ends with a segment that's remembered. That's proved of each
+  quality's list. Passing the lists on and remembering them are only tested, and a restart clears it.
 - To open the broadcast, footage that ended over a minute ago, unless this run has seen its encoder
   list something later, which wasn't in the first list that it found.
 - A card that cuts into the match before the next segment is overdue, unless it's ordered, or viewers

@@ -30,9 +30,17 @@ pub data Pauses { before: Duration, after: Duration }
 
 pub fn Gauge.new() -> Gauge { Gauge {} }
 
-pub fn Gauge.lead(self) -> Duration { @qualities.map(history => history.lead).max() else 0s }
+pub fn Gauge.lead(self) -> Duration {
+  claim every history in @qualities { result >= history.lead }
 
-pub fn Gauge.note_lost_list(edit self) { @paused = none }
+  @qualities.map(history => history.lead).max() else 0s
+}
+
+pub fn Gauge.note_lost_list(edit self) {
+  claim identical(@qualities, old @qualities) and @paused is none
+
+  @paused = none
+}
 
 // Notes a poll's lists, and returns their segments that were stamped by a clock that has since been
 // put right. Those mustn't go out when their time comes.

@@ -70,7 +70,7 @@ pub data Situation {
   backup_lead: Duration = 0s,
   live: List<Encoder> = [],       // those that this run has seen list a later segment
   paused: Duration = 0s,          // how long this run has spent paused
-  behind: Duration = 0s,          // the part of that since viewers last had an encoder's newest
+  behind: Duration = 0s,          // the part of that which viewers have yet to catch up on
   stale: List<Encoder> = [],      // those whose lists were asked for before a long pause
   spent_on_cards: Duration = 0s,  // in writing them, since the last wait or fetch
   control: Control = Control {},
