@@ -1,10 +1,5 @@
 # Notes
 
-## Open questions
-- The owner wants a fast encoder used again "once it lists new footage that's stamped right", and also
-  once it lists a new segment "that isn't from the future". One that's still fast, but lists a segment
-  late enough, meets only the second, and its stamps can't show that. Rule 18 takes the second.
-
 ## Rules that must always hold
 1. The program never changes or removes a segment that viewers have been given, even after a crash.
    It leaves the short lists in time, but stays in the folder and the whole lists.
@@ -42,7 +37,8 @@
 17. A worker never changes a broadcast other than its own, which is the one in the folder that it
     opened. README.md gives the two limits.
 18. Within a run, an encoder that stamped ahead can be switched to once it's seen to list a new segment
-    that isn't from the future, and not before. Footage that it was seen to list before isn't new.
+    that isn't from the future, however late that's listed, and not before. Footage that it was seen to
+    list before isn't new.
 
 ## Other rules
 - Two stamps within 50 ms are the same moment, so neighboring segments can overlap, or leave out, up
