@@ -178,7 +178,7 @@ fn refuse(exit_code: u8, reason: LogLine) -> u8 {
   exit_code
 }
 
-fn main() -> u8 {
+pub fn main() -> u8 {
   Failover { command } = cli.read<Failover>("failover") catch e { return cli.report(e) }
   with Messages = Backlog.new() { messages.write_during(() => carry_out(command)) }
 }

@@ -1,24 +1,12 @@
-// These tests run the real main against the fake encoders in studio.tests.
+// These tests run the real main against the fake encoders in scenes/studio.tests.
 import unix
 import server/scenarios {
   CommandResult, Peers, read_file, run_command, set_disk_fault, start_command, wait, write_file,
 }
-import ./studio { Fault, Incident, Rig, Seen, Studio, follow, picture, run_arguments, story, watch }
-
-pub fn with_cards(scene: fn()) {
-  (high, low) = (picture("card", "high"), picture("card", "low"))
-  scenarios.run(
-    main,
-    autostart: false,
-    files: [("cards/high.ts", high), ("cards/low.ts", low)],
-    scene,
-  )
-}
-
-// The log without its times.
-pub fn switches(folder: Str = "out") -> List<Text> {
-  (read_file("{folder}/switches.log") else "").lines().map(line => copy (line.cut(' ').1 else ""))
-}
+import ./scenes/commands { run_arguments, with_cards }
+import ./scenes/draws { Delay, Setup, Slot, Trouble, Troubles }
+import ./scenes/studio { Fault, Incident, Rig, Studio, left_over }
+import ./scenes/viewer { Seen, check_log, follow, player_buffer, slots, story, switches, watch }
 
 with scenarios, Peers = Studio {}
 
@@ -141,9 +129,6 @@ fn in_slot_3(faults: [Fault]) -> Rig {
   Rig { incidents: faults.map(fault => Incident { fault, from: 3, until: 4 }) }
 }
 
-// A player holds three segments, so it mustn't wait longer than that for the next.
-pub const player_buffer = 6s
-
 test "a segment that's listed just before it's overdue can't hold up the list" {
   (primary, backup, expected) = each(
     (Fault.files_hang, Fault.files_hang, "| card | primary 4 5 6"),
@@ -197,14 +182,6 @@ test "an encoder that sends each file more slowly than it plays is left for the 
   })
 }
 
-type Slot = Int where 0 <= it <= 6
-
-data Trouble { fault: Fault, from: Slot, slots: Slot }
-
-fn Trouble.incident(self) -> Incident {
-  Incident { fault: @fault, from: @from, until: @from + @slots }
-}
-
 test "whatever the encoders do, the list keeps growing and gets back to the match" (
   primary: Trouble,
   backup: Trouble,
@@ -224,55 +201,6 @@ test "whatever the encoders do, the list keeps growing and gets back to the matc
     expect 16 <= seen.size <= 20
     check_log(seen)
   })
-}
-
-// The log has a line for the start and for each break that isn't between cards, and no other.
-pub fn check_log(seen: [Seen]) {
-  var expected: List<Text> = ["segment 0: start -> {seen[0].source}: "]
-  for i in 1..seen.size {
-    (from, to) = (seen[i - 1].source, seen[i].source)
-    if seen[i].follows_break and not (from == "card" and to == "card") {
-      expected.push("segment {i}: {from} -> {to}: ")
-    }
-  }
-
-  lines = switches()
-  expect lines.size == expected.size
-  for i, line in lines {
-    expect line.starts_with(expected[i]) and line.size > expected[i].size
-  }
-}
-
-type Troubles = List<Trouble> where it.size <= 3
-
-table Cut | length: Int | offset: Int {
-  even    | 2000        | 0
-  odd     | 2000        | 1000
-  short   | 1000        | 0
-  shifted | 2000        | 700
-}
-
-// The clocks differ by less than the cuts do. Otherwise one could hide the other, and the stamps
-// would call old footage new, which the worker can't see (NOTES.md).
-table Stamps | error: Int {
-  exact      | 0
-  fast       | 30
-  slow       | -20
-  wrong      | 200
-}
-
-type Delay = Int where 0 <= it <= 60  // in tenths of a second
-
-pub data Setup { cut: Cut, stamps: Stamps, delay: Delay, troubles: Troubles }
-
-pub fn Setup.rig(self) -> Rig {
-  Rig {
-    incidents: @troubles.map(trouble => trouble.incident()),
-    length: @cut.length,
-    offset: @cut.offset,
-    clock_error: @stamps.error,
-    delay: 100 * @delay,
-  }
 }
 
 test "encoders that differ in every way, each with several faults, keep the list growing" (
@@ -423,7 +351,7 @@ test "a pause during an outage loses none of the footage that follows it" (pause
     wait(7s)
     _ = pause(pauses)
     wait(10s)
-    expect watch().filter_map(segment => segment.slot).starts_with([-1, 0, 4, 5, 6])
+    expect slots().starts_with([-1, 0, 4, 5, 6])
   })
 }
 
@@ -438,7 +366,7 @@ test "a pause while a card is being written loses no footage either" {
     wait(3s + 60ms * each(0..5))
     scenarios.main_host().pause(each(1900ms, 8s))
     wait(12s)
-    expect watch().filter_map(segment => segment.slot).starts_with([-1, 0, 4, 5, 6])
+    expect slots().starts_with([-1, 0, 4, 5, 6])
   })
 }
 
@@ -552,12 +480,6 @@ test "an encoder is joined once its clock has been put right" {
     wait(4s)
     expect story() == "card | primary 1 2 3"
   })
-}
-
-// An encoder whose list was never ended. Its newest segment, slot -1, ended this long before the
-// scene starts.
-pub fn left_over(age: Duration) -> Rig {
-  Rig { incidents: [Incident { fault: :stalls }], clock_error: -age.ms() }
 }
 
 test "lists that are left over from a rehearsal don't open the broadcast" {

@@ -4,8 +4,9 @@ import io
 import server/scenarios {
   CommandResult, Peers, main_host, run_command, set_disk_fault, start_command, wait,
 }
-import ./main { with_cards }
-import ./studio { Studio, run_arguments, story, wait_until }
+import ./commands { run_arguments, wait_until, with_cards }
+import ./studio { Studio }
+import ./viewer { story }
 
 with scenarios, Peers = Studio {}
 

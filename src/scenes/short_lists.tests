@@ -2,8 +2,10 @@
 import server/scenarios {
   CommandResult, Peers, read_file, run_command, start_command, wait, write_file,
 }
-import ./main { Setup, switches, with_cards }
-import ./studio { Incident, Studio, run_arguments, short_text, watch }
+import ./commands { run_arguments, with_cards }
+import ./draws { Setup }
+import ./studio { Incident, Studio }
+import ./viewer { number_in, short_text, switches, watch }
 
 with scenarios, Peers = Studio {}
 
@@ -107,8 +109,6 @@ test "end takes no window" {
 
 // A segment as a player knows it. `breaks` is its discontinuity sequence number.
 data Known { number: Int, breaks: Int, stamp: Text, micros: Int }
-
-fn number_in(word: Str) -> Int { word.to_int() else panic("{word} isn't a number") }
 
 fn read_as_player(quality: Str, name: Str) -> List<Known> {
   var known = List<Known>(), next = Known { number: 0, breaks: 0, stamp: "", micros: 0 }

@@ -3,39 +3,19 @@ import tasks
 import server/scenarios {
   CommandResult, Peers, read_file, remove_file, run_command, start_command, wait, write_file,
 }
-import ./main { Setup, check_log, left_over, player_buffer, switches, with_cards }
-import ./orders { Choice }
-import ./studio {
-  Fault, Holdup, Incident, Rig, Seen, Studio, follow, run_arguments, story, wait_until, watch,
+import /src/orders { Choice }
+import ./commands { encoders, is_refused, order, run_arguments, status, wait_until, with_cards }
+import ./draws { Setup }
+import ./studio { Holdup, Incident, Rig, Studio, faulty, left_over }
+import ./viewer {
+  Seen, cards, check_log, follow, from_first_card, player_buffer, slots_after_card, story, switches,
+  watch,
 }
 
 with scenarios, Peers = Studio {}
 
-fn status() -> List<Text> {
-  result = run_command("status --out out")
-  expect result.exit_code == 0 and result.stderr == ""
-  result.stdout.lines().map(line => copy line)
-}
-
-// Gives an order, and returns the line about the worker.
-pub fn order(source: Str) -> Text {
-  result = run_command("order --out out {source}")
-  expect result.exit_code == 0 and result.stderr == ""
-  [first, second] = result.stdout.lines() else panic("an order prints two lines")
-  expect first == "order: {source}"
-  second
-}
-
-// The last two lines of the status.
-pub fn encoders() -> List<Text> { copy status().last_items(2) }
-
 const unknown: List<Text> = ["primary: unknown", "backup: unknown"]
 const healthy: List<Text> = ["primary: listing new footage", "backup: listing new footage"]
-
-fn is_refused(command: Str, exit_code: Int, words: Str) -> Bool {
-  result = run_command(command)
-  result.exit_code == exit_code and result.stdout == "" and result.stderr.contains(words)
-}
 
 test "the status of a folder with no broadcast" {
   with_cards(() => {
@@ -94,10 +74,6 @@ test "wherever a worker's start falls in a command, neither is refused" {
       expect asking.wait_for_exit(1m) == 0 and worker.exit_code() is none
     })
   })
-}
-
-pub fn faulty(faults: [Fault], from: Int = 1) -> Rig {
-  Rig { incidents: faults.map(fault => Incident { fault, from }) }
 }
 
 test "an encoder's line is the first of its lists' troubles that applies" {
@@ -367,8 +343,6 @@ test "a running worker keeps its last order if that's damaged, and says so once"
   })
 }
 
-fn cards() -> Int { watch().count(segment => segment.source == "card") }
-
 test "the ordered card goes out at once, and the rest keep real time" {
   // The last footage went out at about 8 s, so two of the short cards are due at once.
   (option, length, at_once) =
@@ -466,10 +440,6 @@ fn listing_times_of(seen: [Seen]) -> List<Duration> {
     rig = if segment.source == "primary" { Peers.primary } else { Peers.backup }
     rig.listed_at(try segment.slot)
   })
-}
-
-fn from_first_card(seen: [Seen]) -> [Seen] {
-  seen[seen.find_where(segment => segment.source == "card") else panic("there's no card")..]
 }
 
 fn listing_times() -> List<Duration> { listing_times_of(from_first_card(watch())) }
@@ -621,9 +591,6 @@ test "a leftover list doesn't cover an encoder that then goes live with a slow c
     expect listing_times() == [6s, 8s]
   })
 }
-
-// The slots that viewers got after the first card.
-fn slots_after_card() -> List<Int> { from_first_card(watch()).filter_map(segment => segment.slot) }
 
 const held_up = Rig { window: 30, holdup: Holdup { from: 9000, until: 39_200 } }
 

@@ -1,16 +1,15 @@
 // The real worker, with fake encoders whose stamps are wrong for a while.
 import server/scenarios { Peers, start_command, wait }
-import ./main { with_cards }
-import ./operator { encoders, faulty, order }
-import ./studio { Incident, Misstamp, Rig, Studio, run_arguments, story, wait_until, watch }
+import ./commands { encoders, order, run_arguments, wait_until, with_cards }
+import ./draws { Slot }
+import ./studio { Incident, Misstamp, Rig, Studio, faulty }
+import ./viewer { slots, story, watch }
 
 with scenarios, Peers = Studio {}
 
 fn misstamped(from: Int, until: Int, error: Int) -> Rig {
   Rig { keeps_all: true, misstamps: [Misstamp { from, until, error }] }
 }
-
-fn slots() -> List<Int> { watch().filter_map(segment => segment.slot) }
 
 test "a backup whose first stamp was an hour ahead takes over with no card" {
   with_cards(() => {
@@ -57,7 +56,6 @@ test "a stamp that was behind doesn't cost a paused worker the footage before it
   })
 }
 
-type Slot = Int where 0 <= it <= 6
 type Slots = Int where 1 <= it <= 12
 type Lead = Int where 6 <= it <= 30  // in seconds
 

@@ -1,7 +1,8 @@
 // The real worker, paused for longer than the fake encoders' lists last.
 import server/scenarios { Peers, start_command, wait }
-import ./main { player_buffer, switches, with_cards }
-import ./studio { Fault, Incident, Rig, Studio, follow, run_arguments, story, wait_until, watch }
+import ./commands { run_arguments, wait_until, with_cards }
+import ./studio { Fault, Incident, Rig, Studio }
+import ./viewer { follow, player_buffer, slots, slots_after_card, story, switches, watch }
 
 with scenarios, Peers = Studio {}
 
@@ -27,14 +28,7 @@ fn run_with_pause(paused_at: Duration, resumed_at: Duration, options: Str = "") 
   process.signal(:cont)
 }
 
-fn slots_after_card() -> List<Int> {
-  seen = watch()
-  seen[seen.find_where(each => each.source == "card") else seen.size..].filter_map(
-    each => each.slot
-  )
-}
-
-fn has_no_hole(slots: [Int]) -> Bool { slots == List.filled_by(slots.size, i => slots[0] + i) }
+fn has_no_hole(shown: [Int]) -> Bool { shown == List.filled_by(shown.size, i => shown[0] + i) }
 
 test "a pause that costs one segment brings one card, and then all the rest" {
   rig = answering_in(20, purges: each(false, true))
@@ -54,8 +48,8 @@ test "a segment that leaves the list while it's fetched gives way to the next" {
     (Peers.primary, Peers.backup) = (rig, rig)
     run_with_pause(7500ms, resumed_at)
     wait_until(61s)
-    slots = slots_after_card()
-    expect slots[0] <= 6 and has_no_hole(slots) and slots.has(28)
+    shown = slots_after_card()
+    expect shown[0] <= 6 and has_no_hole(shown) and shown.has(28)
   })
 }
 
@@ -210,7 +204,7 @@ test "after any pause, viewers get all that stays listed for long enough to be f
     hanging = if other is not :lists_hang { 0s } else if is_patient { 11s } else { 3s }
     in_time = resumed_at + 300ms + fetching + hanging
     first = (in_time - 100ms).ms() / 2000 - longest
-    slots = watch().filter_map(segment => segment.slot).filter(slot => slot >= first)
-    expect slots.first() == first and slots.size >= 8 and has_no_hole(slots)
+    shown = slots().filter(slot => slot >= first)
+    expect shown.first() == first and shown.size >= 8 and has_no_hole(shown)
   })
 }

@@ -1,11 +1,8 @@
-// Two fake encoders, and a viewer who checks what's published. Each encoder cuts the match into
-// slots, by default of 2 s with slot 0 at kick-off, which is when a scene starts. Each file says
-// what it's a picture of, so the viewer needn't trust the stamps. Times are in milliseconds.
-import time
-import server/scenarios { FakeResponse, PeerRequest, Peers, peer_address, read_file, wait }
-import ./samples { at, kick_off }
-
-const qualities: List<Text> = ["high", "low"]
+// Two fake encoders. Each cuts the match into slots, by default of 2 s with slot 0 at kick-off,
+// which is when a scene starts. Each file says what it's a picture of, so a viewer needn't trust
+// the stamps. Times are in milliseconds.
+import server/scenarios { FakeResponse, PeerRequest, Peers }
+import /src/samples { at, kick_off }
 
 pub type Fault =
   | healthy
@@ -48,6 +45,16 @@ pub data Rig {
   // how many of the newest segments each quality's list lacks, as in a cache
   lost: (Int, Int) = (0, 0),
   first_number: Int = 0,
+}
+
+pub fn faulty(faults: [Fault], from: Int = 1) -> Rig {
+  Rig { incidents: faults.map(fault => Incident { fault, from }) }
+}
+
+// An encoder whose list was never ended. Its newest segment, slot -1, ended this long before the
+// scene starts.
+pub fn left_over(age: Duration) -> Rig {
+  Rig { incidents: [Incident { fault: :stalls }], clock_error: -age.ms() }
 }
 
 pub fn Rig.start(self, slot: Int) -> Int { @offset + slot * @length }
@@ -138,106 +145,3 @@ fn Rig.list_of(self, slots: [Int]) -> Text {
 }
 
 pub fn picture(subject: Str, quality: Str) -> Text { "G{quality} {subject}".pad_end(188) }
-
-pub fn run_arguments() -> Text {
-  "run --out out --cards cards --quality high:3000000:1280x720 --quality low:800000"
-    + " --primary {peer_address("primary")}/QUALITY/list.m3u8"
-    + " --backup {peer_address("backup")}/QUALITY/list.m3u8"
-}
-
-// Waits until this long after the scene's start.
-pub fn wait_until(time: Duration) { wait(time - 1ms * scenarios.now()) }
-
-// One segment as a viewer gets it. `source` is an encoder's name or "card".
-pub data Seen { source: Text, slot: Int?, length: Int, follows_break: Bool }
-
-fn list_text(quality: Str) -> Text { read_file("out/public/{quality}/index.m3u8") else "" }
-
-fn number_in(word: Str) -> Int { word.to_int() else panic("{word} isn't a number") }
-
-// Plays one quality's list, and checks the rules that concern it.
-fn play(quality: Str) -> List<Seen> {
-  var seen = List<Seen>(), shown_until: Int? = none
-  var follows_break = false, stamp: Moment? = none, length = 0
-  for line in list_text(quality).lines() {
-    if line == "#EXT-X-DISCONTINUITY" { follows_break = true }
-    if line.strip_prefix("#EXT-X-PROGRAM-DATE-TIME:") is some(text) { stamp = time.parse(text) }
-    if line.strip_prefix("#EXTINF:") is some(text) {
-      length = number_in(text.trim_suffix("000,").replace(".", ""))
-    }
-
-    if line.starts_with("#") { continue }
-
-    expect line == "{seen.size}.ts"
-    words =
-      (read_file("out/public/{quality}/{line}") else panic("{line} is missing")).words().list()
-    expect words[0] == "G{quality}"
-
-    segment = Seen { source: words[1], slot: words.get(2)?.to_int(), length, follows_break }
-    if segment.slot is not none {
-      start = number_in(words[3])
-      expect length == number_in(words[4]) and stamp == at(start + number_in(words[5]))
-      if shown_until is some(edge) { expect start >= edge }
-      if seen.last()?.slot is not none { expect start == shown_until }
-      shown_until = start + length
-    } else {
-      expect stamp is none
-    }
-
-    if seen.last() is some(previous)
-        and (previous.source != segment.source or segment.slot is none) {
-      expect follows_break
-    }
-
-    seen.push(segment)
-    (follows_break, stamp, length) = (false, none, 0)
-  }
-
-  seen
-}
-
-pub fn short_text(quality: Str) -> Text { read_file("out/public/{quality}/live.m3u8") else "" }
-
-// Plays every quality. Their lists are replaced one by one, so one may be a segment ahead.
-pub fn watch() -> List<Seen> {
-  (high, low) = (play(qualities[0]), play(qualities[1]))
-  expect high.starts_with(low) or low.starts_with(high)
-  expect (high.size - low.size).abs() <= 1
-  if high.size > low.size { high } else { low }
-}
-
-// Follows the broadcast for a while, and returns the longest time for which any quality's list
-// stood still, to within 20 ms. What a viewer has been given mustn't change meanwhile.
-pub fn follow(duration: Duration) -> Duration {
-  started = scenarios.now()
-  var seen = watch(), longest = 0
-  var lists = qualities.map(quality => (list_text(quality), started))
-  while scenarios.now() - started < duration.ms() {
-    wait(20ms)
-    for index, quality in qualities {
-      (earlier, grew_at) = lists[index]
-      longest = max(longest, scenarios.now() - grew_at)
-      text = list_text(quality)
-      if text == earlier { continue }
-
-      later = watch()
-      expect text.starts_with(earlier) and later.starts_with(seen)
-      seen = later
-      lists[index] = (text, scenarios.now())
-    }
-  }
-
-  1ms * longest
-}
-
-// Sums up a broadcast as in "primary 0 1 | backup 2 | card", with a bar at each break.
-pub fn story() -> Text {
-  var text = ""
-  for index, segment in watch() {
-    if segment.follows_break { text.add(" | ") }
-    if segment.follows_break or index == 0 { text.add(segment.source) }
-    if segment.slot is some(slot) { text.add(" {slot}") }
-  }
-
-  text
-}
