@@ -4,8 +4,8 @@ import server/scenarios {
   CommandResult, Peers, read_file, run_command, set_disk_fault, start_command, wait, write_file,
 }
 import ./scenes/commands { run_arguments, with_cards }
-import ./scenes/draws { Delay, Setup, Slot, Trouble, Troubles }
-import ./scenes/studio { Fault, Incident, Rig, Studio, left_over }
+import ./scenes/draws { Few, Patience, Setup, ShortDelay, Slot, Slowness, Trouble, Troubles }
+import ./scenes/studio { Fault, Incident, Rig, Studio, down, faulty, left_over, stalling }
 import ./scenes/viewer { Seen, check_log, follow, player_buffer, slots, story, switches, watch }
 
 with scenarios, Peers = Studio {}
@@ -117,17 +117,14 @@ test "a primary that never recovers doesn't keep an unlike backup off the air" {
   fault = each(Fault.is_down, Fault.ends, Fault.low_files_missing, Fault.files_hang)
   backup = each(Rig { offset: 700 }, Rig { delay: 5000 }, Rig { offset: 700, delay: 9000 })
   with_cards(() => {
-    (Peers.primary, Peers.backup) = (Rig { incidents: [Incident { fault, from: 3 }] }, backup)
+    (Peers.primary, Peers.backup) = (faulty([fault], from: 3), backup)
     _ = start_command("{run_arguments()} --card-length {each("2s", "500ms")}")
     expect follow(30s) <= player_buffer
     expect watch().last_items(4).all(segment => segment.source == "backup")
   })
 }
 
-// An encoder that has these faults in slot 3 alone.
-fn in_slot_3(faults: [Fault]) -> Rig {
-  Rig { incidents: faults.map(fault => Incident { fault, from: 3, until: 4 }) }
-}
+fn in_slot_3(faults: [Fault]) -> Rig { faulty(faults, from: 3, until: 4) }
 
 test "a segment that's listed just before it's overdue can't hold up the list" {
   (primary, backup, expected) = each(
@@ -174,7 +171,7 @@ test "a segment goes out as soon as it's known which encoder's files to use" {
 
 test "an encoder that sends each file more slowly than it plays is left for the other" {
   with_cards(() => {
-    Peers.primary = Rig { incidents: [Incident { fault: :files_slow }], length: 1000 }
+    Peers.primary = Rig { ..faulty([:files_slow]), length: 1000 }
     Peers.backup = Rig { length: 1000 }
     _ = start_command(run_arguments())
     wait(15_800ms)
@@ -224,8 +221,7 @@ test "encoders that differ in every way, each with several faults, keep the list
   })
 }
 
-type ShortDelay = Int where 0 <= it <= 13  // with a poll, this is still within the patience
-type SmallError = Int where -50 <= it <= 50
+type SmallError = Int where -50 <= it <= 50  // in milliseconds
 
 test "the card is never shown while the backup has each matching segment in time" (
   troubles: Troubles,
@@ -233,10 +229,10 @@ test "the card is never shown while the backup has each matching segment in time
   clock_error: SmallError,
 ) {
   set_time_limit(120s)
-  faulty = Setup { cut: :even, stamps: :exact, delay: delays.0, troubles }.rig()
+  troubled = Setup { cut: :even, stamps: :exact, delay: delays.0, troubles }.rig()
   healthy = Rig { clock_error, delay: 100 * delays.1 }
   with_cards(() => {
-    (Peers.primary, Peers.backup) = (faulty, healthy)
+    (Peers.primary, Peers.backup) = (troubled, healthy)
     _ = start_command(run_arguments())
     expect follow(30s) <= player_buffer
 
@@ -246,11 +242,11 @@ test "the card is never shown while the backup has each matching segment in time
   })
 }
 
-type Patience = Int where 1 <= it <= 4  // in seconds
+type FileTime = Int where 0 <= it <= 60  // in steps of 70 ms
 
 test "however slowly the primary answers, a healthy backup keeps viewers close to live" (
-  list_time: ShortDelay,
-  file_time: Delay,
+  list_time: Slowness,
+  file_time: FileTime,
   patience: Patience,
   is_short: Bool,
 ) {
@@ -303,7 +299,10 @@ test "a pause in the middle of a fetch doesn't blame the encoders" {
   })
 }
 
-data Pause { after: Delay, length: Delay }
+type RunningTime = Int where 0 <= it <= 60  // in steps of 50 ms
+type PauseLength = Int where 0 <= it <= 60  // in steps of 200 ms
+
+data Pause { after: RunningTime, length: PauseLength }
 
 type Pauses = List<Pause> where 1 <= it.size <= 3
 
@@ -323,14 +322,14 @@ fn pause(pauses: [Pause]) -> Duration {
 
 test "no pause counts against a healthy encoder, wherever it falls" (
   pauses: Pauses,
-  list_time: ShortDelay,
-  file_time: ShortDelay,
+  list_time: Slowness,
+  file_time: Slowness,
   backup: Setup,
 ) {
   set_time_limit(120s)
   with_cards(() => {
     Peers.primary = Rig { window: 30, list_time: 30 * list_time, file_time: 50 * file_time }
-    Peers.backup.incidents = [Incident { fault: :is_down }]
+    Peers.backup = down()
     process = start_command(run_arguments())
     wait(500ms)
     Peers.backup = backup.rig()
@@ -345,8 +344,8 @@ test "no pause counts against a healthy encoder, wherever it falls" (
 test "a pause during an outage loses none of the footage that follows it" (pauses: Pauses) {
   set_time_limit(120s)
   with_cards(() => {
-    Peers.primary = Rig { window: 30, incidents: [Incident { fault: :stalls, from: 1, until: 4 }] }
-    Peers.backup.incidents = [Incident { fault: :is_down }]
+    Peers.primary = Rig { ..stalling(from: 1, until: 4), window: 30 }
+    Peers.backup = down()
     _ = start_command(run_arguments())
     wait(7s)
     _ = pause(pauses)
@@ -357,8 +356,8 @@ test "a pause during an outage loses none of the footage that follows it" (pause
 
 test "a pause while a card is being written loses no footage either" {
   with_cards(() => {
-    Peers.primary = Rig { window: 30, incidents: [Incident { fault: :stalls, from: 1, until: 4 }] }
-    Peers.backup.incidents = [Incident { fault: :is_down }]
+    Peers.primary = Rig { ..stalling(from: 1, until: 4), window: 30 }
+    Peers.backup = down()
     _ = start_command(run_arguments())
     wait(5s)
     set_disk_fault(:slow(20ms))
@@ -372,7 +371,7 @@ test "a pause while a card is being written loses no footage either" {
 
 test "files that hang are given no more time for a pause than it lasts" (pauses: Pauses) {
   set_time_limit(120s)
-  hanging = Rig { window: 30, incidents: [Incident { fault: :files_hang, from: 0 }] }
+  hanging = Rig { ..faulty([:files_hang]), window: 30 }
   (backup, next) = each((Rig { window: 30 }, "backup"), (hanging, "card"))
   with_cards(() => {
     (Peers.primary, Peers.backup) = (hanging, backup)
@@ -388,7 +387,7 @@ test "files that hang are given no more time for a pause than it lasts" (pauses:
 }
 
 test "a pause doesn't hide that a backup's clock is ahead" {
-  stalled = Rig { incidents: [Incident { fault: :stalls, from: 3 }] }
+  stalled = stalling(from: 3)
   with_cards(() => {
     (Peers.primary, Peers.backup) =
       (stalled, Rig { ..stalled, clock_error: 10_000, list_time: 300 })
@@ -402,8 +401,7 @@ test "a pause doesn't hide that a backup's clock is ahead" {
 
 test "a disk that blocks isn't taken for a pause, so cards keep real time" {
   with_cards(() => {
-    down = Rig { incidents: [Incident { fault: :is_down }] }
-    (Peers.primary, Peers.backup) = (down, down)
+    (Peers.primary, Peers.backup) = (down(), down())
     _ = start_command(run_arguments())
     wait(1s)
     set_disk_fault(:stalled("out"))
@@ -420,18 +418,20 @@ test "a disk that blocks isn't taken for a pause, so cards keep real time" {
   })
 }
 
-type Tenths = Int where 1 <= it <= 6
+type ShortPatience = Int where 1 <= it <= 6  // in tenths of a second
+type Overrun = Int where -50 <= it <= 50     // in milliseconds
+type TinyDelay = Int where 0 <= it <= 13     // in steps of 10 ms
 
 test "an encoder that lists every segment in time is never left" (
-  patience: Tenths,
-  overrun: SmallError,
-  delay: ShortDelay,
+  patience: ShortPatience,
+  overrun: Overrun,
+  delay: TinyDelay,
   backup: Setup,
 ) {
   set_time_limit(120s)
   with_cards(() => {
     Peers.primary = Rig { length: 2000 + overrun, delay: 10 * delay }
-    Peers.backup.incidents = [Incident { fault: :is_down }]
+    Peers.backup = down()
     _ = start_command("{run_arguments()} --patience {100 * patience}ms")
     wait(1s)
     Peers.backup = backup.rig()
@@ -442,25 +442,26 @@ test "an encoder that lists every segment in time is never left" (
 }
 
 test "a backup whose clock is ahead isn't joined once it has stalled" {
-  stall = Incident { fault: :stalls, from: 3 }
   with_cards(() => {
-    Peers.primary = Rig { incidents: [stall] }
-    Peers.backup = Rig { incidents: [stall], clock_error: 10_000 }
+    Peers.primary = stalling(from: 3)
+    Peers.backup = Rig { ..stalling(from: 3), clock_error: 10_000 }
     _ = start_command(run_arguments())
     wait(17s)
     expect story() == "primary -1 0 1 2 | card | card | card | card"
   })
 }
 
+type ExtraLead = Int where 0 <= it <= 60  // in tenths of a second
+
 test "a backup whose clock is well ahead repeats nothing, whatever else goes wrong with it" (
   troubles: Troubles,
-  error: Delay,
+  error: ExtraLead,
   stalls_from: Slot,
 ) {
   set_time_limit(120s)
   incidents = troubles.map(trouble => trouble.incident())
   with_cards(() => {
-    Peers.primary.incidents = [Incident { fault: :stalls, from: 3 }]
+    Peers.primary = stalling(from: 3)
     Peers.backup = Rig { clock_error: 8000 + 100 * error }
     _ = start_command(run_arguments())
     wait(1s)
@@ -473,7 +474,7 @@ test "a backup whose clock is well ahead repeats nothing, whatever else goes wro
 test "an encoder is joined once its clock has been put right" {
   with_cards(() => {
     Peers.primary = Rig { clock_error: 3_600_000 }
-    Peers.backup.incidents = [Incident { fault: :is_down }]
+    Peers.backup = down()
     _ = start_command(run_arguments())
     wait(5s)
     Peers.primary = Rig {}
@@ -524,7 +525,7 @@ test "a stalled list opens the broadcast only if it's under a minute old" {
   (age, source) = each((50s, "primary"), (70s, "card"))
   with_cards(() => {
     Peers.primary = left_over(age)
-    Peers.backup.incidents = [Incident { fault: :is_down }]
+    Peers.backup = down()
     _ = start_command(run_arguments())
     wait(5s)
     expect watch()[0].source == source
@@ -532,15 +533,17 @@ test "a stalled list opens the broadcast only if it's under a minute old" {
 }
 
 // What goes wrong with a leftover list for a second. It may lose any number of its last segments.
-data Glitch { fault: Fault, slots: Slot }
+data Glitch { fault: Fault, slots: Few }
 
 type Glitches = List<Glitch> where it.size <= 5
+type ExtraAge = Int where 0 <= it <= 60  // in steps of 3 s
+type ClockLag = Int where 0 <= it <= 6   // in steps of ten minutes
 
 test "whatever happens to leftover lists, the first footage is from an encoder that has gone live" (
-  age: Delay,
+  age: ExtraAge,
   glitches: (Glitches, Glitches),
   is_primary_live: Bool,
-  slowness: Slot,
+  slowness: ClockLag,
 ) {
   set_time_limit(120s)
   stale = left_over(60_100ms + 3s * age)
@@ -588,7 +591,7 @@ test "a worker that's killed carries on where it was, with no break" {
 test "a worker that was away for too long shows the card, and then joins close to live" {
   with_cards(() => {
     Peers.primary.incidents = [Incident { fault: each(Fault.purges, Fault.healthy) }]
-    Peers.backup.incidents = [Incident { fault: :is_down }]
+    Peers.backup = down()
     first = start_command(run_arguments())
     wait(3s)
     first.signal(:kill)
@@ -605,7 +608,7 @@ test "old files that have been deleted don't keep the card on air" {
       Incident { fault: :purges },
       Incident { fault: :is_down, from: 3, until: 12 },
     ]
-    Peers.backup.incidents = [Incident { fault: :is_down }]
+    Peers.backup = down()
     _ = start_command("{run_arguments()} --patience 12s")
     wait(31s)
     expect story().ends_with("card | primary 11 12 13 14")
@@ -613,7 +616,7 @@ test "old files that have been deleted don't keep the card on air" {
 }
 
 test "the card gives way to any encoder whose newest files can be fetched" (
-  older_files: Slot,
+  older_files: Few,
   do_purged_files_hang: Bool,
   patience: Patience,
 ) {
@@ -628,7 +631,7 @@ test "the card gives way to any encoder whose newest files can be fetched" (
 
     Peers.primary.incidents = [Incident { fault }]
     Peers.backup = Rig {
-      incidents: [Incident { fault: :purges }],
+      ..faulty([:purges]),
       kept_slots: 1 + older_files,
       purged_time: if do_purged_files_hang { 20_000 } else { 0 },
     }
@@ -654,9 +657,12 @@ test "a card that takes longer to write than to play doesn't stay on air" {
   with_cards(() => { expect comes_back(200ms, 30ms, (:stalls, :stalls)) })
 }
 
+type CardLength = Int where 1 <= it <= 6  // in tenths of a second
+type SyncTime = Int where 1 <= it <= 6    // in steps of 10 ms
+
 test "footage comes back, whatever the card's length and the disk's speed" (
-  card_length: Tenths,
-  sync_time: Tenths,
+  card_length: CardLength,
+  sync_time: SyncTime,
 ) {
   set_time_limit(120s)
   faults = each((Fault.is_down, Fault.low_files_missing), (Fault.files_hang, Fault.files_hang))
@@ -696,7 +702,7 @@ test "no crash, power cut or lost call changes what a viewer has seen" {
     })
 
     // The next run has other footage for any number that it wrongly takes to be free.
-    Peers.primary.incidents = [Incident { fault: :is_down }]
+    Peers.primary = down()
     _ = start_command(run_arguments())
     wait(7s)
     later = watch()
@@ -730,7 +736,7 @@ test "a broadcast is ended once its worker has stopped, and can't be taken up ag
 test "a stall is given a segment and the patience, and no more" {
   (option, patience) = each(("", 2s), ("--patience 700ms", 700ms), ("--patience 5s", 5s))
   with_cards(() => {
-    Peers.primary.incidents = [Incident { fault: :stalls, from: 3 }]
+    Peers.primary = stalling(from: 3)
     _ = start_command("{run_arguments()} {option}")
     expect (follow(15s) - (2s + patience)).abs() <= 100ms
     expect story() == "primary -1 0 1 2 | backup 3 4 5 6"
@@ -758,7 +764,7 @@ test "a file and the list that's read after it share one time limit" {
 
     // Each request is within the limit.
     Peers.primary = Rig { list_time: 600, file_time: 1600 }
-    Peers.backup.incidents = [Incident { fault: :is_down }]
+    Peers.backup = down()
     wait(4500ms)
     expect story() == "primary -1 | card"
   })
@@ -777,7 +783,7 @@ test "a failed fetch isn't held against an encoder's next segment" {
 test "cards are listed with their own length, and go out at that pace" {
   (option, length) = each(("", 2000), ("--card-length 500ms", 500), ("--card-length 1.5s", 1500))
   with_cards(() => {
-    stalled = Rig { incidents: [Incident { fault: :stalls, from: 1 }] }
+    stalled = stalling(from: 1)
     (Peers.primary, Peers.backup) = (stalled, stalled)
     _ = start_command("{run_arguments()} {option}")
     wait(6400ms)
@@ -801,8 +807,7 @@ test "no settings make the cards run ahead of real time" {
   (overrun, patience) = (each(0, 3, 6), each(1, 4, 10))
   length = 2000 + 80 * overrun
   with_cards(() => {
-    down = Rig { incidents: [Incident { fault: :is_down }] }
-    (Peers.primary, Peers.backup) = (down, down)
+    (Peers.primary, Peers.backup) = (down(), down())
     process =
       start_command("{run_arguments()} --card-length {length}ms --patience {50 * patience}ms")
     wait(40s)

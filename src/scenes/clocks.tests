@@ -1,8 +1,8 @@
 // The real worker, with fake encoders whose stamps are wrong for a while.
 import server/scenarios { Peers, start_command, wait }
 import ./commands { encoders, order, run_arguments, wait_until, with_cards }
-import ./draws { Slot }
-import ./studio { Incident, Misstamp, Rig, Studio, faulty }
+import ./draws { Few, Slot }
+import ./studio { Incident, Misstamp, Rig, Studio, down, stalling }
 import ./viewer { slots, story, watch }
 
 with scenarios, Peers = Studio {}
@@ -13,7 +13,7 @@ fn misstamped(from: Int, until: Int, error: Int) -> Rig {
 
 test "a backup whose first stamp was an hour ahead takes over with no card" {
   with_cards(() => {
-    (Peers.primary, Peers.backup) = (faulty([:stalls], from: 4), misstamped(-8, -7, 3_600_000))
+    (Peers.primary, Peers.backup) = (stalling(from: 4), misstamped(-8, -7, 3_600_000))
     _ = start_command(run_arguments())
     wait(15s)
     expect story() == "primary -1 0 1 2 3 | backup 4 5 6"
@@ -23,7 +23,7 @@ test "a backup whose first stamp was an hour ahead takes over with no card" {
 
 test "footage comes back after three stamps that were ahead, and those three never go out" {
   with_cards(() => {
-    (Peers.primary, Peers.backup) = (misstamped(4, 7, 24_000), faulty([:is_down], from: 0))
+    (Peers.primary, Peers.backup) = (misstamped(4, 7, 24_000), down())
     _ = start_command(run_arguments())
     wait_until(21s)
     expect story() == "primary -1 0 1 2 3 | card | card | card | primary 7 8 9"
@@ -34,7 +34,7 @@ test "footage comes back after three stamps that were ahead, and those three nev
 
 test "a stamp that was ahead doesn't keep an ordered card on air" {
   with_cards(() => {
-    (Peers.primary, Peers.backup) = (misstamped(-8, -7, 3_600_000), faulty([:is_down], from: 0))
+    (Peers.primary, Peers.backup) = (misstamped(-8, -7, 3_600_000), down())
     _ = start_command(run_arguments())
     wait(3s)
     _ = order("card")
@@ -47,7 +47,7 @@ test "a stamp that was ahead doesn't keep an ordered card on air" {
 
 test "a stamp that was behind doesn't cost a paused worker the footage before it" {
   with_cards(() => {
-    (Peers.primary, Peers.backup) = (misstamped(5, 6, -3_600_000), faulty([:is_down], from: 0))
+    (Peers.primary, Peers.backup) = (misstamped(5, 6, -3_600_000), down())
     _ = start_command(run_arguments())
     wait(3s)
     scenarios.main_host().pause(12s)
@@ -67,12 +67,12 @@ test "whatever was stamped ahead never goes out, and what's stamped right after 
   lead: Lead?,
   is_on_air: Bool,
   keeps_all: Bool,
-  stalls_before: Slot,
+  stalls_before: Few,
 ) {
   set_time_limit(120s)
   until = from + length
   wrong = Rig { ..misstamped(from, until, 1000 * (lead else 3600)), keeps_all, window: 20 }
-  stalled = faulty([:stalls], from: max(until - stalls_before, 1))
+  stalled = stalling(from: max(until - stalls_before, 1))
   name = if is_on_air { "primary" } else { "backup" }
   with_cards(() => {
     (Peers.primary, Peers.backup) = if is_on_air { (wrong, stalled) } else { (stalled, wrong) }
@@ -93,12 +93,12 @@ test "whatever was stamped ahead never goes out, and what's stamped right after 
 }
 
 // It stalls at 7 s.
-fn fast(error: Int) -> Rig { Rig { ..faulty([:stalls], from: 3), clock_error: error } }
+fn fast(error: Int) -> Rig { Rig { ..stalling(from: 3), clock_error: error } }
 
 test "a fast backup isn't switched to for losing its newest segment, or for getting it back" {
   (was_lost, comes_back) = (each(true, false), each(false, true))
   with_cards(() => {
-    (Peers.primary, Peers.backup) = (faulty([:stalls], from: 11), fast(20_000))
+    (Peers.primary, Peers.backup) = (stalling(from: 11), fast(20_000))
     if was_lost {
       Peers.backup.incidents.push(Incident { fault: :is_down, from: 1, until: 10 })
     }
@@ -115,7 +115,7 @@ test "a fast backup isn't switched to for losing its newest segment, or for gett
 }
 
 // What a stalled encoder serves for a second: an older copy of each list, or all under new numbers.
-type Serving = older(high_lacks: Slot, low_lacks: Slot) | renumbered(Slots)
+type Serving = older(high_lacks: Few, low_lacks: Few) | renumbered(Slots)
 
 type Servings = List<Serving> where it.size <= 6
 

@@ -2,8 +2,9 @@
 import ./studio { Fault, Incident, Rig }
 
 pub type Slot = Int where 0 <= it <= 6
+pub type Few = Int where 0 <= it <= 6  // a number of slots or segments
 
-pub data Trouble { fault: Fault, from: Slot, slots: Slot }
+pub data Trouble { fault: Fault, from: Slot, slots: Few }
 
 pub fn Trouble.incident(self) -> Incident {
   Incident { fault: @fault, from: @from, until: @from + @slots }
@@ -28,6 +29,14 @@ pub table Stamps | error: Int {
 }
 
 pub type Delay = Int where 0 <= it <= 60  // in tenths of a second
+
+// With a poll, this many tenths of a second are still within the patience.
+pub type ShortDelay = Int where 0 <= it <= 13
+
+// How slowly an encoder answers, if it's still in time. Each test gives the size of a step.
+pub type Slowness = Int where 0 <= it <= 13
+
+pub type Patience = Int where 1 <= it <= 4  // in seconds
 
 pub data Setup { cut: Cut, stamps: Stamps, delay: Delay, troubles: Troubles }
 

@@ -1,7 +1,7 @@
 // The real worker, paused for longer than the fake encoders' lists last.
 import server/scenarios { Peers, start_command, wait }
 import ./commands { run_arguments, wait_until, with_cards }
-import ./studio { Fault, Incident, Rig, Studio }
+import ./studio { Fault, Incident, Rig, Studio, down }
 import ./viewer { follow, player_buffer, slots, slots_after_card, story, switches, watch }
 
 with scenarios, Peers = Studio {}
@@ -115,7 +115,7 @@ test "a backup that has moved on doesn't bring a card while the primary has what
     (each(Fault.healthy, Fault.is_down, Fault.low_files_missing), each(0, -60_000))
   with_cards(() => {
     Peers.primary = Rig { window: 30, clock_error }
-    Peers.backup.incidents = [Incident { fault: :is_down }]
+    Peers.backup = down()
     process = start_command(run_arguments())
     wait_until(5s)
     Peers.backup = Rig { window: 3 }
@@ -155,7 +155,10 @@ test "a long pause at any step of publishing doesn't stop the worker" {
 }
 
 type Window = Int where 3 <= it <= 12
-type Tenths = Int where 0 <= it <= 60
+type PauseStart = Int where 0 <= it <= 60  // in steps of 30 ms
+
+// how long a pause outlasts the lists, in tenths of a second
+type Overstay = Int where 0 <= it <= 60
 type Speed = Int where 0 <= it <= 7  // in tenths of a second for each request
 type Other = healthy | down | lists_hang | stalled | stalled_on_air
 
@@ -164,7 +167,8 @@ test "after any pause, viewers get all that stays listed for long enough to be f
   other: Other,
   speed: Speed,
   purges: Bool,
-  pause: (Tenths, Tenths),
+  pause_start: PauseStart,
+  overstay: Overstay,
   is_card_short: Bool,
   is_patient: Bool,
 ) {
@@ -179,11 +183,11 @@ test "after any pause, viewers get all that stays listed for long enough to be f
 
   second = Rig { ..working, window: windows.1, kept_slots: windows.1, incidents }
   longest = if other is :healthy { max(windows.0, windows.1) } else { windows.0 }
-  paused_at = 6s + 30ms * pause.0
+  paused_at = 6s + 30ms * pause_start
 
   // A stall on air is waited out, unless the pause has already outlasted the patience.
   is_waited_out = is_patient and other is :stalled | :stalled_on_air
-  resumed_at = 6s + 2s * longest + 100ms * pause.1 + if is_waited_out { 10s } else { 0s }
+  resumed_at = 6s + 2s * longest + 100ms * overstay + if is_waited_out { 10s } else { 0s }
   options = "--card-length {if is_card_short { 500ms } else { 2s }}"
     + " --patience {if is_patient { 10s } else { 2s }}"
   with_cards(() => {

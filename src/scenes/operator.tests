@@ -6,7 +6,7 @@ import server/scenarios {
 import /src/orders { Choice }
 import ./commands { encoders, is_refused, order, run_arguments, status, wait_until, with_cards }
 import ./draws { Setup }
-import ./studio { Holdup, Incident, Rig, Studio, faulty, left_over }
+import ./studio { Holdup, Rig, Studio, down, faulty, left_over, stalling }
 import ./viewer {
   Seen, cards, check_log, follow, from_first_card, player_buffer, slots_after_card, story, switches,
   watch,
@@ -28,8 +28,8 @@ test "the status of a folder with no broadcast" {
 
 test "the status follows a broadcast from its start to its end" {
   with_cards(() => {
-    Peers.primary.incidents = [Incident { fault: :stalls, from: 1 }]
-    Peers.backup.incidents = [Incident { fault: :stalls, from: 3 }]
+    Peers.primary = stalling(from: 1)
+    Peers.backup = stalling(from: 3)
     process = start_command(run_arguments())
     wait(3s)
     expect status()[1..3] == ["worker: running", "on air: primary, segment 1"]
@@ -79,12 +79,12 @@ test "wherever a worker's start falls in a command, neither is refused" {
 test "an encoder's line is the first of its lists' troubles that applies" {
   (backup, expected) = each(
     (Rig {}, "listing new footage"),
-    (faulty([:files_hang]), "listing new footage"),
+    (faulty([:files_hang], from: 1), "listing new footage"),
     (Rig { clock_error: -3_600_000 }, "listing new footage"),
-    (faulty([:low_stalls]), "stalled"),
-    (faulty([:stalls], from: -8), "stalled"),
-    (Rig { ..faulty([:ends]), clock_error: 8000 }, "ended its list"),
-    (faulty([:ends, :is_down]), "has no usable list (high: HTTP status 503)"),
+    (faulty([:low_stalls], from: 1), "stalled"),
+    (stalling(from: -8), "stalled"),
+    (Rig { ..faulty([:ends], from: 1), clock_error: 8000 }, "ended its list"),
+    (faulty([:ends, :is_down], from: 1), "has no usable list (high: HTTP status 503)"),
   )
   with_cards(() => {
     Peers.backup = backup
@@ -96,7 +96,7 @@ test "an encoder's line is the first of its lists' troubles that applies" {
 
 test "a clock that's ahead is reported in place of a stall" {
   with_cards(() => {
-    Peers.backup = Rig { ..faulty([:stalls]), clock_error: 8000 }
+    Peers.backup = Rig { ..stalling(from: 1), clock_error: 8000 }
     _ = start_command(run_arguments())
     wait(7s)
 
@@ -108,7 +108,7 @@ test "a clock that's ahead is reported in place of a stall" {
 
 test "an encoder is stalled after a segment and the patience, until it lists something new" {
   with_cards(() => {
-    Peers.backup.incidents = [Incident { fault: :stalls, from: 1, until: 6 }]
+    Peers.backup = stalling(from: 1, until: 6)
     _ = start_command("{run_arguments()} --patience 3s")
     wait(6900ms)
     expect encoders() == healthy
@@ -228,7 +228,7 @@ test "an ordered encoder takes over at the next boundary, and auto doesn't go ba
     wait_until(15s)
     _ = order("auto")
     wait_until(21s)
-    Peers.backup.incidents = [Incident { fault: :is_down }]
+    Peers.backup.incidents = down().incidents
     wait_until(28s)
     expect story() == "primary -1 0 1 2 3 | backup 4 5 6 7 8 9 | primary 10 11 12"
     expect switches()[1] == "segment 5: primary -> backup: the operator chose backup"
@@ -244,7 +244,7 @@ test "an ordered encoder takes over at the next boundary, and auto doesn't go ba
 
 test "the card goes out when the ordered encoder stalls, even after a restart" {
   with_cards(() => {
-    Peers.backup = faulty([:stalls], from: 3)
+    Peers.backup = stalling(from: 3)
     first = start_command(run_arguments())
     wait(1s)
     _ = order("backup")
@@ -328,7 +328,7 @@ test "a worker that's catching up gives viewers at most one more segment that's 
 
 test "a running worker keeps its last order if that's damaged, and says so once" {
   with_cards(() => {
-    Peers.backup = faulty([:stalls], from: 2)
+    Peers.backup = stalling(from: 2)
     process = start_command(run_arguments())
     wait(1s)
     _ = order("backup")
@@ -462,8 +462,8 @@ test "footage comes back only with what was listed after the card's order was re
     wait_until(12s)
     if mishap is :suspended { process.signal(:stop) }
     rig = match mishap {
-      :lists_lost => faulty([:is_down])
-      :lists_empty => faulty([:stalls], from: -8)
+      :lists_lost => down(from: 1)
+      :lists_empty => stalling(from: -8)
       :lists_slow => Rig { list_time: 1700 }
       else => Rig {}
     }
@@ -502,10 +502,10 @@ test "a card that's ordered and replaced while the worker is stopped covers up t
 test "footage that one quality had listed, or that a list lost and got back, stays covered" {
   (before, after) = each(
     (faulty([:low_stalls], from: 2), faulty([:low_stalls], from: 2)),
-    (Rig {}, faulty([:stalls], from: 2)),
+    (Rig {}, stalling(from: 2)),
   )
   with_cards(() => {
-    (Peers.primary, Peers.backup) = (before, faulty([:is_down], from: 0))
+    (Peers.primary, Peers.backup) = (before, down())
     _ = start_command(run_arguments())
     wait(3s)
     _ = order("card")
@@ -580,7 +580,7 @@ test "a clock that was ahead while the card was ordered doesn't keep its encoder
 
 test "a leftover list doesn't cover an encoder that then goes live with a slow clock" {
   with_cards(() => {
-    (Peers.primary, Peers.backup) = (left_over(2m), faulty([:is_down], from: 0))
+    (Peers.primary, Peers.backup) = (left_over(2m), down())
     _ = start_command(run_arguments())
     wait(1s)
     _ = order("card")
@@ -679,10 +679,10 @@ fn check_orders(given: [Given]) {
 }
 
 type Upset = nothing | kill | suspension | power_cut
-type Tenths = Int where 0 <= it <= 50
+type Wait = Int where 0 <= it <= 50  // in tenths of a second
 
 // The order is given while the worker is upset, which lasts for `away`.
-data Step { after: Tenths, choice: Choice, upset: Upset, away: Tenths }
+data Step { after: Wait, choice: Choice, upset: Upset, away: Wait }
 
 type Steps = List<Step> where it.size <= 6
 
@@ -772,7 +772,7 @@ type Lifting = auto | primary | backup | deleted | damaged
 type Seconds = Int where 0 <= it <= 20
 
 // An encoder's lists stand still from `after` the card is ordered, for `length`.
-data Stall { after: Tenths, length: Seconds }
+data Stall { after: Wait, length: Seconds }
 
 fn Stall.rig(self, ordered_at: Int, clock_error: Int) -> Rig {
   from = ordered_at + 100 * @after
@@ -786,7 +786,7 @@ test "nothing that was over while the card stood goes out, however late it's lis
   covered_for: Seconds,
   lifting: Lifting,
   is_stopped_first: Bool,
-  restarts: (Tenths, Tenths),
+  restarts: (Wait, Wait),
 ) {
   set_time_limit(120s)
   (ordered_at, clock_error) = (5000, if is_slow { -3_600_000 } else { 0 })

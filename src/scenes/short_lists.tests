@@ -4,7 +4,7 @@ import server/scenarios {
 }
 import ./commands { run_arguments, with_cards }
 import ./draws { Setup }
-import ./studio { Incident, Studio }
+import ./studio { Studio, stalling }
 import ./viewer { number_in, short_text, switches, watch }
 
 with scenarios, Peers = Studio {}
@@ -156,10 +156,11 @@ fn is_end_of_whole_lists(known: [Known]) -> Bool {
   })
 }
 
-type Tenths = Int where 0 <= it <= 150
+type ExtraWindow = Int where 0 <= it <= 150  // in tenths of a second
+type RunLength = Int where 0 <= it <= 150    // in steps of about 200 ms
 
 // The window is 6 s and `extra`. The run ends with a kill, and maybe a power cut.
-data Run { extra: Tenths, lasts: Tenths, has_short_cards: Bool, loses_power: Bool }
+data Run { extra: ExtraWindow, lasts: RunLength, has_short_cards: Bool, loses_power: Bool }
 
 type Runs = List<Run> where 1 <= it.size <= 4
 
@@ -224,8 +225,8 @@ test "no crash or power cut as the window is cut lets a longer one bring a segme
 
 test "the window makes no difference to the whole lists, the files or the log" {
   with_cards(() => {
-    Peers.primary.incidents = [Incident { fault: :stalls, from: 3, until: 8 }]
-    Peers.backup.incidents = [Incident { fault: :stalls, from: 5 }]
+    Peers.primary = stalling(from: 3, until: 8)
+    Peers.backup = stalling(from: 5)
     _ = start_command("{run_arguments()} --window 6s")
     _ = start_command("{run_arguments().replace("--out out", "--out other")} --window 1h")
     wait(25s)

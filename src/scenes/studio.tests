@@ -47,15 +47,18 @@ pub data Rig {
   first_number: Int = 0,
 }
 
-pub fn faulty(faults: [Fault], from: Int = 1) -> Rig {
-  Rig { incidents: faults.map(fault => Incident { fault, from }) }
+// An encoder that has these faults from the start of slot `from` to the start of slot `until`.
+pub fn faulty(faults: [Fault], from: Int = 0, until: Int = 1000) -> Rig {
+  Rig { incidents: faults.map(fault => Incident { fault, from, until }) }
 }
+
+pub fn down(from: Int = 0) -> Rig { faulty([:is_down], from) }
+
+pub fn stalling(from: Int, until: Int = 1000) -> Rig { faulty([:stalls], from, until) }
 
 // An encoder whose list was never ended. Its newest segment, slot -1, ended this long before the
 // scene starts.
-pub fn left_over(age: Duration) -> Rig {
-  Rig { incidents: [Incident { fault: :stalls }], clock_error: -age.ms() }
-}
+pub fn left_over(age: Duration) -> Rig { Rig { ..stalling(from: 0), clock_error: -age.ms() } }
 
 pub fn Rig.start(self, slot: Int) -> Int { @offset + slot * @length }
 
