@@ -1,7 +1,7 @@
-// The real worker, with fake encoders whose stamps are wrong for a while.
+// The real worker, with fake encoders whose clocks or stamps are wrong.
 import server/scenarios { Peers, start_command, wait }
 import ./commands { encoders, order, run_arguments, wait_until, with_cards }
-import ./draws { Few, Slot }
+import ./draws { Few, Slot, Troubles }
 import ./studio { Incident, Misstamp, Rig, Studio, down, stalling }
 import ./viewer { slots, story, watch }
 
@@ -164,5 +164,60 @@ test "only new footage shows that a clock is right, whatever its lists did befor
     wait(4s)
     expect story().ends_with("backup {scenarios.now() / 2000 - 2} {scenarios.now() / 2000 - 1}")
     expect not story().contains("card")
+  })
+}
+
+test "a pause doesn't hide that a backup's clock is ahead" {
+  stalled = stalling(from: 3)
+  with_cards(() => {
+    (Peers.primary, Peers.backup) =
+      (stalled, Rig { ..stalled, clock_error: 10_000, list_time: 300 })
+    _ = start_command(run_arguments())
+    wait(5400ms + 200ms * each(0..6))
+    scenarios.main_host().pause(8s)
+    wait(18s)
+    expect watch().all(segment => segment.source != "backup")
+  })
+}
+
+test "a backup whose clock is ahead isn't joined once it has stalled" {
+  with_cards(() => {
+    Peers.primary = stalling(from: 3)
+    Peers.backup = Rig { ..stalling(from: 3), clock_error: 10_000 }
+    _ = start_command(run_arguments())
+    wait(17s)
+    expect story() == "primary -1 0 1 2 | card | card | card | card"
+  })
+}
+
+type ExtraLead = Int where 0 <= it <= 60  // in tenths of a second
+
+test "a backup whose clock is well ahead repeats nothing, whatever else goes wrong with it" (
+  troubles: Troubles,
+  error: ExtraLead,
+  stalls_from: Slot,
+) {
+  set_time_limit(120s)
+  incidents = troubles.map(trouble => trouble.incident())
+  with_cards(() => {
+    Peers.primary = stalling(from: 3)
+    Peers.backup = Rig { clock_error: 8000 + 100 * error }
+    _ = start_command(run_arguments())
+    wait(1s)
+    Peers.backup.incidents = incidents + [Incident { fault: :stalls, from: stalls_from }]
+    wait(29s)
+    expect watch().all(segment => segment.source != "backup") and watch().size >= 14
+  })
+}
+
+test "an encoder is joined once its clock has been put right" {
+  with_cards(() => {
+    Peers.primary = Rig { clock_error: 3_600_000 }
+    Peers.backup = down()
+    _ = start_command(run_arguments())
+    wait(5s)
+    Peers.primary = Rig {}
+    wait(4s)
+    expect story() == "card | primary 1 2 3"
   })
 }

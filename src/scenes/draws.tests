@@ -49,3 +49,5 @@ pub fn Setup.rig(self) -> Rig {
     delay: 100 * @delay,
   }
 }
+
+pub type Wait = Int where 0 <= it <= 50  // in tenths of a second

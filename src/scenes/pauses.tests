@@ -1,10 +1,120 @@
-// The real worker, paused for longer than the fake encoders' lists last.
-import server/scenarios { Peers, start_command, wait }
+// The real worker, paused for a moment or for longer than the encoders' lists last.
+import server/scenarios { Peers, set_disk_fault, start_command, wait }
 import ./commands { run_arguments, wait_until, with_cards }
-import ./studio { Fault, Incident, Rig, Studio, down }
+import ./draws { Setup, Slowness }
+import ./studio { Fault, Incident, Rig, Studio, down, faulty, stalling }
 import ./viewer { follow, player_buffer, slots, slots_after_card, story, switches, watch }
 
 with scenarios, Peers = Studio {}
+
+test "a machine that's paused between segments doesn't blame the encoders" {
+  with_cards(() => {
+    _ = start_command(run_arguments())
+    wait(5300ms)
+    scenarios.main_host().pause(each(3s, 4500ms, 10s))
+    wait(15_700ms)
+    expect story() == "primary -1 0 1 2 3 4 5 6 7 8 9"
+  })
+}
+
+test "a pause in the middle of a fetch doesn't blame the encoders" {
+  with_cards(() => {
+    (Peers.primary, Peers.backup) = (Rig { window: 10, file_time: 400 }, Rig { window: 10 })
+    _ = start_command(run_arguments())
+    wait(6400ms)
+    scenarios.main_host().pause(each(3s, 6s))
+    wait(15s)
+    expect story() == "primary -1 0 1 2 3 4 5 6 7 8 9"
+    expect switches().size == 1
+  })
+}
+
+type RunningTime = Int where 0 <= it <= 60  // in steps of 50 ms
+type PauseLength = Int where 0 <= it <= 60  // in steps of 200 ms
+
+data Pause { after: RunningTime, length: PauseLength }
+
+type Pauses = List<Pause> where 1 <= it.size <= 3
+
+// Takes up to 3 s and then a pause of up to 12 s, for each. Returns the time spent paused.
+fn pause(pauses: [Pause]) -> Duration {
+  var total = 0s
+  for each in pauses {
+    length = 200ms * each.length
+    wait(50ms * each.after)
+    scenarios.main_host().pause(length)
+    wait(length)
+    total += length
+  }
+
+  total
+}
+
+test "no pause counts against a healthy encoder, wherever it falls" (
+  pauses: Pauses,
+  list_time: Slowness,
+  file_time: Slowness,
+  backup: Setup,
+) {
+  set_time_limit(120s)
+  with_cards(() => {
+    Peers.primary = Rig { window: 30, list_time: 30 * list_time, file_time: 50 * file_time }
+    Peers.backup = down()
+    process = start_command(run_arguments())
+    wait(500ms)
+    Peers.backup = backup.rig()
+    paused = pause(pauses)
+    wait(20s)
+    expect switches() == ["segment 0: start -> primary: primary is live"]
+    expect not process.stderr().contains("primary's list is lost")
+    expect 2s * watch().size >= min(paused, 16s) + 18s
+  })
+}
+
+test "a pause during an outage loses none of the footage that follows it" (pauses: Pauses) {
+  set_time_limit(120s)
+  with_cards(() => {
+    Peers.primary = Rig { ..stalling(from: 1, until: 4), window: 30 }
+    Peers.backup = down()
+    _ = start_command(run_arguments())
+    wait(7s)
+    _ = pause(pauses)
+    wait(10s)
+    expect slots().starts_with([-1, 0, 4, 5, 6])
+  })
+}
+
+test "a pause while a card is being written loses no footage either" {
+  with_cards(() => {
+    Peers.primary = Rig { ..stalling(from: 1, until: 4), window: 30 }
+    Peers.backup = down()
+    _ = start_command(run_arguments())
+    wait(5s)
+    set_disk_fault(:slow(20ms))
+    Peers.primary.list_time = 400
+    wait(3s + 60ms * each(0..5))
+    scenarios.main_host().pause(each(1900ms, 8s))
+    wait(12s)
+    expect slots().starts_with([-1, 0, 4, 5, 6])
+  })
+}
+
+test "files that hang are given no more time for a pause than it lasts" (pauses: Pauses) {
+  set_time_limit(120s)
+  hanging = Rig { ..faulty([:files_hang]), window: 30 }
+  (backup, next) = each((Rig { window: 30 }, "backup"), (hanging, "card"))
+  with_cards(() => {
+    (Peers.primary, Peers.backup) = (hanging, backup)
+    _ = start_command(run_arguments())
+    wait(1s)
+    _ = pause(pauses)
+
+    // Without a pause, the switch is made 4 s after the start, and the card goes out 2 s later.
+    running = 1s + 50ms * pauses.sum(each => each.after)
+    wait(max((if next == "card" { 6100ms } else { 4400ms }) - running, 100ms))
+    expect watch().get(1)?.source == next
+  })
+}
 
 // It lists 15 segments, and may delete each file as that leaves the list.
 fn answering_in(ms: Int, purges: Bool) -> Rig {
