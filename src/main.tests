@@ -1,6 +1,6 @@
 // The settings that the real main refuses. The tests of what it goes on to do are in scenes/.
 import server/scenarios { Peers, read_file, run_command, start_command, write_file }
-import ./scenes/commands { run_arguments, with_cards }
+import ./scenes/commands { is_refused, run_arguments, with_cards }
 import ./scenes/studio { Studio }
 
 with scenarios, Peers = Studio {}
@@ -38,5 +38,22 @@ test "a bad setting is refused before anything is written" {
     result = run_command(run_arguments().replace(from, to))
     expect result.exit_code == 2 and result.stderr.contains(message)
     expect read_file("out/state") is none
+  })
+}
+
+test "a run that's refused doesn't make its folder" {
+  (backup, options, words) = each(
+    ("QUALITY", "--quality high:3000000 --quality HIGH:800000", "name"),
+    ("QUALITY", "--quality high:3000000:1280", "high:3000000:1280"),
+    ("live", "--quality high:3000000 --quality low:800000", "--backup"),
+    ("QUALITY", "--quality high:3000000 --quality low:800000", "low.ts"),
+    ("QUALITY", "--quality high:3000000 --patience 0s", "--patience"),
+  )
+  command = "run --out final --cards cards --primary http://127.0.0.1:9/a/QUALITY.m3u8"
+    + " --backup http://127.0.0.1:9/b/{backup}.m3u8 {options}"
+  with_cards(() => {
+    if words == "low.ts" { write_file("cards/low.ts", "G".pad_end(187)) }
+    expect is_refused(command, 2, words)
+    expect is_refused("status --out final", 1, "no such file or folder")
   })
 }

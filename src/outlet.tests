@@ -1,6 +1,7 @@
 import codec
 import system { FakeDisk }
-import ./samples { footage, two_qualities }
+import ./control { Extent }
+import ./samples { at, footage, stretch, two_qualities }
 
 with Fs, Disk, FileInfo, FileControl = FakeDisk.new()
 
@@ -164,4 +165,53 @@ test "a file that has a short list's name but no numbers is replaced" {
   io.save("out/public/low/live.m3u8", each("", "#EXTM3U\n", "nonsense"))
   _ = Outlet.open("out", two_qualities(), 20s)
   expect starts_at(0)
+}
+
+// As an earlier program saved them, with 2 s of footage. The card was ordered at 3 s, and then the
+// backup at 9 s.
+const state_under_card: Text =
+  "85d967ac91c9bb4dbeabed0000825e470d60a2030106df30ae411ac0c62d44686967686219000519d0021a00"
+    + "350c436c6f77e00284f705aa8d70947df282b47023c1c0229782241ff4611e000d453ea168061e0004083ea1"
+    + "6806c0167382b47023c1c02297e01ec0ca353ea16806a1037c53a497baa6c1726a84000db534ba39dd878224"
+    + "1ff4611e8088263ea168061e0004083ea16806c0f7054107001e8ce7083ea168064f7072696d617279206973"
+    + "206c697665"
+
+const state_after_card: Text =
+  "85d967ac91c9bb4dbeabed0000825e470d60a2030106df30ae411ac0c62d44686967686219000519d0021a00"
+    + "350c436c6f77e00284f705aa8d70947df282b47023c1c1fa9b1e8091633ea1680682241ff4611e8091633ea1"
+    + "68061e0004083ea16806c1fa9b1ea0d18f3ea1680682b47023c1c02297e01ec0ca353ea16806a1037c53a497"
+    + "baa6c1726a84000db534ba39dd8782241ff4611e8088263ea168061e0004083ea16806c0f7054107001e8ce7"
+    + "083ea168064f7072696d617279206973206c697665"
+
+const order_after_card = "b6ef01e58305c8a1cc25d51ec0ca353ea168061e4058913ea16806c07094"
+
+// Opens a folder that has this state, and returns its cover. The state is saved again as it was.
+fn cover_in(state: Str) -> Cover {
+  io.make_folders("out")
+  io.save("out/state", codec.from_hex(state) else panic("it's hex"))
+  outlet = Outlet.open("out", two_qualities(), 20s)
+  expect codec.hex(io.read("out/state")) == state
+  outlet.cover
+}
+
+test "a folder that was left under an ordered card opens with its cover" {
+  expect cover_in(state_under_card) == Cover {
+    shown_for: at(3000),
+    primary: Extent { listed: stretch(0, 4000), covered: :everything },
+    backup: Extent { covered: :everything },
+    elapsed: :counting,
+  }
+}
+
+test "a folder whose card had been replaced opens with its cover and its order" {
+  expect cover_in(state_after_card) == Cover {
+    shown_for: at(3000),
+    primary: Extent { listed: stretch(0, 6000), covered: :until(at(6000)) },
+    backup: Extent { covered: :everything },
+    elapsed: :until(at(8900)),
+  }
+
+  io.save("out/order", codec.from_hex(order_after_card) else panic("it's hex"))
+  expect read_order("out")
+    == Order { choice: :backup, card_ordered_at: at(3000), card_replaced_at: at(9000) }
 }

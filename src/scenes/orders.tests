@@ -61,6 +61,18 @@ test "a damaged order is refused until it's replaced" {
   })
 }
 
+test "an order that was written by hand is damaged, and the command replaces it" {
+  with_cards(() => {
+    write_file("final/order", "backup\n")
+    expect is_refused("status --out final", 1, "damaged")
+    expect run_command("order --out final backup")
+      == CommandResult { stdout: "order: backup\nworker: stopped\n" }
+    expect run_command("status --out final") == CommandResult {
+      stdout: "order: backup\nworker: stopped\non air: nothing\nprimary: unknown\nbackup: unknown\n",
+    }
+  })
+}
+
 test "an ordered encoder takes over at the next boundary, and auto doesn't go back" {
   with_cards(() => {
     (Peers.primary, Peers.backup) = (Rig { window: 10 }, Rig { window: 10, delay: 500 })
