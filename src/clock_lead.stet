@@ -1,4 +1,4 @@
-// Measures how far an encoder's clock is ahead of this machine's.
+// Answers "how far is this encoder's clock ahead of this machine's?", for a switch to it.
 import ./listing { Listing, Segment }
 import ./timeline { is_same_moment, tolerance }
 
@@ -10,7 +10,7 @@ pub const max_lead = 5s
 const remembered_per_list = 100
 const max_remembered = 100_000
 
-pub type Gauge {
+pub type ClockGauge {
   qualities: List<History> = [],
   paused: Duration? = none,  // by when the latest poll began, unless that found no lists
 }
@@ -28,15 +28,17 @@ type History {
 // The total time that the worker had spent paused, at each end of a poll.
 pub data Pauses { before: Duration, after: Duration }
 
-pub fn Gauge.new() -> Gauge { Gauge {} }
+pub fn ClockGauge.new() -> ClockGauge { ClockGauge {} }
 
-pub fn Gauge.lead(self) -> Duration {
+pub fn ClockGauge.lead(self) -> Duration {
   claim every history in @qualities { result >= history.lead }
 
   @qualities.map(history => history.lead).max() else 0s
 }
 
-pub fn Gauge.note_lost_list(edit self) {
+pub fn ClockGauge.is_fast(self) -> Bool { @lead() > max_lead }
+
+pub fn ClockGauge.note_lost_list(edit self) {
   claim identical(@qualities, old @qualities) and @paused is none
 
   @paused = none
@@ -44,7 +46,12 @@ pub fn Gauge.note_lost_list(edit self) {
 
 // Notes a poll's lists, and returns their segments that were stamped by a clock that has since been
 // put right. Those mustn't go out when their time comes.
-pub fn Gauge.note(edit self, listings: [Listing], now: Moment, paused: Pauses) -> List<Segment> {
+pub fn ClockGauge.note(
+  edit self,
+  listings: [Listing],
+  now: Moment,
+  paused: Pauses,
+) -> List<Segment> {
   // A segment that's first seen after a pause or a lost list may be old by now.
   is_watched = replace(edit @paused, paused.before) == paused.after
   @qualities.grow_to(listings.size, History {})
@@ -73,7 +80,7 @@ fn History.note(edit self, segments: [Segment], now: Moment, is_watched: Bool) {
 
   if segments.last() is some(newest) {
     lead = newest.stretch.end - now
-    @lead = if is_watched and @ends_with_new(segments) { lead } else { max(@lead, lead) }
+    @lead = if is_watched and @ends_with_just_made(segments) { lead } else { max(@lead, lead) }
   }
 
   @newest = segments.last()
@@ -87,7 +94,7 @@ fn History.note(edit self, segments: [Segment], now: Moment, is_watched: Bool) {
 }
 
 // Whether a list's last segment has been made since the list before.
-fn History.ends_with_new(self, segments: [Segment]) -> Bool {
+fn History.ends_with_just_made(self, segments: [Segment]) -> Bool {
   (some(before), some(newest)) = (@newest, segments.last()) else return false
   if @first_lead(newest) is not none or is_same_moment(before.stretch.end, newest.stretch.end) {
     return false

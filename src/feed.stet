@@ -3,11 +3,11 @@ import cores
 import tasks
 import url
 import web
-import ./clock_lead { Gauge, Pauses }
+import ./clock_lead { ClockGauge, Pauses }
 import ./ladder { Ladder }
 import ./listing { Listing, Segment }
 import ./offers { Offer }
-import ./planner { Report }
+import ./report { Report }
 import ./timeline { Encoder, is_same_moment }
 import ./transport_stream
 import ./uptime
@@ -55,7 +55,7 @@ pub fn Feed.uses_tls(self) -> Bool {
 }
 
 // Reads the lists of all qualities at once, and shows them to the gauge of this encoder's clock.
-pub fn Feed.poll(self, edit clock: Gauge) -> Report {
+pub fn Feed.poll(self, edit clock: ClockGauge) -> Report {
   paused = uptime.paused()
   listings = tasks.map(@lists, list => @read_list(list)) catch problem {
     clock.note_lost_list()

@@ -10,7 +10,7 @@ fn one_quality() -> Feed {
 }
 
 fn Feed.first_poll(self) -> Report {
-  var clock = Gauge.new()
+  var clock = ClockGauge.new()
   @poll(edit clock)
 }
 

@@ -16,7 +16,7 @@ import ./messages { Backlog, Messages }
 import ./offers
 import ./orders { Choice }
 import ./outlet { Outlet, Refusal }
-import ./planner { Policy }
+import ./policy { Policy }
 import ./status
 import ./timeline { Encoder }
 import ./transport_stream

@@ -1,65 +1,13 @@
 // Decides what to publish next, and why.
 import ./clock_lead
 import ./control { Control, Covered, Elapsed }
-import ./ladder { Ladder }
 import ./offers { Offer }
+import ./policy { Policy }
+import ./report { Report }
 import ./timeline { Encoder, Footage, Stretch, Timeline, is_same_moment, tolerance }
 
 // How old footage may be and still open a broadcast, if its encoder hasn't been seen to be live.
 const max_opening_age = 60s
-
-pub data Policy {
-  ladder: Ladder,
-  card_length: Duration,
-  patience: Duration,  // how late a segment may be
-}
-
-// The latest news of an encoder. `listed_until` goes past the offers if one quality is ahead.
-pub type Report =
-  | unheard
-  | no_list(Text)
-  | no_file(Text)
-  | listed(offers: Frozen<List<Offer>>, has_ended: Bool, listed_until: Moment?)
-
-pub fn Report.newest(self) -> Offer? {
-  if self is :listed(offered, _, _) { offered.last() } else { none }
-}
-
-pub fn Report.oldest(self) -> Offer? {
-  if self is :listed(offered, _, _) { offered.first() } else { none }
-}
-
-// From the start of the oldest footage to the end of the newest.
-pub fn Report.span(self) -> Stretch? {
-  :listed(offered, _, _) = self else return none
-  Stretch { start: (try offered.first()).stretch().start, end: (try offered.last()).stretch().end }
-}
-
-// The span, up to the end of the quality that's furthest on. An empty list may get its footage
-// back, and stamps from the future say nothing of those after the clock is put right, so neither
-// has one.
-pub fn Report.reach(self, now: Moment) -> Stretch? {
-  :listed(_, _, some(end)) = self else return none
-  if end - now > clock_lead.max_lead { none } else { Stretch { start: (try @span()).start, end } }
-}
-
-pub fn Report.only_newest(self) -> Report {
-  :listed(offered, has_ended, listed_until) = self else return self
-  :listed(Frozen.of(copy offered.last_items(1)), has_ended, listed_until)
-}
-
-// Leaves out the footage that ends by this moment, unless it's the newest.
-pub fn Report.since(self, edge: Moment) -> Report {
-  :listed(offered, has_ended, listed_until) = self else return self
-  first =
-    offered.find_where(each => each.stretch().end - edge > tolerance) else return @only_newest()
-  :listed(Frozen.of(copy offered[first..]), has_ended, listed_until)
-}
-
-// Whether the list has moved on so far that it has dropped whatever started at this moment.
-pub fn Report.is_past(self, edge: Moment) -> Bool {
-  @span() is some(listed) and listed.start - edge > tolerance
-}
 
 pub data Situation {
   primary: Report,
@@ -128,31 +76,6 @@ table Trouble.may_pass(self) -> Bool {
   :no_file(_) or :ended or :skipped(_) or :too_long(_) or :clock_ahead(_) => false
   :ruled_out or :covered                              => false
 }
-
-// The lag at which the next segment is overdue: it takes its own length to make, and may be late.
-pub fn Policy.max_lag(self) -> Duration { @ladder.target() + @patience }
-
-// The lag at which waiting ends. An ordered card has no late segment to wait for.
-pub fn Policy.max_wait(self, control: Control) -> Duration {
-  if control.wants_card() { min(@card_length, @max_lag()) } else { @max_lag() }
-}
-
-// An encoder that takes longer to send a segment than to play it can't keep up.
-pub fn Policy.fetch_limit(self) -> Duration { max(@ladder.target(), @patience) }
-
-// The longest that viewers wait for an entry: until it's overdue, and then for one fetch.
-pub fn Policy.max_standstill(self) -> Duration {
-  // A player holds three segments, and runs dry only if the operator asks for more patience.
-  claim if @patience <= @ladder.target() { result <= @ladder.target() * 3 }
-
-  @max_lag() + @fetch_limit()
-}
-
-// Cards that are owed go first, but only for so long, since a slow disk may never catch up.
-pub fn Policy.max_spent_on_cards(self) -> Duration { @ladder.target() }
-
-// Whether a pause is long enough for an encoder's list to move on meanwhile.
-pub fn Policy.is_long(self, pause: Duration) -> Bool { pause >= @ladder.target() }
 
 fn Situation.report(self, encoder: Encoder) -> read Report {
   match encoder {

@@ -2,17 +2,19 @@
 // neither the other nor the task that publishes.
 import system
 import tasks
-import ./clock_lead { Gauge }
+import ./clock_lead { ClockGauge }
 import ./control { Control }
 import ./feed { Feed, Problem }
-import ./growth { Growth }
+import ./liveness { Liveness }
 import ./messages { Messages }
 import ./offers { Offer }
 import ./orders { Order }
 import ./outlet as output { Home, News, Outlet }
 import ./pace { Pace }
-import ./planner { Move, Policy, Report, Situation }
-import ./progress { Progress }
+import ./planner { Move, Situation }
+import ./policy { Policy }
+import ./report { Report }
+import ./stall_timer { StallTimer }
 import ./switch_log
 import ./timeline { Content, Encoder, Stretch, Timeline }
 import ./uptime { Uptime, Watch }
@@ -199,11 +201,11 @@ fn has_new_order(home: Home) -> Bool {
 // Also logs when a list is lost or comes back, so that a dead standby is noticed before it's
 // needed.
 fn keep_polling(policy: Policy, source: Feed) {
-  var was_lost = false, clock = Gauge.new(), progress = Progress.new()
-  var growth = Growth.new(uptime.now())
+  var was_lost = false, clock = ClockGauge.new(), liveness = Liveness.new()
+  var stall_timer = StallTimer.new(uptime.now())
   loop {
     (asks, began, order) = (Board.ask_count(), uptime.now(), Board.control().order)
-    (paused, was_ahead) = (uptime.paused(), clock.lead() > clock_lead.max_lead)
+    paused = uptime.paused()
     report = source.poll(edit clock)
     if tasks.is_canceled() { return }
 
@@ -215,14 +217,12 @@ fn keep_polling(policy: Policy, source: Feed) {
 
     was_lost = report is :no_list(_)
 
-    // A clock that's been put right may give new footage the stamps that it gave before.
-    if was_ahead and clock.lead() <= clock_lead.max_lead { growth = Growth.new(uptime.now()) }
-    progress.note(report.span())
-    if report is :listed(offered, _, _) { growth.note(offered, uptime.now()) }
+    liveness.note(report.span())
+    stall_timer.note(report, clock.is_fast(), uptime.now())
     if report.reach(Clock.now()) is some(span) { Board.note_lists(source.encoder, span, order) }
 
-    condition = planner.condition(policy, report, clock.lead(), began - growth.grew_at)
-    news = Post { report, lead: clock.lead(), is_live: progress.is_live, condition, asks, paused }
+    condition = planner.condition(policy, report, clock.lead(), began - stall_timer.grew_at)
+    news = Post { report, lead: clock.lead(), is_live: liveness.is_live, condition, asks, paused }
     Board.post(source.encoder, news)
     if policy.is_long(uptime.paused() - paused) { continue }  // The news is already old.
 

@@ -1,18 +1,18 @@
-// Tells an encoder that's making footage from one whose list is left over, without trusting its
-// clock.
+// Answers "is this encoder making footage, or is its list left over?", for the start of a
+// broadcast. It doesn't trust the encoder's clock.
 import ./timeline { Stretch, tolerance }
 
-pub type Progress {
+pub type Liveness {
   pub readonly is_live: Bool = false,
   first_list: Stretch? = none,
   newest_end: Moment? = none,  // in the latest list that had any footage
 }
 
-pub fn Progress.new() -> Progress { Progress {} }
+pub fn Liveness.new() -> Liveness { Liveness {} }
 
 // Notes what a poll's footage covers, if it has any. An encoder's clock may be set back as it goes
 // live, so a new segment needn't be later than the whole first list, but it can't be part of it.
-pub fn Progress.note(edit self, listed: Stretch?) {
+pub fn Liveness.note(edit self, listed: Stretch?) {
   // A list that's lost changes nothing, and the first list is always the one that was found first.
   claim if listed is none { self == old self }
   claim @first_list == (old @first_list else listed)

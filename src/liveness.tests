@@ -2,9 +2,9 @@ import ./samples { stretch }
 
 // Whether the encoder counts as live after polls whose lists, of 6 s each, end at these times.
 fn is_live_after(ends: [Int?]) -> Bool {
-  var progress = Progress.new()
-  for poll in ends { progress.note(poll.map(end => stretch(end - 6000, end))) }
-  progress.is_live
+  var liveness = Liveness.new()
+  for poll in ends { liveness.note(poll.map(end => stretch(end - 6000, end))) }
+  liveness.is_live
 }
 
 test "a later segment shows that an encoder is live, even across a lost list or a stall" {
