@@ -4,89 +4,17 @@ import ./control { Control, Covered, Elapsed }
 import ./offers { Offer }
 import ./policy { Policy }
 import ./report { Report }
+import ./situation { Situation }
 import ./timeline { Encoder, Footage, Stretch, Timeline, is_same_moment, tolerance }
+import ./trouble { Trouble }
 
 // How old footage may be and still open a broadcast, if its encoder hasn't been seen to be live.
 const max_opening_age = 60s
-
-pub data Situation {
-  primary: Report,
-  backup: Report,
-  lag: Duration,  // how far the published list has fallen behind real time
-  now: Moment,
-  primary_lead: Duration = 0s,  // how far ahead its clock is, going by earlier polls
-  backup_lead: Duration = 0s,
-  live: List<Encoder> = [],       // those that this run has seen list a later segment
-  paused: Duration = 0s,          // how long this run has spent paused
-  behind: Duration = 0s,          // the part of that which viewers have yet to catch up on
-  stale: List<Encoder> = [],      // those whose lists were asked for before a long pause
-  spent_on_cards: Duration = 0s,  // in writing them, since the last wait or fetch
-  control: Control = Control {},
-}
 
 pub type Move = wait | card(reason: Text) | footage(Offer, reason: Text)
 
 // Whether an encoder has a segment that can go out next.
 type Finding = ready(Offer) | trouble(Trouble)
-
-type Trouble =
-  | ruled_out
-  | unheard
-  | no_list(Text)
-  | no_file(Text)
-  | stalled
-  | ended
-  | old_footage
-  | covered
-  | skipped(Duration)
-  | too_long(Duration)
-  | clock_ahead(Duration)
-
-table Trouble.text(self) -> Text {
-  :ruled_out         => "is ruled out"
-  :unheard           => "hasn't answered yet"
-  :no_list(why)      => "has no usable list ({why})"
-  :no_file(why)      => "has a file that can't be fetched ({why})"
-  :stalled           => "stalled"
-  :ended             => "ended its list"
-  :old_footage       => "lists only old footage"
-  :covered           => "has footage that the card covered"
-  :skipped(gap)      => "skipped {gap} past the boundary"
-  :too_long(length)  => "has a segment of {length}, which is over the target"
-  :clock_ahead(lead) => "lists footage from {lead} in the future"
-}
-
-// Says how an encoder is doing, by its lists alone. `quiet_for` is the time since it had new
-// footage.
-pub fn condition(policy: Policy, report: Report, lead: Duration, quiet_for: Duration) -> Text {
-  trouble: Trouble = match report {
-    :no_list(why) => :no_list(why)
-    :listed(_, true, _) => :ended
-    _ if lead > clock_lead.max_lead => :clock_ahead(lead)
-    _ if quiet_for >= policy.max_lag() => :stalled
-    else => return "listing new footage"
-  }
-
-  trouble.text()
-}
-
-// A switch costs viewers a break, so trouble that often passes is given until the deadline.
-table Trouble.may_pass(self) -> Bool {
-  :unheard or :no_list(_) or :stalled or :old_footage => true
-  :no_file(_) or :ended or :skipped(_) or :too_long(_) or :clock_ahead(_) => false
-  :ruled_out or :covered                              => false
-}
-
-fn Situation.report(self, encoder: Encoder) -> read Report {
-  match encoder {
-    :primary => @primary
-    :backup => @backup
-  }
-}
-
-fn Situation.lead(self, encoder: Encoder) -> Duration {
-  if encoder is :primary { @primary_lead } else { @backup_lead }
-}
 
 spec fn offers_in(report: Report) -> [Offer] {
   if report is :listed(offered, _, _) { offered } else { [] }
@@ -108,13 +36,13 @@ spec fn has_match(policy: Policy, report: Report, edge: Moment) -> Bool {
 }
 
 spec fn has_sound_clock(situation: Situation, encoder: Encoder) -> Bool {
-  situation.lead(encoder) <= 5s and every offer in offers_in(situation.report(encoder)) {
+  situation.of(encoder).lead <= 5s and every offer in offers_in(situation.of(encoder).report) {
     offer.stretch().end - situation.now <= 5s
   }
 }
 
 spec fn may_open(situation: Situation, encoder: Encoder, offer: Offer) -> Bool {
-  situation.now - offer.stretch().end <= 60s or situation.live.has(encoder)
+  situation.now - offer.stretch().end <= 60s or situation.of(encoder).is_live
 }
 
 spec fn is_allowed(situation: Situation, encoder: Encoder) -> Bool {
@@ -156,7 +84,7 @@ spec fn can_join(
   situation: Situation,
   encoder: Encoder,
 ) -> Bool {
-  report = situation.report(encoder)
+  report = situation.of(encoder).report
   offers_in(report).last() is some(newest)
     and not is_card_ordered(situation)
     and is_allowed(situation, encoder)
@@ -174,8 +102,8 @@ spec fn can_join(
 spec fn is_dropped_in_pause(policy: Policy, situation: Situation, edge: Moment) -> Bool {
   situation.behind >= policy.ladder.target() and any encoder: Encoder {
     is_allowed(situation, encoder)
-      and situation.lead(encoder) <= 5s
-      and offers_in(situation.report(encoder)).first() is some(oldest)
+      and situation.of(encoder).lead <= 5s
+      and offers_in(situation.of(encoder).report).first() is some(oldest)
       and oldest.stretch().start - edge > 50ms
   }
 }
@@ -190,28 +118,29 @@ pub fn next_move(policy: Policy, published: Timeline, situation: Situation) -> M
   // Footage is only ever what an encoder lists, and isn't too long for the viewers' lists.
   claim if result is :footage(offer, _) {
     fits_target(policy, offer)
-      and (offers_in(situation.primary).has(offer) or offers_in(situation.backup).has(offer))
+      and (offers_in(situation.primary.report).has(offer)
+        or offers_in(situation.backup.report).has(offer))
   }
 
   // No switch is made to an encoder whose clock is known to be ahead.
   claim if result is :footage(offer, _) {
     any encoder: Encoder {
-      offers_in(situation.report(encoder)).has(offer)
-        and (published.on_air()?.encoder == encoder or situation.lead(encoder) <= 5s)
+      offers_in(situation.of(encoder).report).has(offer)
+        and (published.on_air()?.encoder == encoder or situation.of(encoder).lead <= 5s)
     }
   }
 
   // Footage from over a minute ago only opens the broadcast if its encoder is live.
   claim if published.shown_until is none and result is :footage(offer, _) {
     any encoder: Encoder {
-      offers_in(situation.report(encoder)).has(offer) and may_open(situation, encoder, offer)
+      offers_in(situation.of(encoder).report).has(offer) and may_open(situation, encoder, offer)
     }
   }
 
   // Footage is never from an encoder that's ruled out, or part of what an ordered card covered.
   claim if result is :footage(offer, _) {
     not is_card_ordered(situation) and any encoder: Encoder {
-      offers_in(situation.report(encoder)).has(offer)
+      offers_in(situation.of(encoder).report).has(offer)
         and is_allowed(situation, encoder)
         and is_uncovered(situation, encoder, offer)
     }
@@ -229,9 +158,9 @@ pub fn next_move(policy: Policy, published: Timeline, situation: Situation) -> M
   claim if published.on_air() is some(shown) and not is_allowed(situation, shown.encoder) {
     every encoder: Encoder {
       if is_free_from(situation, encoder, shown.stretch.end)
-          and has_match(policy, situation.report(encoder), shown.stretch.end)
+          and has_match(policy, situation.of(encoder).report, shown.stretch.end)
           and has_sound_clock(situation, encoder) {
-        result is :footage(offer, _) and offers_in(situation.report(encoder)).has(offer)
+        result is :footage(offer, _) and offers_in(situation.of(encoder).report).has(offer)
       }
     }
   }
@@ -239,8 +168,8 @@ pub fn next_move(policy: Policy, published: Timeline, situation: Situation) -> M
   // The encoder on air is kept, with no wait, whenever it has the matching segment.
   claim if published.on_air() is some(shown)
       and is_free_from(situation, shown.encoder, shown.stretch.end)
-      and has_match(policy, situation.report(shown.encoder), shown.stretch.end) {
-    result is :footage(offer, _) and offers_in(situation.report(shown.encoder)).has(offer)
+      and has_match(policy, situation.of(shown.encoder).report, shown.stretch.end) {
+    result is :footage(offer, _) and offers_in(situation.of(shown.encoder).report).has(offer)
   }
 
   // The card never cuts into the match while an encoder that may be used has that segment. After a
@@ -248,9 +177,9 @@ pub fn next_move(policy: Policy, published: Timeline, situation: Situation) -> M
   claim every encoder: Encoder {
     if published.on_air() is some(shown)
         and is_free_from(situation, encoder, shown.stretch.end)
-        and has_match(policy, situation.report(encoder), shown.stretch.end)
+        and has_match(policy, situation.of(encoder).report, shown.stretch.end)
         and has_sound_clock(situation, encoder) {
-      if situation.report(shown.encoder) is :no_file(_) | :listed(_, true, _) {
+      if situation.of(shown.encoder).report is :no_file(_) | :listed(_, true, _) {
         result is :footage(_, _)
       } else {
         result is not :card(_)
@@ -263,8 +192,8 @@ pub fn next_move(policy: Policy, published: Timeline, situation: Situation) -> M
   claim every encoder: Encoder {
     if published.on_air() is none
         and can_join(policy, published, situation, encoder)
-        and (situation.primary is not :unheard or not is_allowed(situation, :primary))
-        and (situation.backup is not :unheard or not is_allowed(situation, :backup))
+        and (situation.primary.report is not :unheard or not is_allowed(situation, :primary))
+        and (situation.backup.report is not :unheard or not is_allowed(situation, :backup))
         and (published.shown_until is none
           or situation.lag < min(policy.card_length, policy.max_lag())
           or situation.spent_on_cards >= policy.ladder.target()) {
@@ -283,9 +212,9 @@ pub fn next_move(policy: Policy, published: Timeline, situation: Situation) -> M
   // If both have since listed later footage, there's then no wait in which they'd drop more.
   claim if published.on_air() is some(shown)
       and is_dropped_in_pause(policy, situation, shown.stretch.end)
-      and situation.stale.is_empty()
       and every encoder: Encoder {
-        offers_in(situation.report(encoder)).last() is some(newest)
+        situation.paused - situation.of(encoder).paused < policy.ladder.target()
+          and offers_in(situation.of(encoder).report).last() is some(newest)
           and is_new(newest, shown.stretch.end)
       } {
     result is not :wait
@@ -299,7 +228,7 @@ pub fn next_move(policy: Policy, published: Timeline, situation: Situation) -> M
         and situation.behind >= published.time_on_card()
         and can_join(policy, published, situation, encoder)
         and is_free_from(situation, encoder, edge)
-        and offers_in(situation.report(encoder)).first() is some(oldest)
+        and offers_in(situation.of(encoder).report).first() is some(oldest)
         and is_new(oldest, edge)
         and result is :footage(offer, _) {
       offer.stretch().start - max(oldest.stretch().start, edge) <= 100ms
@@ -328,7 +257,7 @@ fn carry_on(policy: Policy, published: Timeline, situation: Situation, on_air: F
   }
 
   is_overdue = situation.lag >= policy.max_lag()
-  is_current = not situation.stale.has(active)
+  is_current = situation.is_heard_since_pause(policy, active)
   is_missed = is_current and is_lost_to_pause(policy, situation, edge)
 
   // A stall that has outlasted a pause isn't waited out again if the other list would move on.
@@ -336,7 +265,7 @@ fn carry_on(policy: Policy, published: Timeline, situation: Situation, on_air: F
   has_waited = is_current
     and trouble is :stalled
     and situation.behind >= policy.max_lag()
-    and situation.report(standby).is_past(edge - policy.max_lag())
+    and situation.of(standby).report.is_past(edge - policy.max_lag())
   if trouble.may_pass() and not is_overdue and not has_waited { return :wait }
 
   reason = "{active} {trouble.text()}"
@@ -354,8 +283,8 @@ fn is_lost_to_pause(policy: Policy, situation: Situation, edge: Moment) -> Bool 
 
   policy.is_long(situation.behind) and Encoder.all.any(encoder => {
     situation.control.order.choice.allows(encoder)
-      and situation.lead(encoder) <= clock_lead.max_lead
-      and situation.report(encoder).is_past(edge)
+      and situation.of(encoder).lead <= clock_lead.max_lead
+      and situation.of(encoder).report.is_past(edge)
   })
 }
 
@@ -446,7 +375,7 @@ fn find(
 ) -> Finding {
   claim if result is :ready(offer) { published.accepts(:footage(offer.footage())) }
   claim if result is :ready(offer) {
-    fits_target(policy, offer) and offers_in(situation.report(encoder)).has(offer)
+    fits_target(policy, offer) and offers_in(situation.of(encoder).report).has(offer)
   }
 
   claim if result is :ready(offer) {
@@ -454,11 +383,11 @@ fn find(
   }
 
   claim if result is :trouble(:unheard) {
-    is_allowed(situation, encoder) and situation.report(encoder) is :unheard
+    is_allowed(situation, encoder) and situation.of(encoder).report is :unheard
   }
 
   claim if result is :ready(_) {
-    published.on_air()?.encoder == encoder or situation.lead(encoder) <= 5s
+    published.on_air()?.encoder == encoder or situation.of(encoder).lead <= 5s
   }
 
   claim if result is :ready(offer) and published.shown_until is none and wanted >= situation.now {
@@ -466,7 +395,7 @@ fn find(
   }
 
   claim if published.on_air() is some(shown)
-      and has_match(policy, situation.report(encoder), wanted)
+      and has_match(policy, situation.of(encoder).report, wanted)
       and wanted == shown.stretch.end
       and is_free_from(situation, encoder, wanted)
       and (encoder == shown.encoder or has_sound_clock(situation, encoder)) {
@@ -484,14 +413,14 @@ fn find(
       and is_dropped_in_pause(policy, situation, wanted)
       and situation.behind >= published.time_on_card()
       and is_free_from(situation, encoder, wanted)
-      and offers_in(situation.report(encoder)).first() is some(oldest)
+      and offers_in(situation.of(encoder).report).first() is some(oldest)
       and is_new(oldest, wanted) {
     offer.stretch() == oldest.stretch() or offer.stretch().start - wanted <= 50ms
   }
 
   if not situation.control.order.choice.allows(encoder) { return :trouble(:ruled_out) }
 
-  (offered, has_ended) = match situation.report(encoder) {
+  (offered, has_ended) = match situation.of(encoder).report {
     :unheard => return :trouble(:unheard)
     :no_list(why) => return :trouble(:no_list(why))
     :no_file(why) => return :trouble(:no_file(why))
@@ -525,13 +454,13 @@ fn find(
   } else if has_ended {
     return nothing_new  // The list is left over from an earlier broadcast.
   } else if situation.now - newest.stretch().end > max_opening_age
-      and not situation.live.has(encoder) {
+      and not situation.of(encoder).is_live {
     return :trouble(:old_footage)
   }
 
   // An encoder whose clock is ahead stamps old footage as new. Joining it would repeat that, and
   // then shut out the other encoder until real time caught up.
-  lead = max(newest.stretch().end - situation.now, situation.lead(encoder))
+  lead = max(newest.stretch().end - situation.now, situation.of(encoder).lead)
   if lead > clock_lead.max_lead and published.on_air()?.encoder != encoder {
     return :trouble(:clock_ahead(lead))
   }

@@ -1,4 +1,5 @@
 import ./listing { Listing, Segment }
+import ./observation { Observation }
 import ./samples { at, footage, stretch, timeline_of, two_qualities }
 
 fn policy() -> Policy {
@@ -16,7 +17,14 @@ fn listed(encoder: Encoder, starts: [Int], has_ended: Bool = false, length: Int 
 
 // Describes the next move, a minute after kick-off.
 fn decide(published: Timeline, lag: Duration, primary: Report, backup: Report) -> Text {
-  match next_move(policy(), published, Situation { primary, backup, lag, now: at(60_000) }) {
+  situation = Situation {
+    primary: Observation { report: primary },
+    backup: Observation { report: backup },
+    lag,
+    now: at(60_000),
+  }
+
+  match next_move(policy(), published, situation) {
     :wait => "wait"
     :card(reason) => "card: {reason}"
     :footage(offer, reason) => "{offer.encoder} {(offer.stretch().start - at(0)).ms()}: {reason}"

@@ -7,13 +7,15 @@ import ./control { Control }
 import ./feed { Feed, Problem }
 import ./liveness { Liveness }
 import ./messages { Messages }
+import ./observation { Observation }
 import ./offers { Offer }
 import ./orders { Order }
 import ./outlet as output { Home, News, Outlet }
 import ./pace { Pace }
-import ./planner { Move, Situation }
+import ./planner { Move }
 import ./policy { Policy }
 import ./report { Report }
+import ./situation { Situation }
 import ./stall_timer { StallTimer }
 import ./switch_log
 import ./timeline { Content, Encoder, Stretch, Timeline }
@@ -48,10 +50,6 @@ const asked = tasks.Notify.new()
 shared port Board = Reports {
   post,
   latest,
-  lead,
-  is_live,
-  paused_at_poll,
-  conditions,
   post_count,
   ask_again,
   ask_count,
@@ -65,40 +63,19 @@ shared port Board = Reports {
 
 type Reports {
   standing: Control,
-  by_encoder: Map<Encoder, Post> = Map(),
+  by_encoder: Map<Encoder, Observation> = Map(),
   posts: Int = 0,
   asks: Int = 0,
 }
 
-data Post {
-  report: Report,
-  lead: Duration,
-  is_live: Bool,
-  condition: Text,
-  asks: Int,         // how often news had been asked for when the poll began
-  paused: Duration,  // and how long this run had spent paused
-}
-
-fn Reports.post(edit self, encoder: Encoder, take news: Post) {
-  @by_encoder[encoder] = news
+fn Reports.post(edit self, encoder: Encoder, take observation: Observation) {
+  @by_encoder[encoder] = observation
   @posts += 1
   posted.wake_all()
 }
 
-fn Reports.latest(self, encoder: Encoder) -> Report {
-  @by_encoder.get(encoder)?.report else :unheard
-}
-
-fn Reports.lead(self, encoder: Encoder) -> Duration { @by_encoder.get(encoder)?.lead else 0s }
-
-fn Reports.is_live(self, encoder: Encoder) -> Bool { @by_encoder.get(encoder)?.is_live else false }
-
-fn Reports.paused_at_poll(self, encoder: Encoder) -> Duration {
-  @by_encoder.get(encoder)?.paused else 0s
-}
-
-fn Reports.conditions(self) -> Map<Encoder, Text> {
-  Map.of_pairs(@by_encoder.map((encoder, news) => (encoder, news.condition)))
+fn Reports.latest(self, encoder: Encoder) -> Observation {
+  @by_encoder.get(encoder) else Observation {}
 }
 
 fn Reports.post_count(self) -> Int { @posts }
@@ -166,11 +143,15 @@ fn poll_interval(policy: Policy) -> Duration { policy.ladder.target() / polls_pe
 // The news is renewed even if it's the same, since only its age shows that this worker is paused.
 fn keep_reporting(policy: Policy, home: Home) {
   while not tasks.is_canceled() {
-    conditions = Board.conditions()
+    conditions = conditions_now(policy)
     good_for = policy.ladder.target() * 3
     output.write_news(home, News { conditions, written_at: Clock.now(), good_for })
-    _ = posted.wait_until(poll_interval(policy), () => Board.conditions() != conditions)
+    _ = posted.wait_until(poll_interval(policy), () => conditions_now(policy) != conditions)
   }
+}
+
+fn conditions_now(policy: Policy) -> Map<Encoder, Text> {
+  Map.of_pairs(Encoder.all.filter_map(each => (each, try Board.latest(each).condition(policy))))
 }
 
 fn keep_reading_orders(home: Home) {
@@ -221,9 +202,15 @@ fn keep_polling(policy: Policy, source: Feed) {
     stall_timer.note(report, clock.is_fast(), uptime.now())
     if report.reach(Clock.now()) is some(span) { Board.note_lists(source.encoder, span, order) }
 
-    condition = planner.condition(policy, report, clock.lead(), began - stall_timer.grew_at)
-    news = Post { report, lead: clock.lead(), is_live: liveness.is_live, condition, asks, paused }
-    Board.post(source.encoder, news)
+    Board.post(source.encoder, Observation {
+      report,
+      lead: clock.lead(),
+      is_live: liveness.is_live,
+      quiet_for: began - stall_timer.grew_at,
+      asks,
+      paused,
+    })
+
     if policy.is_long(uptime.paused() - paused) { continue }  // The news is already old.
 
     _ = asked.wait_until(poll_interval(policy), () => Board.ask_count() != asks)
@@ -257,7 +244,9 @@ fn keep_publishing(policy: Policy, sources: Sources, edit outlet: Outlet) {
 
     // A segment that left the list after a pause won't be tried again, so it isn't waited for.
     if outlet.published.on_air() is some(shown) and policy.is_long(pace.behind(uptime.paused())) {
-      failed_fetches.retain((encoder, _) => not Board.latest(encoder).is_past(shown.stretch.end))
+      failed_fetches.retain(
+        (encoder, _) => not Board.latest(encoder).report.is_past(shown.stretch.end)
+      )
     }
 
     seen = Board.post_count()
@@ -335,7 +324,7 @@ fn decide(
   failed_fetches: Map<Encoder, Setback>,
   spent_on_cards: Duration,
 ) -> Move {
-  known = Situation { ..situation(policy, pace, failed_fetches), spent_on_cards }
+  known = Situation { ..situation(pace, failed_fetches), spent_on_cards }
   move = planner.next_move(policy, published, known)
   on_air = published.on_air() else return move
   is_kept = move is :footage(offer, _) and offer.encoder == on_air.encoder
@@ -355,7 +344,7 @@ fn decide(
     return move
   }
 
-  planner.next_move(policy, published, situation(policy, pace, failed_fetches))
+  planner.next_move(policy, published, situation(pace, failed_fetches))
 }
 
 type Setback =
@@ -371,7 +360,7 @@ fn note_failure(
   problem: Problem,
   edit failed_fetches: Map<Encoder, Setback>,
 ) {
-  (latest, stretch) = (Board.latest(offer.encoder), offer.stretch())
+  (latest, stretch) = (Board.latest(offer.encoder).report, offer.stretch())
   may_have_left = policy.is_long(pace.behind(uptime.paused())) and problem.cause is not :too_slow
   has_left = may_have_left and problem.cause is :unlisted
   was_oldest = has_left
@@ -398,7 +387,9 @@ fn note_failure(
 
   // The other list has most likely moved on too, and another fetch in vain would cost a segment.
   other = offer.encoder.other()
-  if has_left and published.on_air() is none and Board.latest(other).oldest() is some(oldest) {
+  if has_left
+      and published.on_air() is none
+      and Board.latest(other).report.oldest() is some(oldest) {
     gone = max(stretch.end, oldest.stretch().end)
     failed_fetches[other] = match failed_fetches.get(other) {
       none => :left_list(gone, 0s)
@@ -408,17 +399,20 @@ fn note_failure(
   }
 }
 
-fn usable_report(encoder: Encoder, failed_fetches: Map<Encoder, Setback>) -> Report {
-  match failed_fetches.get(encoder) {
-    none => Board.latest(encoder)
-    some(:old_file) => Board.latest(encoder).only_newest()
-    some(:no_file(why)) => :no_file(why)
-    some(:left_list(until, _)) => Board.latest(encoder).since(until)
+fn usable(encoder: Encoder, failed_fetches: Map<Encoder, Setback>) -> Observation {
+  latest = Board.latest(encoder)
+  report = match failed_fetches.get(encoder) {
+    none => return latest
+    some(:old_file) => latest.report.only_newest()
+    some(:no_file(why)) => Report.no_file(why)
+    some(:left_list(until, _)) => latest.report.since(until)
   }
+
+  Observation { ..latest, report }
 }
 
 fn is_stale(policy: Policy, encoder: Encoder) -> Bool {
-  policy.is_long(uptime.paused() - Board.paused_at_poll(encoder))
+  policy.is_long(uptime.paused() - Board.latest(encoder).paused)
 }
 
 // Whether an encoder that may be used has yet to answer after a pause. A list that was lost before
@@ -427,21 +421,17 @@ fn is_awaited(policy: Policy) -> Bool {
   not Board.control().wants_card() and Encoder.all.any(encoder => {
     Board.control().order.choice.allows(encoder)
       and is_stale(policy, encoder)
-      and Board.latest(encoder) is not :no_list(_)
+      and Board.latest(encoder).report is not :no_list(_)
   })
 }
 
-fn situation(policy: Policy, pace: Pace, failed_fetches: Map<Encoder, Setback>) -> Situation {
+fn situation(pace: Pace, failed_fetches: Map<Encoder, Setback>) -> Situation {
   Situation {
-    primary: usable_report(:primary, failed_fetches),
-    backup: usable_report(:backup, failed_fetches),
-    primary_lead: Board.lead(:primary),
-    backup_lead: Board.lead(:backup),
-    live: Encoder.all.filter(encoder => Board.is_live(encoder)),
+    primary: usable(:primary, failed_fetches),
+    backup: usable(:backup, failed_fetches),
     lag: pace.lag(uptime.now()),
     paused: uptime.paused(),
     behind: pace.behind(uptime.paused()),
-    stale: Encoder.all.filter(encoder => is_stale(policy, encoder)),
     now: Clock.now(),
     control: Board.control(),
   }
@@ -495,7 +485,7 @@ fn fetch_spare(
   if not uptime.sleep_until(pace.deadline()) { return none }
 
   failed_fetches[slow.encoder] = :no_file("it's taking too long")
-  move = planner.next_move(policy, published, situation(policy, pace, failed_fetches))
+  move = planner.next_move(policy, published, situation(pace, failed_fetches))
   :footage(offer, _) = move else return none
   spare = fetch(policy, sources, pace, offer)
 
