@@ -14,12 +14,12 @@ import ./outlet as output { Home, News, Outlet }
 import ./pace { Pace }
 import ./planner { Move }
 import ./policy { Policy }
-import ./report { Report }
 import ./situation { Situation }
 import ./stall_timer { StallTimer }
 import ./switch_log
 import ./timeline { Content, Encoder, Stretch, Timeline }
 import ./uptime { Uptime, Watch }
+import ./worker/setbacks { Setbacks, Step }
 
 const polls_per_segment = 4
 
@@ -234,71 +234,85 @@ fn keep_publishing(policy: Policy, sources: Sources, edit outlet: Outlet) {
   }
 
   var pace = Pace.new(uptime.now(), policy.max_lag()), spent_on_cards = 0s
-
-  // A failed fetch is held against its encoder until the other encoder has had its turn.
-  var failed_fetches = Map<Encoder, Setback>(), spare: Fetch? = none
+  var setbacks = Setbacks.new(), spare: Fetch? = none
   while not tasks.is_canceled() {
     invariant if spare is some(kept) { is_genuine(kept) }
 
     Board.stop_counting(outlet.published.latest_footage(), Clock.now())
-
-    // A segment that left the list after a pause won't be tried again, so it isn't waited for.
-    if outlet.published.on_air() is some(shown) and policy.is_long(pace.behind(uptime.paused())) {
-      failed_fetches.retain(
-        (encoder, _) => not Board.latest(encoder).report.is_past(shown.stretch.end)
-      )
-    }
-
-    seen = Board.post_count()
-    fetched_early = spare.take()
-    move = decide(policy, outlet.published, pace, failed_fetches, spent_on_cards)
+    (seen, fetched_early) = (Board.post_count(), spare.take())
+    move = decide(policy, outlet.published, pace, setbacks, spent_on_cards)
     if move is not :card(_) { spent_on_cards = 0s }
-    match move {
+
+    step: Step = match move {
       :wait => {
         until_due = policy.max_wait(Board.control()) - pace.lag(uptime.now())
         _ = posted.wait_until(until_due, () => Board.post_count() != seen)
-        failed_fetches.clear()
+        :waited
       }
       :card(reason) => {
-        // The first card takes the place of the segment that failed. After that, a slow disk may
-        // leave no time for a wait.
-        if outlet.published.on_air() is not none or spent_on_cards >= policy.max_spent_on_cards() {
-          failed_fetches.clear()
-        }
-
-        Board.note_card()
-        (started, paused) = (Clock.monotonic(), uptime.paused())
-        publish(edit outlet, edit pace, :card(policy.card_length), reason, sources.cards)
-        spent_on_cards += Clock.monotonic() - started
-
-        // A disk that blocks looks like a pause, but the cards have to keep real time. No disk can
-        // if it blocks for as long as the card plays, so that's left as a pause.
-        blocked = uptime.paused() - paused
-        if blocked < policy.card_length { pace.fall_behind(blocked) }
+        shown = Step.showed_card(outlet.published.on_air() is not none, spent_on_cards)
+        spent_on_cards += show_card(policy, sources, edit outlet, edit pace, reason)
+        shown
       }
       :footage(offer, reason) => {
-        if has_new_order(outlet.home) { continue }
-
-        (chosen, other) = match take fetched_early {
-          some(early) if early.offer == offer => (early, none)
-          else => unless_card_is_ordered(() => {
-            fetch_with_spare(policy, sources, outlet.published, pace, failed_fetches, offer)
-          }) else continue
-        }
-
-        match chosen.outcome {
-          :files(files) => {
+        fetched = obtain(policy, sources, outlet, pace, setbacks, offer, fetched_early)
+        match take fetched {
+          none => :interrupted
+          some((Fetch { outcome: :files(files), .. }, _)) => {
             publish(edit outlet, edit pace, :footage(offer.footage()), reason, files)
             pace.catch_up(offer.stretch().end, uptime.now(), uptime.paused())
-            failed_fetches.clear()
+            :showed_footage
           }
-          :problem(problem) => {
-            note_failure(policy, outlet.published, pace, offer, problem, edit failed_fetches)
+          some((Fetch { outcome: :problem(problem), .. }, other)) => {
             spare = other
+            :failed(offer, problem)
           }
         }
       }
     }
+
+    setbacks.note(step, policy, outlet.published, situation(pace))
+  }
+}
+
+// Returns how long the card took to write.
+fn show_card(
+  policy: Policy,
+  sources: Sources,
+  edit outlet: Outlet,
+  edit pace: Pace,
+  reason: Str,
+) -> Duration {
+  Board.note_card()
+  (started, paused) = (Clock.monotonic(), uptime.paused())
+  publish(edit outlet, edit pace, :card(policy.card_length), reason, sources.cards)
+  taken = Clock.monotonic() - started
+
+  // A disk that blocks looks like a pause, but the cards have to keep real time. No disk can if it
+  // blocks for as long as the card plays, so that's left as a pause.
+  blocked = uptime.paused() - paused
+  if blocked < policy.card_length { pace.fall_behind(blocked) }
+  taken
+}
+
+// Fetches an offer, unless it was the last step's spare, and returns that with any new spare.
+// Returns none if an order has come meanwhile that calls for a new decision.
+fn obtain(
+  policy: Policy,
+  sources: Sources,
+  outlet: Outlet,
+  pace: Pace,
+  setbacks: Setbacks,
+  offer: Offer,
+  take fetched_early: Fetch?,
+) -> (Fetch, Fetch?)? {
+  if has_new_order(outlet.home) { return none }
+
+  match take fetched_early {
+    some(early) if early.offer == offer => (early, none)
+    else => unless_card_is_ordered(() => {
+      fetch_with_spare(policy, sources, outlet.published, pace, setbacks, offer)
+    })
   }
 }
 
@@ -321,10 +335,10 @@ fn decide(
   policy: Policy,
   published: Timeline,
   pace: Pace,
-  failed_fetches: Map<Encoder, Setback>,
+  setbacks: Setbacks,
   spent_on_cards: Duration,
 ) -> Move {
-  known = Situation { ..situation(pace, failed_fetches), spent_on_cards }
+  known = Situation { ..setbacks.narrow(situation(pace)), spent_on_cards }
   move = planner.next_move(policy, published, known)
   on_air = published.on_air() else return move
   is_kept = move is :footage(offer, _) and offer.encoder == on_air.encoder
@@ -335,100 +349,32 @@ fn decide(
     _ = uptime.limit(min(last_poll_limit, time_left(policy, pace)), () => {
       posted.wait_until(forever, () => Board.is_answered())
     })
-  } else if move is :card(_) and is_awaited(policy) {
+  } else if move is :card(_) and is_awaited(policy, situation(pace)) {
     // The other encoder may still have the segment, but the lists move on meanwhile.
     _ = uptime.limit(policy.ladder.target() / 2, () => {
-      posted.wait_until(forever, () => not is_awaited(policy))
+      posted.wait_until(forever, () => not is_awaited(policy, situation(pace)))
     })
   } else {
     return move
   }
 
-  planner.next_move(policy, published, situation(pace, failed_fetches))
-}
-
-type Setback =
-  | old_file  // Nothing has to match a card, so the encoder's newest is still worth a try.
-  | no_file(Text)
-  | left_list(until: Moment, stride: Duration)  // After a pause, the one after it is tried.
-
-fn note_failure(
-  policy: Policy,
-  published: Timeline,
-  pace: Pace,
-  offer: Offer,
-  problem: Problem,
-  edit failed_fetches: Map<Encoder, Setback>,
-) {
-  (latest, stretch) = (Board.latest(offer.encoder).report, offer.stretch())
-  may_have_left = policy.is_long(pace.behind(uptime.paused())) and problem.cause is not :too_slow
-  has_left = may_have_left and problem.cause is :unlisted
-  was_oldest = has_left
-    or is_stale(policy, offer.encoder)
-    or (latest.oldest() is some(first) and first.stretch().start >= stretch.start)
-
-  // A list that moves on faster than its oldest files can be tried would be chased for ever, so
-  // more is passed over each time. That comes to a whole segment at the fifth failure.
-  setback: Setback = match failed_fetches.get(offer.encoder) {
-    _ if latest.newest() == offer => :no_file(problem.text)
-    _ if published.on_air() is not none => if has_left {
-      :left_list(stretch.end, 0s)
-    } else {
-      :no_file(problem.text)
-    }
-    none if may_have_left and was_oldest => :left_list(stretch.end, 0s)
-    some(:left_list(until, stride)) if may_have_left and until < stretch.end =>
-      :left_list(stretch.end + stride, stride * 2 + stretch.length() / 4)
-    none | some(:left_list(_, _)) => :old_file
-    some(:old_file | :no_file(_)) => :no_file(problem.text)
-  }
-
-  failed_fetches[offer.encoder] = setback
-
-  // The other list has most likely moved on too, and another fetch in vain would cost a segment.
-  other = offer.encoder.other()
-  if has_left
-      and published.on_air() is none
-      and Board.latest(other).report.oldest() is some(oldest) {
-    gone = max(stretch.end, oldest.stretch().end)
-    failed_fetches[other] = match failed_fetches.get(other) {
-      none => :left_list(gone, 0s)
-      some(:left_list(until, stride)) => :left_list(max(until, gone), stride)
-      some(earlier) => earlier
-    }
-  }
-}
-
-fn usable(encoder: Encoder, failed_fetches: Map<Encoder, Setback>) -> Observation {
-  latest = Board.latest(encoder)
-  report = match failed_fetches.get(encoder) {
-    none => return latest
-    some(:old_file) => latest.report.only_newest()
-    some(:no_file(why)) => Report.no_file(why)
-    some(:left_list(until, _)) => latest.report.since(until)
-  }
-
-  Observation { ..latest, report }
-}
-
-fn is_stale(policy: Policy, encoder: Encoder) -> Bool {
-  policy.is_long(uptime.paused() - Board.latest(encoder).paused)
+  planner.next_move(policy, published, setbacks.narrow(situation(pace)))
 }
 
 // Whether an encoder that may be used has yet to answer after a pause. A list that was lost before
 // that may well hang, so it isn't waited for.
-fn is_awaited(policy: Policy) -> Bool {
-  not Board.control().wants_card() and Encoder.all.any(encoder => {
-    Board.control().order.choice.allows(encoder)
-      and is_stale(policy, encoder)
-      and Board.latest(encoder).report is not :no_list(_)
+fn is_awaited(policy: Policy, known: Situation) -> Bool {
+  not known.control.wants_card() and Encoder.all.any(encoder => {
+    known.control.order.choice.allows(encoder)
+      and not known.is_heard_since_pause(policy, encoder)
+      and known.of(encoder).report is not :no_list(_)
   })
 }
 
-fn situation(pace: Pace, failed_fetches: Map<Encoder, Setback>) -> Situation {
+fn situation(pace: Pace) -> Situation {
   Situation {
-    primary: usable(:primary, failed_fetches),
-    backup: usable(:backup, failed_fetches),
+    primary: Board.latest(:primary),
+    backup: Board.latest(:backup),
     lag: pace.lag(uptime.now()),
     paused: uptime.paused(),
     behind: pace.behind(uptime.paused()),
@@ -456,7 +402,7 @@ fn fetch_with_spare(
   sources: Sources,
   published: Timeline,
   pace: Pace,
-  failed_fetches: Map<Encoder, Setback>,
+  setbacks: Setbacks,
   offer: Offer,
 ) -> (Fetch, Fetch?) {
   claim result.0.offer == offer and is_genuine(result.0)
@@ -469,7 +415,7 @@ fn fetch_with_spare(
 
       chosen
     },
-    () => fetch_spare(policy, sources, published, pace, copy failed_fetches, offer),
+    () => fetch_spare(policy, sources, published, pace, setbacks, offer),
   )
 }
 
@@ -478,14 +424,14 @@ fn fetch_spare(
   sources: Sources,
   published: Timeline,
   pace: Pace,
-  take failed_fetches: Map<Encoder, Setback>,
+  setbacks: Setbacks,
   slow: Offer,
 ) -> Fetch? {
   keeps_up_until = uptime.now() + slow.stretch().length() - time_to_write
   if not uptime.sleep_until(pace.deadline()) { return none }
 
-  failed_fetches[slow.encoder] = :no_file("it's taking too long")
-  move = planner.next_move(policy, published, situation(pace, failed_fetches))
+  known = setbacks.without(slow.encoder).narrow(situation(pace))
+  move = planner.next_move(policy, published, known)
   :footage(offer, _) = move else return none
   spare = fetch(policy, sources, pace, offer)
 
