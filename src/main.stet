@@ -21,7 +21,8 @@ import ./status
 import ./timeline { Encoder }
 import ./transport_stream
 import ./window
-import ./worker { Sources }
+import ./worker
+import ./worker/fetching { Sources }
 
 // However costly an encoder's lists are, they aren't read on the core that publishes.
 claim before listing.parse(_) inside feed.on_other_core { true }

@@ -1,6 +1,7 @@
 // Writes lines to standard error, from a task of its own, so that nothing else waits for a reader.
 import exec
 import net
+import system
 import tasks
 import unix
 
@@ -82,4 +83,9 @@ pub fn silence_runtime() {
 
 fn open() -> net.ConnId? {
   if Exec.standard_stream(:error) is :ok(stream) { stream } else { none }
+}
+
+// Adds a line that starts with the time.
+pub fn log(message: Str) {
+  Messages.add("{Clock.now()} {system.unquoted_line(message)}")
 }

@@ -2,6 +2,8 @@
 import ./control { Control }
 import ./ladder { Ladder }
 
+const polls_per_segment = 4
+
 pub data Policy {
   ladder: Ladder,
   card_length: Duration,
@@ -32,3 +34,5 @@ pub fn Policy.max_spent_on_cards(self) -> Duration { @ladder.target() }
 
 // Whether a pause is long enough for an encoder's list to move on meanwhile.
 pub fn Policy.is_long(self, pause: Duration) -> Bool { pause >= @ladder.target() }
+
+pub fn Policy.poll_interval(self) -> Duration { @ladder.target() / polls_per_segment }
