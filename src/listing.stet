@@ -95,48 +95,87 @@ spec fn is_in_order(earlier: Segment, later: Segment, ladder: Ladder) -> Bool {
 }
 
 // Where a list's stamps go back, the later entries are trusted, and those that run past their start
-// are left out. But one that's too long to go out mustn't hide a good one. Stamps after `future`
-// can't be right yet.
+// are left out. Stamps after `future` can't be right yet.
 pub fn trusted(segments: [Segment], ladder: Ladder, future: Moment) -> List<Segment> {
   claim result.last() == segments.last() and every segment in result { segments.has(segment) }
   claim every later in 0..result.size {
     every earlier in 0..later { is_in_order(result[earlier], result[later], ladder) }
   }
 
-  last = segments.last() else return []
-  var kept = List<Segment>(), next_start: Moment? = none
-  var counted_back = last.stretch.end  // where this entry ends, going by the lengths after it
+  is_borne_out = borne_out(segments, future)
+  var kept = Kept {}
   for at, segment in reverse segments {
-    invariant kept.first() == segments[at..].last() and if kept.is_empty() { next_start is none }
-    invariant every later in kept {
+    invariant kept.backward.first() == segments[at..].last()
+    invariant if kept.backward.is_empty() { kept.start is none }
+    invariant every later in kept.backward {
       if ladder.allows(later.stretch.length()) {
-        next_start is some(start) and start <= later.stretch.start
+        kept.start is some(start) and start <= later.stretch.start
       }
     }
 
-    invariant every earlier in 0..kept.size {
-      every later in 0..earlier { is_in_order(kept[earlier], kept[later], ladder) }
+    invariant every earlier in 0..kept.backward.size {
+      every later in 0..earlier {
+        is_in_order(kept.backward[earlier], kept.backward[later], ladder)
+      }
     }
 
-    Stretch { start, end } = segment.stretch
-    is_in_step = is_same_moment(end, counted_back)
-      and end - last.stretch.start <= tolerance
-      and last.stretch.end <= future
-    counted_back -= end - start
-    if next_start is some(next) and end - next > tolerance {
-      if not is_in_step { continue }
-
-      // The last entry bears this one out, so it's those in between that were stamped behind.
-      kept.retain(later => end - later.stretch.start <= tolerance)
-      next_start = end - tolerance
-    }
-
-    if ladder.allows(end - start) { next_start = min(start, next_start else start) }
-    kept.push(segment)
+    if is_borne_out[at] { kept.drop_stamped_behind(segment) }
+    if not kept.is_overrun_by(segment) { kept.add(segment, ladder) }
   }
 
-  kept.reverse()
-  kept
+  kept.backward.reverse()
+  take kept.backward
+}
+
+// The entries that are trusted so far, going back from the last.
+data Kept {
+  backward: List<Segment> = [],
+  start: Moment? = none,  // which an earlier one mustn't run past
+}
+
+fn Kept.is_overrun_by(self, earlier: Segment) -> Bool {
+  @start is some(start) and earlier.stretch.end - start > tolerance
+}
+
+// An entry that's too long to go out mustn't hide a good one, so it doesn't move the start.
+fn Kept.add(edit self, earlier: Segment, ladder: Ladder) {
+  start = earlier.stretch.start
+  if ladder.allows(earlier.stretch.length()) { @start = min(start, @start else start) }
+  @backward.push(earlier)
+}
+
+// The exception to trusting later entries. If one that's borne out runs past them, it's they that
+// were stamped behind.
+fn Kept.drop_stamped_behind(edit self, earlier: Segment) {
+  if not @is_overrun_by(earlier) { return }
+
+  end = earlier.stretch.end
+  @backward.retain(later => end - later.stretch.start <= tolerance)
+  @start = end - tolerance
+}
+
+// For each entry, whether the last one bears out its stamp, given the lengths in between. One from
+// the future bears out nothing.
+fn borne_out(segments: [Segment], future: Moment) -> List<Bool> {
+  claim result.size == segments.size
+  claim every at in 0..segments.size {
+    if result[at] {
+      segments[at].stretch.end - segments[segments.size - 1].stretch.start <= tolerance
+    }
+  }
+
+  var found = List.filled(segments.size, false)
+  last = segments.last()?.stretch else return found
+  if last.end > future { return found }
+
+  var counted_back = last.end
+  for at, segment in reverse segments {
+    end = segment.stretch.end
+    found[at] = is_same_moment(end, counted_back) and end - last.start <= tolerance
+    counted_back -= segment.stretch.length()
+  }
+
+  found
 }
 
 fn parse_number(digits: Str) -> Size? { Size.of(try digits.parse_digits(10)) }
