@@ -1,48 +1,7 @@
 // The order that stands, and what the worker has done about ordered cards.
+import ./cover { Cover }
 import ./orders { Order }
-import ./timeline { Encoder, Stretch, tolerance }
-
-// This is saved with each entry, so a crash can't part an ordered card from the record of it.
-pub data Cover {
-  shown_for: Moment? = none,  // the latest order for which a card has gone out
-  primary: Extent = Extent {},
-  backup: Extent = Extent {},
-  elapsed: Elapsed = :nothing,
-}
-
-// Each encoder has its own delay, so one may still offer covered footage after the other is back on
-// air.
-pub data Extent {
-  listed: Stretch? = none,  // takes in all that it's been seen to list
-  covered: Covered = :nothing,
-}
-
-// It's `everything` from an order for the card until the first list after that's replaced.
-pub type Covered = nothing | everything | until(Moment)
-
-pub fn Covered.hides(self, stretch: Stretch) -> Bool {
-  match self {
-    :nothing => false
-    :everything => true
-    :until(edge) => not stretch.is_after(edge)
-  }
-}
-
-// How far the match went on under the card, whatever the encoders had listed. It's `counting` from
-// an order for the card until that's replaced.
-pub type Elapsed = nothing | counting | until(Moment)
-
-pub fn Elapsed.hides(self, stretch: Stretch) -> Bool {
-  match self {
-    :nothing => false
-    :counting => true
-    :until(edge) => stretch.end - edge <= tolerance
-  }
-}
-
-pub fn Cover.extent(self, encoder: Encoder) -> edit Extent {
-  if encoder is :primary { @primary } else { @backup }
-}
+import ./timeline { Aired, Encoder, Stretch }
 
 pub data Control { order: Order = Order {}, cover: Cover = Cover {} }
 
@@ -50,10 +9,10 @@ pub fn Control.resume(cover: Cover, order: Order) -> Control {
   var control = Control { order: Order { card_ordered_at: cover.shown_for }, cover }
 
   // A state from before the time was counted shows only like this that its card still stood.
-  if cover.elapsed is :nothing
+  if cover.by_time is :nothing
       and cover.primary.covered is :everything
       and cover.backup.covered is :everything {
-    control.cover.elapsed = :counting
+    control.cover.by_time = :counting
   }
 
   _ = control.take_order(order)
@@ -71,7 +30,7 @@ pub fn Control.take_order(edit self, found: Order) -> Bool {
       or (found.choice is :card and old @order.choice is not :card) {
     @cover.primary.covered is :everything
       and @cover.backup.covered is :everything
-      and @cover.elapsed is :counting
+      and @cover.by_time is :counting
   } else {
     @cover == old @cover
   }
@@ -83,7 +42,7 @@ pub fn Control.take_order(edit self, found: Order) -> Bool {
   if order.card_ordered_at != @order.card_ordered_at
       or (order.choice is :card and @order.choice is not :card) {
     (@cover.primary.covered, @cover.backup.covered) = (:everything, :everything)
-    @cover.elapsed = :counting
+    @cover.by_time = :counting
   }
 
   @order = order
@@ -98,22 +57,22 @@ pub fn Control.note_card(edit self) { @cover.shown_for = @order.card_ordered_at 
 
 // Settles how far the match went on under the card, once its order has been replaced. An order that
 // was deleted doesn't say when, so that counts as now.
-pub fn Control.stop_counting(edit self, latest_footage: (Moment, Moment)?, now: Moment) {
-  claim self == Control { ..old self, cover: Cover { ..old @cover, elapsed: @cover.elapsed } }
+pub fn Control.stop_counting(edit self, latest_footage: Aired?, now: Moment) {
+  claim self == Control { ..old self, cover: Cover { ..old @cover, by_time: @cover.by_time } }
 
   // The cover runs on from the footage for as long as it was from its going out to the replacement.
-  claim if old @cover.elapsed is not :counting or @order.choice is :card {
-    @cover.elapsed == old @cover.elapsed
-  } else if latest_footage is some((end, went_out_at)) {
-    @cover.elapsed == :until(end + ((@order.card_replaced_at else now) - went_out_at))
+  claim if old @cover.by_time is not :counting or @order.choice is :card {
+    @cover.by_time == old @cover.by_time
+  } else if latest_footage is some(aired) {
+    @cover.by_time == :over_by(aired.end + ((@order.card_replaced_at else now) - aired.went_out_at))
   } else {
-    @cover.elapsed is :nothing
+    @cover.by_time is :nothing
   }
 
-  if @cover.elapsed is not :counting or @order.choice is :card { return }
+  if @cover.by_time is not :counting or @order.choice is :card { return }
 
-  @cover.elapsed = match latest_footage {
-    some((end, went_out_at)) => :until(end + ((@order.card_replaced_at else now) - went_out_at))
+  @cover.by_time = match latest_footage {
+    some(aired) => :over_by(aired.end + ((@order.card_replaced_at else now) - aired.went_out_at))
     none => :nothing
   }
 }
@@ -122,7 +81,7 @@ pub fn Control.stop_counting(edit self, latest_footage: (Moment, Moment)?, now: 
 // that were asked for after the card's order was replaced are sure to have all that it covered.
 pub fn Control.note_lists(edit self, encoder: Encoder, span: Stretch, asked_under: Order) {
   claim @order == old @order and @cover.shown_for == old @cover.shown_for
-  claim @cover.elapsed == old @cover.elapsed
+  claim @cover.by_time == old @cover.by_time
   claim @cover.extent(encoder.other()) == (old self).cover.extent(encoder.other())
 
   // Nothing that was listed is forgotten, unless these lists come before all of it.

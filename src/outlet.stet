@@ -14,7 +14,7 @@ import bytes { Bytes }
 import cores
 import io
 import tasks
-import ./control { Cover }
+import ./cover { Cover }
 import ./ladder { Ladder, Quality }
 import ./orders { Choice, Order }
 import ./playlists { Kind }

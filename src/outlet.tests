@@ -1,6 +1,6 @@
 import codec
 import system { FakeDisk }
-import ./control { Extent }
+import ./cover { Extent }
 import ./samples { at, footage, stretch, two_qualities }
 
 with Fs, Disk, FileInfo, FileControl = FakeDisk.new()
@@ -199,7 +199,7 @@ test "a folder that was left under an ordered card opens with its cover" {
     shown_for: at(3000),
     primary: Extent { listed: stretch(0, 4000), covered: :everything },
     backup: Extent { covered: :everything },
-    elapsed: :counting,
+    by_time: :counting,
   }
 }
 
@@ -208,7 +208,7 @@ test "a folder whose card had been replaced opens with its cover and its order" 
     shown_for: at(3000),
     primary: Extent { listed: stretch(0, 6000), covered: :until(at(6000)) },
     backup: Extent { covered: :everything },
-    elapsed: :until(at(8900)),
+    by_time: :over_by(at(8900)),
   }
 
   io.save("out/order", codec.from_hex(order_after_card) else panic("it's hex"))

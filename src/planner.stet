@@ -1,6 +1,6 @@
 // Decides what to publish next, and why.
 import ./clock_lead
-import ./control { Control, Covered, Elapsed }
+import ./cover { Cover, Covered }
 import ./offers { Offer }
 import ./policy { Policy }
 import ./report { Report }
@@ -62,19 +62,19 @@ spec fn covered_in(situation: Situation, encoder: Encoder) -> Covered {
 
 spec fn is_uncovered(situation: Situation, encoder: Encoder, offer: Offer) -> Bool {
   covered = covered_in(situation, encoder)
-  elapsed = situation.control.cover.elapsed
+  by_time = situation.control.cover.by_time
   (covered is :nothing or (covered is :until(end) and is_new(offer, end)))
-    and (elapsed is :nothing or (elapsed is :until(last) and offer.stretch().end - last > 50ms))
+    and (by_time is :nothing or (by_time is :over_by(last) and offer.stretch().end - last > 50ms))
 }
 
 // Whether the operator's orders leave all of an encoder's footage from this boundary on.
 spec fn is_free_from(situation: Situation, encoder: Encoder, edge: Moment) -> Bool {
   covered = covered_in(situation, encoder)
-  elapsed = situation.control.cover.elapsed
+  by_time = situation.control.cover.by_time
   not is_card_ordered(situation)
     and is_allowed(situation, encoder)
     and (covered is :nothing or (covered is :until(end) and end <= edge))
-    and (elapsed is :nothing or (elapsed is :until(last) and last <= edge))
+    and (by_time is :nothing or (by_time is :over_by(last) and last <= edge))
 }
 
 // Whether an encoder is working and may be used, and has got past what viewers have seen.
@@ -354,14 +354,14 @@ fn can_follow(policy: Policy, stretch: Stretch, edge: Moment) -> Bool {
 
 // An encoder that restarted may list one boundary twice, and an overlong segment mustn't hide a
 // good one.
-fn first_from(policy: Policy, offered: [Offer], from: Moment, elapsed: Elapsed) -> Offer? {
+fn first_from(policy: Policy, offered: [Offer], from: Moment, cover: Cover) -> Offer? {
   for each in offered {
-    if can_follow(policy, each.stretch(), from) and not elapsed.hides(each.stretch()) {
+    if can_follow(policy, each.stretch(), from) and not cover.was_over(each.stretch()) {
       return each
     }
   }
 
-  offered.first_where(each => each.stretch().is_after(from) and not elapsed.hides(each.stretch()))
+  offered.first_where(each => each.stretch().is_after(from) and not cover.was_over(each.stretch()))
 }
 
 // Looks for an encoder's first segment from `wanted` on. After a card, if the encoder hasn't got
@@ -438,12 +438,14 @@ fn find(
     newest.stretch().end - policy.max_lag() * 2 - situation.paused
   }
 
-  covered = situation.control.cover.extent(encoder).covered
-  earliest = if covered is :until(edge) { max(recent, edge) } else { recent }
-  from = if published.on_air() is none { max(wanted, earliest) } else { wanted }
+  cover = situation.control.cover
+  from = if published.on_air() is none {
+    cover.past_listed(encoder, max(wanted, recent))
+  } else {
+    wanted
+  }
 
-  elapsed = situation.control.cover.elapsed
-  offer = first_from(policy, offered, from, elapsed) else newest
+  offer = first_from(policy, offered, from, cover) else newest
   stretch = offer.stretch()
 
   if published.shown_until is some(edge) {
@@ -466,6 +468,6 @@ fn find(
   }
 
   if not policy.ladder.allows(stretch.length()) { return :trouble(:too_long(stretch.length())) }
-  if covered.hides(stretch) or elapsed.hides(stretch) { return :trouble(:covered) }
+  if cover.hides(encoder, stretch) { return :trouble(:covered) }
   :ready(offer)
 }

@@ -138,10 +138,12 @@ pub fn Timeline.on_air(self) -> Footage? {
   if entry.content is :footage(footage) { footage } else { none }
 }
 
-// Where the latest footage ends, and when it went out.
-pub fn Timeline.latest_footage(self) -> (Moment, Moment)? {
+// Where a piece of footage ends by its stamps, and when it went out by this machine's clock.
+pub data Aired { end: Moment, went_out_at: Moment }
+
+pub fn Timeline.latest_footage(self) -> Aired? {
   entry = try @entries.last_where(each => each.content is :footage(_))
-  (try @shown_until, entry.published_at)
+  Aired { end: try @shown_until, went_out_at: entry.published_at }
 }
 
 // How long the card has run since the latest footage.

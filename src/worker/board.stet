@@ -5,7 +5,7 @@ import /src/observation { Observation }
 import /src/orders { Order }
 import /src/pace { Pace }
 import /src/situation { Situation }
-import /src/timeline { Encoder, Stretch }
+import /src/timeline { Aired, Encoder, Stretch }
 import /src/uptime
 
 // Wakes whoever waits for a poll or an order.
@@ -73,7 +73,7 @@ pub fn Posts.note_lists(edit self, encoder: Encoder, span: Stretch, asked_under:
   @standing.note_lists(encoder, span, asked_under)
 }
 
-pub fn Posts.stop_counting(edit self, latest_footage: (Moment, Moment)?, now: Moment) {
+pub fn Posts.stop_counting(edit self, latest_footage: Aired?, now: Moment) {
   @standing.stop_counting(latest_footage, now)
 }
 
