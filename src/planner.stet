@@ -257,28 +257,55 @@ fn carry_on(policy: Policy, published: Timeline, situation: Situation, on_air: F
   }
 
   is_overdue = situation.lag >= policy.max_lag()
-  is_current = situation.is_heard_since_pause(policy, active)
-  is_missed = is_current and is_lost_to_pause(policy, situation, edge)
-
-  // A stall that has outlasted a pause isn't waited out again if the other list would move on.
-  standby = active.other()
-  has_waited = is_current
-    and trouble is :stalled
-    and situation.behind >= policy.max_lag()
-    and situation.of(standby).report.is_past(edge - policy.max_lag())
-  if trouble.may_pass() and not is_overdue and not has_waited { return :wait }
-
-  reason = "{active} {trouble.text()}"
-  match find(policy, published, situation, standby, edge) {
-    :ready(offer) => :footage(offer, reason)
-    :trouble(other) if is_missed and trouble is not :no_file(_) and other is not :no_file(_) =>
-      :card("the next segment left the lists while the worker was paused")
-    :trouble(other) if is_overdue => :card(both(active, trouble, other))
-    :trouble(_) => :wait
+  if trouble.may_pass()
+      and not is_overdue
+      and not has_stalled_through_pause(policy, situation, active, trouble, edge) {
+    return :wait
   }
+
+  other = match find(policy, published, situation, active.other(), edge) {
+    :ready(offer) => return :footage(offer, "{active} {trouble.text()}")
+    :trouble(found) => found
+  }
+
+  if is_missed_in_pause(policy, situation, active, trouble, other, edge) {
+    return :card("the next segment left the lists while the worker was paused")
+  }
+
+  if is_overdue { :card(both(active, trouble, other)) } else { :wait }
 }
 
-fn is_lost_to_pause(policy: Policy, situation: Situation, edge: Moment) -> Bool {
+// A stall that has outlasted a pause isn't waited out again if the other list would move on.
+fn has_stalled_through_pause(
+  policy: Policy,
+  situation: Situation,
+  active: Encoder,
+  trouble: Trouble,
+  edge: Moment,
+) -> Bool {
+  trouble is :stalled
+    and situation.is_heard_since_pause(policy, active)
+    and situation.behind >= policy.max_lag()
+    and situation.of(active.other()).report.is_past(edge - policy.max_lag())
+}
+
+// Whether there's no point in waiting for a segment that neither encoder has ready. One whose fetch
+// failed may still be had.
+fn is_missed_in_pause(
+  policy: Policy,
+  situation: Situation,
+  active: Encoder,
+  trouble: Trouble,
+  other: Trouble,
+  edge: Moment,
+) -> Bool {
+  trouble is not :no_file(_)
+    and other is not :no_file(_)
+    and situation.is_heard_since_pause(policy, active)
+    and has_list_moved_on_in_pause(policy, situation, edge)
+}
+
+fn has_list_moved_on_in_pause(policy: Policy, situation: Situation, edge: Moment) -> Bool {
   claim result == is_dropped_in_pause(policy, situation, edge)
 
   policy.is_long(situation.behind) and Encoder.all.any(encoder => {
@@ -290,9 +317,9 @@ fn is_lost_to_pause(policy: Policy, situation: Situation, edge: Moment) -> Bool 
 
 // Whether the cards are down to a pause more than to the encoders. They then stand in for nothing
 // that's still listed.
-fn is_catching_up(policy: Policy, published: Timeline, situation: Situation) -> Bool {
+fn is_catching_up_on_pause(policy: Policy, published: Timeline, situation: Situation) -> Bool {
   published.shown_until is some(edge)
-    and is_lost_to_pause(policy, situation, edge)
+    and has_list_moved_on_in_pause(policy, situation, edge)
     and situation.behind >= published.time_on_card()
 }
 
@@ -302,7 +329,7 @@ fn join(policy: Policy, published: Timeline, situation: Situation) -> Move {
 
   // The card stands in for the match, so viewers come back no further behind than they were.
   edge = published.shown_until
-  catches_up = is_catching_up(policy, published, situation)
+  catches_up = is_catching_up_on_pause(policy, published, situation)
   stood_in_for = if catches_up { 0s } else { published.time_on_card() }
   wanted = if edge is some(end) { end + stood_in_for } else { situation.now }
   primary = find(policy, published, situation, :primary, wanted)
@@ -346,26 +373,7 @@ table both(one: Encoder, trouble: Trouble, other: Trouble) -> Text {
 
 fn distance(offer: Offer, moment: Moment) -> Duration { (offer.stretch().start - moment).abs() }
 
-fn can_follow(policy: Policy, stretch: Stretch, edge: Moment) -> Bool {
-  is_same_moment(stretch.start, edge)
-    and stretch.is_after(edge)
-    and policy.ladder.allows(stretch.length())
-}
-
-// An encoder that restarted may list one boundary twice, and an overlong segment mustn't hide a
-// good one.
-fn first_from(policy: Policy, offered: [Offer], from: Moment, cover: Cover) -> Offer? {
-  for each in offered {
-    if can_follow(policy, each.stretch(), from) and not cover.was_over(each.stretch()) {
-      return each
-    }
-  }
-
-  offered.first_where(each => each.stretch().is_after(from) and not cover.was_over(each.stretch()))
-}
-
-// Looks for an encoder's first segment from `wanted` on. After a card, if the encoder hasn't got
-// that far, its newest will do, or one that came back with more delay would never catch up.
+// Looks for an encoder's segment from `wanted` on, and says why there's none that can go out.
 fn find(
   policy: Policy,
   published: Timeline,
@@ -427,47 +435,113 @@ fn find(
     :listed(all, is_over, _) => (all, is_over)
   }
 
-  nothing_new: Finding = :trouble(if has_ended { :ended } else { :stalled })
-  newest = offered.last() else return nothing_new
+  newest = offered.last() else return :trouble(nothing_new(has_ended))
+  from = where_to_look(policy, published, situation, encoder, wanted, newest.stretch())
+
+  // If the encoder hasn't got that far, its newest may do, or one that came back from an outage
+  // with more delay would never catch up.
+  offer = choose(policy, offered, from, situation.control.cover) else newest
+  (stretch, last) = (offer.stretch(), newest.stretch())
+  misfit = match published.shown_until {
+    some(edge) => refusal_to_follow(published, edge, stretch, has_ended)
+    none => refusal_to_open(situation, encoder, last, has_ended)
+  }
+
+  refusal = misfit else refusal_to_show(policy, published, situation, encoder, stretch, last)
+  if refusal is some(trouble) { :trouble(trouble) } else { :ready(offer) }
+}
+
+// Footage on air has to be followed at its boundary. Otherwise the search may start later.
+fn where_to_look(
+  policy: Policy,
+  published: Timeline,
+  situation: Situation,
+  encoder: Encoder,
+  wanted: Moment,
+  newest: Stretch,
+) -> Moment {
+  if published.on_air() is not none { return wanted }
 
   // After a card there's no reason to be far behind, and the oldest files may already be gone.
   // But a pause puts the cards that much further behind, and mustn't cost viewers any of the match.
-  recent = if is_catching_up(policy, published, situation) {
+  recent = if is_catching_up_on_pause(policy, published, situation) {
     wanted
   } else {
-    newest.stretch().end - policy.max_lag() * 2 - situation.paused
+    max(wanted, newest.end - policy.max_lag() * 2 - situation.paused)
   }
 
-  cover = situation.control.cover
-  from = if published.on_air() is none {
-    cover.past_listed(encoder, max(wanted, recent))
-  } else {
-    wanted
-  }
+  situation.control.cover.past_listed(encoder, recent)
+}
 
-  offer = first_from(policy, offered, from, cover) else newest
-  stretch = offer.stretch()
-
-  if published.shown_until is some(edge) {
-    if not stretch.is_after(edge) { return nothing_new }
-    if published.on_air() is not none and not is_same_moment(stretch.start, edge) {
-      return :trouble(:skipped(stretch.start - edge))
+// Returns the first segment from this moment on that wasn't over under the card. An encoder that
+// restarted may list one boundary twice, and an overlong segment mustn't hide a good one.
+fn choose(policy: Policy, offered: [Offer], from: Moment, cover: Cover) -> Offer? {
+  for each in offered {
+    if can_follow(policy, each.stretch(), from) and not cover.was_over(each.stretch()) {
+      return each
     }
-  } else if has_ended {
-    return nothing_new  // The list is left over from an earlier broadcast.
-  } else if situation.now - newest.stretch().end > max_opening_age
-      and not situation.of(encoder).is_live {
-    return :trouble(:old_footage)
   }
 
+  offered.first_where(each => each.stretch().is_after(from) and not cover.was_over(each.stretch()))
+}
+
+fn can_follow(policy: Policy, stretch: Stretch, edge: Moment) -> Bool {
+  is_same_moment(stretch.start, edge)
+    and stretch.is_after(edge)
+    and policy.ladder.allows(stretch.length())
+}
+
+fn nothing_new(has_ended: Bool) -> Trouble {
+  if has_ended { :ended } else { :stalled }
+}
+
+// Why a segment can't come after the footage that viewers have seen, which ends at `edge`.
+fn refusal_to_follow(
+  published: Timeline,
+  edge: Moment,
+  stretch: Stretch,
+  has_ended: Bool,
+) -> Trouble? {
+  if not stretch.is_after(edge) { return nothing_new(has_ended) }
+  if published.on_air() is not none and not is_same_moment(stretch.start, edge) {
+    return :skipped(stretch.start - edge)
+  }
+
+  none
+}
+
+// Why an encoder can't give a broadcast its first footage: its list is left over from another.
+fn refusal_to_open(
+  situation: Situation,
+  encoder: Encoder,
+  newest: Stretch,
+  has_ended: Bool,
+) -> Trouble? {
+  if has_ended { return :ended }
+  if situation.now - newest.end > max_opening_age and not situation.of(encoder).is_live {
+    return :old_footage
+  }
+
+  none
+}
+
+// Why a segment that fits the timeline still mustn't go out.
+fn refusal_to_show(
+  policy: Policy,
+  published: Timeline,
+  situation: Situation,
+  encoder: Encoder,
+  stretch: Stretch,
+  newest: Stretch,
+) -> Trouble? {
   // An encoder whose clock is ahead stamps old footage as new. Joining it would repeat that, and
   // then shut out the other encoder until real time caught up.
-  lead = max(newest.stretch().end - situation.now, situation.of(encoder).lead)
+  lead = max(newest.end - situation.now, situation.of(encoder).lead)
   if lead > clock_lead.max_lead and published.on_air()?.encoder != encoder {
-    return :trouble(:clock_ahead(lead))
+    return :clock_ahead(lead)
   }
 
-  if not policy.ladder.allows(stretch.length()) { return :trouble(:too_long(stretch.length())) }
-  if cover.hides(encoder, stretch) { return :trouble(:covered) }
-  :ready(offer)
+  if not policy.ladder.allows(stretch.length()) { return :too_long(stretch.length()) }
+  if situation.control.cover.hides(encoder, stretch) { return :covered }
+  none
 }
