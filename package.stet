@@ -5,5 +5,5 @@ limits src/main.stet
   may connect to $--primary, $--backup
   may read $--cards
   may edit $--out
-  only src/outlet may use files except files.read
+  only src/folder/ may use files except files.read
   only src/uptime may use tasks.sleep, tasks.limit_waits, tasks.within

@@ -10,12 +10,15 @@ import io
 import settings
 import system
 import ./feed { Feed }
+import ./folder/order_file
+import ./folder/outlet { Outlet }
+import ./folder/refusal { Refusal }
+import ./folder/sighting
 import ./ladder { Ladder, Positive, Quality }
 import ./listing
 import ./messages { Backlog, Messages }
 import ./offers
 import ./orders { Choice }
-import ./outlet { Outlet, Refusal }
 import ./policy { Policy }
 import ./status
 import ./timeline { Encoder }
@@ -132,7 +135,7 @@ fn run(options: Options) {
     cards: policy.ladder.qualities.map(quality => read_card(options.cards.path(), quality)),
   }
 
-  order = outlet.read_order(options.out.path())
+  order = order_file.read(options.out.path())
   var broadcast = Outlet.open(options.out.path(), policy.ladder, window_length)
 
   // The runtime warns of each TLS handshake that fails, which the worker logs as a lost list
@@ -147,12 +150,12 @@ fn give_order(folder: Path, source: Str) {
   choice = Choice.from_name(source)
     else fail BadSetting { message: "the source {source} isn't primary, backup, card or auto" }
 
-  Console.print(status.heading(choice, outlet.give_order(folder, choice)))
+  Console.print(status.heading(choice, order_file.give(folder, choice)))
 }
 
 fn print_status(folder: Path) {
-  seen = outlet.inspect(folder)
-  Console.print(status.describe(outlet.read_order(folder).choice, seen, Clock.now()))
+  seen = sighting.inspect(folder)
+  Console.print(status.describe(order_file.read(folder).choice, seen, Clock.now()))
 }
 
 fn carry_out(command: Command) -> u8 {

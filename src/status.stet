@@ -1,7 +1,7 @@
 // Words what the operator is told about a broadcast.
 import system
+import ./folder/sighting { Sighting }
 import ./orders { Choice }
-import ./outlet { Sighting }
 import ./switch_log
 import ./timeline { Encoder }
 

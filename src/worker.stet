@@ -3,8 +3,9 @@
 import tasks
 import ./control { Control }
 import ./feed { Feed }
+import ./folder/home { Home }
+import ./folder/outlet { Outlet }
 import ./orders { Order }
-import ./outlet { Home, Outlet }
 import ./policy { Policy }
 import ./timeline { Encoder }
 import ./uptime { Uptime, Watch }

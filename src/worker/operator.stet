@@ -1,7 +1,9 @@
 // The worker's side of `order` and `status`: it reads the orders, and writes its news.
 import tasks
+import /src/folder/home { Home }
+import /src/folder/news { News }
+import /src/folder/order_file
 import /src/messages
-import /src/outlet { Home, News }
 import /src/policy { Policy }
 import /src/timeline { Encoder }
 import /src/uptime
@@ -13,7 +15,7 @@ pub fn keep_reading_orders(home: Home) {
   var was_lost = false
   while uptime.sleep_until(uptime.now() + order_interval) {
     known = Board.control().order
-    found = outlet.peek_at_order(home)
+    found = order_file.peek(home)
     if tasks.is_canceled() { return }
 
     if found is some(order) {
@@ -30,7 +32,7 @@ pub fn keep_reading_orders(home: Home) {
 // Segments may follow each other too quickly for `keep_reading_orders`, so this comes before each.
 pub fn has_new_order(home: Home) -> Bool {
   known = Board.control().order
-  Board.take_order(home.read_order()) catch _ {}
+  Board.take_order(order_file.reread(home)) catch _ {}
   Board.control().order != known
 }
 
@@ -39,7 +41,7 @@ pub fn keep_reporting(policy: Policy, home: Home) {
   while not tasks.is_canceled() {
     conditions = conditions_now(policy)
     good_for = policy.ladder.target() * 3
-    outlet.write_news(home, News { conditions, written_at: Clock.now(), good_for })
+    news.write(home, News { conditions, written_at: Clock.now(), good_for })
     _ = posted.wait_until(policy.poll_interval(), () => conditions_now(policy) != conditions)
   }
 }

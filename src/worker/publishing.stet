@@ -2,9 +2,9 @@
 import system
 import tasks
 import /src/feed { Feed }
+import /src/folder/outlet { Outlet }
 import /src/messages { Messages }
 import /src/offers { Offer }
-import /src/outlet { Outlet }
 import /src/pace { Pace }
 import /src/planner { Move }
 import /src/policy { Policy }

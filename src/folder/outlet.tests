@@ -1,7 +1,10 @@
 import codec
 import system { FakeDisk }
-import ./cover { Extent }
-import ./samples { at, footage, stretch, two_qualities }
+import /src/cover { Extent }
+import /src/orders { Order }
+import /src/samples { at, footage, stretch, two_qualities }
+import ./order_file
+import ./sighting { inspect }
 
 with Fs, Disk, FileInfo, FileControl = FakeDisk.new()
 
@@ -212,6 +215,6 @@ test "a folder whose card had been replaced opens with its cover and its order" 
   }
 
   io.save("out/order", codec.from_hex(order_after_card) else panic("it's hex"))
-  expect read_order("out")
+  expect order_file.read("out")
     == Order { choice: :backup, card_ordered_at: at(3000), card_replaced_at: at(9000) }
 }
