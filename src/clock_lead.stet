@@ -1,6 +1,6 @@
 // Answers "how far is this encoder's clock ahead of this machine's?", for a switch to it.
 import ./listing { Listing, Segment }
-import ./timeline { is_same_moment, tolerance }
+import ./timeline { Stretch, is_same_moment, tolerance }
 
 // How far an encoder's clock may run ahead of this machine's.
 pub const max_lead = 5s
@@ -36,6 +36,11 @@ pub fn ClockGauge.lead(self) -> Duration {
   @qualities.map(history => history.lead).max() else 0s
 }
 
+// The last entry in a quality's latest list.
+spec fn ClockGauge.last_listed(self, quality: Int) -> Stretch? {
+  @qualities.get(quality)?.newest?.stretch
+}
+
 pub fn ClockGauge.is_fast(self) -> Bool { @lead() > max_lead }
 
 pub fn ClockGauge.note_lost_list(edit self) {
@@ -52,12 +57,36 @@ pub fn ClockGauge.note(
   now: Moment,
   paused: Pauses,
 ) -> List<Segment> {
+  // The lead is at least how far any quality's last entry is ahead.
+  claim every listed in listings {
+    if listed.segments.last() is some(newest) { @lead() >= newest.stretch.end - now }
+  }
+
+  // Lists that are empty, or end as they did in the poll before, don't lower it.
+  claim if every quality, listed in listings {
+    listed.segments.is_empty() or listed.segments.last()?.stretch == (old self).last_listed(quality)
+  } {
+    @lead() >= (old self).lead()
+  }
+
+  // These lists are what the next poll's are compared with.
+  claim every quality, listed in listings {
+    @last_listed(quality) == listed.segments.last()?.stretch
+  }
+
   // A segment that's first seen after a pause or a lost list may be old by now.
   is_watched = replace(edit @paused, paused.before) == paused.after
   @qualities.grow_to(listings.size, History {})
 
   var misstamped = List<Segment>()
   for quality, listed in listings {
+    invariant every done in 0..quality {
+      @qualities[done].newest == listings[done].segments.last()
+        and if @qualities[done].newest is some(newest) {
+          @qualities[done].lead >= newest.stretch.end - now
+        }
+    }
+
     edit history = @qualities[quality]
     history.note(listed.segments, now, is_watched)
     misstamped.append(history.misstamped(listed.segments))
@@ -69,6 +98,7 @@ pub fn ClockGauge.note(
 // Stamps fall into the past while an encoder is stalled, so only a new segment can show that its
 // clock is right.
 fn History.note(edit self, segments: [Segment], now: Moment, is_watched: Bool) {
+  claim @newest == segments.last()
   claim if segments.last() is some(newest) { @lead >= newest.stretch.end - now }
   claim if not is_watched or segments.is_empty() or old @newest is none { @lead >= old @lead }
   claim if segments.last()?.stretch == (old @newest)?.stretch { @lead >= old @lead }

@@ -120,10 +120,6 @@ pub fn Content.length(self) -> Duration {
 // Whether a player can go from `previous` to this without resetting its decoder. A card repeats its
 // own time stamps, so there's a break even between two cards.
 pub fn Content.continues(self, previous: Content) -> Bool {
-  claim if result {
-    source(self) is not none and source(self) == source(previous)
-  }
-
   claim result == not is_break(previous, self)
 
   (:footage(before), :footage(after)) = (previous, self) else return false
