@@ -73,8 +73,8 @@ fn fetch_spare(
   keeps_up_until = uptime.now() + slow.stretch().length() - time_to_write
   if not uptime.sleep_until(pace.deadline()) { return none }
 
-  known = setbacks.without(slow.encoder).narrow(board.situation(pace))
-  move = planner.next_move(policy, published, known)
+  others = setbacks.without(slow.encoder)
+  move = planner.next_move(policy, published, others.narrow(board.situation(pace)))
   :footage(offer, _) = move else return none
   spare = fetch(policy, sources, pace, offer)
 

@@ -41,7 +41,7 @@ pub fn Setbacks.narrow(self, take situation: Situation) -> Situation {
   situation
 }
 
-// The same, but for an encoder whose fetch is still running, and has to be done without.
+// Returns these setbacks, with nothing left to try of an encoder whose fetch is still running.
 pub fn Setbacks.without(take self, slow: Encoder) -> Setbacks {
   @by_encoder[slow] = :nothing("it's taking too long")
   self
