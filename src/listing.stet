@@ -102,8 +102,8 @@ pub fn trusted(segments: [Segment], ladder: Ladder, future: Moment) -> List<Segm
     every earlier in 0..later { is_in_order(result[earlier], result[later], ladder) }
   }
 
-  is_borne_out = borne_out(segments, future)
-  var kept = Kept {}
+  last = segments.last()?.stretch else return []
+  var kept = Kept {}, count_back = CountBack { last, end: last.end }
   for at, segment in reverse segments {
     invariant kept.backward.first() == segments[at..].last()
     invariant if kept.backward.is_empty() { kept.start is none }
@@ -119,7 +119,8 @@ pub fn trusted(segments: [Segment], ladder: Ladder, future: Moment) -> List<Segm
       }
     }
 
-    if is_borne_out[at] { kept.drop_stamped_behind(segment) }
+    is_borne_out = count_back.step(segment.stretch, future)
+    if is_borne_out { kept.drop_stamped_behind(segment) }
     if not kept.is_overrun_by(segment) { kept.add(segment, ladder) }
   }
 
@@ -154,28 +155,17 @@ fn Kept.drop_stamped_behind(edit self, earlier: Segment) {
   @start = end - tolerance
 }
 
-// For each entry, whether the last one bears out its stamp, given the lengths in between. One from
-// the future bears out nothing.
-fn borne_out(segments: [Segment], future: Moment) -> List<Bool> {
-  claim result.size == segments.size
-  claim every at in 0..segments.size {
-    if result[at] {
-      segments[at].stretch.end - segments[segments.size - 1].stretch.start <= tolerance
-    }
-  }
+// Goes back through a list, and works out from its last entry where each should end.
+data CountBack { last: Stretch, end: Moment }
 
-  var found = List.filled(segments.size, false)
-  last = segments.last()?.stretch else return found
-  if last.end > future { return found }
-
-  var counted_back = last.end
-  for at, segment in reverse segments {
-    end = segment.stretch.end
-    found[at] = is_same_moment(end, counted_back) and end - last.start <= tolerance
-    counted_back -= segment.stretch.length()
-  }
-
-  found
+// Takes the next entry back, and returns whether the last one bears out its stamp, given the
+// lengths in between. A last entry from the future bears out nothing.
+fn CountBack.step(edit self, earlier: Stretch, future: Moment) -> Bool {
+  counted = @end
+  @end -= earlier.length()
+  is_same_moment(earlier.end, counted)
+    and earlier.end - @last.start <= tolerance
+    and @last.end <= future
 }
 
 fn parse_number(digits: Str) -> Size? { Size.of(try digits.parse_digits(10)) }
