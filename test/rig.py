@@ -21,7 +21,7 @@ def picture(subject, packets=1):
 class Encoder:
     """Lists the slots from `first` up to now, or up to `stop_at`, numbered from 0."""
 
-    def __init__(self, name, seconds, history=3, packets=1):
+    def __init__(self, name, seconds, history=3, packets=1, port=0):
         self.name, self.seconds, self.packets = name, seconds, packets
         self.first, self.stop_at, self.is_down = self.now() - history, None, False
         self.cached = (None, b"")
@@ -46,7 +46,7 @@ class Encoder:
             def log_message(self, *_):
                 pass
 
-        server = http.server.ThreadingHTTPServer(("127.0.0.1", 0), Handler)
+        server = http.server.ThreadingHTTPServer(("127.0.0.1", port), Handler)
         threading.Thread(target=server.serve_forever, daemon=True).start()
         self.url = f"http://127.0.0.1:{server.server_port}/QUALITY/list.m3u8"
 
